@@ -1,0 +1,39 @@
+# Notes
+
+## Open questions
+The brief is silent on these. Each says what the app does today.
+
+- **Are a variety's crates for a block, or for an area?** Blocks differ in size, so the planner enters crates per hectare, and each block has an area. A block of 1 hectare gives exactly the planner's figures.
+- **Whose crates does a suggestion save?** Everyone's together. The app doesn't say whose fruit is left in a week that's over capacity, since the brief doesn't say whom the fleet serves first.
+- **What's the capacity of a week that the planner hasn't filled in?** Nothing. Its whole crop counts as unpicked, and the plan says why.
+- **Is a block planted once its week has passed?** Only its grower can say so. But it may be in the ground, so no suggestion moves it.
+- **How much of a farm do its neighbors see?** Its name and its crates in each week, which the chart needs, and nothing else.
+
+## Rules that must always hold
+Who may see and do what:
+- Only people who have been invited can sign in, and a visitor sees nothing of the plan.
+- Everyone who is signed in sees the capacity, the varieties and each farm's crates in each week.
+- A grower adds blocks, and sees their own blocks and the suggestions for them.
+- A planner sees every block and every farm's best suggestion, and invites and disables growers. An admin is a planner who also gives out roles.
+- Only a planner changes the capacity or a variety.
+- Growers change only their own blocks. Not even a planner or an admin changes them, or takes a suggestion for them.
+
+The count:
+- A week's unpicked crates are its crop less its capacity, and never fewer than none.
+- Spare capacity never carries over to another week.
+
+Suggestions:
+- A suggestion never moves a planted block.
+- A suggestion never goes outside the weeks that its grower allows, or into a week that has passed.
+- A suggestion saves at least one crate, and just as many as it says.
+- No other allowed shift of one of that grower's blocks saves more than the first suggestion.
+- Nothing moves until the grower takes a suggestion, and one that's out of date is refused.
+
+Saved data:
+- A block's planting week is always among the weeks that its grower allows.
+- A block keeps its week and its variety for as long as it's marked as planted.
+- Every block has a variety, so a variety that's in use can't be deleted.
+
+## Other rules
+- A week runs from Monday to Sunday, by the clock in mainland Spain, and has its ISO number.
+- The plan looks forward. Its chart and its totals begin with this week.
