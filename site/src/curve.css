@@ -1,0 +1,5 @@
+.curve { display: flex; gap: 2px; height: 7rem; margin-bottom: 1.3rem; border-bottom: 1px solid var(--input) }
+.curve > div { position: relative; display: flex; flex: 1; align-items: end; justify-content: center; min-width: 0 }
+.bar { width: 100%; border-radius: 3px 3px 0 0; background: var(--leaf) }
+.curve > div:hover .bar { filter: brightness(1.15) }
+small { position: absolute; top: 100%; padding-top: .2rem; font-size: .72rem; white-space: nowrap; color: var(--muted-foreground) }

@@ -1,0 +1,36 @@
+// The varieties that growers choose from. Everyone sees them, and planners change them.
+import calls
+import unicode
+import server/backend { Staff, Tx, User }
+import ../share/variety { Variety }
+import ./state { State }
+
+pub data ListedVariety { key id: Text, variety: Variety }
+
+// In order of their names.
+export query list(_user: User, db: State) -> List<ListedVariety> {
+  db.varieties.all()
+    .map(row => ListedVariety { id: row.key(), variety: row.value() })
+    .sorted_by(it => unicode.name_key(it.variety.name))
+}
+
+// allow(mass-assignment): a planner sets every field of a variety.
+export mutation add(_: Staff, edit db: State, edit tx: Tx, variety: Variety) -> Text {
+  id = tx.new_id()
+  check_variety(db, id, variety)
+  db.varieties.insert(id, variety)
+  id
+}
+
+fn check_variety(db: State, id: Str, variety: Variety) {
+  if variety.crates.all(crates => crates == 0) {
+    fail calls.invalid("Enter some crates for at least one week.")
+  }
+
+  name_key = unicode.name_key(variety.name)
+  for row in db.varieties.all() {
+    if row.key() != id and unicode.name_key(row.value().name) == name_key {
+      fail calls.invalid("There's already a variety with that name.", field: "name")
+    }
+  }
+}
