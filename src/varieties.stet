@@ -1,5 +1,5 @@
 // The varieties that growers choose from. Everyone sees them, and planners change them.
-import calls
+import calls { Edit, Seen }
 import unicode
 import server/backend { Staff, Tx, User }
 import ../share/variety { Variety }
@@ -14,12 +14,39 @@ export query list(_user: User, db: State) -> List<ListedVariety> {
     .sorted_by(it => unicode.name_key(it.variety.name))
 }
 
+// How many weeks the form for a new variety starts with: as many as the latest one has.
+export query usual_harvest_weeks(_: Staff, db: State) -> Int {
+  db.varieties.all().values().last()?.crates.size else 8
+}
+
+export query to_edit(_: Staff, db: State, id: Text) -> ListedVariety { find(db, id) }
+
 // allow(mass-assignment): a planner sets every field of a variety.
 export mutation add(_: Staff, edit db: State, edit tx: Tx, variety: Variety) -> Text {
   id = tx.new_id()
   check_variety(db, id, variety)
   db.varieties.insert(id, variety)
   id
+}
+
+// allow(mass-assignment): a planner sets every field of a variety.
+export mutation update(_: Staff, edit db: State, id: Text, change: Edit<Variety>) -> Variety {
+  variety = change.over(find(db, id).variety)
+  check_variety(db, id, variety)
+  db.varieties.put(id, variety)
+  variety
+}
+
+// allow(mass-assignment): what was seen is only compared.
+export mutation delete(_: Staff, edit db: State, seen: Seen<ListedVariety>) {
+  id = seen.value.id
+  seen.check_unchanged(find(db, id))
+  db.varieties.remove(id)
+}
+
+fn find(db: State, id: Str) -> ListedVariety {
+  variety = db.varieties.get(id) else fail calls.not_found("That variety has been deleted.")
+  ListedVariety { id, variety }
 }
 
 fn check_variety(db: State, id: Str, variety: Variety) {

@@ -6,6 +6,8 @@ import ./account_screen
 import ./people_screen
 import ./reset_screens
 import ./varieties_screen
+import ./variety_editor
+import ./plan_screen
 import ./welcome { Welcome }
 
 // The page's settings, which an ordinary app leaves as they are.

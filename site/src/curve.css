@@ -1,4 +1,4 @@
-.curve { display: flex; gap: 2px; height: 7rem; margin-bottom: 1.3rem; border-bottom: 1px solid var(--input) }
+.curve { display: flex; gap: 2px; height: var(--curve-height, 7rem); margin-bottom: 1.3rem; border-bottom: 1px solid var(--input) }
 .curve > div { position: relative; display: flex; flex: 1; align-items: end; justify-content: center; min-width: 0 }
 .bar { width: 100%; border-radius: 3px 3px 0 0; background: var(--leaf) }
 .curve > div:hover .bar { filter: brightness(1.15) }

@@ -37,7 +37,7 @@ pub view Shell(children: view()) in Layout {
     <header>
       <a class="brand" href="/"><Berry/>"Strawberry Peak"</a>
       <nav>
-        <a href="/" aria-current={current_if("")}>
+        <a href="/varieties" aria-current={current_if("varieties")}>
           <Icon name={icons.leaf}/>
           "Varieties"
         </a>
