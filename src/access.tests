@@ -12,6 +12,7 @@ test "each route keeps users apart" with scenarios {
   access_test.run(play, set_up_users, [
     :shared("/_calls/account/join"),
     :shared("/_calls/reset/*"),
+    :shared_reply("/_calls/capacity/schedule"),
     :shared_reply("/_calls/varieties/list"),
   ])
 }
@@ -49,8 +50,8 @@ fn set_up_users(name: Str) -> Customer {
     people: [user],
     staff: [copy admin, copy clerk],  // They may see every user's data.
     staff_only: [
-      "/_calls/people/*", "/_calls/varieties/add", "/_calls/varieties/update",
-      "/_calls/varieties/delete", "/_calls/varieties/to_edit",
+      "/_calls/people/*", "/_calls/capacity/set", "/_calls/varieties/add",
+      "/_calls/varieties/update", "/_calls/varieties/delete", "/_calls/varieties/to_edit",
       "/_calls/varieties/usual_harvest_weeks",
     ],
     refused: [(signed_out, "/_calls/account/my_name"), (clerk, only_for_admins)],

@@ -28,3 +28,8 @@ test "only a planner changes a variety" {
   renamed = Variety { ..fortuna, name: "Rociera" }
   expect is_allowed("ana", role, db => db.varieties.put(id, renamed)) == (role is :planner)
 }
+
+test "only a planner changes the capacity" {
+  role = each(Role.grower, Role.planner)
+  expect is_allowed("ana", role, db => db.capacity.put(3000, 500)) == (role is :planner)
+}

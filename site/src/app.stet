@@ -3,11 +3,12 @@ import calls { CallError }
 import site
 import ./layout { Layout }
 import ./account_screen
+import ./capacity_screen
 import ./people_screen
+import ./plan_screen
 import ./reset_screens
 import ./varieties_screen
 import ./variety_editor
-import ./plan_screen
 import ./welcome { Welcome }
 
 // The page's settings, which an ordinary app leaves as they are.

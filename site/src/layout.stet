@@ -37,6 +37,13 @@ pub view Shell(children: view()) in Layout {
     <header>
       <a class="brand" href="/"><Berry/>"Strawberry Peak"</a>
       <nav>
+        <a href="/" aria-current={current_if("")}>
+          <Icon name={icons.chart_column_stacked}/>"Plan"
+        </a>
+        <a href="/capacity" aria-current={current_if("capacity")}>
+          <Icon name={icons.tractor}/>
+          "Capacity"
+        </a>
         <a href="/varieties" aria-current={current_if("varieties")}>
           <Icon name={icons.leaf}/>
           "Varieties"

@@ -1,0 +1,81 @@
+import test_tabs { css }
+import server/scenarios { TestClient, wait }
+import ./account { joined, signed_in }
+import ./calendar { w }
+import ./main { play }
+import ./people { invited }
+
+// Sets the capacity from one week of 2027 through another.
+pub fn set_capacity(planner: TestClient, first: Int, last: Int, crates: Capacity) {
+  seen = Seen.of(planner.send(Server.capacity.schedule()).stretches)
+  planner.send(Server.capacity.set(seen, Stretch { first: w(first), last: w(last), crates }))
+}
+
+test "a planner enters a season's capacity, and then lowers one week's" with scenarios, test_tabs {
+  play(() => {
+    tab = signed_in("admin").open_tab("/capacity")
+    expect tab.is_visible("No capacity has been entered yet.")
+    tab.type("From", "{w(10)}")
+    tab.type("Through", "{w(20)}")
+    tab.type("Crates a week", "4000")
+    tab.click("Set capacity")
+    tab.type("From", "{w(12)}")
+    tab.type("Through", "{w(12)}")
+    tab.type("Crates a week", "0")
+    tab.click("Set capacity")
+    expect tab.texts(css(".stretches li > div")) == [
+      "W10–W11 Mar 8, 2027 – Mar 21, 2027",
+      "W12 Mar 22, 2027 – Mar 28, 2027",
+      "W13–W20 Mar 29, 2027 – May 23, 2027",
+    ]
+
+    tab.click("Change W13–W20")
+    expect tab.value("Crates a week") == "4000"
+    tab.type("Crates a week", "4500")
+    tab.click("Set capacity")
+    expect tab.texts(css(".stretches b")) == ["4,000 crates", "0 crates", "4,500 crates"]
+  })
+}
+
+test "a grower sees the capacity, and can't change it" with scenarios, test_tabs {
+  play(() => {
+    ana = joined("ana")
+    set_capacity(signed_in("admin"), 9, 9, 700)
+    set_capacity(signed_in("admin"), 11, 11, 700)
+    tab = ana.open_tab("/capacity")
+    expect tab.texts(css(".stretches b")) == ["700 crates", "700 crates"]
+    expect not tab.is_visible("Set capacity")
+    expect set_capacity(ana, 9, 9, 9_000) fails e and e.kind is :forbidden
+  })
+}
+
+test "weeks that have passed, run backward or are too far off are refused" with scenarios {
+  play(() => {
+    (first, last, message) = each(
+      (8, 12, "That week has already passed."),
+      (12, 11, "The last week can't come before the first."),
+      (12, 166, "The plan only reaches three years ahead."),
+    )
+
+    expect set_capacity(signed_in("admin"), first, last, 100) fails e and e.message == message
+  })
+}
+
+test "a planner can't overwrite a change that they haven't seen" with scenarios {
+  play(() => {
+    (admin, (pia, _)) = (signed_in("admin"), invited("pia", :planner))
+    set_capacity(pia, 12, 12, 0)
+    season = Stretch { first: w(9), last: w(20), crates: 500 }
+    expect admin.send(Server.capacity.set(Seen.of([]), season)) fails e
+      and e.code == "changed_elsewhere"
+  })
+}
+
+test "the schedule drops each week once it has passed" with scenarios {
+  play(() => {
+    set_capacity(signed_in("admin"), 9, 12, 500)
+    wait(7 * 24h)
+    expect signed_in("admin").send(Server.capacity.schedule()).stretches
+      == [Stretch { first: w(10), last: w(12), crates: 500 }]
+  })
+}
