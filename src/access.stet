@@ -1,6 +1,51 @@
 // Who may see and do what. Queries and mutations don't test the user themselves, except that one
-// which is only for planners takes `Staff`.
+// which is only for planners takes `Staff`. Blocks are private, so they all come from here.
+import calls
 import server/backend { User }
+import server/private_rows { Private }
+import ../share/block { Block }
 import ./roles { Role }
+import ./state { State }
 
 pub fn is_planner(user: User) -> Bool { user.role >= Role.planner.rank() }
+
+// Returns none if the user may not see this block.
+pub fn open(user: User, stored: Private<Block>) -> read Block? {
+  from stored
+
+  claim (result is not none) == (stored.owner == user.id or user.role >= Role.planner.rank())
+
+  if stored.owner != user.id and not is_planner(user) { return none }
+  stored.read(private_rows.read_as(stored.owner))
+}
+
+pub data VisibleBlock { id: Text, grower_id: Text, block: Block, may_change: Bool }
+
+// A grower gets their own blocks, and a planner gets everyone's. The oldest come first.
+pub fn visible_blocks(db: State, user: User) -> List<VisibleBlock> {
+  ids = if is_planner(user) { db.blocks.all().keys() } else { db.block_ids_of(user.id) }
+  ids.filter_map(id => {
+    stored = try db.blocks.get(id)
+    block = try open(user, stored)
+    VisibleBlock { id, grower_id: stored.owner, block, may_change: stored.owner == user.id }
+  })
+}
+
+pub fn own_blocks(db: State, user: User) -> List<VisibleBlock> {
+  visible_blocks(db, user).filter(it => it.may_change)
+}
+
+// Returns a block that the user may change. Another grower can't even tell that it exists.
+pub fn own_block(db: State, user: User, id: Str) -> Block {
+  gone = calls.not_found("That block has been deleted, or isn't yours.")
+  stored = db.blocks.get(id) else fail gone
+  block = open(user, stored) else fail gone
+  if stored.owner != user.id { fail calls.forbidden("Only its grower can change a block.") }
+  block
+}
+
+pub fn may_add_blocks(user: User) -> Bool { not is_planner(user) }
+
+pub fn check_may_add_blocks(user: User) {
+  if not may_add_blocks(user) { fail calls.forbidden("Only a grower can add a block.") }
+}

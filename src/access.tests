@@ -1,9 +1,12 @@
 import server/access_test { Customer }
 import server/scenarios { anonymous }
 import server/two_worlds
+import ../share/variety { Variety }
 import ./account { joined, signed_in }
+import ./blocks { add_block, planned }
 import ./main { play }
 import ./people { invited }
+import ./varieties { fortuna }
 
 // This fails if a user can see or change what's another's, or use what's only for staff. It finds
 // each export by itself. What the app is meant to share is listed here.
@@ -14,6 +17,7 @@ test "each route keeps users apart" with scenarios {
     :shared("/_calls/reset/*"),
     :shared_reply("/_calls/capacity/schedule"),
     :shared_reply("/_calls/varieties/list"),
+    :shared_input("/_calls/blocks/*", "variety_id"),  // Every grower chooses from the same ones.
   ])
 }
 
@@ -46,6 +50,8 @@ fn set_up_users(name: Str) -> Customer {
   expect signed_out.post("/_calls/sign_out", "").status() == 204
   ((clerk, _), (leaver, leaver_id)) =
     (invited("clerk-{name}", :planner), invited("left-{name}", :planner))
+  variety_id = admin.send(Server.varieties.add(Variety { ..fortuna, name: "Fortuna {name.size}" }))
+  _ = add_block(user, planned("{name}'s block", variety_id, 9))
   Customer {
     people: [user],
     staff: [copy admin, copy clerk],  // They may see every user's data.

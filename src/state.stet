@@ -1,8 +1,10 @@
 // What the server saves, and the rules that it follows. Rows are held in memory, and each change is
 // synced to a log on disk before the reply is sent.
 import server/members
+import server/private_rows { Private }
 import server/saved_state
 import server/store
+import ../share/block { Block }
 import ../share/variety { Variety }
 import ../share/weeks { Week }
 import ./roles { Role }
@@ -14,14 +16,38 @@ pub type UserName = Text
 // In crates a week.
 pub type Capacity = Int where 0 <= it <= 10_000_000, "Enter a whole number from 0 to 10,000,000."
 
+pub data BlockIndexes { grower: store.Index<Text>, variety: store.Index<Text> }
+
+pub BlockIndexes is store.Indexes<Text, Private<Block>> {
+  fn add_keys(edit self, _id: Text, stored: Private<Block>) {
+    @grower.add(stored.owner)
+    @variety.add(stored.read_for_index(@variety).variety_id)
+  }
+}
+
 pub type State {
   // By user id. Show these to others, and not email addresses.
   pub names: store.Table<Text, UserName> = store.Table(),
   pub varieties: store.Table<Text, Variety> = store.Table(),  // by id
   pub capacity: store.Table<Week, Capacity> = store.Table(),
+
+  // By id. A block's owner is its grower.
+  pub blocks: store.Table<Text, Private<Block>, store.InMemory, BlockIndexes> = store.Table(),
 }
 
 pub State is store.Tables
+
+pub fn State.block_ids_of(self, grower_id: Str) -> List<Text> {
+  @blocks.all_with_key(it => it.grower, grower_id).keys()
+}
+
+pub fn State.count_blocks_of_variety(self, id: Str) -> Int {
+  @blocks.count_by(it => it.variety, id)
+}
+
+pub fn State.variety_of(self, block: Block) -> Variety {
+  @varieties.get(block.variety_id) else panic("every block has a variety")
+}
 
 pub const database = saved_state.Database<State>.new()
 
@@ -43,7 +69,7 @@ pub State is saved_state.Stored {
   // This runs after every change, whichever mutation, job or sign-up made it. If a rule is broken,
   // nothing is saved. `stet prove` shows that no mutation breaks one that has a `proved require`.
   fn rules(before: State, after: State, edit tx: saved_state.Tx) {
-    State { names, varieties, capacity } = after
+    State { names, varieties, capacity, blocks } = after
     is_planner = tx.role >= Role.planner.rank()
 
     only_own_name = names.all_changes(before.names, (member_id, _, _) => member_id == tx.user_id)
@@ -57,5 +83,43 @@ pub State is saved_state.Stored {
     kept_capacity =
       tx.keeps_rule("only a planner changes the capacity", is_planner or same_capacity)
     proved require kept_capacity
+
+    only_own_blocks = blocks.all_old_rows(before.blocks, stored => stored.owner == tx.user_id)
+      and blocks.all_new_values(before.blocks, stored => stored.owner, id => id == tx.user_id)
+    kept_own_blocks = tx.keeps_rule("growers change only their own blocks", only_own_blocks)
+    proved require kept_own_blocks
+
+    planted_stay = blocks.all_changes(before.blocks, (_, old_row, new_row) => {
+      (was, now) = (look_inside(old_row else return true), look_inside(new_row else return true))
+      not was.is_planted or (now.week == was.week and now.variety_id == was.variety_id)
+    })
+
+    kept_planted = tx.keeps_rule("a planted block keeps its week and its variety", planted_stay)
+    proved require kept_planted
   }
+
+  // These are tested on all the saved rows too, when a release starts.
+  fn invariants(before: State, after: State, edit checks: saved_state.Checks) {
+    State { varieties, blocks, .. } = after
+
+    variety_exists = blocks.all_new_values(
+      before.blocks,
+      stored => look_inside(stored).variety_id,
+      id => varieties.has(id),
+    )
+    kept_variety = checks.keeps_rule("a block's variety exists", variety_exists)
+    proved require kept_variety
+
+    none_in_use = varieties.all_changes(
+      before.varieties,
+      (id, _, _) => varieties.has(id) or after.count_blocks_of_variety(id) == 0,
+    )
+    kept_in_use = checks.keeps_rule("a variety that's in use isn't deleted", none_in_use)
+    proved require kept_in_use
+  }
+}
+
+// The rules look at every grower's blocks. main.stet keeps any query from calling this.
+fn look_inside(stored: Private<Block>) -> Block {
+  stored.read(private_rows.read_as(stored.owner)) else panic("an owner can read their row")
 }

@@ -1,10 +1,16 @@
 // These tests break each rule on purpose. The mutations never do, so nothing else would notice if a
 // rule were weakened or removed.
+import ./blocks { planned }
 import ./varieties { fortuna }
 
+const north = Block { ..planned("North", "fortuna", 5), is_planted: true }
+
+// Ana has one block, which is planted. Nobody grows Rociera.
 fn sample_state() -> State {
   var sample = State {}
   sample.varieties.insert("fortuna", fortuna)
+  sample.varieties.insert("rociera", Variety { ..fortuna, name: "Rociera" })
+  sample.blocks.insert("north", Private("ana", north))
   sample
 }
 
@@ -25,11 +31,33 @@ test "only a planner can set someone else's name" {
 
 test "only a planner changes a variety" {
   (role, id) = (each(Role.grower, Role.planner), each("fortuna", "new"))
-  renamed = Variety { ..fortuna, name: "Rociera" }
+  renamed = Variety { ..fortuna, name: "Calinda" }
   expect is_allowed("ana", role, db => db.varieties.put(id, renamed)) == (role is :planner)
 }
 
 test "only a planner changes the capacity" {
   role = each(Role.grower, Role.planner)
   expect is_allowed("ana", role, db => db.capacity.put(3000, 500)) == (role is :planner)
+}
+
+test "growers change only their own blocks" {
+  (user_id, role) = each(("ana", Role.grower), ("bea", :grower), ("pia", :admin))
+  (id, renamed) = (each("north", "new"), Block { ..north, name: "Norte" })
+  is_ana = user_id == "ana"
+  expect is_allowed(user_id, role, db => db.blocks.put(id, Private("ana", renamed))) == is_ana
+  expect is_allowed(user_id, role, db => db.blocks.remove("north")) == is_ana
+  expect not is_allowed(user_id, role, db => db.blocks.put("north", Private("bea", north)))
+}
+
+test "a planted block keeps its week and its variety" {
+  moved = each(planned("North", "fortuna", 6), planned("North", "rociera", 5))
+  changed = Block { ..moved, is_planted: each(true, false) }
+  expect not is_allowed("ana", :grower, db => db.blocks.put("north", Private("ana", changed)))
+}
+
+test "every block has a variety" {
+  south = planned("South", "gone", 9)
+  expect not is_allowed("ana", :grower, db => db.blocks.put("south", Private("ana", south)))
+  expect not is_allowed("pia", :planner, db => db.varieties.remove("fortuna"))
+  expect is_allowed("pia", :planner, db => db.varieties.remove("rociera"))
 }

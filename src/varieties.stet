@@ -41,6 +41,13 @@ export mutation update(_: Staff, edit db: State, id: Text, change: Edit<Variety>
 export mutation delete(_: Staff, edit db: State, seen: Seen<ListedVariety>) {
   id = seen.value.id
   seen.check_unchanged(find(db, id))
+  in_use = db.count_blocks_of_variety(id)
+  if in_use > 0 {
+    fail calls.invalid(
+      "This variety can't be deleted, since {in_use.with_noun("block has", "blocks have")} it."
+    )
+  }
+
   db.varieties.remove(id)
 }
 

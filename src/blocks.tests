@@ -1,0 +1,134 @@
+import server/scenarios { TestClient, anonymous, kill, start, wait }
+import ./account { joined, signed_in }
+import ./calendar { w }
+import ./main { play }
+import ./varieties { fortuna }
+
+// A hectare that's to be planted in this week of 2027, and in no other.
+pub fn planned(name: Str, variety_id: Str, week: Int) -> Block {
+  Block {
+    name,
+    hectares: 1,
+    variety_id,
+    week: w(week),
+    earliest: w(week),
+    latest: w(week),
+    is_planted: false,
+  }
+}
+
+pub fn add_fortuna() -> Text { signed_in("admin").send(Server.varieties.add(fortuna)) }
+
+pub fn saved_blocks(client: TestClient) -> List<SavedBlock> {
+  client.send(Server.blocks.list()).blocks.map(it => it.saved)
+}
+
+pub fn add_block(grower: TestClient, block: Block) -> SavedBlock {
+  SavedBlock { id: grower.send(Server.blocks.add(block)), block }
+}
+
+test "a grower sees only their own blocks, and a planner sees everyone's" with scenarios {
+  play(() => {
+    (variety_id, ana, bea) = (add_fortuna(), joined("ana"), joined("bea"))
+    north = add_block(ana, planned("North", variety_id, 10))
+    also_north = add_block(bea, planned("North", variety_id, 12))
+    expect saved_blocks(ana) == [copy north] and saved_blocks(bea) == [copy also_north]
+    expect saved_blocks(signed_in("admin")) == [north, also_north]
+    expect saved_blocks(anonymous()) fails e and e.kind is :signed_out
+  })
+}
+
+test "neither another grower nor an admin can change a block" with scenarios {
+  play(() => {
+    (variety_id, ana) = (add_fortuna(), joined("ana"))
+    north = add_block(ana, planned("North", variety_id, 9))
+    change = Edit.of(north.block, planned("North", variety_id, 20))
+    for (other, kind) in [
+      (joined("bea"), calls.CallErrorKind.not_found),
+      (signed_in("admin"), calls.CallErrorKind.forbidden),
+    ] {
+      expect other.send(Server.blocks.to_edit(north.id)) fails e and e.kind == kind
+      expect other.send(Server.blocks.update(north.id, change)) fails e and e.kind == kind
+      expect other.send(Server.blocks.set_planted(Seen.of(north), true)) fails e and e.kind == kind
+      expect other.send(Server.blocks.delete(Seen.of(north))) fails e and e.kind == kind
+    }
+
+    expect add_block(signed_in("admin"), north.block) fails e and e.kind is :forbidden
+    expect saved_blocks(ana) == [north]
+  })
+}
+
+test "a block that makes no sense is refused, with the reason" with scenarios {
+  play(() => {
+    (variety_id, ana) = (add_fortuna(), joined("ana"))
+    _ = add_block(ana, planned("North", variety_id, 9))
+    for (block, reason) in [
+      (planned("north ", variety_id, 9), "You already have a block with that name."),
+      (planned("South", "gone", 9), "That variety is no longer offered."),
+      (planned("South", variety_id, 8), "That week has passed."),
+      (Block { ..planned("South", variety_id, 9), latest: w(62) }, "up to a year ahead"),
+      (Block { ..planned("South", variety_id, 10), is_planted: true }, "still to come"),
+      (Block { ..planned("South", variety_id, -96), is_planted: true }, "the last two years"),
+    ] {
+      expect add_block(ana, block) fails e and e.message.contains(reason)
+    }
+
+    _ = add_block(ana, planned("Furthest", variety_id, 61))
+    _ = add_block(ana, Block { ..planned("Oldest", variety_id, -95), is_planted: true })
+  })
+}
+
+test "a planted block keeps its week and its variety until it's reopened" with scenarios {
+  play(() => {
+    (variety_id, ana) = (add_fortuna(), joined("ana"))
+    other_id = signed_in("admin").send(Server.varieties.add(Variety { ..fortuna, name: "Other" }))
+    north = add_block(ana, Block { ..planned("North", variety_id, 5), is_planted: true })
+    changed = each(
+      Block { ..planned("North", variety_id, 6), is_planted: true },
+      Block { ..north.block, variety_id: other_id },
+    )
+
+    expect ana.send(Server.blocks.update(north.id, Edit.of(north.block, changed))) fails e
+      and e.message.contains("Reopen it")
+    ana.send(Server.blocks.set_planted(Seen.of(north), false))
+    reopened = Block { ..north.block, is_planted: false }
+    expect ana.send(Server.blocks.update(north.id, Edit.of(reopened, changed))) == changed
+  })
+}
+
+test "a block can be marked as planted once its week has come, and renamed after" with scenarios {
+  play(() => {
+    (variety_id, ana) = (add_fortuna(), joined("ana"))
+    north = add_block(ana, planned("North", variety_id, 10))
+    expect ana.send(Server.blocks.set_planted(Seen.of(north), true)) fails e and e.kind is :invalid
+    wait(14 * 24h)
+    renamed = Block { ..north.block, name: "Norte" }
+    _ = ana.send(Server.blocks.update(north.id, Edit.of(north.block, renamed)))
+    expect ana.send(Server.blocks.delete(Seen.of(north))) fails e and e.code == "changed_elsewhere"
+    ana.send(Server.blocks.set_planted(Seen.of(saved_blocks(ana)[0]), true))
+    expect saved_blocks(ana)[0].block == Block { ..renamed, is_planted: true }
+  })
+}
+
+test "a variety can't be deleted while a block has it" with scenarios {
+  play(() => {
+    (variety_id, ana, planner) = (add_fortuna(), joined("ana"), signed_in("admin"))
+    north = add_block(ana, planned("North", variety_id, 10))
+    deleting = Server.varieties.delete(Seen.of(planner.send(Server.varieties.to_edit(variety_id))))
+    expect planner.send(deleting) fails e and e.message.contains("1 block has it")
+    ana.send(Server.blocks.delete(Seen.of(north)))
+    planner.send(deleting)
+  })
+}
+
+test "a block is added once, even if it's sent again after the server is killed" with scenarios {
+  play(() => {
+    (variety_id, ana) = (add_fortuna(), joined("ana"))
+    same_call = ana.with_header("idempotency-key", "k1")
+    north = add_block(same_call, planned("North", variety_id, 10))
+    kill()
+    start([])
+    expect add_block(same_call, north.block) == north
+    expect saved_blocks(ana) == [north]
+  })
+}
