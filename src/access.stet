@@ -4,6 +4,8 @@ import calls
 import server/backend { User }
 import server/private_rows { Private }
 import ../share/block { Block }
+import ../share/harvest { Harvest }
+import ../share/weeks { Week }
 import ./roles { Role }
 import ./state { State }
 
@@ -42,6 +44,18 @@ pub fn own_block(db: State, user: User, id: Str) -> Block {
   block = open(user, stored) else fail gone
   if stored.owner != user.id { fail calls.forbidden("Only its grower can change a block.") }
   block
+}
+
+// What everyone may know of a farm's blocks: their crates together, in each of the plan's weeks.
+pub fn weekly_crates(db: State, grower_id: Str, this_week: Week) -> List<Int> {
+  reader = private_rows.read_as(grower_id)
+  harvests = db.block_ids_of(grower_id).filter_map(id => {
+    stored = try db.blocks.get(id)
+    block = try stored.read(reader)
+    Harvest(db.variety_of(block), block.hectares, block.week)
+  })
+
+  harvest.weekly_totals(harvests, this_week)
 }
 
 pub fn may_add_blocks(user: User) -> Bool { not is_planner(user) }

@@ -16,6 +16,7 @@ test "each route keeps users apart" with scenarios {
     :shared("/_calls/account/join"),
     :shared("/_calls/reset/*"),
     :shared_reply("/_calls/capacity/schedule"),
+    :shared_reply("/_calls/plan/outlook"),
     :shared_reply("/_calls/varieties/list"),
     :shared_input("/_calls/blocks/*", "variety_id"),  // Every grower chooses from the same ones.
   ])

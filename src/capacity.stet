@@ -1,7 +1,7 @@
 // How many crates the fleet can pick in each week. Everyone sees it, and planners change it.
 import calls { Seen }
 import server/backend { Now, Staff, User }
-import ../share/limits { capacity_weeks_ahead }
+import ../share/limits { weeks_in_plan }
 import ../share/weeks { Week }
 import ./calendar
 import ./state { State }
@@ -52,7 +52,7 @@ export mutation set(
     fail calls.invalid("The last week can't come before the first.", field: "last")
   }
 
-  if last > this_week + capacity_weeks_ahead {
+  if last >= this_week + weeks_in_plan {
     fail calls.invalid("The plan only reaches three years ahead.", field: "last")
   }
 

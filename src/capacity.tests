@@ -54,7 +54,7 @@ test "weeks that have passed, run backward or are too far off are refused" with 
     (first, last, message) = each(
       (8, 12, "That week has already passed."),
       (12, 11, "The last week can't come before the first."),
-      (12, 166, "The plan only reaches three years ahead."),
+      (12, 165, "The plan only reaches three years ahead."),
     )
 
     expect set_capacity(signed_in("admin"), first, last, 100) fails e and e.message == message

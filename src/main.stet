@@ -20,6 +20,7 @@ import ./state { database }
 // Only these can look inside a saved block. This doesn't cover a copy of one.
 claim never uses private_rows.read_as except [
   access.open,
+  access.weekly_crates,
   state.State.rules,
   state.State.invariants,
 ]

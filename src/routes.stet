@@ -6,6 +6,7 @@ import ./account_mail
 import ./blocks
 import ./capacity
 import ./people
+import ./plan
 import ./reset
 import ./state { database }
 import ./varieties
@@ -22,6 +23,7 @@ pub fn add(edit router: backend.Router) {
   blocks.add_routes(edit router)
   capacity.add_routes(edit router)
   people.add_routes(edit router)
+  plan.add_routes(edit router)
   reset.add_routes(edit router)
   varieties.add_routes(edit router)
   backend.add_sign_out(edit router, database)

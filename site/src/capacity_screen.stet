@@ -2,7 +2,7 @@
 import calls
 import editing { Draft }
 import widgets/toasts
-import ../../share/limits { capacity_weeks_ahead }
+import ../../share/limits { weeks_in_plan }
 import ../../src/account
 import ../../src/capacity { Schedule, Stretch }
 import ./layout { Field, Shell }
@@ -64,7 +64,7 @@ view StretchRow(stretch: Stretch, may_change: Bool, on.change) {
 // `start` fills in the form, if the planner is changing a stretch that's already there.
 view CapacityForm(schedule: Schedule, start: Stretch?, on.saved) {
   live this_week = schedule.this_week
-  live last_week = @this_week + capacity_weeks_ahead
+  live last_week = @this_week + weeks_in_plan - 1
   live decision = calls.deciding_on(schedule.stretches)
   var draft = Draft<Stretch>.blank().preset((edit new) => {
     new.first.set(start?.first else schedule.this_week)

@@ -1,0 +1,46 @@
+// The crop against the capacity, week by week. The server and the page both count with these.
+import ./weeks { Week }
+
+// `by_farm` is in the order of `Outlook.farms`. `capacity` is none if the planner hasn't entered
+// it.
+pub data WeekLoad { key week: Week, by_farm: List<Int>, capacity: Int? }
+
+pub data Farm { name: Text, is_own: Bool }
+
+// `weeks` has this week, and each one after it that any harvest can reach.
+pub data Outlook { this_week: Week, farms: List<Farm>, weeks: List<WeekLoad> }
+
+// All that's left of a crop once the fleet has picked as much as it can.
+pub fn excess(crop: Int, capacity: Int?) -> Int {
+  claim result >= 0 and crop - result <= (capacity else 0)
+  claim result == 0 or crop - result == (capacity else 0)
+
+  max(0, crop - (capacity else 0))
+}
+
+pub fn WeekLoad.crop(self) -> Int { @by_farm.sum() }
+pub fn WeekLoad.unpicked(self) -> Int { excess(@crop(), @capacity) }
+pub fn WeekLoad.spare(self) -> Int { max(0, (@capacity else 0) - @crop()) }
+
+pub fn Outlook.crop(self) -> Int { @weeks.sum(load => load.crop()) }
+
+pub fn Outlook.unpicked(self) -> Int {
+  claim result == @weeks.sum(load => max(0, load.by_farm.sum() - (load.capacity else 0)))
+
+  // However idle the fleet is at other times, it never makes up for a week that's over.
+  claim every load in @weeks { result >= load.by_farm.sum() - (load.capacity else 0) }
+
+  @weeks.sum(load => load.unpicked())
+}
+
+// The earliest of the weeks that lose the most, or none if every crate is picked.
+pub fn Outlook.worst_week(self) -> WeekLoad? {
+  @weeks.filter(load => load.unpicked() > 0).min_by(load => (-load.unpicked(), load.week))
+}
+
+// The weeks from the first that has any crop through the last.
+pub fn Outlook.harvest_weeks(self) -> List<WeekLoad> {
+  first = @weeks.find_where(load => load.crop() > 0) else return []
+  last = @weeks.find_last_where(load => load.crop() > 0) else return []
+  @weeks[first..=last]
+}
