@@ -1,7 +1,9 @@
+import test_tabs { BrowserTab, css }
 import server/scenarios { TestClient, anonymous, kill, start, wait }
 import ./account { joined, signed_in }
 import ./calendar { w }
 import ./main { play }
+import ./plan { crowded_season }
 import ./varieties { fortuna }
 
 // A hectare that's to be planted in this week of 2027, and in no other.
@@ -130,5 +132,60 @@ test "a block is added once, even if it's sent again after the server is killed"
     start([])
     expect add_block(same_call, north.block) == north
     expect saved_blocks(ana) == [north]
+  })
+}
+
+// ## Through the page
+
+// A tab that's showing keeps a line open to the server, which each jump of the clock would break.
+pub fn come_back_next_week(tab: BrowserTab) {
+  tab.hide()
+  wait(7 * 24h, jumps: 10)
+  tab.show()
+}
+
+test "a grower's list has their own blocks, in order of planting" with scenarios, test_tabs {
+  play(() => {
+    expect joined("new").open_tab("/blocks").is_visible("No blocks yet")
+    tab = crowded_season().ana.open_tab("/blocks")
+    expect tab.texts(css("tbody tr")) == [
+      "Old Fortuna 0.50 300 W6 · Feb 8, 2027 Planted",
+      "North Fortuna 1.00 600 W10 · Mar 8, 2027 W10–W13 allowed Planned",
+    ]
+  })
+}
+
+test "a planner's list has every farm's blocks, and no way to change them"
+    with scenarios, test_tabs {
+  play(() => {
+    tab = crowded_season().planner.open_tab("/blocks")
+    expect tab.texts(css("tbody td:nth-child(2)")) == ["ana", "ana", "bea"]
+    expect tab.count(css("tbody button, tbody a")) == 0 and not tab.is_visible("Add a block")
+  })
+}
+
+test "as the weeks pass, a grower is asked to mark a block as planted" with scenarios, test_tabs {
+  play(() => {
+    tab = crowded_season().ana.open_tab("/blocks")
+    expect not tab.is_visible("Mark planted: North")
+    come_back_next_week(tab)
+    expect tab.texts(css("td .badge")) == ["Planted", "Plant this week"]
+    come_back_next_week(tab)
+    expect tab.texts(css("td .badge")) == ["Harvested", "Was it planted?"]
+    tab.click("Mark planted: North")
+    expect tab.texts(css("td .badge")) == ["Harvested", "Planted"]
+  })
+}
+
+test "a grower reopens one block, and deletes another" with scenarios, test_tabs {
+  play(() => {
+    tab = crowded_season().ana.open_tab("/blocks")
+    tab.click("More for Old")
+    tab.click("Reopen…")
+    tab.click("Reopen")
+    tab.click("More for North")
+    tab.click("Delete…")
+    tab.click("Delete")
+    expect tab.texts(css("td .badge")) == ["Was it planted?"]
   })
 }

@@ -3,6 +3,7 @@ import calls { CallError }
 import site
 import ./layout { Layout }
 import ./account_screen
+import ./blocks_screen
 import ./capacity_screen
 import ./people_screen
 import ./plan_screen

@@ -40,6 +40,10 @@ pub view Shell(children: view()) in Layout {
         <a href="/" aria-current={current_if("")}>
           <Icon name={icons.chart_column_stacked}/>"Plan"
         </a>
+        <a href="/blocks" aria-current={current_if("blocks")}>
+          <Icon name={icons.sprout}/>
+          "Blocks"
+        </a>
         <a href="/capacity" aria-current={current_if("capacity")}>
           <Icon name={icons.tractor}/>
           "Capacity"

@@ -1,0 +1,1 @@
+.actions { display: flex; gap: .25rem; align-items: center; justify-content: end }

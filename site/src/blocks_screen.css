@@ -1,0 +1,1 @@
+.planting small { display: block }
