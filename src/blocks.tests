@@ -1,7 +1,7 @@
-import test_tabs { BrowserTab, css }
+import test_tabs { css }
 import server/scenarios { TestClient, anonymous, kill, start, wait }
 import ./account { joined, signed_in }
-import ./calendar { w }
+import ./calendar { until_sunday_night, w }
 import ./main { play }
 import ./plan { crowded_season }
 import ./varieties { fortuna }
@@ -137,20 +137,13 @@ test "a block is added once, even if it's sent again after the server is killed"
 
 // ## Through the page
 
-// A tab that's showing keeps a line open to the server, which each jump of the clock would break.
-pub fn come_back_next_week(tab: BrowserTab) {
-  tab.hide()
-  wait(7 * 24h, jumps: 10)
-  tab.show()
-}
-
 test "a grower's list has their own blocks, in order of planting" with scenarios, test_tabs {
   play(() => {
     expect joined("new").open_tab("/blocks").is_visible("No blocks yet")
     tab = crowded_season().ana.open_tab("/blocks")
     expect tab.texts(css("tbody tr")) == [
-      "Old Fortuna 0.50 300 W6 · Feb 8, 2027 Planted",
-      "North Fortuna 1.00 600 W10 · Mar 8, 2027 W10–W13 allowed Planned",
+      "Old Fortuna 0.50 300 W6 · Feb 8, 2027 Planted Edit",
+      "North Fortuna 1.00 600 W10 · Mar 8, 2027 W10–W13 allowed Planned Edit",
     ]
   })
 }
@@ -166,11 +159,11 @@ test "a planner's list has every farm's blocks, and no way to change them"
 
 test "as the weeks pass, a grower is asked to mark a block as planted" with scenarios, test_tabs {
   play(() => {
-    tab = crowded_season().ana.open_tab("/blocks")
-    expect not tab.is_visible("Mark planted: North")
-    come_back_next_week(tab)
+    ana = crowded_season().ana
+    wait(until_sunday_night + 7 * 24h)
+    tab = ana.open_tab("/blocks")
     expect tab.texts(css("td .badge")) == ["Planted", "Plant this week"]
-    come_back_next_week(tab)
+    wait(5m)
     expect tab.texts(css("td .badge")) == ["Harvested", "Was it planted?"]
     tab.click("Mark planted: North")
     expect tab.texts(css("td .badge")) == ["Harvested", "Planted"]
@@ -187,5 +180,80 @@ test "a grower reopens one block, and deletes another" with scenarios, test_tabs
     tab.click("Delete…")
     tab.click("Delete")
     expect tab.texts(css("td .badge")) == ["Was it planted?"]
+  })
+}
+
+test "a grower adds a block once, whatever the network does" with scenarios, test_tabs {
+  play(() => {
+    (variety_id, ana) = (add_fortuna(), joined("ana"))
+    tab = ana.open_tab("/blocks")
+    tab.click("Add a block")
+    tab.type("Name", "North")
+    tab.type("Hectares", "0")
+    tab.type("Planting week", "{w(14)}")
+    expect tab.value("Earliest") == "{w(14)}" and tab.value("Latest") == "{w(14)}"
+    tab.type("Earliest", "{w(12)}")
+    tab.type("Latest", "{w(17)}")
+    tab.click("Add block")
+    expect tab.is_visible("Enter an area from 0.01 to 1,000.")
+
+    tab.type("Hectares", "1.25")
+    tab.set_network(each(:ok, :lost_request(1), :lost_reply(1)))
+    tab.click("Add block")
+    wait(45s)
+    expect tab.address() == "/blocks"
+    expect saved_blocks(ana).map(it => it.block) == [
+      Block { ..planned("North", variety_id, 14), hectares: 1.25, earliest: w(12), latest: w(17) },
+    ]
+  })
+}
+
+test "a block that's already planted is added, and can then only be renamed or resized"
+    with scenarios, test_tabs {
+  play(() => {
+    (_, tab) = (add_fortuna(), joined("ana").open_tab("/blocks/new"))
+    tab.type("Name", "Old")
+    tab.type("Hectares", "1")
+    tab.click("It's already planted")
+    tab.type("Planting week", "{w(7)}")
+    tab.click("Add block")
+    tab.click("Edit Old")
+    expect tab.is_disabled("Planting week") and tab.is_disabled("Variety")
+    tab.type("Hectares", "3")
+    tab.click("Save")
+    expect tab.texts(css("tbody tr")) == ["Old Fortuna 3.00 1,800 W7 · Feb 15, 2027 Planted Edit"]
+  })
+}
+
+test "a form that was left open until its week had passed says so" with scenarios, test_tabs {
+  play(() => {
+    (_, ana) = (add_fortuna(), joined("ana"))
+    wait(until_sunday_night)
+    tab = ana.open_tab("/blocks/new")
+    tab.type("Name", "North")
+    tab.type("Hectares", "1")
+    wait(5m)
+    tab.click("Add block")
+    expect tab.is_visible("That week has passed. Choose another, or say that it's planted.")
+  })
+}
+
+test "a form doesn't move a block that was marked as planted meanwhile" with scenarios, test_tabs {
+  play(() => {
+    (variety_id, ana) = (add_fortuna(), joined("ana"))
+    north = add_block(ana, planned("North", variety_id, 9))
+    tab = ana.open_tab("/blocks/{north.id}")
+    tab.type("Planting week", "{w(14)}")
+    ana.send(Server.blocks.set_planted(Seen.of(north), true))
+    wait(5s)
+    expect tab.is_disabled("Planting week") and tab.value("Planting week") == "{w(9)}"
+  })
+}
+
+test "a grower is told if there's no variety to choose yet" with scenarios, test_tabs {
+  play(() => {
+    expect joined("ana")
+      .open_tab("/blocks/new")
+      .has_text(css("main"), "hasn't entered any varieties")
   })
 }

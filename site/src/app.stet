@@ -3,6 +3,7 @@ import calls { CallError }
 import site
 import ./layout { Layout }
 import ./account_screen
+import ./block_editor
 import ./blocks_screen
 import ./capacity_screen
 import ./people_screen

@@ -37,6 +37,7 @@ pub view BlockActions(saved: SavedBlock, this_week: Int) {
         "Mark planted"
       </button>
     }
+    <a class="button small" href="/blocks/{saved.id}" aria-label="Edit {@block.name}">"Edit"</a>
     <menus.Menu class="ghost icon small" aria-label="More for {@block.name}">
       view label() { <Icon name={icons.ellipsis}/> }
       if @block.is_planted {

@@ -106,7 +106,7 @@ fn columns_for(list: BlockList) -> List<data_table.Column> {
   }
 
   if list.blocks.any(it => it.may_change) {
-    columns.push(data_table.actions_column("Actions", width: 180))
+    columns.push(data_table.actions_column("Actions", width: 220))
   }
 
   columns

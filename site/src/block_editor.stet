@@ -1,0 +1,89 @@
+// Where a grower adds a block, or changes one.
+import editing { Draft }
+import router
+import ../../share/block { Block }
+import ../../src/blocks
+import ../../src/plan
+import ../../src/varieties
+import ./block_fields { BlockFields }
+import ./layout { Shell }
+
+view NewBlock() at "/blocks/new" in Shell {
+  live offered = await Server.varieties.list()
+  live outlook = await Server.plan.outlook()
+  var draft = Draft<Block>.blank().preset((edit new) => {
+    if @offered.first() is some(first) { new.variety_id.set(first.id) }
+    new.week.set(@outlook.this_week)
+    new.earliest.set(@outlook.this_week)
+    new.latest.set(@outlook.this_week)
+  })
+
+  <title>"Add a block"</title>
+  <h1>"Add a block"</h1>
+  if @offered.is_empty() {
+    <p class="empty">
+      "The planner hasn't entered any varieties yet, so there's nothing to plant."
+    </p>
+  } else {
+    <div class="editor">
+      <form
+        edits={edit @draft}
+        key={1}
+        on.submit={
+          _ = await Server.blocks.add(form)
+          router.push("/blocks")
+        }
+      >
+        <BlockFields draft={edit @draft} offered={@offered} this_week={@outlook.this_week}/>
+        <FormButtons label="Add block"/>
+      </form>
+    </div>
+  }
+}
+
+view EditBlock(id: Text) at "/blocks/{id}" in Shell {
+  live saved = await Server.blocks.to_edit(id)
+  live offered = await Server.varieties.list()
+  live outlook = await Server.plan.outlook()
+  var draft = Draft.of(@saved)
+
+  // A planted block's week and variety are locked, so whatever was chosen before then is dropped.
+  task keep_planting {
+    restart on @saved
+
+    if @saved.is_planted {
+      @draft.week.set(@saved.week)
+      @draft.earliest.set(@saved.earliest)
+      @draft.latest.set(@saved.latest)
+      @draft.variety_id.set(@saved.variety_id)
+    }
+  }
+
+  <title>{@saved.name}</title>
+  <h1>{@saved.name}</h1>
+  <div class="editor">
+    <form
+      edits={edit @draft}
+      key={id}
+      on.submit={
+        await Server.blocks.update(id, form)
+        router.push("/blocks")
+      }
+    >
+      <BlockFields
+        draft={edit @draft}
+        offered={@offered}
+        this_week={@outlook.this_week}
+        is_locked={@saved.is_planted}
+      />
+      <FormButtons label="Save"/>
+    </form>
+  </div>
+}
+
+view FormButtons(label: Str) {
+  <footer>
+    <button type="button" on.click={router.push("/blocks")}>"Cancel"</button>
+    <button class="primary">{label}</button>
+  </footer>
+}
