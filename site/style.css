@@ -9,6 +9,8 @@
   --berry: light-dark(#d22740, #ff6b7d);
 }
 
+.lost { color: var(--berry) }
+
 /* A few labeled figures in a row. */
 .facts { display: flex; flex-wrap: wrap; gap: .5rem 1.75rem; margin: 0 }
 .facts dt { font-size: .8rem; color: var(--muted-foreground) }

@@ -1,3 +1,4 @@
+import test_tabs { BrowserTab, becomes_true, css }
 import server/scenarios { TestClient, anonymous, wait }
 import ../share/block { Block }
 import ../share/variety { Variety }
@@ -55,5 +56,74 @@ test "the outlook reaches the last crates of the latest and longest harvest" wit
     (variety_id, ana) = (signed_in("admin").send(Server.varieties.add(slowest)), joined("ana"))
     _ = add_block(ana, planned("North", variety_id, 61))
     expect ana.send(Server.plan.outlook()).unpicked() == 520
+  })
+}
+
+// ## Through the page
+
+pub fn totals(tab: BrowserTab) -> List<Text> { tab.texts(css(".stats > div")) }
+
+// The style of one part of a week's bar.
+pub fn bar(tab: BrowserTab, week: Str, part: Str) -> Text {
+  tab.attribute(css("[data-week={week}] {part}"), "style") else ""
+}
+
+test "the plan's totals count each week by itself" with scenarios, test_tabs {
+  play(() => {
+    season = crowded_season()
+    set_capacity(season.planner, 9, 9, 100)
+    expect totals(season.ana.open_tab("/")) == [
+      "Crates expected 2,050 850 are yours",
+      "Crates unpicked 350 17.1% of the crop",
+      "Weeks over capacity 2 Out of 5 with a crop",
+      "Worst week W13 300 crates unpicked",
+    ]
+
+    expect totals(season.planner.open_tab("/"))[0] == "Crates expected 2,050 From 2 farms"
+  })
+}
+
+test "the chart stacks the farms, and marks what's above the capacity" with scenarios, test_tabs {
+  play(() => {
+    tab = crowded_season().bea.open_tab("/")
+    expect tab.texts(css(".axis span")) == ["0", "200", "400", "600", "800", "1,000"]
+    expect tab.texts(css(".when > span")) == ["9", "10", "11", "12", "13", "14"]
+    expect tab.texts(css(".legend li")) == ["bea (you)", "ana", "Unpicked", "Capacity"]
+    expect bar(tab, "W13", ".farm-0") == "height: 60%;"
+      and bar(tab, "W13", ".farm-1") == "height: 30%;"
+    expect bar(tab, "W13", ".capacity") == "height: 60%;"
+    expect bar(tab, "W13", ".over") == "bottom: 60%; height: 30%;"
+    expect tab.count(css(".over")) == 1
+  })
+}
+
+test "the worst week's figures show until another week is chosen" with scenarios, test_tabs {
+  play(() => {
+    tab = crowded_season().ana.open_tab("/")
+    expect tab.texts(css(".week-detail"))
+      == ["W13 Mar 29, 2027 – Apr 4, 2027 Crop 900 Capacity 600 Unpicked 300 ana (you) 300 bea 600"]
+    tab.click("W9: 150 crates, all picked")
+    expect tab.texts(css(".week-detail"))
+      == ["W9 Mar 1, 2027 – Mar 7, 2027 Crop 150 Capacity 600 Spare 450 ana (you) 150"]
+  })
+}
+
+test "an open plan follows other people's changes, and explains a missing capacity"
+    with scenarios, test_tabs {
+  play(() => {
+    season = crowded_season()
+    tab = season.ana.open_tab("/")
+    set_capacity(season.planner, 13, 13, 900)
+    expect becomes_true(5s, () => totals(tab)[3] == "Worst week None The fleet keeps up")
+    _ = add_block(season.bea, planned("Late", season.north.block.variety_id, 18))
+    expect becomes_true(5s, () => totals(tab)[1] == "Crates unpicked 500 18.9% of the crop")
+    expect tab.has_text(css(".alert"), "for 2 weeks with a crop, starting with W21 · May 24, 2027")
+  })
+}
+
+test "an empty plan tells each person what to do first" with scenarios, test_tabs {
+  play(() => {
+    expect joined("ana").open_tab("/").is_visible("Add a block")
+    expect signed_in("admin").open_tab("/").is_visible("Invite the growers")
   })
 }

@@ -1,7 +1,144 @@
-// The first screen.
+// The first screen, with everyone's harvests against the fleet's capacity.
+import icons { Icon }
+import locale
+import ../../share/outlook { Farm, Outlook, WeekLoad }
+import ../../src/account
+import ../../src/plan
+import ./chart { Chart, FarmName }
 import ./layout { Shell }
+import ./words
 
 view PlanScreen() at "/" in Shell {
+  live outlook = await Server.plan.outlook()
+  live is_planner = await Server.account.is_planner()
+  live loads = @outlook.harvest_weeks()
+
   <title>"Harvest plan"</title>
-  <h1>"Harvest plan"</h1>
+  <header>
+    <hgroup>
+      <h1>"Harvest plan"</h1>
+      <p>"Every farm's crop from this week on. It's now {words.dated_week(@outlook.this_week)}."</p>
+    </hgroup>
+  </header>
+  if @loads.is_empty() {
+    <NoCrop is_planner={@is_planner}/>
+  } else {
+    <Totals outlook={@outlook}/>
+    <MissingCapacity loads={@loads} is_planner={@is_planner}/>
+    <div class="plan"><Weeks outlook={@outlook}/></div>
+  }
+}
+
+view NoCrop(is_planner: Bool) {
+  <div class="empty">
+    <Icon name={icons.sprout}/>
+    <h2>"No harvests are on the way yet"</h2>
+    if is_planner {
+      <ol class="steps">
+        <li><a href="/varieties">"Enter the varieties"</a> " and the crates that each gives."</li>
+        <li><a href="/capacity">"Enter the fleet's capacity"</a> " for the season."</li>
+        <li><a href="/people">"Invite the growers"</a> ", who add their own blocks."</li>
+      </ol>
+    } else {
+      <p>"Add your blocks, and their crates will appear here beside your neighbors'."</p>
+      <a class="button primary" href="/blocks/new">"Add a block"</a>
+    }
+  </div>
+}
+
+view Totals(outlook: Outlook) {
+  live crop = outlook.crop()
+  live unpicked = outlook.unpicked()
+  live weeks_over = outlook.weeks.count(load => load.unpicked() > 0)
+
+  <dl class="stats">
+    <div>
+      <dt>"Crates expected"</dt>
+      <dd>{locale.number(@crop)}</dd>
+      if outlook.farms.find_where(farm => farm.is_own) is some(own) {
+        <dd>"{locale.number(outlook.weeks.sum(load => load.by_farm[own]))} are yours"</dd>
+      } else {
+        <dd>"From {outlook.farms.size.with_noun("farm", "farms")}"</dd>
+      }
+    </div>
+    <div>
+      <dt>"Crates unpicked"</dt>
+      <dd class.lost={@unpicked > 0}>{locale.number(@unpicked)}</dd>
+      <dd>"{words.share_of(@unpicked, @crop)} of the crop"</dd>
+    </div>
+    <div>
+      <dt>"Weeks over capacity"</dt>
+      <dd>{@weeks_over}</dd>
+      <dd>"Out of {outlook.weeks.count(load => load.crop() > 0)} with a crop"</dd>
+    </div>
+    <div>
+      <dt>"Worst week"</dt>
+      if outlook.worst_week() is some(worst) {
+        <dd>{words.week(worst.week)}</dd>
+        <dd>"{words.crates(worst.unpicked())} unpicked"</dd>
+      } else {
+        <dd>"None"</dd>
+        <dd>"The fleet keeps up"</dd>
+      }
+    </div>
+  </dl>
+}
+
+view MissingCapacity(loads: List<WeekLoad>, is_planner: Bool) {
+  live missing = loads.filter(load => load.crop() > 0 and load.capacity is none)
+
+  if @missing.first() is some(first) {
+    <div class="alert warning">
+      <p>
+        "No capacity has been entered for {@missing.size.with_noun("week", "weeks")} with a crop, starting with {words.dated_week(first.week)}. Those crates count as unpicked. "
+        if is_planner { <a href="/capacity">"Enter the capacity"</a> }
+      </p>
+    </div>
+  }
+}
+
+// The chart, and the figures for one of its weeks. That's the worst one until another is chosen.
+view Weeks(outlook: Outlook) {
+  var chosen: Int? = none
+  live loads = outlook.harvest_weeks()
+  live shown = @loads.first_where(load => @chosen == Int(load.week))
+    else outlook.worst_week()
+    else @loads.first()
+
+  <div class="card stack">
+    <h2>"Crates in each week"</h2>
+    <Chart
+      farms={outlook.farms}
+      loads={@loads}
+      selected={@shown.map(load => Int(load.week))}
+      on.select={@chosen = value}
+    />
+    if @shown is some(load) { <WeekDetail load={load} farms={outlook.farms}/> }
+  </div>
+}
+
+view WeekDetail(load: WeekLoad, farms: List<Farm>) {
+  <div class="week-detail">
+    <div class="stack">
+      <h3>
+        "{words.week(load.week)} " <small class="muted">{words.dates(load.week, load.week)}</small>
+      </h3>
+      <dl class="facts">
+        <div><dt>"Crop"</dt><dd>{locale.number(load.crop())}</dd></div>
+        <div><dt>"Capacity"</dt><dd>{words.capacity(load.capacity)}</dd></div>
+        if load.unpicked() > 0 {
+          <div><dt>"Unpicked"</dt><dd class="lost">{locale.number(load.unpicked())}</dd></div>
+        } else {
+          <div><dt>"Spare"</dt><dd>{locale.number(load.spare())}</dd></div>
+        }
+      </dl>
+    </div>
+    <ul>
+      for i, crates in load.by_farm key i {
+        if crates > 0 {
+          <li><span><FarmName farm={farms[i]} index={i}/></span> <b>{locale.number(crates)}</b></li>
+        }
+      }
+    </ul>
+  </div>
 }

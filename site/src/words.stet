@@ -21,3 +21,13 @@ pub fn dated_week(number: Int) -> Text { "{week(number)} · {locale.date(weeks.m
 pub fn dates(first: Int, last: Int) -> Text {
   "{locale.date(weeks.monday(first))} – {locale.date(weeks.sunday(last))}"
 }
+
+pub fn capacity(crates_a_week: Int?) -> Text {
+  crates_a_week.map(it => locale.number(it)) else "Not entered"
+}
+
+// Such as "12.5%". A few crates aren't rounded down to nothing.
+pub fn share_of(part: Int, whole: Int) -> Text {
+  if part > 0 and 1_000 * part < whole { return "Under {locale.percent(0.001, max_decimals: 1)}" }
+  locale.percent(F64(part) / F64(max(1, whole)), max_decimals: 1)
+}

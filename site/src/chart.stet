@@ -1,0 +1,115 @@
+// Every farm's crates stacked week by week, against the fleet's capacity.
+import locale
+import ../../share/outlook { Farm, WeekLoad }
+import ../../share/weeks
+import ./words
+
+// The weeks are radio buttons, so that the arrow keys move among them.
+pub view Chart(farms: List<Farm>, loads: List<WeekLoad>, selected: Int?, on.select: Int) {
+  live ticks = ticks_up_to(loads.map(load => max(load.crop(), load.capacity else 0)).max() else 0)
+  live top = @ticks.last() else 1
+
+  <div class="chart">
+    <div class="axis" aria-hidden="true">
+      for tick in @ticks key tick {
+        <span style.bottom="{percent(tick, @top)}%">{locale.number(tick)}</span>
+      }
+    </div>
+    <div class="scroller">
+      <div class="plot" role="radiogroup" aria-label="Crates in each week">
+        for tick in @ticks key tick { <hr style.bottom="{percent(tick, @top)}%"/> }
+        for i, load in loads key load.week {
+          <label class="week" data-week={words.week(load.week)} data-tip={describe(load)}>
+            <input
+              type="radio"
+              name="week"
+              aria-label={describe(load)}
+              checked={selected == Int(load.week)}
+              on.change={on.select(load.week)}
+            />
+            <Bar load={load} top={@top}/>
+            <WeekLabel week={load.week} is_first={i == 0}/>
+          </label>
+        }
+      </div>
+    </div>
+  </div>
+  <Legend farms={farms}/>
+}
+
+view Bar(load: WeekLoad, top: Int) {
+  live capacity = percent(load.capacity else 0, top)
+
+  <span class="crop">
+    for i, crates in load.by_farm key i {
+      if crates > 0 {
+        <span class="farm-{color_of(i)}" style.height="{percent(crates, top)}%"></span>
+      }
+    }
+  </span>
+  if load.unpicked() > 0 {
+    <span
+      class="over unpicked"
+      style.bottom="{@capacity}%"
+      style.height="{percent(load.unpicked(), top)}%"
+    ></span>
+  }
+  if load.capacity is not none { <span class="capacity" style.height="{@capacity}%"></span> }
+}
+
+view WeekLabel(week: Int, is_first: Bool) {
+  live monday = weeks.monday(week)
+
+  <span class="when" aria-hidden="true">
+    <span>{weeks.iso_number(week)}</span>
+
+    // The first week is only named if that leaves room for the next month's name.
+    if @monday.day <= 7 or (is_first and @monday.day <= 14) {
+      <b>{locale.month_name(@monday.month, short: true)}</b>
+    }
+  </span>
+}
+
+view Legend(farms: List<Farm>) {
+  <ul class="legend">
+    for i, farm in farms key i { <li><FarmName farm={farm} index={i}/></li> }
+    <li><span class="swatch unpicked"></span>"Unpicked"</li>
+    <li><span class="line"></span>"Capacity"</li>
+  </ul>
+}
+
+// `index` is the farm's place in the outlook, which decides its color.
+pub view FarmName(farm: Farm, index: Int) {
+  <span class="swatch farm-{color_of(index)}"></span>
+  if farm.is_own { "{farm.name} (you)" } else { "{farm.name}" }
+}
+
+// The style sheet has ten colors.
+fn color_of(farm_index: Int) -> Int { farm_index % 10 }
+
+fn describe(load: WeekLoad) -> Text {
+  outcome = if load.unpicked() > 0 {
+    "{locale.number(load.unpicked())} unpicked"
+  } else {
+    "all picked"
+  }
+
+  "{words.week(load.week)}: {words.crates(load.crop())}, {outcome}"
+}
+
+fn percent(crates: Int, top: Int) -> F64 { (10_000.0 * F64(crates) / F64(top)).round() / 100.0 }
+
+// Round numbers for the axis, from 0 to the first that's at least `most`.
+fn ticks_up_to(most: Int) -> List<Int> {
+  var power = 1
+  while 5 * power * max_steps < most { power *= 10 }
+  step = power * ([1, 2].first_where(factor => factor * power * max_steps >= most) else 5)
+  List.filled_by(max(1, most.ceil_div(step)) + 1, i => i * step)
+}
+
+const max_steps = 7
+
+expect ticks_up_to(0) == [0, 1]
+expect ticks_up_to(700) == [0, 100, 200, 300, 400, 500, 600, 700]
+expect ticks_up_to(701) == [0, 200, 400, 600, 800]
+expect ticks_up_to(14_001) == [0, 5_000, 10_000, 15_000]
