@@ -3,6 +3,7 @@ import server/scenarios { TestClient, anonymous, wait }
 import ../share/block { Block }
 import ../share/variety { Variety }
 import ./account { joined, signed_in }
+import ./big_season { big_season }
 import ./blocks { SavedBlock, add_block, add_fortuna, planned }
 import ./calendar { w }
 import ./capacity { set_capacity }
@@ -118,6 +119,27 @@ test "an open plan follows other people's changes, and explains a missing capaci
     _ = add_block(season.bea, planned("Late", season.north.block.variety_id, 18))
     expect becomes_true(5s, () => totals(tab)[1] == "Crates unpicked 500 18.9% of the crop")
     expect tab.has_text(css(".alert"), "for 2 weeks with a crop, starting with W21 · May 24, 2027")
+  })
+}
+
+test "a grower's new name shows on everyone's chart" with scenarios, test_tabs {
+  play(() => {
+    season = crowded_season()
+    tab = season.ana.open_tab("/account")
+    tab.type("Your name, or your farm's", "Finca Ana")
+    tab.click("Change name")
+    expect season.bea.open_tab("/").texts(css(".legend li"))[1] == "Finca Ana"
+  })
+}
+
+test "a realistic season adds up" with scenarios, test_tabs {
+  play(() => {
+    expect totals(big_season()[0].open_tab("/")) == [
+      "Crates expected 80,978 25,278 are yours",
+      "Crates unpicked 9,219 11.4% of the crop",
+      "Weeks over capacity 4 Out of 26 with a crop",
+      "Worst week W23 3,353 crates unpicked",
+    ]
   })
 }
 
