@@ -1,9 +1,10 @@
 // The crop against the capacity, week by week. The server and the page both count with these.
+import ./harvest { Harvest }
 import ./weeks { Week }
 
 // `by_farm` is in the order of `Outlook.farms`. `capacity` is none if the planner hasn't entered
 // it.
-pub data WeekLoad { key week: Week, by_farm: List<Int>, capacity: Int? }
+pub data WeekLoad { key week: Week, by_farm: List<Int>, capacity: Size? }
 
 pub data Farm { name: Text, is_own: Bool }
 
@@ -11,7 +12,7 @@ pub data Farm { name: Text, is_own: Bool }
 pub data Outlook { this_week: Week, farms: List<Farm>, weeks: List<WeekLoad> }
 
 // All that's left of a crop once the fleet has picked as much as it can.
-pub fn excess(crop: Int, capacity: Int?) -> Int {
+pub fn excess(crop: Int, capacity: Size?) -> Int {
   claim result >= 0 and crop - result <= (capacity else 0)
   claim result == 0 or crop - result == (capacity else 0)
 
@@ -31,6 +32,28 @@ pub fn Outlook.unpicked(self) -> Int {
   claim every load in @weeks { result >= load.by_farm.sum() - (load.capacity else 0) }
 
   @weeks.sum(load => load.unpicked())
+}
+
+// How many fewer crates would be unpicked if this harvest, which is in the outlook, were planted in
+// the week `to`. It's negative if more would be.
+pub fn Outlook.saving(self, harvest: Harvest, to: Week) -> Int {
+  claim result
+    == @unpicked() - @weeks.sum(load => {
+      gone = harvest.crates_in(load.week)
+      come = harvest.crates_in(load.week - (to - harvest.planted))
+      max(0, load.by_farm.sum() - gone + come - (load.capacity else 0))
+    })
+
+  // It never promises more crates than are being lost.
+  claim result <= @unpicked()
+
+  moved = harvest.moved_to(to)
+  @weeks.sum(load => load.saving(harvest.crates_in(load.week), moved.crates_in(load.week)))
+}
+
+// Most weeks don't change, and adding up their farms would be most of a search's work.
+fn WeekLoad.saving(self, gone: Int, come: Int) -> Int {
+  if gone == come { 0 } else { @unpicked() - excess(@crop() - gone + come, @capacity) }
 }
 
 // The earliest of the weeks that lose the most, or none if every crate is picked.

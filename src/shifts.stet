@@ -1,0 +1,92 @@
+// Finds the change of planting week that leaves the fewest crates unpicked, on all farms together.
+import ../share/block { Block }
+import ../share/harvest { Harvest }
+import ../share/limits { planting_weeks_ahead, weeks_in_plan }
+import ../share/outlook { Outlook }
+import ../share/variety { Variety }
+import ../share/weeks { Week }
+
+pub data Planting { id: Text, block: Block, variety: Variety }
+
+// Planting the block in the week `to` would save this many crates.
+pub data Shift { planting: Planting, to: Week, saving: Int }
+
+pub fn Planting.harvest(self) -> Harvest { Harvest(@variety, @block.hectares, @block.week) }
+
+// A block whose week has passed may be in the ground, even if its grower hasn't said so yet.
+pub fn may_move(block: Block, this_week: Week) -> Bool {
+  not block.is_planted and block.week >= this_week
+}
+
+// ## The rules, as the claims below use them
+
+spec fn is_allowed(block: Block, this_week: Week, to: Int) -> Bool {
+  not block.is_planted
+    and block.week >= this_week
+    and block.earliest <= to <= block.latest
+    and this_week <= to <= this_week + planting_weeks_ahead
+}
+
+spec fn is_sound(outlook: Outlook, shift: Shift) -> Bool {
+  is_allowed(shift.planting.block, outlook.this_week, shift.to)
+    and shift.saving > 0
+    and shift.saving == outlook.saving(shift.planting.harvest(), shift.to)
+}
+
+spec fn saves_at_most(outlook: Outlook, planting: Planting, most: Int) -> Bool {
+  every to: Week {
+    if is_allowed(planting.block, outlook.this_week, to) {
+      outlook.saving(planting.harvest(), to) <= most
+    }
+  }
+}
+
+// ## The search
+
+// Returns none if no allowed week saves anything. Of weeks that save as much, it takes the nearest
+// to the planned one, and then the earlier.
+pub fn best_shift(outlook: Outlook, planting: Planting) -> Shift? {
+  claim if result is some(shift) { shift.planting == planting and is_sound(outlook, shift) }
+  claim saves_at_most(outlook, planting, result?.saving else 0)
+
+  (block, this_week, harvest) = (planting.block, outlook.this_week, planting.harvest())
+  if not may_move(block, this_week) { return none }
+
+  var best_week = block.week, most = 0
+  for to in max(block.earliest, this_week)..=min(block.latest, this_week + planting_weeks_ahead) {
+    saving = outlook.saving(harvest, to)
+    is_nearer = (to - block.week).abs() < (best_week - block.week).abs()
+    if saving > most or (saving == most and is_nearer) { (best_week, most) = (to, saving) }
+  }
+
+  if most > 0 { Shift { planting, to: best_week, saving: most } } else { none }
+}
+
+// The best shift of each block that has one, with the largest saving first. Each saving supposes
+// that nothing else moves.
+pub fn ranked(outlook: Outlook, plantings: [Planting]) -> List<Shift> {
+  claim every shift in result { plantings.has(shift.planting) and is_sound(outlook, shift) }
+  claim every planting in plantings {
+    saves_at_most(outlook, planting, result.first()?.saving else 0)
+  }
+
+  var shifts = List<Shift>()
+  for done, planting in plantings {
+    invariant every earlier in plantings[..done] {
+      saves_at_most(outlook, earlier, 0)
+        or any shift in shifts { saves_at_most(outlook, earlier, shift.saving) }
+    }
+
+    if best_shift(outlook, planting) is some(shift) { shifts.push(shift) }
+  }
+
+  shifts.sort_by(shift => -shift.saving)
+  shifts
+}
+
+// A shift can't seem to save crates by pushing them into the past, or off the end of the plan.
+pub proof fn no_crate_drops_out_of_sight(outlook: Outlook, shift: Shift, week: Int) {
+  require is_sound(outlook, shift)
+  require shift.planting.harvest().moved_to(shift.to).crates_in(week) > 0
+  claim outlook.this_week <= week < outlook.this_week + weeks_in_plan
+}
