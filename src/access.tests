@@ -1,18 +1,23 @@
+import calls { Edit, Seen }
 import server/access_test { Customer }
-import server/scenarios { anonymous }
+import server/scenarios { TestClient, anonymous }
 import server/two_worlds
+import ../share/block { Block }
 import ../share/variety { Variety }
 import ./account { joined, signed_in }
-import ./blocks { add_block, planned }
+import ./blocks { add_block, add_fortuna, planned }
+import ./calendar { w }
+import ./capacity { set_capacity }
 import ./main { play }
 import ./people { invited }
 import ./varieties { fortuna }
+import ./suggestions
 
 // This fails if a user can see or change what's another's, or use what's only for staff. It finds
 // each export by itself. What the app is meant to share is listed here.
 test "each route keeps users apart" with scenarios {
   set_time_limit(5m)
-  access_test.run(play, set_up_users, [
+  access_test.run(play_with_late_fleet, set_up_users, [
     :shared("/_calls/account/join"),
     :shared("/_calls/reset/*"),
     :shared_reply("/_calls/capacity/schedule"),
@@ -23,11 +28,10 @@ test "each route keeps users apart" with scenarios {
 }
 
 // The test above lets a `:shared` route send anything. This one plays a scene twice, changing only
-// a secret, and fails if any route then sends an outsider something different. Copy it for each
-// thing that your app hides, such as a private title or a bid.
-test "only staff can tell what a member's email address is" with scenarios {
+// a secret, and fails if any route then sends an outsider something different.
+test "only a planner can tell what a member's email address is" with scenarios {
   set_time_limit(5m)
-  two_worlds.run(play, worlds => {
+  two_worlds.run(play_with_late_fleet, worlds => {
     (admin, (bo, _)) = (signed_in("admin"), invited("bo"))
     _ = worlds.secretly_either(
       owner: admin,
@@ -35,7 +39,37 @@ test "only staff can tell what a member's email address is" with scenarios {
       () => admin.post_call(Server.people.invite("Ann", "ann@example.com", :grower)),
       () => admin.post_call(Server.people.invite("Ann", "amy@example.com", :grower)),
     )
+    try_writes(bo, add_fortuna())
   })
+}
+
+test "a neighbor can't tell a block's name, or which weeks its grower allows" with scenarios {
+  set_time_limit(5m)
+  two_worlds.run(play, worlds => {
+    (variety_id, ana, bea) = (add_fortuna(), joined("ana"), joined("bea"))
+    set_capacity(signed_in("admin"), 9, 20, 300)
+    fixed = planned("North", variety_id, 10)
+    _ = worlds.secretly_either(
+      owner: ana,
+      outsiders: [bea, anonymous()],
+      () => ana.post_call(Server.blocks.add(fixed)),
+      () => ana.post_call(Server.blocks.add(Block { ..fixed, name: "South", latest: w(14) })),
+    )
+    try_writes(bea, variety_id)
+  })
+}
+
+// These are the writes whose arguments two_worlds can't make up.
+fn try_writes(outsider: TestClient, variety_id: Str) {
+  own = add_block(outsider, Block { ..planned("North", variety_id, 10), latest: w(14) })
+  _ = outsider.send(Server.blocks.update(own.id, Edit.of(own.block, Block {
+    ..own.block,
+    name: "South",
+  })))
+
+  offer = copy outsider.send(Server.suggestions.advice()).suggestions[0].offer
+  outsider.send(Server.suggestions.accept(Seen.of(offer)))
+  expect set_capacity(outsider, 9, 9, 1) fails _
 }
 
 // List what a lower role may use after `except`, so that a route that's added later is refused too.
@@ -43,6 +77,14 @@ const only_for_admins = """
   /_calls/people/* except /_calls/people/list /_calls/people/invite /_calls/people/withdraw
   /_calls/people/set_disabled
   """
+
+// Nothing is picked before week 14, so each user's block has a suggestion.
+fn play_with_late_fleet(scene: fn()) {
+  play(() => {
+    set_capacity(signed_in("admin"), 14, 30, 1_000_000)
+    scene()
+  })
+}
 
 // This is called for each of two users, on one server. If the test can't make an export work, it
 // prints a line to add here, and a release waits for that.
@@ -52,7 +94,8 @@ fn set_up_users(name: Str) -> Customer {
   ((clerk, _), (leaver, leaver_id)) =
     (invited("clerk-{name}", :planner), invited("left-{name}", :planner))
   variety_id = admin.send(Server.varieties.add(Variety { ..fortuna, name: "Fortuna {name.size}" }))
-  _ = add_block(user, planned("{name}'s block", variety_id, 9))
+
+  _ = add_block(user, Block { ..planned("{name}'s block", variety_id, 9), latest: w(12) })
   Customer {
     people: [user],
     staff: [copy admin, copy clerk],  // They may see every user's data.

@@ -7,7 +7,6 @@ import ../share/weeks { Week }
 import ./access
 import ./account
 import ./calendar
-import ./shifts
 import ./state { State }
 
 export query outlook(user: User, db: State, now: Now) -> Outlook {

@@ -9,6 +9,7 @@ import ./people
 import ./plan
 import ./reset
 import ./state { database }
+import ./suggestions
 import ./varieties
 
 pub fn config() -> http.Config {
@@ -25,6 +26,7 @@ pub fn add(edit router: backend.Router) {
   people.add_routes(edit router)
   plan.add_routes(edit router)
   reset.add_routes(edit router)
+  suggestions.add_routes(edit router)
   varieties.add_routes(edit router)
   backend.add_sign_out(edit router, database)
   router.background(() => account_mail.send_codes(database))

@@ -1,0 +1,129 @@
+import calls { Edit }
+import tasks
+import server/scenarios { TestClient, wait }
+import ./account { joined, signed_in }
+import ./big_season { big_season }
+import ./blocks { add_block, add_fortuna, planned, saved_blocks }
+import ./calendar { w }
+import ./capacity { set_capacity }
+import ./main { play }
+import ./plan { Season, crowded_season }
+
+fn offers(client: TestClient) -> List<Offer> {
+  client.send(Server.suggestions.advice()).suggestions.map(it => it.offer)
+}
+
+fn take_offer(grower: TestClient, offer: Offer) {
+  grower.send(Server.suggestions.accept(Seen.of(offer)))
+}
+
+fn unpicked(client: TestClient) -> Int { client.send(Server.plan.outlook()).unpicked() }
+
+// A week later, North would still lose 100 crates in each of weeks 13 and 14.
+test "a grower is offered the nearest week that saves the most, and takes it" with scenarios {
+  play(() => {
+    Season { ana, bea, north, .. } = crowded_season()
+    offer = Offer { block_id: north.id, block: north.block, to: w(12), saving: 300 }
+    expect offers(ana) == [copy offer] and offers(bea).is_empty()
+    expect unpicked(bea) == 300
+    take_offer(ana, offer)
+    expect saved_blocks(ana)[0].block == Block { ..north.block, week: w(12) }
+    expect unpicked(bea) == 0 and offers(ana).is_empty()
+    expect take_offer(ana, offer) fails e and e.message.contains("no shift to take now")
+  })
+}
+
+test "nobody else can take a grower's suggestion, though a planner sees it" with scenarios {
+  play(() => {
+    Season { planner, ana, bea, .. } = crowded_season()
+    offer = copy offers(ana)[0]
+    expect offers(planner) == [copy offer]
+    expect take_offer(planner, offer) fails e and e.kind is :forbidden
+    expect take_offer(bea, offer) fails e and e.kind is :not_found
+    expect unpicked(ana) == 300
+  })
+}
+
+test "a made-up suggestion moves nothing" with scenarios {
+  play(() => {
+    Season { ana, north, .. } = crowded_season()
+    forged = Offer { ..offers(ana)[0], to: w(each(8, 13, 14)) }
+    expect take_offer(ana, forged) fails e and e.message.contains("The plan has changed")
+    expect saved_blocks(ana)[0] == north
+  })
+}
+
+test "a suggestion from before a block was planted, or its week passed, is refused" with scenarios {
+  play(() => {
+    Season { ana, north, .. } = crowded_season()
+    offer = copy offers(ana)[0]
+    if each(true, false) {
+      wait(7 * 24h)
+      ana.send(Server.blocks.set_planted(Seen.of(north), true))
+    } else {
+      wait(14 * 24h)
+    }
+
+    expect offers(ana).is_empty()
+    expect take_offer(ana, offer) fails e and e.kind is :invalid
+    expect saved_blocks(ana)[0].block.week == w(10)
+  })
+}
+
+test "a suggestion is refused once its grower no longer allows that week" with scenarios {
+  play(() => {
+    Season { ana, north, .. } = crowded_season()
+    offer = copy offers(ana)[0]
+    narrowed = Block { ..north.block, latest: w(11) }
+    _ = ana.send(Server.blocks.update(north.id, Edit.of(north.block, narrowed)))
+    expect take_offer(ana, offer) fails e and e.message.contains("The plan has changed")
+    expect offers(ana).map(it => (it.to, it.saving)) == [(w(11), 100)]
+  })
+}
+
+test "of four growers who go for the same quiet weeks at once, only one moves" with scenarios {
+  play(() => {
+    simulate(only: [], () => {
+      variety_id = add_fortuna()
+      set_capacity(signed_in("admin"), 9, 20, 300)
+      growers = ["ana", "bea", "cruz", "dora"].map(name => joined(name))
+      for grower in growers {
+        _ = add_block(grower, Block { ..planned("North", variety_id, 10), latest: w(13) })
+      }
+
+      (before, seen) = (unpicked(growers[0]), growers.map(it => Seen.of(offers(it)[0])))
+      replies = tasks.map_index(4, i => growers[i].post_call(Server.suggestions.accept(seen[i])))
+      expect replies.count(reply => reply.status() == 200) == 1
+      expect unpicked(growers[0]) == before - seen[0].value.saving
+    })
+  })
+}
+
+test "a shift is taken once, even if the server crashes or its disk fails" with scenarios {
+  play(() => {
+    ana = crowded_season().ana
+    (same_call, seen) = (ana.with_header("idempotency-key", "k1"), Seen.of(offers(ana)[0]))
+    _ = simulate(() => same_call.post_call(Server.suggestions.accept(seen)))
+    same_call.send(Server.suggestions.accept(seen))
+    expect saved_blocks(ana)[0].block.week == w(12)
+  })
+}
+
+test "as growers take turns, each shift saves just what it said, until none is left"
+    with scenarios {
+  play(() => {
+    (growers, planner) = (big_season(), signed_in("admin"))
+    farms = planner.send(Server.suggestions.advice()).suggestions.map(it => it.farm)
+    expect farms.size > 1 and Set.of(farms).size == farms.size
+
+    while offers(planner).first() is some(best) {
+      grower =
+        growers.first_where(it => offers(it).first() == best) else panic("it's someone's best")
+      before = unpicked(planner)
+      take_offer(grower, best)
+      expect unpicked(planner) == before - best.saving
+    }
+
+    expect growers.all(grower => offers(grower).is_empty())
+  })
+}
