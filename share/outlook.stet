@@ -6,7 +6,7 @@ import ./weeks { Week }
 // it.
 pub data WeekLoad { key week: Week, by_farm: List<Int>, capacity: Size? }
 
-pub data Farm { name: Text, is_own: Bool }
+pub data Farm { id: Text, name: Text, is_own: Bool }
 
 // `weeks` has this week, and each one after it that any harvest can reach.
 pub data Outlook { this_week: Week, farms: List<Farm>, weeks: List<WeekLoad> }
@@ -54,6 +54,18 @@ pub fn Outlook.saving(self, harvest: Harvest, to: Week) -> Int {
 // Most weeks don't change, and adding up their farms would be most of a search's work.
 fn WeekLoad.saving(self, gone: Int, come: Int) -> Int {
   if gone == come { 0 } else { @unpicked() - excess(@crop() - gone + come, @capacity) }
+}
+
+// The outlook as it would be if one farm gave up a harvest, if any, and had another in its place.
+pub fn Outlook.replacing(self, farm_id: Str, gone: Harvest?, come: Harvest) -> Outlook {
+  var changed = copy self
+  farm = @farms.find_where(it => it.id == farm_id) else return changed
+  for edit load in changed.weeks {
+    load.by_farm[farm] += come.crates_in(load.week)
+      - (gone.map(it => it.crates_in(load.week)) else 0)
+  }
+
+  changed
 }
 
 // The earliest of the weeks that lose the most, or none if every crate is picked.

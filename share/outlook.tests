@@ -1,6 +1,11 @@
 // Each pair is one week's crop and its capacity, from week 100 on.
 pub fn outlook_of(loads: [(Int, Size?)]) -> Outlook {
-  var outlook = Outlook { this_week: 100, farms: [Farm { name: "Ana", is_own: true }], weeks: [] }
+  var outlook = Outlook {
+    this_week: 100,
+    farms: [Farm { id: "ana", name: "Ana", is_own: true }],
+    weeks: [],
+  }
+
   for i, (crop, capacity) in loads {
     outlook.weeks.push(WeekLoad { week: 100 + i, by_farm: [crop], capacity })
   }

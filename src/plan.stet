@@ -13,19 +13,20 @@ export query outlook(user: User, db: State, now: Now) -> Outlook {
   outlook_for(db, user, calendar.week_at(now))
 }
 
-data FarmCrop { name: Text, is_own: Bool, crates: List<Int> }
+data FarmCrop { farm: Farm, crates: List<Int> }
 
-// A farm is listed if it has crates to come. The user's own is first, and the rest go by name.
+// The user's own farm is first. The others go by name, and are left out if they've no crates to
+// come.
 pub fn outlook_for(db: State, user: User, this_week: Week) -> Outlook {
+  is_farming = access.may_add_blocks(user) or not db.block_ids_of(user.id).is_empty()
   crops = db.names.all()
     .keys()
     .map(id => FarmCrop {
-      name: account.name_of(db, id),
-      is_own: id == user.id,
+      farm: Farm { id, name: account.name_of(db, id), is_own: id == user.id },
       crates: access.weekly_crates(db, id, this_week),
     })
-    .filter(crop => crop.crates.any(crates => crates > 0))
-    .sorted_by(crop => (not crop.is_own, unicode.name_key(crop.name)))
+    .filter(crop => crop.crates.any(crates => crates > 0) or (crop.farm.is_own and is_farming))
+    .sorted_by(crop => (not crop.farm.is_own, unicode.name_key(crop.farm.name)))
 
   loads = List.filled_by(weeks_in_plan, i => WeekLoad {
     week: this_week + i,
@@ -33,6 +34,5 @@ pub fn outlook_for(db: State, user: User, this_week: Week) -> Outlook {
     capacity: db.capacity.get(this_week + i),
   })
 
-  farms = crops.map(crop => Farm { name: crop.name, is_own: crop.is_own })
-  Outlook { this_week, farms, weeks: loads }
+  Outlook { this_week, farms: crops.map(crop => crop.farm), weeks: loads }
 }

@@ -32,8 +32,7 @@ pub fn crowded_season() -> Season {
 test "the outlook has each farm's crates from this week on, with your own first" with scenarios {
   play(() => {
     outlook = crowded_season().bea.send(Server.plan.outlook())
-    expect outlook.farms
-      == [Farm { name: "bea", is_own: true }, Farm { name: "ana", is_own: false }]
+    expect outlook.farms.map(it => (it.name, it.is_own)) == [("bea", true), ("ana", false)]
     expect outlook.harvest_weeks().map(load => load.by_farm[0]) == [0, 0, 0, 200, 600, 400]
     expect outlook.harvest_weeks().map(load => load.by_farm[1]) == [150, 100, 0, 100, 300, 200]
     expect outlook.weeks[0].week == w(9) and outlook.unpicked() == 300

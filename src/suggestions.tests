@@ -1,5 +1,6 @@
 import calls { Edit }
 import tasks
+import test_tabs { becomes_true, css }
 import server/scenarios { TestClient, wait }
 import ./account { joined, signed_in }
 import ./big_season { big_season }
@@ -7,7 +8,7 @@ import ./blocks { add_block, add_fortuna, planned, saved_blocks }
 import ./calendar { w }
 import ./capacity { set_capacity }
 import ./main { play }
-import ./plan { Season, crowded_season }
+import ./plan { Season, bar, crowded_season, totals }
 
 fn offers(client: TestClient) -> List<Offer> {
   client.send(Server.suggestions.advice()).suggestions.map(it => it.offer)
@@ -125,5 +126,75 @@ test "as growers take turns, each shift saves just what it said, until none is l
     }
 
     expect growers.all(grower => offers(grower).is_empty())
+  })
+}
+
+// ## Through the page
+
+test "a grower previews a shift, takes it, and undoes it" with scenarios, test_tabs {
+  play(() => {
+    Season { ana, north, .. } = crowded_season()
+    tab = ana.open_tab("/")
+    expect tab.texts(css(".suggestion")) == [
+      "Plant North 2 weeks later W12 · Mar 22, 2027, instead of W10 Saves 300 crates of 300 Move to W12 Preview",
+    ]
+
+    tab.click("Preview North")
+    expect tab.is_visible("If North were planted in W12") and tab.count(css(".over")) == 0
+    expect bar(tab, "W13", ".outline") == "height: 90%;"
+      and bar(tab, "W15", ".farm-0") == "height: 30%;"
+    expect tab.texts(css(".week-detail dd")) == ["600", "600", "0"]
+    expect saved_blocks(ana)[0] == north
+
+    tab.click("Move to W12: North")
+    expect tab.is_visible("Every crate gets picked")
+      and totals(tab)[1] == "Crates unpicked 0 0% of the crop"
+    tab.click("Undo")
+    expect saved_blocks(ana)[0] == north and tab.is_visible("Crates in each week")
+  })
+}
+
+test "a grower's suggestions are in order of what they save" with scenarios, test_tabs {
+  play(() => {
+    Season { ana, north, .. } = crowded_season()
+    small = Block { ..planned("Small", north.block.variety_id, 10), hectares: 0.1, earliest: w(9) }
+    _ = add_block(ana, small)
+    tab = ana.open_tab("/")
+    expect tab.texts(css(".suggestion h3"))
+      == ["Plant North 2 weeks later", "Plant Small 1 week earlier"]
+    expect tab.texts(css(".saving")) == ["Saves 320 crates", "Saves 30 crates"]
+  })
+}
+
+test "a planner previews a farm's shift, and has no button to take it" with scenarios, test_tabs {
+  play(() => {
+    tab = crowded_season().planner.open_tab("/")
+    expect tab.texts(css(".suggestion small")) == ["ana"]
+      and not tab.is_visible("Move to W12: North")
+    tab.click("Preview North")
+    expect tab.count(css(".over")) == 0
+  })
+}
+
+test "a grower with no suggestion is told why" with scenarios, test_tabs {
+  play(() => {
+    Season { bea, north, .. } = crowded_season()
+    tab = bea.open_tab("/")
+    expect tab.is_visible("None of your blocks can move")
+    _ = add_block(bea, Block { ..planned("Quiet", north.block.variety_id, 14), latest: w(15) })
+    expect becomes_true(5s, () => tab.is_visible("No shift of yours would help"))
+  })
+}
+
+test "a grower whose click is overtaken by a change is told, and nothing moves"
+    with scenarios, test_tabs {
+  play(() => {
+    Season { planner, ana, north, .. } = crowded_season()
+    tab = ana.open_tab("/")
+    tab.set_network(:late_request(2s))
+    tab.click("Move to W12: North")
+    set_capacity(planner, 13, 13, 850)
+    expect becomes_true(10s, () => tab.has_text(css("body"), "The plan has changed since"))
+    expect saved_blocks(ana)[0] == north
   })
 }

@@ -21,6 +21,8 @@ hr { position: absolute; inset-inline: 0; margin: 0; border: 0; border-top: 1px 
 .crop, .over { position: absolute; inset-inline: 9% }
 .crop { inset-block: 0; display: flex; flex-direction: column-reverse }
 .crop span { flex: none; background: var(--farm); box-shadow: inset 0 1px color-mix(in srgb, var(--card) 55%, transparent) }
+.outline { position: absolute; inset: auto 9% 0; border-bottom: 0 }
+.outline, .dashed { border: 1px dashed var(--foreground) }
 .capacity { position: absolute; inset: auto 0 0; border-top: 2px solid var(--foreground) }
 .crop span, .over, .capacity { transition: height .25s, bottom .25s }
 

@@ -4,9 +4,17 @@ import ../../share/outlook { Farm, WeekLoad }
 import ../../share/weeks
 import ./words
 
-// The weeks are radio buttons, so that the arrow keys move among them.
-pub view Chart(farms: List<Farm>, loads: List<WeekLoad>, selected: Int?, on.select: Int) {
-  live ticks = ticks_up_to(loads.map(load => max(load.crop(), load.capacity else 0)).max() else 0)
+// The weeks are radio buttons, so that the arrow keys move among them. `outlines` has each week's
+// crop as it's now planned, if `loads` are a preview of something else.
+pub view Chart(
+  farms: List<Farm>,
+  loads: List<WeekLoad>,
+  outlines: Map<Int, Int>,
+  selected: Int?,
+  on.select: Int,
+) {
+  live heights = loads.map(load => max(load.crop(), load.capacity else 0)) + outlines.values()
+  live ticks = ticks_up_to(@heights.max() else 0)
   live top = @ticks.last() else 1
 
   <div class="chart">
@@ -28,13 +36,16 @@ pub view Chart(farms: List<Farm>, loads: List<WeekLoad>, selected: Int?, on.sele
               on.change={on.select(load.week)}
             />
             <Bar load={load} top={@top}/>
+            if outlines.get(load.week) is some(crop) and crop > 0 and crop != load.crop() {
+              <span class="outline" style.height="{percent(crop, @top)}%"></span>
+            }
             <WeekLabel week={load.week} is_first={i == 0}/>
           </label>
         }
       </div>
     </div>
   </div>
-  <Legend farms={farms}/>
+  <Legend farms={farms} has_outlines={outlines.size > 0}/>
 }
 
 view Bar(load: WeekLoad, top: Int) {
@@ -70,11 +81,12 @@ view WeekLabel(week: Int, is_first: Bool) {
   </span>
 }
 
-view Legend(farms: List<Farm>) {
+view Legend(farms: List<Farm>, has_outlines: Bool) {
   <ul class="legend">
     for i, farm in farms key i { <li><FarmName farm={farm} index={i}/></li> }
     <li><span class="swatch unpicked"></span>"Unpicked"</li>
     <li><span class="line"></span>"Capacity"</li>
+    if has_outlines { <li><span class="swatch dashed"></span>"As now planned"</li> }
   </ul>
 }
 

@@ -1,15 +1,19 @@
 // The first screen, with everyone's harvests against the fleet's capacity.
 import icons { Icon }
 import locale
-import ../../share/outlook { Farm, Outlook, WeekLoad }
+import ../../share/harvest { Harvest }
+import ../../share/outlook { Outlook, WeekLoad }
 import ../../src/account
 import ../../src/plan
-import ./chart { Chart, FarmName }
+import ../../src/suggestions { Advice, Offer, Suggestion }
+import ./advice { AdvicePanel }
 import ./layout { Shell }
+import ./weekly_chart { WeeklyChart }
 import ./words
 
 view PlanScreen() at "/" in Shell {
   live outlook = await Server.plan.outlook()
+  live advice = await Server.suggestions.advice()
   live is_planner = await Server.account.is_planner()
   live loads = @outlook.harvest_weeks()
 
@@ -25,7 +29,7 @@ view PlanScreen() at "/" in Shell {
   } else {
     <Totals outlook={@outlook}/>
     <MissingCapacity loads={@loads} is_planner={@is_planner}/>
-    <div class="plan"><Weeks outlook={@outlook}/></div>
+    <ChartAndAdvice outlook={@outlook} advice={@advice} is_planner={@is_planner}/>
   }
 }
 
@@ -97,48 +101,37 @@ view MissingCapacity(loads: List<WeekLoad>, is_planner: Bool) {
   }
 }
 
-// The chart, and the figures for one of its weeks. That's the worst one until another is chosen.
-view Weeks(outlook: Outlook) {
-  var chosen: Int? = none
-  live loads = outlook.harvest_weeks()
-  live shown = @loads.first_where(load => @chosen == Int(load.week))
-    else outlook.worst_week()
-    else @loads.first()
+view ChartAndAdvice(outlook: Outlook, advice: Advice, is_planner: Bool) {
+  var previewed: Text? = none
+  live shown = advice.suggestions.first_where(it => @previewed == it.offer.block_id)
 
-  <div class="card stack">
-    <h2>"Crates in each week"</h2>
-    <Chart
-      farms={outlook.farms}
-      loads={@loads}
-      selected={@shown.map(load => Int(load.week))}
-      on.select={@chosen = value}
+  // A shift that has been taken, or has lapsed, shouldn't be previewed again if it comes back.
+  task forget_preview {
+    restart on @shown
+
+    if @shown is none { @previewed = none }
+  }
+
+  <div class="plan">
+    <div class="card stack" id="chart">
+      if @shown is some(it) {
+        <h2>"If {it.offer.block.name} were planted in {words.week(it.offer.to)}"</h2>
+      } else {
+        <h2>"Crates in each week"</h2>
+      }
+      <WeeklyChart outlook={outlook} preview={@shown.map(it => with_shift(outlook, it))}/>
+    </div>
+    <AdvicePanel
+      advice={advice}
+      unpicked={outlook.unpicked()}
+      is_planner={is_planner}
+      previewed={edit @previewed}
     />
-    if @shown is some(load) { <WeekDetail load={load} farms={outlook.farms}/> }
   </div>
 }
 
-view WeekDetail(load: WeekLoad, farms: List<Farm>) {
-  <div class="week-detail">
-    <div class="stack">
-      <h3>
-        "{words.week(load.week)} " <small class="muted">{words.dates(load.week, load.week)}</small>
-      </h3>
-      <dl class="facts">
-        <div><dt>"Crop"</dt><dd>{locale.number(load.crop())}</dd></div>
-        <div><dt>"Capacity"</dt><dd>{words.capacity(load.capacity)}</dd></div>
-        if load.unpicked() > 0 {
-          <div><dt>"Unpicked"</dt><dd class="lost">{locale.number(load.unpicked())}</dd></div>
-        } else {
-          <div><dt>"Spare"</dt><dd>{locale.number(load.spare())}</dd></div>
-        }
-      </dl>
-    </div>
-    <ul>
-      for i, crates in load.by_farm key i {
-        if crates > 0 {
-          <li><span><FarmName farm={farms[i]} index={i}/></span> <b>{locale.number(crates)}</b></li>
-        }
-      }
-    </ul>
-  </div>
+fn with_shift(outlook: Outlook, suggestion: Suggestion) -> Outlook {
+  Offer { block, to, .. } = suggestion.offer
+  harvest = Harvest(suggestion.variety, block.hectares, block.week)
+  outlook.replacing(suggestion.farm_id, harvest, harvest.moved_to(to))
 }

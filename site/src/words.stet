@@ -31,3 +31,8 @@ pub fn share_of(part: Int, whole: Int) -> Text {
   if part > 0 and 1_000 * part < whole { return "Under {locale.percent(0.001, max_decimals: 1)}" }
   locale.percent(F64(part) / F64(max(1, whole)), max_decimals: 1)
 }
+
+// Such as "2 weeks later".
+pub fn shift(from: Int, to: Int) -> Text {
+  "{(to - from).abs().with_noun("week", "weeks")} {if to > from { "later" } else { "earlier" }}"
+}
