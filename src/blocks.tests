@@ -3,7 +3,7 @@ import server/scenarios { TestClient, anonymous, kill, start, wait }
 import ./account { joined, signed_in }
 import ./calendar { until_sunday_night, w }
 import ./main { play }
-import ./plan { crowded_season }
+import ./plan { bar, crowded_season }
 import ./varieties { fortuna }
 
 // A hectare that's to be planted in this week of 2027, and in no other.
@@ -255,5 +255,31 @@ test "a grower is told if there's no variety to choose yet" with scenarios, test
     expect joined("ana")
       .open_tab("/blocks/new")
       .has_text(css("main"), "hasn't entered any varieties")
+  })
+}
+
+test "the form shows what each allowed week would cost, before anything is saved"
+    with scenarios, test_tabs {
+  play(() => {
+    season = crowded_season()
+    tab = season.ana.open_tab("/blocks/{season.north.id}")
+    expect tab.texts(css(".choices button")) == ["W10 300", "W11 200", "W12 0 Best", "W13 0 Best"]
+    expect tab.texts(css(".effect dd")) == ["600 crates", "W12–W14", "300"]
+
+    tab.click("W11: 200 crates unpicked")
+    expect tab.texts(css(".effect dd")) == ["600 crates", "W13–W15", "200 (100 fewer)"]
+    expect bar(tab, "W14", ".over") == "bottom: 60%; height: 10%;"
+    expect saved_blocks(season.ana)[0] == season.north
+    tab.click("Save")
+    expect saved_blocks(season.ana)[0].block.week == w(11)
+  })
+}
+
+test "the form shows what a farm's first block would add" with scenarios, test_tabs {
+  play(() => {
+    _ = crowded_season()
+    tab = joined("cruz").open_tab("/blocks/new")
+    tab.type("Hectares", "2")
+    expect tab.texts(css(".effect dd")) == ["1,200 crates", "W11–W13", "1,000 (700 more)"]
   })
 }

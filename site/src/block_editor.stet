@@ -7,6 +7,7 @@ import ../../src/plan
 import ../../src/varieties
 import ./block_fields { BlockFields }
 import ./layout { Shell }
+import ./what_if { WhatIf }
 
 view NewBlock() at "/blocks/new" in Shell {
   live offered = await Server.varieties.list()
@@ -37,6 +38,7 @@ view NewBlock() at "/blocks/new" in Shell {
         <BlockFields draft={edit @draft} offered={@offered} this_week={@outlook.this_week}/>
         <FormButtons label="Add block"/>
       </form>
+      <WhatIf draft={edit @draft} saved={none} offered={@offered} outlook={@outlook}/>
     </div>
   }
 }
@@ -78,6 +80,7 @@ view EditBlock(id: Text) at "/blocks/{id}" in Shell {
       />
       <FormButtons label="Save"/>
     </form>
+    <WhatIf draft={edit @draft} saved={@saved} offered={@offered} outlook={@outlook}/>
   </div>
 }
 
