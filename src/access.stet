@@ -23,11 +23,13 @@ pub fn open(user: User, stored: Private<Block>) -> read Block? {
 
 pub data VisibleBlock { id: Text, grower_id: Text, block: Block, may_change: Bool }
 
-// A grower gets their own blocks, and a planner gets everyone's. The oldest come first.
+// A grower gets their own blocks, and a planner gets those of every farm that hasn't left. The
+// oldest come first.
 pub fn visible_blocks(db: State, user: User) -> List<VisibleBlock> {
   ids = if is_planner(user) { db.blocks.all().keys() } else { db.block_ids_of(user.id) }
   ids.filter_map(id => {
     stored = try db.blocks.get(id)
+    if db.departed.has(stored.owner) { return none }
     block = try open(user, stored)
     VisibleBlock { id, grower_id: stored.owner, block, may_change: stored.owner == user.id }
   })

@@ -1,10 +1,14 @@
 import test_tabs { open_tab }
 import server/scenarios { TestClient, anonymous, checkpoint }
 import ./account { mailed_code, signed_in }
+import ./capacity { set_capacity }
 import ./main { play }
 import ./people
+import ./plan { Season, crowded_season }
 import ./reset
 import ./roles { Role }
+import ./blocks
+import ./suggestions
 
 // Returns someone whom the admin has invited, and their account's id.
 pub fn invited(name: Str, role: Role = :grower) -> (TestClient, Text) {
@@ -24,7 +28,7 @@ test "an admin invites someone as a planner, demotes them, and disables them"
   play(() => {
     (office, since) = (signed_in("admin").open_tab("/account"), checkpoint())
     office.click("People")
-    office.type("Their name", "ann")
+    office.type("Their name, or their farm's", "ann")
     office.type("Their email", "ann@example.com")
     office.type("Their role", "planner")
     office.click("Invite")
@@ -32,9 +36,12 @@ test "an admin invites someone as a planner, demotes them, and disables them"
 
     ann = signed_in("ann")
     expect ann.send(Server.people.list()).size == 2
-    office.click("Make ann@example.com grower")
+    office.click("Change ann@example.com")
+    office.click("Make grower")
     expect ann.send(Server.people.list()) fails e and e.kind is :forbidden
-    office.click("Disable ann@example.com")
+    office.click("Change ann@example.com")
+    office.click("Disable…")
+    office.click("Disable")
     expect ann.send(Server.people.list()) fails e and e.kind is :signed_out
   })
 }
@@ -56,5 +63,19 @@ test "an admin can disable another, even the first, but not themselves" with sce
     ann.send(Server.people.set_disabled(id_of(ann, "admin"), true))
     expect first.send(Server.people.list()) fails e and e.kind is :signed_out
     expect ann.send(Server.people.set_disabled(ann_id, true)) fails e and e.kind is :forbidden
+  })
+}
+
+test "a farm that has left is out of the plan, until it's enabled again" with scenarios {
+  play(() => {
+    Season { planner, bea, .. } = crowded_season()
+    set_capacity(planner, 13, 13, 500)
+    planner.send(Server.people.set_disabled(id_of(planner, "ana"), true))
+    expect bea.send(Server.plan.outlook()).crop() == 1_200
+    expect planner.send(Server.blocks.list()).blocks.map(it => it.farm) == ["bea"]
+    expect planner.send(Server.suggestions.advice()).suggestions.is_empty()
+
+    planner.send(Server.people.set_disabled(id_of(planner, "ana"), false))
+    expect bea.send(Server.plan.outlook()).crop() == 2_050
   })
 }

@@ -21,6 +21,7 @@ pub fn outlook_for(db: State, user: User, this_week: Week) -> Outlook {
   is_farming = access.may_add_blocks(user) or not db.block_ids_of(user.id).is_empty()
   crops = db.names.all()
     .keys()
+    .filter(id => not db.departed.has(id))
     .map(id => FarmCrop {
       farm: Farm { id, name: account.name_of(db, id), is_own: id == user.id },
       crates: access.weekly_crates(db, id, this_week),

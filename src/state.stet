@@ -28,6 +28,10 @@ pub BlockIndexes is store.Indexes<Text, Private<Block>> {
 pub type State {
   // By user id. Show these to others, and not email addresses.
   pub names: store.Table<Text, UserName> = store.Table(),
+
+  // When each disabled account was disabled, by user id. Their blocks aren't in the plan.
+  pub departed: store.Table<Text, Moment> = store.Table(),
+
   pub varieties: store.Table<Text, Variety> = store.Table(),  // by id
   pub capacity: store.Table<Week, Capacity> = store.Table(),
 
@@ -69,11 +73,16 @@ pub State is saved_state.Stored {
   // This runs after every change, whichever mutation, job or sign-up made it. If a rule is broken,
   // nothing is saved. `stet prove` shows that no mutation breaks one that has a `proved require`.
   fn rules(before: State, after: State, edit tx: saved_state.Tx) {
-    State { names, varieties, capacity, blocks } = after
+    State { names, departed, varieties, capacity, blocks } = after
     is_planner = tx.role >= Role.planner.rank()
 
     only_own_name = names.all_changes(before.names, (member_id, _, _) => member_id == tx.user_id)
     tx.guard_rule("only a planner can set someone else's name", only_own_name or is_planner)
+
+    same_farms = departed.all_changes(before.departed, (_, _, _) => false)
+    kept_farms =
+      tx.keeps_rule("only a planner takes a farm out of the plan", is_planner or same_farms)
+    proved require kept_farms
 
     same_varieties = varieties.all_changes(before.varieties, (_, _, _) => false)
     kept_varieties = tx.keeps_rule("only a planner changes a variety", is_planner or same_varieties)

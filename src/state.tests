@@ -29,6 +29,11 @@ test "only a planner can set someone else's name" {
   expect is_allowed("pia", :planner, db => db.names.put("ana", "Ana"))
 }
 
+test "only a planner takes a farm out of the plan" {
+  role = each(Role.grower, Role.planner)
+  expect is_allowed("bea", role, db => db.departed.put("ana", Moment.epoch())) == (role is :planner)
+}
+
 test "only a planner changes a variety" {
   (role, id) = (each(Role.grower, Role.planner), each("fortuna", "new"))
   renamed = Variety { ..fortuna, name: "Calinda" }
