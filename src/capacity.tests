@@ -4,6 +4,7 @@ import ./account { joined, signed_in }
 import ./calendar { w }
 import ./main { play }
 import ./people { invited }
+import ./plan { crowded_season }
 
 // Sets the capacity from one week of 2027 through another.
 pub fn set_capacity(planner: TestClient, first: Int, last: Int, crates: Capacity) {
@@ -34,6 +35,16 @@ test "a planner enters a season's capacity, and then lowers one week's" with sce
     tab.type("Crates a week", "4500")
     tab.click("Set capacity")
     expect tab.texts(css(".stretches b")) == ["4,000 crates", "0 crates", "4,500 crates"]
+  })
+}
+
+test "a planner sees at once what more capacity does for the peak" with scenarios, test_tabs {
+  play(() => {
+    tab = crowded_season().planner.open_tab("/capacity")
+    tab.click("Change W9–W20")
+    tab.type("Crates a week", "850")
+    tab.click("Set capacity")
+    expect tab.texts(css(".week-detail dd")) == ["900", "850", "50"]
   })
 }
 

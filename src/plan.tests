@@ -108,6 +108,32 @@ test "the worst week's figures show until another week is chosen" with scenarios
   })
 }
 
+test "the table and the spreadsheet have each week's figures" with scenarios, test_tabs {
+  play(() => {
+    season = crowded_season()
+    _ = add_block(season.bea, planned("Late", season.north.block.variety_id, 17))
+    tab = season.ana.open_tab("/")
+    tab.click("Table")
+    rows = tab.texts(css("tbody tr"))
+    expect rows.size == 13 and rows[0] == "W9 · Mar 1, 2027 150 600 0 450"
+    expect rows[4] == "W13 · Mar 29, 2027 900 600 300 0"
+    expect rows[12] == "W21 · May 24, 2027 200 Not entered 200 0"
+
+    tab.click("Preview North")
+    expect tab.texts(css("tbody tr"))[4] == "W13 · Mar 29, 2027 600 600 0 0"
+    tab.click("Download the plan")
+    lines = tab.downloads()[0]
+      .text()
+      .replace("\"", "")
+      .replace("\u{feff}", "")
+      .lines()
+      .map(it => Text(it))
+    expect lines[0] == "Week,Monday,Crop,Capacity,Unpicked,ana,bea"
+    expect lines[5] == "W13,2027-03-29,900,600,300,300,600"
+      and lines[13] == "W21,2027-05-24,200,,200,0,200"
+  })
+}
+
 test "an open plan follows other people's changes, and explains a missing capacity"
     with scenarios, test_tabs {
   play(() => {

@@ -5,12 +5,15 @@ import widgets/toasts
 import ../../share/limits { weeks_in_plan }
 import ../../src/account
 import ../../src/capacity { Schedule, Stretch }
+import ../../src/plan
 import ./layout { Field, Shell }
 import ./week_field { WeekField }
+import ./weekly_chart { WeeklyChart }
 import ./words
 
 view CapacityScreen() at "/capacity" in Shell {
   live schedule = await Server.capacity.schedule()
+  live outlook = await Server.plan.outlook()
   live is_planner = await Server.account.is_planner()
   var changing: Stretch? = none
 
@@ -47,6 +50,11 @@ view CapacityScreen() at "/capacity" in Shell {
       </section>
     }
   </div>
+  if @outlook.crop() > 0 {
+    <section>
+      <h2>"Against the crop"</h2> <div class="card stack"><WeeklyChart outlook={@outlook}/></div>
+    </section>
+  }
 }
 
 view StretchRow(stretch: Stretch, may_change: Bool, on.change) {

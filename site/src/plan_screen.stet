@@ -1,14 +1,12 @@
 // The first screen, with everyone's harvests against the fleet's capacity.
 import icons { Icon }
 import locale
-import ../../share/harvest { Harvest }
 import ../../share/outlook { Outlook, WeekLoad }
 import ../../src/account
 import ../../src/plan
-import ../../src/suggestions { Advice, Offer, Suggestion }
-import ./advice { AdvicePanel }
+import ../../src/suggestions
+import ./chart_and_advice { ChartAndAdvice }
 import ./layout { Shell }
-import ./weekly_chart { WeeklyChart }
 import ./words
 
 view PlanScreen() at "/" in Shell {
@@ -99,39 +97,4 @@ view MissingCapacity(loads: List<WeekLoad>, is_planner: Bool) {
       </p>
     </div>
   }
-}
-
-view ChartAndAdvice(outlook: Outlook, advice: Advice, is_planner: Bool) {
-  var previewed: Text? = none
-  live shown = advice.suggestions.first_where(it => @previewed == it.offer.block_id)
-
-  // A shift that has been taken, or has lapsed, shouldn't be previewed again if it comes back.
-  task forget_preview {
-    restart on @shown
-
-    if @shown is none { @previewed = none }
-  }
-
-  <div class="plan">
-    <div class="card stack" id="chart">
-      if @shown is some(it) {
-        <h2>"If {it.offer.block.name} were planted in {words.week(it.offer.to)}"</h2>
-      } else {
-        <h2>"Crates in each week"</h2>
-      }
-      <WeeklyChart outlook={outlook} preview={@shown.map(it => with_shift(outlook, it))}/>
-    </div>
-    <AdvicePanel
-      advice={advice}
-      unpicked={outlook.unpicked()}
-      is_planner={is_planner}
-      previewed={edit @previewed}
-    />
-  </div>
-}
-
-fn with_shift(outlook: Outlook, suggestion: Suggestion) -> Outlook {
-  Offer { block, to, .. } = suggestion.offer
-  harvest = Harvest(suggestion.variety, block.hectares, block.week)
-  outlook.replacing(suggestion.farm_id, harvest, harvest.moved_to(to))
 }

@@ -1,0 +1,72 @@
+// The plan's weeks, beside the suggestions that can be previewed on them.
+import widgets/tabs
+import ../../share/harvest { Harvest }
+import ../../share/outlook { Outlook }
+import ../../src/suggestions { Advice, Offer, Suggestion }
+import ./advice { AdvicePanel }
+import ./week_table { WeekTable }
+import ./weekly_chart { WeeklyChart }
+import ./words
+
+table Format | label: Str {
+  chart      | "Chart"
+  figures    | "Table"
+}
+
+pub view ChartAndAdvice(outlook: Outlook, advice: Advice, is_planner: Bool) {
+  var previewed: Text? = none
+  var format = Format.chart
+  live shown = advice.suggestions.first_where(it => @previewed == it.offer.block_id)
+  live preview = @shown.map(it => with_shift(outlook, it))
+  live shown_id = @shown?.offer.block_id
+
+  // On a phone the chart may be off the screen. A shift that has been taken, or has lapsed, is
+  // forgotten, so that it isn't previewed again if it comes back.
+  task follow_preview {
+    restart on @shown_id
+
+    if @shown_id is none { @previewed = none } else { Window.scroll_into_view("weeks") }
+  }
+
+  <div class="plan">
+    <div class="card stack" id="weeks">
+      <div class="row">
+        if @shown is some(it) {
+          <h2 class="previewing">
+            "If {it.offer.block.name} were planted in {words.week(it.offer.to)}"
+          </h2>
+        } else {
+          <h2>"Crates in each week"</h2>
+        }
+        <tabs.Tabs
+          id="format"
+          class="end"
+          aria-label="Show as"
+          items={Format.all}
+          selected={@format}
+          on.select={@format = value}
+        >
+          view label(choice) { "{choice.label}" }
+        </tabs.Tabs>
+      </div>
+      <tabs.Panel id="format" class="stack">
+        match @format {
+          :chart => <WeeklyChart outlook={outlook} preview={@preview}/>
+          :figures => <WeekTable outlook={outlook} preview={@preview}/>
+        }
+      </tabs.Panel>
+    </div>
+    <AdvicePanel
+      advice={advice}
+      unpicked={outlook.unpicked()}
+      is_planner={is_planner}
+      previewed={edit @previewed}
+    />
+  </div>
+}
+
+fn with_shift(outlook: Outlook, suggestion: Suggestion) -> Outlook {
+  Offer { block, to, .. } = suggestion.offer
+  harvest = Harvest(suggestion.variety, block.hectares, block.week)
+  outlook.replacing(suggestion.farm_id, harvest, harvest.moved_to(to))
+}
