@@ -16,6 +16,10 @@
 .facts dt { font-size: .8rem; color: var(--muted-foreground) }
 .facts dd { margin: 0; font-weight: 600; font-variant-numeric: tabular-nums }
 
+/* The key to a drawing. */
+.legend { display: flex; flex-wrap: wrap; gap: .3rem 1.1rem; margin: 0; padding: 0; list-style: none; font-size: .82rem }
+.legend li { margin: 0 }
+
 .sign-in { width: 100%; max-width: 24rem; margin-inline: auto }
 .signed-out { visibility: hidden }
 .sign-in-again { width: 26rem; border: 0; background: none; box-shadow: none }

@@ -148,6 +148,19 @@ test "a grower's list has their own blocks, in order of planting" with scenarios
   })
 }
 
+test "the calendar shows when a block may be planted, and when it ripens"
+    with scenarios, test_tabs {
+  play(() => {
+    tab = crowded_season().ana.open_tab("/blocks")
+    expect tab.texts(css(".timeline .line .name")).filter(it => it != "") == ["Old", "North"]
+    expect tab.count(css(".cell.allowed")) == 4 and tab.count(css(".cell .planting")) == 1
+    expect tab.count(css("[data-week=W10].allowed .planting")) == 1
+    expect tab.count(css(".cell .ripe")) == 5 and tab.count(css(".cell .over")) == 1
+    expect bar(tab, "W13", ".over") == "height: 100%;"
+      and bar(tab, "W12", ".ripe") == "height: 33%;"
+  })
+}
+
 test "a planner's list has every farm's blocks, and no way to change them"
     with scenarios, test_tabs {
   play(() => {

@@ -44,8 +44,6 @@ hr { position: absolute; inset-inline: 0; margin: 0; border: 0; border-top: 1px 
   .plot:has(.week:nth-of-type(16)) .week:not(:nth-of-type(3n + 1)) .when span { visibility: hidden }
 }
 
-.legend { display: flex; flex-wrap: wrap; gap: .3rem 1.1rem; margin: 0; padding: 0; list-style: none; font-size: .82rem }
-.legend li { margin: 0 }
 .swatch, .line { display: inline-block; width: .75rem; margin-inline-end: .4rem }
 .swatch { height: .75rem; border-radius: 3px; vertical-align: -.05rem; background-color: var(--farm, transparent) }
 .line { width: 1rem; border-top: 2px solid var(--foreground); vertical-align: middle }

@@ -68,7 +68,8 @@ view Bar(load: WeekLoad, top: Int) {
   if load.capacity is not none { <span class="capacity" style.height="{@capacity}%"></span> }
 }
 
-view WeekLabel(week: Int, is_first: Bool) {
+// Goes under a week's column, with the month's name if it's the month's first.
+pub view WeekLabel(week: Int, is_first: Bool) {
   live monday = weeks.monday(week)
 
   <span class="when" aria-hidden="true">
