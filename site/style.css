@@ -7,6 +7,9 @@
   --font-heading: "Iowan Old Style", "Palatino Linotype", Charter, Georgia, serif;
   --leaf: light-dark(#3d8b4f, #5fb574);
   --berry: light-dark(#d22740, #ff6b7d);
+
+  /* Stripes mark what's over capacity for anyone who can't tell red from green. */
+  --stripes: repeating-linear-gradient(-45deg, #d22740 0 4px, #d2274073 4px 7px);
 }
 
 .lost { color: var(--berry) }

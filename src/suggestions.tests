@@ -136,7 +136,7 @@ test "a grower previews a shift, takes it, and undoes it" with scenarios, test_t
     Season { ana, north, .. } = crowded_season()
     tab = ana.open_tab("/")
     expect tab.texts(css(".suggestion")) == [
-      "Plant North 2 weeks later W12 · Mar 22, 2027, instead of W10 Saves 300 crates of 300 Move to W12 Preview",
+      "North: plant 2 weeks later W12 · Mar 22, 2027, instead of W10 Saves 300 crates of 300 Move to W12 Preview",
     ]
 
     tab.click("Preview North")
@@ -161,7 +161,7 @@ test "a grower's suggestions are in order of what they save" with scenarios, tes
     _ = add_block(ana, small)
     tab = ana.open_tab("/")
     expect tab.texts(css(".suggestion h3"))
-      == ["Plant North 2 weeks later", "Plant Small 1 week earlier"]
+      == ["North: plant 2 weeks later", "Small: plant 1 week earlier"]
     expect tab.texts(css(".saving")) == ["Saves 320 crates", "Saves 30 crates"]
   })
 }

@@ -16,7 +16,8 @@ test "a grower sees each variety's harvest, in order of their names" with scenar
     tab.reload()
     expect tab.texts(css(".variety h2")) == ["calinda", "Fortuna"]
     expect tab.texts(css(".variety dd")) == [
-      "1,350 crates", "Weeks 14–15", "900 in week 14", "600 crates", "Weeks 2–4", "300 in week 3",
+      "1,350 crates", "Weeks +14 to +15", "900 in week +14", "600 crates", "Weeks +2 to +4",
+      "300 in week +3",
     ]
   })
 }
@@ -57,10 +58,10 @@ test "a planner adds a variety, corrects it and deletes it" with scenarios, test
     tab.type("Name", "Rociera")
     tab.type("Weeks from planting to the first crates", "12")
     tab.click("Add a week")
-    for i, crates in ["50", "200", "-1", "25"] { tab.type("Week {12 + i}", crates) }
+    for i, crates in ["50", "200", "-1", "25"] { tab.type("Week +{12 + i}", crates) }
     tab.click("Add variety")
     expect tab.is_visible("Enter a whole number from 0 to 50,000.")
-    tab.type("Week 14", "100")
+    tab.type("Week +14", "100")
     expect tab.is_visible("375 crates per hectare")
     expect tab.attribute(css(".curve > :nth-child(3) .bar"), "style") == "height: 50%;"
     tab.click("Add variety")

@@ -27,7 +27,7 @@ view NameForm(name: account.UserName) {
     }
   >
     <Field label="Your name, or your farm's" value={edit @draft} required/>
-    <small class="muted">"Everyone sees this beside your crates on the plan."</small>
+    <p class="muted">"Everyone sees this beside your crates on the plan."</p>
     <button>"Change name"</button>
   </form>
 }

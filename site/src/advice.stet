@@ -72,7 +72,7 @@ view SuggestionCard(
 
   <article class="card stack suggestion" class.best={is_best}>
     if not suggestion.may_take { <small class="muted">{suggestion.farm}</small> }
-    <h3>"Plant {@name} {words.shift(@offer.block.week, @offer.to)}"</h3>
+    <h3>"{@name}: plant {words.shift(@offer.block.week, @offer.to)}"</h3>
     <p class="muted">"{words.dated_week(@offer.to)}, instead of {words.week(@offer.block.week)}"</p>
     <p>
       <strong class="saving">"Saves {words.crates(@offer.saving)}"</strong>

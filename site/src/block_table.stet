@@ -12,7 +12,7 @@ import ./words
 
 table Status | label: Str        | tone: Literal {
   overdue    | "Was it planted?" | "warning"
-  due        | "Plant this week" | "primary"
+  due        | "Plant this week" | "hue-3"
   planned    | "Planned"         | "hue-1"
   planted    | "Planted"         | "success"
   harvested  | "Harvested"       | ""

@@ -2,18 +2,18 @@
   --labels: 2.6rem;
   display: flex;
   gap: .5rem;
-  height: var(--chart-height, 23rem);
+  height: min(var(--chart-height, 23rem), 80vw);
   font-size: .72rem;
   font-variant-numeric: tabular-nums;
   color: var(--muted-foreground);
 }
 .axis { position: relative; flex: none; width: 2.9rem; margin-block: .6rem var(--labels) }
 .axis span { position: absolute; inset-inline-end: 0; line-height: 0 }
-.scroller { flex: 1; min-width: 0; padding-block: .6rem var(--labels); overflow: auto hidden; container-type: inline-size }
+.scroller { flex: 1; min-width: 0; padding-block: .6rem var(--labels); padding-inline-end: 1rem; overflow: auto hidden; container-type: inline-size }
 .plot { position: relative; display: flex; height: 100%; min-width: min-content }
 hr { position: absolute; inset-inline: 0; margin: 0; border: 0; border-top: 1px solid var(--border) }
 
-.week { position: relative; display: block; flex: 1; min-width: .5rem; font: inherit; color: inherit; cursor: pointer }
+.week { position: relative; display: block; flex: 1; min-width: .35rem; font: inherit; color: inherit; cursor: pointer }
 .week:hover, .week:has(:checked) { background: color-mix(in srgb, var(--foreground) 7%, transparent) }
 .week:has(:focus-visible) { outline: 2px solid var(--ring); z-index: 1 }
 .week input { position: absolute; z-index: 1; inset: 0; width: 100%; height: 100%; margin: 0; opacity: 0; cursor: pointer }
@@ -24,14 +24,11 @@ hr { position: absolute; inset-inline: 0; margin: 0; border: 0; border-top: 1px 
 .outline { position: absolute; inset: auto 9% 0; border-bottom: 0 }
 .outline, .dashed { border: 1px dashed var(--foreground) }
 .capacity { position: absolute; inset: auto 0 0; border-top: 2px solid var(--foreground) }
+.riser { position: absolute; inset-inline-start: 0; border-inline-start: 1px solid var(--foreground) }
 .crop span, .over, .capacity { transition: height .25s, bottom .25s }
 
 /* The stripes let the farms' colors show through. */
-.unpicked {
-  background: repeating-linear-gradient(
-    -45deg, var(--berry) 0 4px, color-mix(in srgb, var(--berry) 45%, transparent) 4px 7px
-  );
-}
+.unpicked { background: var(--stripes) }
 
 .when { position: absolute; top: 100%; inset-inline: 0; padding-top: .3rem; line-height: 1.3; white-space: nowrap }
 .when span { display: flex; justify-content: center }

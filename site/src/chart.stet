@@ -36,6 +36,9 @@ pub view Chart(
               on.change={on.select(load.week)}
             />
             <Bar load={load} top={@top}/>
+            if i > 0 {
+              <Riser from={loads[i - 1].capacity} to={load.capacity} top={@top}/>
+            }
             if outlines.get(load.week) is some(crop) and crop > 0 and crop != load.crop() {
               <span class="outline" style.height="{percent(crop, @top)}%"></span>
             }
@@ -68,6 +71,17 @@ view Bar(load: WeekLoad, top: Int) {
   if load.capacity is not none { <span class="capacity" style.height="{@capacity}%"></span> }
 }
 
+// Joins the capacity's line to the week before's.
+view Riser(from: Size?, to: Size?, top: Int) {
+  if from is some(before) and to is some(now) and before != now {
+    <span
+      class="riser"
+      style.bottom="{percent(min(before, now), top)}%"
+      style.height="{percent(max(before, now) - min(before, now), top)}%"
+    ></span>
+  }
+}
+
 // Goes under a week's column, with the month's name if it's the month's first.
 pub view WeekLabel(week: Int, is_first: Bool) {
   live monday = weeks.monday(week)
@@ -76,8 +90,11 @@ pub view WeekLabel(week: Int, is_first: Bool) {
     <span>{weeks.iso_number(week)}</span>
 
     // The first week is only named if that leaves room for the next month's name.
-    if @monday.day <= 7 or (is_first and @monday.day <= 14) {
-      <b>{locale.month_name(@monday.month, short: true)}</b>
+    if @monday.day <= 7 or (is_first and @monday.day <= 15) {
+      <b>
+        {locale.month_name(@monday.month, short: true)}
+        if @monday.month == 1 { " ’{(@monday.year % 100).zero_pad(2)}" }
+      </b>
     }
   </span>
 }

@@ -29,8 +29,8 @@ pub view ChartAndAdvice(outlook: Outlook, advice: Advice, is_planner: Bool) {
   }
 
   <div class="plan">
-    <div class="card stack" id="weeks">
-      <div class="row">
+    <div class="card stack">
+      <div class="row" id="weeks">
         if @shown is some(it) {
           <h2 class="previewing">
             "If {it.offer.block.name} were planted in {words.week(it.offer.to)}"

@@ -7,10 +7,10 @@ pub view Curve(first: Int, crates: List<Int>) {
 
   <div class="curve" role="img" aria-label="Crates per hectare in each week after planting">
     for i, count in crates key i {
-      <div data-tip="Week {first + i}: {words.crates(count)}">
+      <div data-tip="{(first + i).with_noun("week", "weeks")} after planting: {words.crates(count)}">
         <span class="bar" style.height="{100 * count / @most}%"></span>
         <small>
-          if i % crates.size.ceil_div(8) == 0 { "{first + i}" }
+          if i % crates.size.ceil_div(10) == 0 { "+{first + i}" }
         </small>
       </div>
     }

@@ -51,7 +51,7 @@ view InviteForm(is_admin: Bool) {
       </select>
     </label>
     if is_admin {
-      <small class="muted">"An admin can demote or disable any other admin, including you."</small>
+      <p class="muted">"An admin can demote or disable any other admin, including you."</p>
     }
     <button class="primary">"Invite"</button>
   </form>

@@ -1,1 +1,1 @@
-.steps { display: grid; gap: .5rem; text-align: start }
+.steps { display: grid; gap: .5rem; margin-top: .75rem; text-align: start }

@@ -19,7 +19,7 @@ view PlanScreen() at "/" in Shell {
   <header>
     <hgroup>
       <h1>"Harvest plan"</h1>
-      <p>"Every farm's crop from this week on. It's now {words.dated_week(@outlook.this_week)}."</p>
+      <p>"Every farm's crop from this week, {words.week(@outlook.this_week)}, onward."</p>
     </hgroup>
   </header>
   if @loads.is_empty() {

@@ -17,7 +17,7 @@
 .cell { position: relative; display: flex; flex: 1; align-items: end; min-width: 1.2rem }
 .allowed { background: color-mix(in srgb, var(--leaf) 17%, transparent) }
 .ripe { background: var(--leaf) }
-.ripe.over { background: var(--berry) }
+.ripe.over { background: var(--stripes) }
 .planting { border-radius: 50%; background: var(--foreground) }
 .cell .ripe { flex: 1; min-height: 2px; margin-inline: 1px; border-radius: 2px 2px 0 0 }
 .cell .planting { position: absolute; inset: 0; width: .65rem; height: .65rem; margin: auto }

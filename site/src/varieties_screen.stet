@@ -54,9 +54,9 @@ view VarietyCard(id: Str, variety: Variety, may_edit: Bool) {
       <div><dt>"Per hectare"</dt><dd>{words.crates(variety.crates.sum())}</dd></div>
       <div>
         <dt>"Picked in"</dt>
-        <dd>"Weeks {variety.weeks_to_harvest}–{variety.weeks_to_last_crates()}"</dd>
+        <dd>"Weeks +{variety.weeks_to_harvest} to +{variety.weeks_to_last_crates()}"</dd>
       </div>
-      <div><dt>"Peak"</dt><dd>"{locale.number(@most)} in week {@peak_week}"</dd></div>
+      <div><dt>"Peak"</dt><dd>"{locale.number(@most)} in week +{@peak_week}"</dd></div>
     </dl>
   </article>
 }

@@ -92,7 +92,7 @@ view VarietyFields(edit draft: Draft<Variety>) {
         <div class="weeks">
           for i, _ in @draft.crates key i {
             <Field
-              label="Week {@first + i}"
+              label="Week +{@first + i}"
               inputmode="numeric"
               value={edit @draft.crates[i]}
               required

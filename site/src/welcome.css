@@ -12,7 +12,6 @@
 h1 { font-size: clamp(1.9rem, 5vw, 2.8rem); line-height: 1.1 }
 .name { display: flex; gap: .5rem; align-items: center; font: 600 1.2rem var(--font-heading) }
 .invited { text-align: center; font-size: .85rem }
-.berry { flex: none; width: 1.7rem; height: 1.7rem }
 .peak { width: 100%; height: auto; margin-top: 1rem; fill: var(--leaf) }
 .peak .over { fill: var(--berry) }
 .peak line { stroke: var(--foreground); stroke-dasharray: 3 2 }

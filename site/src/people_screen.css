@@ -1,0 +1,1 @@
+.list li { align-items: center; gap: .75rem }
