@@ -1,11 +1,12 @@
 import calls { Edit, Seen }
 import server/access_test { Customer }
+import server/request_search
 import server/scenarios { TestClient, anonymous }
 import server/two_worlds
 import ../share/block { Block }
 import ../share/variety { Variety }
 import ./account { joined, signed_in }
-import ./blocks { add_block, add_fortuna, planned }
+import ./blocks { SavedBlock, add_block, add_fortuna, planned }
 import ./calendar { w }
 import ./capacity { set_capacity }
 import ./main { play }
@@ -59,6 +60,12 @@ test "a neighbor can't tell a block's name, or which weeks its grower allows" wi
   })
 }
 
+test "no request breaks a rule, or makes the server panic" (seed: request_search.Seed)
+    with scenarios {
+  set_time_limit(10m)
+  request_search.run(play_with_late_fleet, seed, set_up_users, requests: 200)
+}
+
 // These are the writes whose arguments two_worlds can't make up.
 fn try_writes(outsider: TestClient, variety_id: Str) {
   own = add_block(outsider, Block { ..planned("North", variety_id, 10), latest: w(14) })
@@ -86,6 +93,15 @@ fn play_with_late_fleet(scene: fn()) {
   })
 }
 
+// The search for a bad request starts from requests that have worked.
+fn use_spare_block(user: TestClient, block: Block) {
+  id = add_block(user, block).id
+  resized = user.send(Server.blocks.update(id, Edit.of(block, Block { ..block, hectares: 2 })))
+  user.send(Server.blocks.set_planted(Seen.of(SavedBlock { id, block: resized }), true))
+  planted = Block { ..resized, is_planted: true }
+  user.send(Server.blocks.delete(Seen.of(SavedBlock { id, block: planted })))
+}
+
 // This is called for each of two users, on one server. If the test can't make an export work, it
 // prints a line to add here, and a release waits for that.
 fn set_up_users(name: Str) -> Customer {
@@ -96,6 +112,7 @@ fn set_up_users(name: Str) -> Customer {
   variety_id = admin.send(Server.varieties.add(Variety { ..fortuna, name: "Fortuna {name.size}" }))
 
   _ = add_block(user, Block { ..planned("{name}'s block", variety_id, 9), latest: w(12) })
+  use_spare_block(user, planned("{name}'s spare", variety_id, 9))
   Customer {
     people: [user],
     staff: [copy admin, copy clerk],  // They may see every user's data.

@@ -68,5 +68,6 @@ pub view ChartAndAdvice(outlook: Outlook, advice: Advice, is_planner: Bool) {
 fn with_shift(outlook: Outlook, suggestion: Suggestion) -> Outlook {
   Offer { block, to, .. } = suggestion.offer
   harvest = Harvest(suggestion.variety, block.hectares, block.week)
-  outlook.replacing(suggestion.farm_id, harvest, harvest.moved_to(to))
+  moved = harvest.moved_to(to)
+  outlook.replacing(suggestion.farm_id, harvest, moved)
 }
