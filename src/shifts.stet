@@ -11,14 +11,16 @@ pub data Planting { id: Text, block: Block, variety: Variety }
 // Planting the block in the week `to` would save this many crates.
 pub data Shift { planting: Planting, to: Week, saving: Int }
 
-pub fn Planting.harvest(self) -> Harvest { Harvest(@variety, @block.hectares, @block.week) }
-
 // A block whose week has passed may be in the ground, even if its grower hasn't said so yet.
 pub fn may_move(block: Block, this_week: Week) -> Bool {
   not block.is_planted and block.week >= this_week
 }
 
 // ## The rules, as the claims below use them
+
+spec fn harvest_of(planting: Planting) -> Harvest {
+  Harvest(planting.variety, planting.block.hectares, planting.block.week)
+}
 
 spec fn is_allowed(block: Block, this_week: Week, to: Int) -> Bool {
   not block.is_planted
@@ -30,13 +32,13 @@ spec fn is_allowed(block: Block, this_week: Week, to: Int) -> Bool {
 spec fn is_sound(outlook: Outlook, shift: Shift) -> Bool {
   is_allowed(shift.planting.block, outlook.this_week, shift.to)
     and shift.saving > 0
-    and shift.saving == outlook.saving(shift.planting.harvest(), shift.to)
+    and shift.saving == outlook.saving(harvest_of(shift.planting), shift.to)
 }
 
 spec fn saves_at_most(outlook: Outlook, planting: Planting, most: Int) -> Bool {
   every to: Week {
     if is_allowed(planting.block, outlook.this_week, to) {
-      outlook.saving(planting.harvest(), to) <= most
+      outlook.saving(harvest_of(planting), to) <= most
     }
   }
 }
@@ -49,9 +51,10 @@ pub fn best_shift(outlook: Outlook, planting: Planting) -> Shift? {
   claim if result is some(shift) { shift.planting == planting and is_sound(outlook, shift) }
   claim saves_at_most(outlook, planting, result?.saving else 0)
 
-  (block, this_week, harvest) = (planting.block, outlook.this_week, planting.harvest())
+  (block, this_week) = (planting.block, outlook.this_week)
   if not may_move(block, this_week) { return none }
 
+  harvest = Harvest(planting.variety, block.hectares, block.week)
   var best_week = block.week, most = 0
   for to in max(block.earliest, this_week)..=min(block.latest, this_week + planting_weeks_ahead) {
     saving = outlook.saving(harvest, to)
@@ -87,6 +90,6 @@ pub fn ranked(outlook: Outlook, plantings: [Planting]) -> List<Shift> {
 // A shift can't seem to save crates by pushing them into the past, or off the end of the plan.
 pub proof fn no_crate_drops_out_of_sight(outlook: Outlook, shift: Shift, week: Int) {
   require is_sound(outlook, shift)
-  require shift.planting.harvest().moved_to(shift.to).crates_in(week) > 0
+  require harvest_of(shift.planting).moved_to(shift.to).crates_in(week) > 0
   claim outlook.this_week <= week < outlook.this_week + weeks_in_plan
 }
