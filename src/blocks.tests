@@ -176,6 +176,7 @@ test "as the weeks pass, a grower is asked to mark a block as planted" with scen
     wait(until_sunday_night + 7 * 24h)
     tab = ana.open_tab("/blocks")
     expect tab.texts(css("td .badge")) == ["Planted", "Plant this week"]
+    expect tab.is_visible("Mark planted: North")
     wait(5m)
     expect tab.texts(css("td .badge")) == ["Harvested", "Was it planted?"]
     tab.click("Mark planted: North")
@@ -207,6 +208,9 @@ test "a grower adds a block once, whatever the network does" with scenarios, tes
     expect tab.value("Earliest") == "{w(14)}" and tab.value("Latest") == "{w(14)}"
     tab.type("Earliest", "{w(12)}")
     tab.type("Latest", "{w(17)}")
+
+    // Choosing another of the allowed weeks leaves those as they are.
+    for week in [15, 14] { tab.type("Planting week", "{w(week)}") }
     tab.click("Add block")
     expect tab.is_visible("Enter an area from 0.01 to 1,000.")
 

@@ -157,14 +157,29 @@ test "a grower's new name shows on everyone's chart" with scenarios, test_tabs {
   })
 }
 
+test "a single unpicked crate isn't shown as 0% of the crop" with scenarios, test_tabs {
+  play(() => {
+    season = crowded_season()
+    set_capacity(season.planner, 13, 13, 899)
+    expect totals(season.ana.open_tab("/"))[1] == "Crates unpicked 1 Under 0.1% of the crop"
+  })
+}
+
 test "a realistic season adds up" with scenarios, test_tabs {
   play(() => {
-    expect totals(big_season()[0].open_tab("/")) == [
+    tab = big_season()[0].open_tab("/")
+    expect totals(tab) == [
       "Crates expected 80,978 25,278 are yours",
       "Crates unpicked 9,219 11.4% of the crop",
       "Weeks over capacity 4 Out of 26 with a crop",
       "Worst week W23 3,353 crates unpicked",
     ]
+
+    expect tab.texts(css(".legend li"))[..3]
+      == ["Finca Los Pinos (you)", "Berrymar", "Fresas del Condado"]
+    expect tab.texts(css(".when b")) == ["Mar", "Apr", "May", "Jun", "Jul", "Aug", "Sep"]
+    expect tab.texts(css("[data-week=W14] .when b")) == ["Apr"]
+    expect bar(tab, "W17", ".riser") == "bottom: 35%; height: 25%;"
   })
 }
 

@@ -163,6 +163,7 @@ test "a grower's suggestions are in order of what they save" with scenarios, tes
     expect tab.texts(css(".suggestion h3"))
       == ["North: plant 2 weeks later", "Small: plant 1 week earlier"]
     expect tab.texts(css(".saving")) == ["Saves 320 crates", "Saves 30 crates"]
+    expect tab.attribute(css(".meter span"), "style") == "width: 91%;"  // That is 320 of 350.
   })
 }
 
