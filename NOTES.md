@@ -7,7 +7,8 @@ The brief is silent on these. Each says what the app does today.
 - **Whose crates does a suggestion save?** Everyone's together. The app doesn't say whose fruit is left in a week that's over capacity, since the brief doesn't say whom the fleet serves first.
 - **What's the capacity of a week that the planner hasn't filled in?** Nothing. Its whole crop counts as unpicked, and the plan says why.
 - **Is a block planted once its week has passed?** Only its grower can say so. But it may be in the ground, so no suggestion moves it.
-- **How much of a farm do its neighbors see?** Its name and its crates in each week, which the chart needs, and nothing else.
+- **How much of a farm do its neighbors see?** Its name and its crates in each week, which the chart needs. From those they could guess a small farm's variety and planting week, but not which other weeks it allows.
+- **Should the page be in Spanish?** It's in English, as the brief is.
 
 ## Rules that must always hold
 Who may see and do what:
@@ -37,3 +38,13 @@ Saved data:
 ## Other rules
 - A week runs from Monday to Sunday, by the clock in mainland Spain, and has its ISO number.
 - The plan looks forward. Its chart and its totals begin with this week.
+- A shift moves one block's planting week, and never changes its variety. Of weeks that save as much, the nearest to the planned one wins, and then the earlier.
+- A suggestion is out of date if its block, its week or its saving has changed since the grower saw it.
+- A planting can be planned from this week to 52 weeks ahead. A block can be entered as already planted, up to 104 weeks back.
+- A block can be marked as planted once its week has come. Its grower can reopen it, to correct it or to plan its next crop.
+- Choosing a week outside a block's allowed ones makes that the only allowed week, until the grower widens them again.
+- Capacity can be set from this week to three years ahead.
+- A variety's first crates come 1 to 52 weeks after planting, and its harvest lasts up to 52 weeks. Changing it changes the forecast for every block that has it, planted or not.
+- No two varieties have the same name, and nor do two blocks of one farm. A farm has at most 200 blocks.
+- One account is one farm, and people can change their own name. Planners can't add blocks, but a grower who is made a planner keeps theirs.
+- A disabled grower's blocks leave the plan until they're enabled again. They stay saved, so their varieties still can't be deleted.
