@@ -167,6 +167,17 @@ test "a grower's suggestions are in order of what they save" with scenarios, tes
   })
 }
 
+test "a grower takes two shifts in a row, and leaves with no warning" with scenarios, test_tabs {
+  play(() => {
+    tab = big_season()[0].open_tab("/")
+    tab.click("Move to W15: Camino Alto")
+    tab.click("Move to W14: Los Olivos")
+    expect totals(tab)[1] == "Crates unpicked 4,311 5.3% of the crop" and tab.count("Undo") == 1
+    tab.reload()
+    expect not tab.has_text(css("body"), "may not have been saved")
+  })
+}
+
 test "a planner previews a farm's shift, and has no button to take it" with scenarios, test_tabs {
   play(() => {
     tab = crowded_season().planner.open_tab("/")

@@ -20,6 +20,7 @@ pub view AdvicePanel(advice: Advice, unpicked: Int, is_planner: Bool, edit previ
     for i, it in advice.suggestions key it.offer.block_id {
       if i == 1 and not is_planner { <h3>"Or instead"</h3> }
       <SuggestionCard
+        key={@own_changes}
         suggestion={it}
         unpicked={unpicked}
         is_best={i == 0}
@@ -105,18 +106,33 @@ view SuggestionCard(
   </article>
 }
 
+// The shift that can still be undone. It's kept here since its card goes as soon as it's taken.
+var last_taken: Offer? = none
+
+// A card stops the next press if its offer changes, in case the grower hasn't noticed. They expect
+// that after a change of their own, so the cards start afresh whenever this goes up.
+var own_changes = 0
+
 fn take_offer(seen: Seen<Offer>) {
   await Server.suggestions.accept(seen)
-  offer_undo(seen.value)
+  @last_taken = seen.value
+  @own_changes += 1
 }
 
-// This isn't part of the card, which goes as soon as its shift has been taken.
-action offer_undo(offer: Offer) {
-  overlap if running
+// If an action did the waiting, leaving the page meanwhile would count as abandoning a save.
+task offer_undo {
+  restart on @last_taken
 
+  offer = @last_taken else return
   done = "{offer.block.name} is now planned for {words.dated_week(offer.to)}."
-  if await toasts.show_with_button(done, "Undo", kind: :success) {
-    moved = Block { ..offer.block, week: offer.to }
-    _ = await Server.blocks.update(offer.block_id, Edit.of(moved, offer.block))
-  }
+  if await toasts.show_with_button(done, "Undo", kind: :success) { undo(offer) }
+  @last_taken = none
+}
+
+action undo(offer: Offer) {
+  queue if running
+
+  moved = Block { ..offer.block, week: offer.to }
+  _ = await Server.blocks.update(offer.block_id, Edit.of(moved, offer.block))
+  @own_changes += 1
 }
