@@ -4,11 +4,11 @@ One planting plan for the strawberry farms that share a picking fleet. The plann
 
 ## Starting it
 
-    ADMIN_EMAIL=you@example.com ADMIN_PASSWORD=a-long-password stet run --watch
+    ADMIN_EMAIL=you@example.com ADMIN_PASSWORD=a-long-password stet run
 
-Sign in at http://127.0.0.1:8081, enter a variety and the capacity, and invite a grower under People. The invitation's link is printed in the terminal. Only growers have blocks, so open it in a private window. The server also starts with no settings, but nobody can sign in until it has an admin. Any admin can demote or disable any other.
+Sign in at http://127.0.0.1:8080, enter a variety and the capacity, and invite a grower under People. The invitation's link is printed in the terminal. Only growers have blocks, so open it in a private window. The server also starts with no settings, but nobody can sign in until it has an admin. Any admin can demote or disable any other.
 
-`stet test` runs the tests, and `stet prove` the proofs. The tests and `--watch` need Node 22.15 or later.
+`stet test` runs the tests, and `stet prove` the proofs. The tests need Node 22.15 or later.
 
 ## What's proved
 - **The count.** A block's crates are its variety's, scaled by its area to the nearest crate, in the right weeks after planting. The unpicked total is each week's crop above that week's capacity, so spare capacity never makes up for another week.
