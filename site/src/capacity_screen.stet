@@ -62,7 +62,9 @@ view StretchRow(stretch: Stretch, may_change: Bool, on.change) {
 
   <li>
     <div>{@name} <small>{words.dates(stretch.first, stretch.last)}</small></div>
-    <span><b class="number">{words.crates(stretch.crates)}</b> " a week"</span>
+    <span>
+      <b class="number">{words.crates(stretch.crates)}</b> <span class="wide-only">" a week"</span>
+    </span>
     if may_change {
       <button class="small" aria-label="Change {@name}" on.click={on.change()}>"Change"</button>
     }

@@ -38,12 +38,16 @@ pub view WeekTable(outlook: Outlook, preview: Outlook?) {
   <data_table.Table
     table={@table}
     label="Crates in each week"
+    class="weeks"
     cards={false}
     style.max-height="32rem"
   >
     view cell(row, field) {
       match field {
-        "monday" => "{words.dated_week(row.week)}"
+        "monday" => {
+          {words.week(row.week)}
+          <span class="wide-only">" · {locale.date(row.monday)}"</span>
+        }
         "crop" => "{locale.number(row.crop)}"
         "capacity" => "{words.capacity(row.capacity)}"
         "unpicked" if row.unpicked > 0 => <b class="lost">{locale.number(row.unpicked)}</b>

@@ -1,0 +1,1 @@
+.stretches small { white-space: normal }
