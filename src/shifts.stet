@@ -43,6 +43,23 @@ spec fn saves_at_most(outlook: Outlook, planting: Planting, most: Int) -> Bool {
   }
 }
 
+// No allowed week of that block saves more.
+spec fn is_best(outlook: Outlook, shift: Shift) -> Bool {
+  is_sound(outlook, shift) and saves_at_most(outlook, shift.planting, shift.saving)
+}
+
+// Any other week that saves as much is further from the planned one, or as far and later.
+spec fn wins_its_ties(outlook: Outlook, shift: Shift) -> Bool {
+  planned = shift.planting.block.week
+  every to: Week {
+    if is_allowed(shift.planting.block, outlook.this_week, to)
+        and outlook.saving(harvest_of(shift.planting), to) == shift.saving {
+      (shift.to - planned).abs() < (to - planned).abs()
+        or ((shift.to - planned).abs() == (to - planned).abs() and shift.to <= to)
+    }
+  }
+}
+
 // ## The search
 
 // Returns none if no allowed week saves anything. Of weeks that save as much, it takes the nearest
@@ -50,6 +67,7 @@ spec fn saves_at_most(outlook: Outlook, planting: Planting, most: Int) -> Bool {
 pub fn best_shift(outlook: Outlook, planting: Planting) -> Shift? {
   claim if result is some(shift) { shift.planting == planting and is_sound(outlook, shift) }
   claim saves_at_most(outlook, planting, result?.saving else 0)
+  claim if result is some(shift) { wins_its_ties(outlook, shift) }
 
   (block, this_week) = (planting.block, outlook.this_week)
   if not may_move(block, this_week) { return none }
@@ -68,7 +86,21 @@ pub fn best_shift(outlook: Outlook, planting: Planting) -> Shift? {
 // The best shift of each block that has one, with the largest saving first. Each saving supposes
 // that nothing else moves.
 pub fn ranked(outlook: Outlook, plantings: [Planting]) -> List<Shift> {
-  claim every shift in result { plantings.has(shift.planting) and is_sound(outlook, shift) }
+  claim every shift in result { plantings.has(shift.planting) and is_best(outlook, shift) }
+  claim every shift in result { wins_its_ties(outlook, shift) }
+  claim every i in 0..result.size {
+    every j in i..result.size { result[i].saving >= result[j].saving }
+  }
+
+  // A block is only left out if it has nothing to save, and none is listed twice.
+  claim every planting in plantings {
+    saves_at_most(outlook, planting, 0) or any shift in result { shift.planting == planting }
+  }
+
+  claim every id: Text {
+    result.count(shift => shift.planting.id == id) <= plantings.count(it => it.id == id)
+  }
+
   claim every planting in plantings {
     saves_at_most(outlook, planting, result.first()?.saving else 0)
   }
@@ -76,8 +108,7 @@ pub fn ranked(outlook: Outlook, plantings: [Planting]) -> List<Shift> {
   var shifts = List<Shift>()
   for done, planting in plantings {
     invariant every earlier in plantings[..done] {
-      saves_at_most(outlook, earlier, 0)
-        or any shift in shifts { saves_at_most(outlook, earlier, shift.saving) }
+      saves_at_most(outlook, earlier, 0) or any shift in shifts { shift.planting == earlier }
     }
 
     if best_shift(outlook, planting) is some(shift) { shifts.push(shift) }

@@ -93,7 +93,7 @@ fn lost(plantings: [Planting], capacity: [Int]) -> Int {
   total
 }
 
-test "the first shift saves as much as the best that trying them all finds" (
+test "the shifts are each block's best, in the order that trying them all finds" (
   drawn: List<Drawn>,
   tens: [Tens; 20],
 ) {
@@ -111,6 +111,13 @@ test "the first shift saves as much as the best that trying them all finds" (
 
   found = ranked(outlook_of(List.filled_by(20, i => (crop[i], some(Size(capacity[i]))))), plantings)
   expect (found.first()?.saving else 0) == (savings.values().max() else 0)
+  var bests = Map<Text, Int>()
+  for (id, _), saving in savings {
+    if saving > (bests.get(id) else 0) { bests[id] = saving }
+  }
+
+  expect Map.of(found, shift => (shift.planting.id, shift.saving)) == bests
+  expect found.map(shift => shift.saving) == bests.values().sorted().reversed()
   for shift in found {
     expect savings.get((shift.planting.id, shift.to)) == shift.saving
   }
