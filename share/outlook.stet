@@ -1,5 +1,6 @@
 // The crop against the capacity, week by week. The server and the page both count with these.
 import ./harvest { Harvest }
+import ./sums
 import ./weeks { Week }
 
 // `by_farm` is in the order of `Outlook.farms`. `capacity` is none if the planner hasn't entered
@@ -56,8 +57,33 @@ fn WeekLoad.saving(self, gone: Int, come: Int) -> Int {
   if gone == come { 0 } else { @unpicked() - excess(@crop() - gone + come, @capacity) }
 }
 
+// ## Previews
+
 // The outlook as it would be if one farm gave up a harvest, if any, and had another in its place.
 pub fn Outlook.replacing(self, farm_id: Str, gone: Harvest?, come: Harvest) -> Outlook {
+  claim result.this_week == @this_week and result.farms == @farms
+  claim result.weeks.size == @weeks.size
+  claim every i, load in @weeks {
+    result.weeks[i].week == load.week
+      and result.weeks[i].capacity == load.capacity
+      and result.weeks[i].by_farm.size == load.by_farm.size
+  }
+
+  // That farm's crates change by the difference between the two harvests, and no other farm's do.
+  claim every i, load in @weeks {
+    every f, crates in load.by_farm {
+      is_that_farm = @farms.find_where(it => it.id == farm_id) == f
+      change = if is_that_farm { gain(gone, come, load.week) } else { 0 }
+      result.weeks[i].by_farm[f] == crates + change
+    }
+  }
+
+  claim if @farms.any(it => it.id == farm_id) {
+    every i, load in @weeks {
+      result.weeks[i].by_farm.sum() == load.by_farm.sum() + gain(gone, come, load.week)
+    }
+  }
+
   var changed = copy self
   farm = @farms.find_where(it => it.id == farm_id) else return changed
   for edit load in changed.weeks {
@@ -68,13 +94,75 @@ pub fn Outlook.replacing(self, farm_id: Str, gone: Harvest?, come: Harvest) -> O
   changed
 }
 
+pub spec fn gain(gone: Harvest?, come: Harvest, week: Int) -> Int {
+  come.crates_in(week) - if gone is some(harvest) { harvest.crates_in(week) } else { 0 }
+}
+
+// The outlook as it would be if one farm planted this harvest in the week `to`.
+pub fn Outlook.shifting(self, farm_id: Str, harvest: Harvest, to: Week) -> Outlook {
+  claim result == @replacing(farm_id, harvest, Harvest { ..harvest, planted: to })
+
+  // A shift's preview saves just as many crates as its suggestion says.
+  claim if @farms.any(it => it.id == farm_id) {
+    result.unpicked() == @unpicked() - @saving(harvest, to)
+  } by {
+    saving_is_the_difference(self, result, harvest, to)
+  }
+
+  @replacing(farm_id, copy harvest, harvest.moved_to(to))
+}
+
+// `after` is `before` with that harvest moved to the week `to`, however its farms are listed.
+pub spec fn is_moved(before: Outlook, after: Outlook, harvest: Harvest, to: Week) -> Bool {
+  after.weeks.size == before.weeks.size and every i, load in before.weeks {
+    after.weeks[i].capacity == load.capacity
+      and after.weeks[i].by_farm.sum()
+        == load.by_farm.sum()
+          - harvest.crates_in(load.week)
+          + harvest.crates_in(load.week - (to - harvest.planted))
+  }
+}
+
+pub proof fn saving_is_the_difference(before: Outlook, after: Outlook, harvest: Harvest, to: Week) {
+  require is_moved(before, after, harvest, to)
+  claim before.saving(harvest, to) == before.unpicked() - after.unpicked()
+
+  sums.term_by_term(
+    after.weeks,
+    before.weeks,
+    load => max(0, load.by_farm.sum() - (load.capacity else 0)),
+    load => {
+      gone = harvest.crates_in(load.week)
+      come = harvest.crates_in(load.week - (to - harvest.planted))
+      max(0, load.by_farm.sum() - gone + come - (load.capacity else 0))
+    },
+  )
+}
+
+// ## Which weeks to show
+
 // The earliest of the weeks that lose the most, or none if every crate is picked.
 pub fn Outlook.worst_week(self) -> WeekLoad? {
+  claim (result is none) == (@unpicked() == 0)
+  claim if result is some(worst) {
+    @weeks.has(worst) and every load in @weeks {
+      load.unpicked() < worst.unpicked()
+        or (load.unpicked() == worst.unpicked() and load.week >= worst.week)
+    }
+  }
+
   @weeks.filter(load => load.unpicked() > 0).min_by(load => (-load.unpicked(), load.week))
 }
 
 // The weeks from the first that has any crop through the last.
 pub fn Outlook.harvest_weeks(self) -> List<WeekLoad> {
+  // The chart, the table and the download show these, so none of them hides a crate.
+  claim every load in @weeks {
+    if load.crop() > 0 { result.has(load) }
+  }
+
+  claim any first in 0..=@weeks.size - result.size { result == @weeks[first..first + result.size] }
+
   first = @weeks.find_where(load => load.crop() > 0) else return []
   last = @weeks.find_last_where(load => load.crop() > 0) else return []
   @weeks[first..=last]

@@ -68,6 +68,5 @@ pub view ChartAndAdvice(outlook: Outlook, advice: Advice, is_planner: Bool) {
 fn with_shift(outlook: Outlook, suggestion: Suggestion) -> Outlook {
   Offer { block, to, .. } = suggestion.offer
   harvest = Harvest(suggestion.variety, block.hectares, block.week)
-  moved = harvest.moved_to(to)
-  outlook.replacing(suggestion.farm_id, harvest, moved)
+  outlook.shifting(suggestion.farm_id, harvest, to)
 }
