@@ -5,7 +5,10 @@ import server/backend { User }
 import server/private_rows { Private }
 import ../share/block { Block }
 import ../share/harvest { Harvest }
+import ../share/limits { weeks_in_plan }
+import ../share/sums
 import ../share/weeks { Week }
+import ./forecast
 import ./roles { Role }
 import ./state { State }
 
@@ -50,14 +53,38 @@ pub fn own_block(db: State, user: User, id: Str) -> Block {
 
 // What everyone may know of a farm's blocks: their crates together, in each of the plan's weeks.
 pub fn weekly_crates(db: State, grower_id: Str, this_week: Week) -> List<Int> {
-  reader = private_rows.read_as(grower_id)
-  harvests = db.block_ids_of(grower_id).filter_map(id => {
-    stored = try db.blocks.get(id)
-    block = try stored.read(reader)
-    Harvest(db.variety_of(block), block.hectares, block.week)
-  })
+  claim result.size == weeks_in_plan
+  claim every i, crates in result { crates == forecast.farm_crates(db, grower_id, this_week + i) }
+
+  harvests = db.block_ids_of(grower_id).map(id => saved_harvest(db, id))
+  prove every week: Int {
+    harvests.sum(it => it.crates_in(week)) == forecast.farm_crates(db, grower_id, week)
+  } by {
+    spec rows = db.blocks.entries().filter(it => it.1.owner == grower_id)
+    sums.term_by_term(
+      harvests,
+      rows,
+      it => it.crates_in(week),
+      it => forecast.row_crates(db, it.1, week),
+    )
+    filter_sum(
+      db.blocks.entries(),
+      it => it.1.owner == grower_id,
+      it => forecast.row_crates(db, it.1, week),
+    )
+  }
 
   harvest.weekly_totals(harvests, this_week)
+}
+
+fn saved_harvest(db: State, id: Str) -> Harvest {
+  claim db.blocks.row(id) is some(stored) and every week: Int {
+    result.crates_in(week) == forecast.row_crates(db, stored, week)
+  }
+
+  stored = db.blocks.get(id) else panic("the index only has saved blocks")
+  block = stored.read(private_rows.read_as(stored.owner)) else panic("an owner can read their row")
+  Harvest(db.variety_of(block), block.hectares, block.week)
 }
 
 pub fn may_add_blocks(user: User) -> Bool { not is_planner(user) }

@@ -42,7 +42,17 @@ pub type State {
 pub State is store.Tables
 
 pub fn State.block_ids_of(self, grower_id: Str) -> List<Text> {
-  @blocks.all_with_key(it => it.grower, grower_id).keys()
+  claim result == @blocks.entries().filter(it => it.1.owner == grower_id).map(it => it.0)
+
+  ids = @blocks.all_with_key(it => it.grower, grower_id).keys()
+  spec wanted = @blocks.entries().filter(it => it.1.owner == grower_id).map(it => it.0)
+  prove every id in wanted { @blocks.row(id)?.owner == grower_id }
+  prove every id in wanted { ids.has(id) }
+  prove every id in ids { wanted.has(id) }
+  prove ids.strictly_sorted((a, b) => a < b)
+  prove wanted.strictly_sorted((a, b) => a < b)
+  proof same_members_sorted(ids, wanted, (a, b) => a < b)
+  ids
 }
 
 pub fn State.count_blocks_of_variety(self, id: Str) -> Int {
@@ -50,6 +60,8 @@ pub fn State.count_blocks_of_variety(self, id: Str) -> Int {
 }
 
 pub fn State.variety_of(self, block: Block) -> Variety {
+  claim @varieties.row(block.variety_id) == result
+
   @varieties.get(block.variety_id) else panic("every block has a variety")
 }
 
