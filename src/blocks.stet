@@ -34,6 +34,7 @@ export query to_edit(user: User, db: State, id: Text) -> Block { access.own_bloc
 // allow(mass-assignment): a grower sets every field of a block.
 export mutation add(user: User, edit db: State, edit tx: Tx, block: Block) -> Text {
   access.check_may_add_blocks(user)
+  if not db.names.has(user.id) { panic("every account has a name") }
   if db.block_ids_of(user.id).size >= max_blocks {
     fail calls.invalid("A farm can have up to {max_blocks} blocks. Delete an old one first.")
   }

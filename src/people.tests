@@ -1,6 +1,6 @@
-import test_tabs { open_tab }
-import server/scenarios { TestClient, anonymous, checkpoint }
-import ./account { mailed_code, signed_in }
+import test_tabs { css, open_tab }
+import server/scenarios { TestClient, anonymous, checkpoint, stored_rows }
+import ./account { joined, mailed_code, signed_in }
 import ./capacity { set_capacity }
 import ./main { play }
 import ./people
@@ -18,7 +18,7 @@ pub fn invited(name: Str, role: Role = :grower) -> (TestClient, Text) {
   (signed_in(name), id_of(admin, name))
 }
 
-fn id_of(staff: TestClient, name: Str) -> Text {
+pub fn id_of(staff: TestClient, name: Str) -> Text {
   everyone = staff.send(Server.people.list())
   copy (everyone.first_where(it => it.email == "{name}@example.com") else panic("not listed")).id
 }
@@ -77,5 +77,37 @@ test "a farm that has left is out of the plan, until it's enabled again" with sc
 
     planner.send(Server.people.set_disabled(id_of(planner, "ana"), false))
     expect bea.send(Server.plan.outlook()).crop() == 2_050
+  })
+}
+
+test "withdrawing an invitation ends its link, and frees its address" with scenarios, test_tabs {
+  play(() => {
+    (planner, since) = (signed_in("admin"), checkpoint())
+    planner.send(Server.people.invite("Cruz", "cruz@example.com", :grower))
+    code = mailed_code("cruz", since)
+    if each(false, true) {
+      planner.send(Server.people.set_disabled(id_of(planner, "cruz"), true))
+    }
+
+    tab = planner.open_tab("/people")
+    tab.click("Change cruz@example.com")
+    tab.click("Withdraw invitation")
+    expect tab.texts(css(".list small")) == ["admin@example.com"]
+    expect stored_rows("names").size == 1 and stored_rows("departed").is_empty()
+    expect anonymous().send(Server.reset.set_password(code, "a-password")) fails _
+    expect joined("cruz").send(Server.account.my_name()) == "cruz"
+  })
+}
+
+test "someone who has joined can't be withdrawn, so their farm stays in the plan" with scenarios {
+  play(() => {
+    (Season { planner, bea, .. }, cruz) = (crowded_season(), joined("cruz"))
+    before = bea.send(Server.plan.outlook())
+    expect planner.send(Server.people.withdraw(id_of(planner, "ana"))) fails e
+      and e.message.contains("Disable them instead")
+    expect planner.send(Server.people.withdraw(id_of(planner, "cruz"))) fails e
+      and e.code == "in_use"
+    expect bea.send(Server.plan.outlook()) == before
+    expect cruz.send(Server.account.my_name()) == "cruz"
   })
 }

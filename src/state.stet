@@ -55,6 +55,8 @@ pub fn State.block_ids_of(self, grower_id: Str) -> List<Text> {
   ids
 }
 
+pub fn State.count_blocks_of_grower(self, id: Str) -> Int { @blocks.count_by(it => it.grower, id) }
+
 pub fn State.count_blocks_of_variety(self, id: Str) -> Int {
   @blocks.count_by(it => it.variety, id)
 }
@@ -64,6 +66,16 @@ pub fn State.variety_of(self, block: Block) -> Variety {
 
   @varieties.get(block.variety_id) else panic("every block has a variety")
 }
+
+// The plan finds its farms in `names`, so it would leave out the block of a grower who had none.
+// `invariants` keeps this true of the saved data.
+pub spec fn State.growers_have_names(self) -> Bool {
+  every id: Text {
+    if @blocks.row(id) is some(stored) { @names.row(stored.owner) is not none }
+  }
+}
+
+pub proof fn new_state_is_valid() { claim State {}.growers_have_names() }
 
 pub const database = saved_state.Database<State>.new()
 
@@ -89,7 +101,9 @@ pub State is saved_state.Stored {
     is_planner = tx.role >= Role.planner.rank()
 
     only_own_name = names.all_changes(before.names, (member_id, _, _) => member_id == tx.user_id)
-    tx.guard_rule("only a planner can set someone else's name", only_own_name or is_planner)
+    kept_names =
+      tx.keeps_rule("only a planner can set someone else's name", only_own_name or is_planner)
+    proved require kept_names
 
     same_farms = departed.all_changes(before.departed, (_, _, _) => false)
     kept_farms =
@@ -121,7 +135,7 @@ pub State is saved_state.Stored {
 
   // These are tested on all the saved rows too, when a release starts.
   fn invariants(before: State, after: State, edit checks: saved_state.Checks) {
-    State { varieties, blocks, .. } = after
+    State { names, varieties, blocks, .. } = after
 
     variety_exists = blocks.all_new_values(
       before.blocks,
@@ -137,6 +151,21 @@ pub State is saved_state.Stored {
     )
     kept_in_use = checks.keeps_rule("a variety that's in use isn't deleted", none_in_use)
     proved require kept_in_use
+
+    has_name = blocks.all_new_values(before.blocks, stored => stored.owner, id => names.has(id))
+    kept_has_name = checks.keeps_rule("a block's grower has a name", has_name)
+    proved require kept_has_name
+
+    names_stay = names.all_changes(
+      before.names,
+      (id, _, _) => names.has(id) or after.count_blocks_of_grower(id) == 0,
+    )
+    kept_names = checks.keeps_rule("a grower who has blocks keeps a name", names_stay)
+    proved require kept_names
+
+    proved require if before.growers_have_names() and checks.have_passed() {
+      after.growers_have_names()
+    }
   }
 }
 

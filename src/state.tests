@@ -5,9 +5,11 @@ import ./varieties { fortuna }
 
 const north = Block { ..planned("North", "fortuna", 5), is_planted: true }
 
-// Ana has one block, which is planted. Nobody grows Rociera.
+// Ana has one block, which is planted, and Bea has none. Nobody grows Rociera.
 fn sample_state() -> State {
   var sample = State {}
+  sample.names.insert("ana", "Finca Ana")
+  sample.names.insert("bea", "Finca Bea")
   sample.varieties.insert("fortuna", fortuna)
   sample.varieties.insert("rociera", Variety { ..fortuna, name: "Rociera" })
   sample.blocks.insert("north", Private("ana", north))
@@ -65,4 +67,11 @@ test "every block has a variety" {
   expect not is_allowed("ana", :grower, db => db.blocks.put("south", Private("ana", south)))
   expect not is_allowed("pia", :planner, db => db.varieties.remove("fortuna"))
   expect is_allowed("pia", :planner, db => db.varieties.remove("rociera"))
+}
+
+test "every block's grower has a name" {
+  expect not is_allowed("cruz", :grower, db => db.blocks.put("south", Private("cruz", north)))
+  expect is_allowed("bea", :grower, db => db.blocks.put("south", Private("bea", north)))
+  expect not is_allowed("pia", :planner, db => db.names.remove("ana"))
+  expect is_allowed("pia", :planner, db => db.names.remove("bea"))
 }
