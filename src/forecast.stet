@@ -2,7 +2,11 @@
 // Keep them apart from the code that they judge, so that one slip can't change both.
 import server/private_rows { Private }
 import ../share/block { Block }
+import ../share/limits { weeks_in_plan }
+import ../share/outlook { Farm, Outlook }
+import ../share/sums
 import ../share/variety { Variety }
+import ../share/weeks { Week }
 import ./state { State }
 
 pub spec fn block_in(stored: Private<Block>) -> Block? {
@@ -43,4 +47,130 @@ pub spec fn crop(db: State, week: Int) -> Int {
   } else {
     0
   })
+}
+
+// A week with no capacity entered picks nothing.
+pub spec fn capacity(db: State, week: Int) -> Int {
+  key = Week.of(week) else return 0
+  db.capacity.row(key) else 0
+}
+
+pub spec fn plan_weeks(this_week: Week) -> [Int] {
+  range_list(this_week, this_week + weeks_in_plan)
+}
+
+pub spec fn unpicked(db: State, this_week: Week) -> Int {
+  plan_weeks(this_week).sum(week => max(0, crop(db, week) - capacity(db, week)))
+}
+
+// ## What an outlook has to show
+
+pub spec fn is_shown_by(db: State, outlook: Outlook) -> Bool {
+  has_each_week(outlook, db) and has_each_farm(outlook, db)
+}
+
+// Each of the plan's weeks is there once and in order, with its capacity and each farm's crates.
+spec fn has_each_week(outlook: Outlook, db: State) -> Bool {
+  outlook.weeks.size == weeks_in_plan and every i, load in outlook.weeks {
+    load.week == outlook.this_week + i
+      and load.capacity == db.capacity.row(load.week)
+      and load.by_farm.size == outlook.farms.size
+      and every f, farm in outlook.farms { load.by_farm[f] == farm_crates(db, farm.id, load.week) }
+  }
+}
+
+// No farm is there twice or after it has left, and any other is only missing if it has no crates.
+spec fn has_each_farm(outlook: Outlook, db: State) -> Bool {
+  outlook.farms.all_distinct(farm => farm.id)
+    and (every farm in outlook.farms { db.departed.row(farm.id) is none })
+    and every id: Text {
+      if db.names.row(id) is not none
+          and db.departed.row(id) is none
+          and not outlook.farms.any(farm => farm.id == id) {
+        every week in outlook.this_week..outlook.this_week + weeks_in_plan {
+          farm_crates(db, id, week) == 0
+        }
+      }
+    }
+}
+
+// ## Lemmas
+
+// An outlook that has each week and each farm has every saved block's crates, just once.
+pub proof fn totals_agree(db: State, outlook: Outlook) {
+  require db.growers_have_names() and is_shown_by(db, outlook)
+  claim every load in outlook.weeks { load.by_farm.sum() == crop(db, load.week) }
+  claim outlook.weeks.sum(load => max(0, load.by_farm.sum() - (load.capacity else 0)))
+    == unpicked(db, outlook.this_week)
+
+  prove every i in 0..weeks_in_plan {
+    outlook.weeks[i].by_farm.sum() == crop(db, outlook.weeks[i].week)
+  } by {
+    farms_add_up(db, outlook, i)
+  }
+
+  sums.term_by_term(
+    outlook.weeks,
+    plan_weeks(outlook.this_week),
+    load => max(0, load.by_farm.sum() - (load.capacity else 0)),
+    week => max(0, crop(db, week) - capacity(db, week)),
+  )
+}
+
+// So the search and the previews never take out of a farm's crates more than is there.
+pub proof fn holds_each_harvest(db: State, outlook: Outlook, id: Text, i: Int) {
+  require db.growers_have_names() and is_shown_by(db, outlook) and 0 <= i < weeks_in_plan
+  claim if db.blocks.row(id) is some(stored) and db.departed.row(stored.owner) is none {
+    load = outlook.weeks[i]
+    crates = row_crates(db, stored, load.week)
+    crates == 0
+      or any f, farm in outlook.farms { farm.id == stored.owner and load.by_farm[f] >= crates }
+  }
+
+  prove every (_, stored) in db.blocks.entries() {
+    row_crates(db, stored, outlook.weeks[i].week)
+      <= farm_crates(db, stored.owner, outlook.weeks[i].week)
+  }
+}
+
+proof fn farms_add_up(db: State, outlook: Outlook, i: Int) {
+  require db.growers_have_names() and is_shown_by(db, outlook)
+  require 0 <= i < weeks_in_plan
+  claim outlook.weeks[i].by_farm.sum() == crop(db, outlook.weeks[i].week)
+
+  week = outlook.weeks[i].week
+  sums.term_by_term(
+    outlook.weeks[i].by_farm,
+    outlook.farms,
+    it => it,
+    farm => farm_crates(db, farm.id, week),
+  )
+  crates_of_farms(db, outlook.farms, week)
+  prove every (_, stored) in db.blocks.entries() {
+    row_crates(db, stored, week) <= farm_crates(db, stored.owner, week)
+  }
+
+  sum_same(
+    db.blocks.entries(),
+    ((_, stored)) => if outlook.farms.any(farm => farm.id == stored.owner) {
+      row_crates(db, stored, week)
+    } else {
+      0
+    },
+    ((_, stored)) => if db.departed.row(stored.owner) is none {
+      row_crates(db, stored, week)
+    } else {
+      0
+    },
+  )
+}
+
+proof fn crates_of_farms(db: State, farms: [Farm], week: Int) {
+  require farms.all_distinct(farm => farm.id)
+  claim farms.sum(farm => farm_crates(db, farm.id, week))
+    == db.blocks.entries().sum(((_, stored)) => {
+      if farms.any(farm => farm.id == stored.owner) { row_crates(db, stored, week) } else { 0 }
+    })
+
+  if farms.size > 0 { crates_of_farms(db, farms[..farms.size - 1], week) }
 }
