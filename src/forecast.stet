@@ -25,6 +25,11 @@ pub spec fn block_crates(block: Block, variety: Variety, week: Int) -> Int {
   }
 }
 
+// How many more crates the block would give in `week`, if it were planted in the week `to`.
+pub spec fn gain(block: Block, variety: Variety, to: Int, week: Int) -> Int {
+  block_crates(block, variety, week - (to - block.week)) - block_crates(block, variety, week)
+}
+
 pub spec fn row_crates(db: State, stored: Private<Block>, week: Int) -> Int {
   claim result >= 0
 
@@ -61,6 +66,14 @@ pub spec fn plan_weeks(this_week: Week) -> [Int] {
 
 pub spec fn unpicked(db: State, this_week: Week) -> Int {
   plan_weeks(this_week).sum(week => max(0, crop(db, week) - capacity(db, week)))
+}
+
+// How many fewer would be unpicked if this block were planted in the week `to`.
+pub spec fn saving(db: State, this_week: Week, block: Block, to: Int) -> Int {
+  variety = db.varieties.row(block.variety_id) else return 0
+  unpicked(db, this_week) - plan_weeks(this_week).sum(week => {
+    max(0, crop(db, week) + gain(block, variety, to, week) - capacity(db, week))
+  })
 }
 
 // ## What an outlook has to show

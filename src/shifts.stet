@@ -5,6 +5,7 @@ import ../share/limits { planting_weeks_ahead, weeks_in_plan }
 import ../share/outlook { Outlook }
 import ../share/variety { Variety }
 import ../share/weeks { Week }
+import ./forecast
 
 pub data Planting { id: Text, block: Block, variety: Variety }
 
@@ -18,11 +19,19 @@ pub fn may_move(block: Block, this_week: Week) -> Bool {
 
 // ## The rules, as the claims below use them
 
-spec fn harvest_of(planting: Planting) -> Harvest {
-  Harvest(planting.variety, planting.block.hectares, planting.block.week)
+// What's unpicked now, less what would be with the block's crop taken out and put back in `to`.
+pub spec fn saving_of(outlook: Outlook, planting: Planting, to: Int) -> Int {
+  Planting { block, variety, .. } = planting
+  outlook.weeks.sum(load => max(0, load.by_farm.sum() - (load.capacity else 0)))
+    - outlook.weeks.sum(load => {
+      max(
+        0,
+        load.by_farm.sum() + forecast.gain(block, variety, to, load.week) - (load.capacity else 0),
+      )
+    })
 }
 
-spec fn is_allowed(block: Block, this_week: Week, to: Int) -> Bool {
+pub spec fn is_allowed(block: Block, this_week: Week, to: Int) -> Bool {
   not block.is_planted
     and block.week >= this_week
     and block.earliest <= to <= block.latest
@@ -32,19 +41,19 @@ spec fn is_allowed(block: Block, this_week: Week, to: Int) -> Bool {
 spec fn is_sound(outlook: Outlook, shift: Shift) -> Bool {
   is_allowed(shift.planting.block, outlook.this_week, shift.to)
     and shift.saving > 0
-    and shift.saving == outlook.saving(harvest_of(shift.planting), shift.to)
+    and shift.saving == saving_of(outlook, shift.planting, shift.to)
 }
 
-spec fn saves_at_most(outlook: Outlook, planting: Planting, most: Int) -> Bool {
+pub spec fn saves_at_most(outlook: Outlook, planting: Planting, most: Int) -> Bool {
   every to: Week {
     if is_allowed(planting.block, outlook.this_week, to) {
-      outlook.saving(harvest_of(planting), to) <= most
+      saving_of(outlook, planting, to) <= most
     }
   }
 }
 
 // No allowed week of that block saves more.
-spec fn is_best(outlook: Outlook, shift: Shift) -> Bool {
+pub spec fn is_best(outlook: Outlook, shift: Shift) -> Bool {
   is_sound(outlook, shift) and saves_at_most(outlook, shift.planting, shift.saving)
 }
 
@@ -53,7 +62,7 @@ spec fn wins_its_ties(outlook: Outlook, shift: Shift) -> Bool {
   planned = shift.planting.block.week
   every to: Week {
     if is_allowed(shift.planting.block, outlook.this_week, to)
-        and outlook.saving(harvest_of(shift.planting), to) == shift.saving {
+        and saving_of(outlook, shift.planting, to) == shift.saving {
       (shift.to - planned).abs() < (to - planned).abs()
         or ((shift.to - planned).abs() == (to - planned).abs() and shift.to <= to)
     }
@@ -69,13 +78,26 @@ pub fn best_shift(outlook: Outlook, planting: Planting) -> Shift? {
   claim saves_at_most(outlook, planting, result?.saving else 0)
   claim if result is some(shift) { wins_its_ties(outlook, shift) }
 
+  // The page's preview of a shift is proved to save this much.
+  claim if result is some(shift) {
+    shift.saving == outlook.saving(
+      Harvest(planting.variety, planting.block.hectares, planting.block.week),
+      shift.to,
+    )
+  }
+
   (block, this_week) = (planting.block, outlook.this_week)
   if not may_move(block, this_week) { return none }
 
   harvest = Harvest(planting.variety, block.hectares, block.week)
+  prove every week: Int {
+    harvest.crates_in(week) == forecast.block_crates(block, planting.variety, week)
+  }
+
   var best_week = block.week, most = 0
   for to in max(block.earliest, this_week)..=min(block.latest, this_week + planting_weeks_ahead) {
     saving = outlook.saving(harvest, to)
+    prove saving == saving_of(outlook, planting, to)
     is_nearer = (to - block.week).abs() < (best_week - block.week).abs()
     if saving > most or (saving == most and is_nearer) { (best_week, most) = (to, saving) }
   }
@@ -121,6 +143,10 @@ pub fn ranked(outlook: Outlook, plantings: [Planting]) -> List<Shift> {
 // A shift can't seem to save crates by pushing them into the past, or off the end of the plan.
 pub proof fn no_crate_drops_out_of_sight(outlook: Outlook, shift: Shift, week: Int) {
   require is_sound(outlook, shift)
-  require harvest_of(shift.planting).moved_to(shift.to).crates_in(week) > 0
+  require forecast.block_crates(
+    Block { ..shift.planting.block, week: shift.to },
+    shift.planting.variety,
+    week,
+  ) > 0
   claim outlook.this_week <= week < outlook.this_week + weeks_in_plan
 }
