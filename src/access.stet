@@ -26,9 +26,26 @@ pub fn open(user: User, stored: Private<Block>) -> read Block? {
 
 pub data VisibleBlock { id: Text, grower_id: Text, block: Block, may_change: Bool }
 
-// A grower gets their own blocks, and a planner gets those of every farm that hasn't left. The
-// oldest come first.
+// A grower sees their own blocks, and a planner sees those of every farm that hasn't left.
+pub spec fn sees(db: State, user: User, grower_id: Str) -> Bool {
+  (grower_id == user.id or user.role >= Role.planner.rank()) and db.departed.row(grower_id) is none
+}
+
+// The oldest come first.
 pub fn visible_blocks(db: State, user: User) -> List<VisibleBlock> {
+  claim result.all_distinct(it => it.id)
+  claim every it in result {
+    sees(db, user, it.grower_id)
+      and it.may_change == (it.grower_id == user.id)
+      and forecast.has_block(db, it.id, it.grower_id, it.block)
+  }
+
+  claim every id: Text {
+    if db.blocks.row(id) is some(stored) and sees(db, user, stored.owner) {
+      result.any(it => it.id == id)
+    }
+  }
+
   ids = if is_planner(user) { db.blocks.all().keys() } else { db.block_ids_of(user.id) }
   ids.filter_map(id => {
     stored = try db.blocks.get(id)
@@ -46,6 +63,7 @@ pub fn own_blocks(db: State, user: User) -> List<VisibleBlock> {
 pub fn own_block(db: State, user: User, id: Str) -> Block {
   gone = calls.not_found("That block has been deleted, or isn't yours.")
   stored = db.blocks.get(id) else fail gone
+  if db.departed.has(stored.owner) { fail gone }
   block = open(user, stored) else fail gone
   if stored.owner != user.id { fail calls.forbidden("Only its grower can change a block.") }
   block

@@ -13,6 +13,19 @@ pub spec fn block_in(stored: Private<Block>) -> Block? {
   stored.read(private_rows.read_as(stored.owner))
 }
 
+// Whether this is the block that's saved under `id`, and that's its grower.
+pub spec fn has_block(db: State, id: Str, grower_id: Str, block: Block) -> Bool {
+  db.blocks.row(id) is some(stored)
+    and stored.owner == grower_id
+    and identical(block_in(stored), some(block))
+}
+
+// The block under `id` may have been added, changed or deleted, and all else is as it was.
+pub spec fn only_block_differs(before: State, after: State, id: Text) -> Bool {
+  after.blocks.differs_only_at(before.blocks, id)
+    and identical(after, State { ..before, blocks: after.blocks })
+}
+
 // The variety's crates for that many weeks after planting, times the area, to the nearest crate.
 pub spec fn block_crates(block: Block, variety: Variety, week: Int) -> Int {
   claim result >= 0
@@ -186,4 +199,23 @@ proof fn crates_of_farms(db: State, farms: [Farm], week: Int) {
     })
 
   if farms.size > 0 { crates_of_farms(db, farms[..farms.size - 1], week) }
+}
+
+// Saving one block changes its farm's crates, and the crop, by just the difference in its own.
+pub proof fn crates_follow(before: State, after: State, id: Text, grower_id: Text, week: Int) {
+  require only_block_differs(before, after, id) and after.blocks.row(id)?.owner == grower_id
+  require before.blocks.row(id) is none or before.blocks.row(id)?.owner == grower_id
+  require before.departed.row(grower_id) is none
+
+  spec change = crates_under(after, id, week) - crates_under(before, id, week)
+  claim crop(after, week) == crop(before, week) + change
+  claim every farm_id: Text {
+    farm_crates(after, farm_id, week)
+      == farm_crates(before, farm_id, week) + if farm_id == grower_id { change } else { 0 }
+  }
+}
+
+pub spec fn crates_under(db: State, id: Str, week: Int) -> Int {
+  stored = db.blocks.row(id) else return 0
+  row_crates(db, stored, week)
 }

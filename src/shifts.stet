@@ -57,14 +57,17 @@ pub spec fn is_best(outlook: Outlook, shift: Shift) -> Bool {
   is_sound(outlook, shift) and saves_at_most(outlook, shift.planting, shift.saving)
 }
 
-// Any other week that saves as much is further from the planned one, or as far and later.
+// `to` is nearer to the planned week than `other` is, or is as near and no later.
+pub spec fn is_as_near(block: Block, to: Int, other: Int) -> Bool {
+  (distance, other_distance) = ((to - block.week).abs(), (other - block.week).abs())
+  distance < other_distance or (distance == other_distance and to <= other)
+}
+
 spec fn wins_its_ties(outlook: Outlook, shift: Shift) -> Bool {
-  planned = shift.planting.block.week
   every to: Week {
     if is_allowed(shift.planting.block, outlook.this_week, to)
         and saving_of(outlook, shift.planting, to) == shift.saving {
-      (shift.to - planned).abs() < (to - planned).abs()
-        or ((shift.to - planned).abs() == (to - planned).abs() and shift.to <= to)
+      is_as_near(shift.planting.block, shift.to, to)
     }
   }
 }
