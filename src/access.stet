@@ -31,20 +31,24 @@ pub spec fn sees(db: State, user: User, grower_id: Str) -> Bool {
   (grower_id == user.id or user.role >= Role.planner.rank()) and db.departed.row(grower_id) is none
 }
 
+// These are all the blocks that the user sees, each once and as it's saved.
+pub spec fn are_visible(db: State, user: User, blocks: [VisibleBlock]) -> Bool {
+  blocks.all_distinct(it => it.id)
+    and (every it in blocks {
+      sees(db, user, it.grower_id)
+        and it.may_change == (it.grower_id == user.id)
+        and forecast.has_block(db, it.id, it.grower_id, it.block)
+    })
+    and every id: Text {
+      if db.blocks.row(id) is some(stored) and sees(db, user, stored.owner) {
+        blocks.any(it => it.id == id)
+      }
+    }
+}
+
 // The oldest come first.
 pub fn visible_blocks(db: State, user: User) -> List<VisibleBlock> {
-  claim result.all_distinct(it => it.id)
-  claim every it in result {
-    sees(db, user, it.grower_id)
-      and it.may_change == (it.grower_id == user.id)
-      and forecast.has_block(db, it.id, it.grower_id, it.block)
-  }
-
-  claim every id: Text {
-    if db.blocks.row(id) is some(stored) and sees(db, user, stored.owner) {
-      result.any(it => it.id == id)
-    }
-  }
+  claim are_visible(db, user, result)
 
   ids = if is_planner(user) { db.blocks.all().keys() } else { db.block_ids_of(user.id) }
   ids.filter_map(id => {

@@ -122,10 +122,7 @@ pub fn ranked(outlook: Outlook, plantings: [Planting]) -> List<Shift> {
     saves_at_most(outlook, planting, 0) or any shift in result { shift.planting == planting }
   }
 
-  claim every id: Text {
-    result.count(shift => shift.planting.id == id) <= plantings.count(it => it.id == id)
-  }
-
+  claim if plantings.all_distinct(it => it.id) { result.all_distinct(shift => shift.planting.id) }
   claim every planting in plantings {
     saves_at_most(outlook, planting, result.first()?.saving else 0)
   }
@@ -135,6 +132,9 @@ pub fn ranked(outlook: Outlook, plantings: [Planting]) -> List<Shift> {
     invariant every earlier in plantings[..done] {
       saves_at_most(outlook, earlier, 0) or any shift in shifts { shift.planting == earlier }
     }
+
+    invariant every shift in shifts { plantings[..done].has(shift.planting) }
+    invariant if plantings.all_distinct(it => it.id) { shifts.all_distinct(it => it.planting.id) }
 
     if best_shift(outlook, planting) is some(shift) { shifts.push(shift) }
   }

@@ -15,6 +15,8 @@ import ./plan
 import ./shifts { Planting, Shift }
 import ./state { State }
 
+part proofs/suggestions
+
 // All that a grower's decision rests on.
 pub data Offer { key block_id: Text, block: Block, to: Week, saving: Int }
 
@@ -44,25 +46,131 @@ spec fn is_best(db: State, this_week: Week, offer: Offer) -> Bool {
   }
 }
 
+// The user may see it, and it's the best shift of its block.
+spec fn is_fit_to_show(db: State, user: User, this_week: Week, it: Suggestion) -> Bool {
+  access.sees(db, user, it.farm_id)
+    and it.may_take == (it.farm_id == user.id)
+    and db.varieties.row(it.offer.block.variety_id) == it.variety
+    and is_true(db, this_week, it.farm_id, it.offer)
+    and is_best(db, this_week, it.offer)
+}
+
+// Someone's own blocks each get a suggestion, and any other farm gets one for all of its blocks.
+spec fn stands_for(it: Suggestion, user: User, grower_id: Str, block_id: Str) -> Bool {
+  it.farm_id == grower_id and (grower_id != user.id or it.offer.block_id == block_id)
+}
+
+// No allowed shift of this block saves more than the suggestion that stands for it.
+spec fn is_covered(db: State, user: User, this_week: Week, shown: [Suggestion], id: Text) -> Bool {
+  stored = db.blocks.row(id) else return true
+  block = forecast.block_in(stored) else return true
+  every to: Week {
+    saving = forecast.saving(db, this_week, block, to)
+    if access.sees(db, user, stored.owner)
+        and shifts.is_allowed(block, this_week, to)
+        and saving > 0 {
+      any it in shown {
+        stands_for(it, user, stored.owner, id) and it.offer.saving >= saving
+      }
+    }
+  }
+}
+
+// The largest saving is first, and no block is there twice.
+spec fn is_ranked(shown: [Suggestion]) -> Bool {
+  shown.all_distinct(it => it.offer.block_id) and every i in 0..shown.size {
+    every j in i + 1..shown.size { shown[i].offer.saving >= shown[j].offer.saving }
+  }
+}
+
+spec fn has_no_other_farm_twice(shown: [Suggestion]) -> Bool {
+  every i in 0..shown.size {
+    every j in i + 1..shown.size { shown[j].may_take or shown[i].farm_id != shown[j].farm_id }
+  }
+}
+
 // ## The exports
 
 // A grower gets the best shift of each of their blocks, and a planner the best of each farm's. The
 // one that saves the most is first.
 export query advice(user: User, db: State, now: Now) -> Advice {
+  spec this_week = calendar.week_at(now)
+  claim succeeds and is_ranked(result.suggestions) and has_no_other_farm_twice(result.suggestions)
+  claim if succeeds and db.growers_have_names() {
+    every it in result.suggestions { is_fit_to_show(db, user, this_week, it) }
+  }
+
+  claim if succeeds and db.growers_have_names() {
+    every id: Text { is_covered(db, user, this_week, result.suggestions, id) }
+  }
+
   outlook = plan.outlook_for(db, user, calendar.week_at(now))
   visible = access.visible_blocks(db, user)
+  Advice {
+    suggestions: best_of_each_farm(for_each_block(db, user, outlook, visible)),
+    has_leeway: visible.any(it => has_leeway(it.block, outlook.this_week)),
+  }
+}
+
+// The best shift of each block that the user sees.
+fn for_each_block(
+  db: State,
+  user: User,
+  outlook: Outlook,
+  visible: [VisibleBlock],
+) -> List<Suggestion> {
+  proved require forecast.is_shown_by(db, outlook) and access.are_visible(db, user, visible)
+  claim is_ranked(result)
+  claim if db.growers_have_names() {
+    every it in result { is_fit_to_show(db, user, outlook.this_week, it) }
+  }
+
+  claim if db.growers_have_names() {
+    every id: Text { is_covered(db, user, outlook.this_week, result, id) }
+  }
+
   by_id = Map.of(visible, it => (it.id, it))
   plantings = visible.map(it => planting_of(db, it.id, it.block))
+  prove every it in visible { by_id.get(it.id) == it }
+  prove plantings.all_distinct(it => it.id)
+  prove every planting in plantings {
+    if db.growers_have_names() {
+      every to: Week {
+        shifts.saving_of(outlook, planting, to)
+          == forecast.saving(db, outlook.this_week, planting.block, to)
+      }
+    }
+  } by {
+    savings_agree(db, outlook, planting)
+  }
 
-  var suggestions = List<Suggestion>()
-  for shift in shifts.ranked(outlook, plantings) {
+  shifts.ranked(outlook, plantings).map(shift => {
     source = by_id.get(shift.planting.id) else panic("a shift is for one of the plantings")
-    if source.may_change or not suggestions.any(it => it.farm_id == source.grower_id) {
-      suggestions.push(suggestion_of(db, shift, source))
+    suggestion_of(db, shift, source)
+  })
+}
+
+// Keeps all of the user's own, and the first of each other farm's.
+fn best_of_each_farm(all: [Suggestion]) -> List<Suggestion> {
+  proved require is_ranked(all)
+  claim is_ranked(result) and has_no_other_farm_twice(result)
+  claim every it in result { all.has(it) }
+  claim every it in all {
+    if it.may_take {
+      result.has(it)
+    } else {
+      any kept in result {
+        kept.farm_id == it.farm_id and kept.offer.saving >= it.offer.saving
+      }
     }
   }
 
-  Advice { suggestions, has_leeway: visible.any(it => has_leeway(it.block, outlook.this_week)) }
+  var kept = List<Suggestion>()
+  for it in all {
+    if it.may_take or not kept.any(other => other.farm_id == it.farm_id) { kept.push(it) }
+  }
+
+  kept
 }
 
 // The shift is worked out again here, so what the page sends can't move a block anywhere else. If
@@ -141,52 +249,4 @@ fn suggestion_of(db: State, shift: Shift, source: VisibleBlock) -> Suggestion {
 
 fn has_leeway(block: Block, this_week: Week) -> Bool {
   shifts.may_move(block, this_week) and max(block.earliest, this_week) < block.latest
-}
-
-// The search's savings are those of the saved blocks.
-proof fn savings_agree(db: State, outlook: Outlook, planting: Planting) {
-  require db.growers_have_names() and forecast.is_shown_by(db, outlook)
-  require db.varieties.row(planting.block.variety_id) == planting.variety
-  claim every to: Week {
-    shifts.saving_of(outlook, planting, to)
-      == forecast.saving(db, outlook.this_week, planting.block, to)
-  } by {
-    forecast.totals_agree(db, outlook)
-    sums.term_by_term(
-      outlook.weeks,
-      forecast.plan_weeks(outlook.this_week),
-      load => max(
-        0,
-        load.by_farm.sum()
-          + forecast.gain(planting.block, planting.variety, to, load.week)
-          - (load.capacity else 0),
-      ),
-      week => max(
-        0,
-        forecast.crop(db, week)
-          + forecast.gain(planting.block, planting.variety, to, week)
-          - forecast.capacity(db, week),
-      ),
-    )
-  }
-}
-
-proof fn moving_saves(before: State, after: State, this_week: Week, grower_id: Text, offer: Offer) {
-  require is_true(before, this_week, grower_id, offer) and before.departed.row(grower_id) is none
-  require forecast.has_block(after, offer.block_id, grower_id, Block {
-    ..offer.block,
-    week: offer.to,
-  })
-
-  require forecast.only_block_differs(before, after, offer.block_id)
-  claim forecast.unpicked(after, this_week) == forecast.unpicked(before, this_week) - offer.saving
-
-  if before.varieties.row(offer.block.variety_id) is some(variety) {
-    prove every week in forecast.plan_weeks(this_week) {
-      forecast.crop(after, week)
-        == forecast.crop(before, week) + forecast.gain(offer.block, variety, offer.to, week)
-    } by {
-      forecast.crates_follow(before, after, offer.block_id, grower_id, week)
-    }
-  }
 }

@@ -8,10 +8,15 @@ import ./blocks { add_block, add_fortuna, planned, saved_blocks }
 import ./calendar { w }
 import ./capacity { set_capacity }
 import ./main { play }
+import ./people { id_of }
 import ./plan { Season, bar, crowded_season, totals }
 
 fn offers(client: TestClient) -> List<Offer> {
   client.send(Server.suggestions.advice()).suggestions.map(it => it.offer)
+}
+
+fn savings(client: TestClient) -> List<(Text, Int)> {
+  offers(client).map(it => (Text(it.block.name), it.saving))
 }
 
 fn take_offer(grower: TestClient, offer: Offer) {
@@ -42,6 +47,24 @@ test "nobody else can take a grower's suggestion, though a planner sees it" with
     expect take_offer(planner, offer) fails e and e.kind is :forbidden
     expect take_offer(bea, offer) fails e and e.kind is :not_found
     expect unpicked(ana) == 300
+  })
+}
+
+// Each small block could move all of its crates out of weeks 13 and 14, where 420 and 80 are lost.
+test "a planner gets each farm's best shift, and every one of their own" with scenarios {
+  play(() => {
+    Season { planner, ana, bea, north } = crowded_season()
+    small = Block { ..planned("Tenth", north.block.variety_id, 10), hectares: 0.1, latest: w(15) }
+    _ = add_block(ana, small)
+    _ = add_block(bea, small)
+    _ = add_block(bea, Block { ..small, name: "Fifth", hectares: 0.2 })
+    expect savings(planner) == [("North", 380), ("Fifth", 100)]
+
+    planner.send(Server.people.set_role(id_of(planner, "bea"), :planner))
+    promoted = signed_in("bea")
+    expect savings(promoted) == [("North", 380), ("Fifth", 100), ("Tenth", 50)]
+    take_offer(promoted, offers(promoted)[2])
+    expect unpicked(planner) == 450
   })
 }
 
