@@ -10,6 +10,8 @@ import ../share/weeks { Week }
 import ./access
 import ./account
 import ./calendar
+import ./forecast
+import ./roles { Role }
 import ./state { State }
 
 // A block as someone saw it when they decided something about it.
@@ -33,6 +35,13 @@ export query to_edit(user: User, db: State, id: Text) -> Block { access.own_bloc
 
 // allow(mass-assignment): a grower sets every field of a block.
 export mutation add(user: User, edit db: State, edit tx: Tx, block: Block) -> Text {
+  claim if succeeds {
+    user.role < Role.planner.rank()
+      and (old db).blocks.row(result) is none
+      and is_saved(old db, db, result, user, block)
+      and db.names.row(user.id) is not none
+  }
+
   access.check_may_add_blocks(user)
   if not db.names.has(user.id) { panic("every account has a name") }
   if db.block_ids_of(user.id).size >= max_blocks {
@@ -55,6 +64,14 @@ export mutation update(
   id: Text,
   change: Edit<Block>,
 ) -> Block {
+  claim if succeeds {
+    (old db).blocks.row(id) is some(stored)
+      and stored.owner == user.id
+      and forecast.block_in(stored) is some(was)
+      and identical(result, change.over(was))
+      and is_saved(old db, db, id, user, result)
+  }
+
   saved = access.own_block(db, user, id)
   block = change.over(saved)
   if saved.is_planted and (block.week, block.variety_id) != (saved.week, saved.variety_id) {
@@ -87,6 +104,11 @@ export mutation set_planted(
 export mutation delete(user: User, edit db: State, seen: Seen<SavedBlock>) {
   _ = unchanged_block(db, user, seen)
   db.blocks.remove(seen.value.id)
+}
+
+// The block is now the user's, under that id, and nothing else has changed.
+spec fn is_saved(before: State, after: State, id: Text, user: User, block: Block) -> Bool {
+  forecast.has_block(after, id, user.id, block) and forecast.only_block_differs(before, after, id)
 }
 
 fn unchanged_block(db: State, user: User, seen: Seen<SavedBlock>) -> Block {

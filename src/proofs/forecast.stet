@@ -93,3 +93,76 @@ pub proof fn crates_follow(before: State, after: State, id: Text, grower_id: Tex
       == farm_crates(before, farm_id, week) + if farm_id == grower_id { change } else { 0 }
   }
 }
+
+// An outlook that's changed by just one block's difference shows the plan with that block saved.
+pub proof fn preview_follows(
+  before: State,
+  after: State,
+  id: Text,
+  grower_id: Text,
+  shown: Outlook,
+  preview: Outlook,
+) {
+  require only_block_differs(before, after, id) and after.blocks.row(id)?.owner == grower_id
+  require before.blocks.row(id) is none or before.blocks.row(id)?.owner == grower_id
+  require is_shown_by(before, shown) and shown.farms.any(farm => farm.id == grower_id)
+  require preview.this_week == shown.this_week
+    and preview.farms == shown.farms
+    and preview.weeks.size == shown.weeks.size
+  require every i, load in shown.weeks {
+    change = crates_under(after, id, load.week) - crates_under(before, id, load.week)
+    preview.weeks[i].week == load.week
+      and preview.weeks[i].capacity == load.capacity
+      and preview.weeks[i].by_farm.size == load.by_farm.size
+      and every f, crates in load.by_farm {
+        preview.weeks[i].by_farm[f]
+          == crates + if shown.farms[f].id == grower_id { change } else { 0 }
+      }
+  }
+
+  claim is_shown_by(after, preview)
+
+  prove every week: Int {
+    every farm_id: Text {
+      farm_crates(after, farm_id, week)
+        == farm_crates(before, farm_id, week)
+          + if farm_id == grower_id {
+            crates_under(after, id, week) - crates_under(before, id, week)
+          } else {
+            0
+          }
+    }
+  } by {
+    crates_follow(before, after, id, grower_id, week)
+  }
+}
+
+// A block can only save crates if it has some, so its farm is on the chart.
+pub proof fn saving_farm_is_shown(
+  db: State,
+  outlook: Outlook,
+  id: Text,
+  grower_id: Text,
+  block: Block,
+  to: Int,
+) {
+  require db.growers_have_names() and is_shown_by(db, outlook)
+  require has_block(db, id, grower_id, block) and db.departed.row(grower_id) is none
+  require saving(db, outlook.this_week, block, to) > 0
+  claim outlook.farms.any(farm => farm.id == grower_id)
+
+  if not outlook.farms.any(farm => farm.id == grower_id)
+      and db.varieties.row(block.variety_id) is some(variety) {
+    prove every week in plan_weeks(outlook.this_week) {
+      block_crates(block, variety, week) == 0
+    } by {
+      holds_each_harvest(db, outlook, id, week - outlook.this_week)
+    }
+
+    sum_le(
+      plan_weeks(outlook.this_week),
+      week => max(0, crop(db, week) - capacity(db, week)),
+      week => max(0, crop(db, week) + gain(block, variety, to, week) - capacity(db, week)),
+    )
+  }
+}

@@ -2,7 +2,7 @@
 part of suggestions
 
 // The search's savings are those of the saved blocks.
-proof fn savings_agree(db: State, outlook: Outlook, planting: Planting) {
+pub proof fn savings_agree(db: State, outlook: Outlook, planting: Planting) {
   require db.growers_have_names() and forecast.is_shown_by(db, outlook)
   require db.varieties.row(planting.block.variety_id) == planting.variety
   claim every to: Week {
