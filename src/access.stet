@@ -7,7 +7,9 @@ import ../share/block { Block }
 import ../share/harvest { Harvest }
 import ../share/limits { weeks_in_plan }
 import ../share/sums
+import ../share/variety { Variety }
 import ../share/weeks { Week }
+import ./account
 import ./forecast
 import ./roles { Role }
 import ./state { State }
@@ -24,21 +26,33 @@ pub fn open(user: User, stored: Private<Block>) -> read Block? {
   stored.read(private_rows.read_as(stored.owner))
 }
 
-pub data VisibleBlock { id: Text, grower_id: Text, block: Block, may_change: Bool }
+pub data VisibleBlock {
+  id: Text,
+  grower_id: Text,
+  farm: Text,
+  block: Block,
+  variety: Variety,
+  may_change: Bool,
+}
 
 // A grower sees their own blocks, and a planner sees those of every farm that hasn't left.
 pub spec fn sees(db: State, user: User, grower_id: Str) -> Bool {
   (grower_id == user.id or user.role >= Role.planner.rank()) and db.departed.row(grower_id) is none
 }
 
-// These are all the blocks that the user sees, each once and as it's saved.
+// The user sees this block, and all that's said of it is as it's saved.
+spec fn is_visible(db: State, user: User, it: VisibleBlock) -> Bool {
+  sees(db, user, it.grower_id)
+    and it.may_change == (it.grower_id == user.id)
+    and forecast.has_block(db, it.id, it.grower_id, it.block)
+    and identical(db.varieties.row(it.block.variety_id), some(it.variety))
+    and it.farm == (db.names.row(it.grower_id) else "")
+}
+
+// These are all the blocks that the user sees, each once, with the oldest first.
 pub spec fn are_visible(db: State, user: User, blocks: [VisibleBlock]) -> Bool {
-  blocks.all_distinct(it => it.id)
-    and (every it in blocks {
-      sees(db, user, it.grower_id)
-        and it.may_change == (it.grower_id == user.id)
-        and forecast.has_block(db, it.id, it.grower_id, it.block)
-    })
+  blocks.strictly_sorted((a, b) => a.id < b.id)
+    and blocks.all(it => is_visible(db, user, it))
     and every id: Text {
       if db.blocks.row(id) is some(stored) and sees(db, user, stored.owner) {
         blocks.any(it => it.id == id)
@@ -46,17 +60,33 @@ pub spec fn are_visible(db: State, user: User, blocks: [VisibleBlock]) -> Bool {
     }
 }
 
-// The oldest come first.
 pub fn visible_blocks(db: State, user: User) -> List<VisibleBlock> {
   claim are_visible(db, user, result)
 
   ids = if is_planner(user) { db.blocks.all().keys() } else { db.block_ids_of(user.id) }
-  ids.filter_map(id => {
-    stored = try db.blocks.get(id)
-    if db.departed.has(stored.owner) { return none }
-    block = try open(user, stored)
-    VisibleBlock { id, grower_id: stored.owner, block, may_change: stored.owner == user.id }
-  })
+  prove ids.strictly_sorted((a, b) => a < b)
+  prove every id: Text {
+    if db.blocks.row(id) is some(stored) and sees(db, user, stored.owner) { ids.has(id) }
+  }
+
+  ids.filter_map(id => visible_block(db, user, id))
+}
+
+fn visible_block(db: State, user: User, id: Str) -> VisibleBlock? {
+  claim (result is not none) == (db.blocks.row(id) is some(stored) and sees(db, user, stored.owner))
+  claim if result is some(it) { it.id == id and is_visible(db, user, it) }
+
+  stored = try db.blocks.get(id)
+  if db.departed.has(stored.owner) { return none }
+  block = try open(user, stored)
+  VisibleBlock {
+    id,
+    grower_id: stored.owner,
+    farm: account.name_of(db, stored.owner),
+    block,
+    variety: db.variety_of(block),
+    may_change: stored.owner == user.id,
+  }
 }
 
 pub fn own_blocks(db: State, user: User) -> List<VisibleBlock> {

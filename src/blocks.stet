@@ -8,7 +8,6 @@ import ../share/limits { max_blocks, planted_weeks_ago, planting_weeks_ahead }
 import ../share/variety { Variety }
 import ../share/weeks { Week }
 import ./access
-import ./account
 import ./calendar
 import ./forecast
 import ./roles { Role }
@@ -23,8 +22,8 @@ pub data BlockList { this_week: Week, blocks: List<ListedBlock>, may_add: Bool }
 export query list(user: User, db: State, now: Now) -> BlockList {
   blocks = access.visible_blocks(db, user).map(it => ListedBlock {
     saved: SavedBlock { id: it.id, block: it.block },
-    farm: account.name_of(db, it.grower_id),
-    variety: db.variety_of(it.block),
+    farm: it.farm,
+    variety: it.variety,
     may_change: it.may_change,
   })
 

@@ -1,6 +1,7 @@
 // Every farm's harvests together.
 import unicode
 import server/backend { Now, User }
+import server/store
 import ../share/limits { weeks_in_plan }
 import ../share/outlook { Farm, Outlook, WeekLoad }
 import ../share/weeks { Week }
@@ -9,12 +10,13 @@ import ./account
 import ./calendar
 import ./forecast
 import ./roles { Role }
-import ./state { State }
+import ./state { Capacity, State }
 
 export query outlook(user: User, db: State, now: Now) -> Outlook {
-  claim succeeds and result.this_week == calendar.week_at(now) and forecast.is_shown_by(db, result)
+  spec this_week = calendar.week_at(now)
+  claim succeeds and identical(result, outlook_for(db, user, this_week))
   claim if succeeds and db.growers_have_names() {
-    result.unpicked() == forecast.unpicked(db, result.this_week)
+    result.unpicked() == forecast.unpicked(db, this_week)
   } by {
     forecast.totals_agree(db, result)
   }
@@ -22,10 +24,6 @@ export query outlook(user: User, db: State, now: Now) -> Outlook {
   outlook_for(db, user, calendar.week_at(now))
 }
 
-data FarmCrop { farm: Farm, crates: List<Int> }
-
-// The user's own farm is first. The others go by name, and are left out if they've no crates to
-// come.
 pub fn outlook_for(db: State, user: User, this_week: Week) -> Outlook {
   claim result.this_week == this_week and forecast.is_shown_by(db, result)
   claim every farm in result.farms {
@@ -35,61 +33,92 @@ pub fn outlook_for(db: State, user: User, this_week: Week) -> Outlook {
   // The form for a block previews it on the user's own farm, even if that has no crates yet.
   claim if has_a_farm(db, user) { result.farms.any(farm => farm.id == user.id) }
 
-  crops = crops_to_show(db, user, this_week)
-  loads = List.filled_by(weeks_in_plan, i => WeekLoad {
-    week: this_week + i,
-    by_farm: crops.map(crop => crop.crates[i]),
-    capacity: db.capacity.get(this_week + i),
-  })
+  // It's made from these alone, which is what privacy.stet relies on.
+  claim identical(
+    result,
+    stacked(
+      crops_to_show(farm_crops(db, user, this_week), is_farming(db, user)),
+      db.capacity,
+      this_week,
+    ),
+  )
 
-  farms = crops.map(crop => crop.farm)
-  prove every crop in crops { farms.any(farm => farm.id == crop.farm.id) }
-  Outlook { this_week, farms, weeks: loads }
+  all = farm_crops(db, user, this_week)
+  crops = crops_to_show(all, is_farming(db, user))
+  prove every crop in crops { is_crop_of_a_farm(db, user, this_week, crop) }
+  prove every crop in all {
+    crops.any(it => it.farm.id == crop.farm.id)
+      or every week in this_week..this_week + weeks_in_plan {
+        crop.crates[week - this_week] == 0 and forecast.farm_crates(db, crop.farm.id, week) == 0
+      }
+  }
+
+  made = stacked(crops, db.capacity, this_week)
+  prove every crop in crops { made.farms.any(farm => farm.id == crop.farm.id) }
+  made
 }
 
-fn crops_to_show(db: State, user: User, this_week: Week) -> List<FarmCrop> {
+pub data FarmCrop { farm: Farm, crates: List<Int> }
+
+// Every farm that hasn't left, by id.
+pub fn farm_crops(db: State, user: User, this_week: Week) -> List<FarmCrop> {
+  claim result.map(crop => crop.farm.id)
+    == db.names.entries().map(it => it.0).filter(id => db.departed.row(id) is none)
   claim result.all_distinct(crop => crop.farm.id)
   claim every crop in result { is_crop_of_a_farm(db, user, this_week, crop) }
   claim every id: Text {
     if db.names.row(id) is not none and db.departed.row(id) is none {
-      result.any(crop => crop.farm.id == id) or every week in this_week..this_week + weeks_in_plan {
-        forecast.farm_crates(db, id, week) == 0
-      }
+      result.any(crop => crop.farm.id == id)
     }
   }
 
-  claim if has_a_farm(db, user) { result.any(crop => crop.farm.id == user.id) }
-
-  is_farming = access.may_add_blocks(user) or not db.block_ids_of(user.id).is_empty()
-  ids = db.names.all().keys().filter(id => not db.departed.has(id))
-  crops = ids.map(id => FarmCrop {
-    farm: Farm { id, name: account.name_of(db, id), is_own: id == user.id },
-    crates: access.weekly_crates(db, id, this_week),
-  })
-
+  named = db.names.all().keys()
+  prove named == db.names.entries().map(it => it.0)
+  ids = named.filter(id => not db.departed.has(id))
+  proof filter_same(
+    db.names.entries().map(it => it.0),
+    id => not db.departed.has(id),
+    id => db.departed.row(id) is none,
+  )
+  prove ids == db.names.entries().map(it => it.0).filter(id => db.departed.row(id) is none)
   prove ids.all_distinct(id => id)
   prove every id in ids { db.names.row(id) is not none and db.departed.row(id) is none }
   prove every id: Text {
     if db.names.row(id) is not none and db.departed.row(id) is none { ids.has(id) }
   }
 
-  prove crops.all_distinct(crop => crop.farm.id)
-  prove every crop in crops { is_crop_of_a_farm(db, user, this_week, crop) }
-  prove every id in ids { crops.any(crop => crop.farm.id == id) }
-  shown =
-    crops.filter(crop => crop.crates.any(crates => crates > 0) or (crop.farm.is_own and is_farming))
-  prove shown.all_distinct(crop => crop.farm.id)
-  prove every crop in crops {
-    shown.any(it => it.farm.id == crop.farm.id)
-      or every week in this_week..this_week + weeks_in_plan {
-        crop.crates[week - this_week] == 0 and forecast.farm_crates(db, crop.farm.id, week) == 0
-      }
+  ids.map(id => FarmCrop {
+    farm: Farm { id, name: account.name_of(db, id), is_own: id == user.id },
+    crates: access.weekly_crates(db, id, this_week),
+  })
+}
+
+pub fn is_farming(db: State, user: User) -> Bool {
+  access.may_add_blocks(user) or not db.block_ids_of(user.id).is_empty()
+}
+
+// The user's own farm is first. The others go by name, and are left out if they've no crates to
+// come.
+fn crops_to_show(all: [FarmCrop], keeps_own: Bool) -> List<FarmCrop> {
+  claim if all.all_distinct(crop => crop.farm.id) { result.all_distinct(crop => crop.farm.id) }
+  claim every crop in result { all.has(crop) }
+  claim every crop in all {
+    result.has(crop) == (crop.crates.any(crates => crates > 0) or (crop.farm.is_own and keeps_own))
   }
 
-  spec unsorted = shown
-  sorted = shown.sorted_by(crop => (not crop.farm.is_own, unicode.name_key(crop.farm.name)))
-  prove every crop in unsorted { sorted.any(it => it.farm.id == crop.farm.id) }
-  sorted
+  all
+    .filter(crop => crop.crates.any(crates => crates > 0) or (crop.farm.is_own and keeps_own))
+    .sorted_by(crop => (not crop.farm.is_own, unicode.name_key(crop.farm.name)))
+}
+
+fn stacked(crops: [FarmCrop], capacity: store.Table<Week, Capacity>, this_week: Week) -> Outlook {
+  loads = List.filled_by(weeks_in_plan, i => WeekLoad {
+    week: this_week + i,
+    by_farm: crops.map(crop => crop.crates[i]),
+    capacity: capacity.get(this_week + i),
+  })
+
+  Outlook { this_week, farms: crops.map(crop => crop.farm), weeks: loads }
 }
 
 spec fn is_crop_of_a_farm(db: State, user: User, this_week: Week, crop: FarmCrop) -> Bool {

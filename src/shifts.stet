@@ -63,7 +63,7 @@ pub spec fn is_as_near(block: Block, to: Int, other: Int) -> Bool {
   distance < other_distance or (distance == other_distance and to <= other)
 }
 
-spec fn wins_its_ties(outlook: Outlook, shift: Shift) -> Bool {
+pub spec fn wins_its_ties(outlook: Outlook, shift: Shift) -> Bool {
   every to: Week {
     if is_allowed(shift.planting.block, outlook.this_week, to)
         and saving_of(outlook, shift.planting, to) == shift.saving {

@@ -62,7 +62,7 @@ pub fn State.count_blocks_of_variety(self, id: Str) -> Int {
 }
 
 pub fn State.variety_of(self, block: Block) -> Variety {
-  claim @varieties.row(block.variety_id) == result
+  claim identical(@varieties.row(block.variety_id), some(result))
 
   @varieties.get(block.variety_id) else panic("every block has a variety")
 }

@@ -8,7 +8,6 @@ import ../share/sums
 import ../share/variety { Variety }
 import ../share/weeks { Week }
 import ./access { VisibleBlock }
-import ./account
 import ./calendar
 import ./forecast
 import ./plan
@@ -104,61 +103,97 @@ export query advice(user: User, db: State, now: Now) -> Advice {
     every id: Text { is_covered(db, user, this_week, result.suggestions, id) }
   }
 
+  // It's made from these alone, which is what privacy.stet relies on.
+  claim if succeeds {
+    identical(
+      result,
+      advice_from(plan.outlook_for(db, user, this_week), access.visible_blocks(db, user)),
+    )
+  }
+
   outlook = plan.outlook_for(db, user, calendar.week_at(now))
   visible = access.visible_blocks(db, user)
+  made = advice_from(outlook, visible)
+  proof if db.growers_have_names() {
+    holds_of_saved_blocks(db, user, outlook, visible, made.suggestions)
+  }
+
+  made
+}
+
+fn advice_from(outlook: Outlook, visible: [VisibleBlock]) -> Advice {
+  claim if visible.all_distinct(it => it.id) {
+    is_ranked(result.suggestions)
+      and has_no_other_farm_twice(result.suggestions)
+      and are_best_shifts(outlook, visible, result.suggestions)
+  }
+
   Advice {
-    suggestions: best_of_each_farm(for_each_block(db, user, outlook, visible)),
+    suggestions: best_of_each_farm(for_each_block(outlook, visible)),
     has_leeway: visible.any(it => has_leeway(it.block, outlook.this_week)),
   }
 }
 
-// The best shift of each block that the user sees.
-fn for_each_block(
-  db: State,
-  user: User,
-  outlook: Outlook,
-  visible: [VisibleBlock],
-) -> List<Suggestion> {
-  proved require forecast.is_shown_by(db, outlook) and access.are_visible(db, user, visible)
-  claim is_ranked(result)
-  claim if db.growers_have_names() {
-    every it in result { is_fit_to_show(db, user, outlook.this_week, it) }
+spec fn planting_in(source: VisibleBlock) -> Planting {
+  Planting { id: source.id, block: source.block, variety: source.variety }
+}
+
+spec fn is_shift_of(outlook: Outlook, source: VisibleBlock, it: Suggestion) -> Bool {
+  shift = Shift { planting: planting_in(source), to: it.offer.to, saving: it.offer.saving }
+  identical(it, suggestion_of(shift, source))
+    and shifts.is_best(outlook, shift)
+    and shifts.wins_its_ties(outlook, shift)
+}
+
+spec fn are_best_shifts(outlook: Outlook, visible: [VisibleBlock], shown: [Suggestion]) -> Bool {
+  (every it in shown {
+    any source in visible { is_shift_of(outlook, source, it) }
+  })
+    and every source in visible {
+      shifts.saves_at_most(outlook, planting_in(source), 0) or any it in shown {
+        it.farm_id == source.grower_id
+          and (not source.may_change or it.offer.block_id == source.id)
+          and shifts.saves_at_most(outlook, planting_in(source), it.offer.saving)
+      }
+    }
+}
+
+fn for_each_block(outlook: Outlook, visible: [VisibleBlock]) -> List<Suggestion> {
+  claim if visible.all_distinct(it => it.id) {
+    is_ranked(result) and every it in result {
+      any source in visible { is_shift_of(outlook, source, it) }
+    }
   }
 
-  claim if db.growers_have_names() {
-    every id: Text { is_covered(db, user, outlook.this_week, result, id) }
+  claim if visible.all_distinct(it => it.id) {
+    every source in visible {
+      shifts.saves_at_most(outlook, planting_in(source), 0)
+        or any it in result { is_shift_of(outlook, source, it) }
+    }
   }
 
   by_id = Map.of(visible, it => (it.id, it))
-  plantings = visible.map(it => planting_of(db, it.id, it.block))
-  prove every it in visible { by_id.get(it.id) == it }
-  prove plantings.all_distinct(it => it.id)
-  prove every planting in plantings {
-    if db.growers_have_names() {
-      every to: Week {
-        shifts.saving_of(outlook, planting, to)
-          == forecast.saving(db, outlook.this_week, planting.block, to)
-      }
-    }
-  } by {
-    savings_agree(db, outlook, planting)
+  plantings = visible.map(it => Planting { id: it.id, block: it.block, variety: it.variety })
+  prove if visible.all_distinct(it => it.id) {
+    every it in visible { identical(by_id.get(it.id), some(it)) }
   }
 
+  prove if visible.all_distinct(it => it.id) { plantings.all_distinct(it => it.id) }
   shifts.ranked(outlook, plantings).map(shift => {
     source = by_id.get(shift.planting.id) else panic("a shift is for one of the plantings")
-    suggestion_of(db, shift, source)
+    suggestion_of(shift, source)
   })
 }
 
 // Keeps all of the user's own, and the first of each other farm's.
 fn best_of_each_farm(all: [Suggestion]) -> List<Suggestion> {
-  proved require is_ranked(all)
-  claim is_ranked(result) and has_no_other_farm_twice(result)
+  claim has_no_other_farm_twice(result)
+  claim if is_ranked(all) { is_ranked(result) }
   claim every it in result { all.has(it) }
   claim every it in all {
     if it.may_take {
       result.has(it)
-    } else {
+    } else if is_ranked(all) {
       any kept in result {
         kept.farm_id == it.farm_id and kept.offer.saving >= it.offer.saving
       }
@@ -212,7 +247,7 @@ export mutation accept(user: User, edit db: State, now: Now, seen: Seen<Offer>) 
   }
 
   outlook = plan.outlook_for(db, user, calendar.week_at(now))
-  planting = planting_of(db, id, block)
+  planting = Planting { id, block, variety: db.variety_of(block) }
   proof if db.growers_have_names() { savings_agree(db, outlook, planting) }
   shift = shifts.best_shift(outlook, planting)
     else fail calls.invalid("The plan has changed, and {block.name} has no shift to take now.")
@@ -224,10 +259,6 @@ export mutation accept(user: User, edit db: State, now: Now, seen: Seen<Offer>) 
   db.blocks.put(id, Private(user.id, Block { ..block, week: shift.to }))
 }
 
-fn planting_of(db: State, id: Str, block: Block) -> Planting {
-  Planting { id, block, variety: db.variety_of(block) }
-}
-
 fn offer_of(shift: Shift) -> Offer {
   Offer {
     block_id: shift.planting.id,
@@ -237,12 +268,12 @@ fn offer_of(shift: Shift) -> Offer {
   }
 }
 
-fn suggestion_of(db: State, shift: Shift, source: VisibleBlock) -> Suggestion {
+fn suggestion_of(shift: Shift, source: VisibleBlock) -> Suggestion {
   Suggestion {
     offer: offer_of(shift),
     variety: shift.planting.variety,
     farm_id: source.grower_id,
-    farm: account.name_of(db, source.grower_id),
+    farm: source.farm,
     may_take: source.may_change,
   }
 }

@@ -48,3 +48,25 @@ proof fn moving_saves(before: State, after: State, this_week: Week, grower_id: T
     }
   }
 }
+
+proof fn holds_of_saved_blocks(
+  db: State,
+  user: User,
+  outlook: Outlook,
+  visible: [VisibleBlock],
+  shown: [Suggestion],
+) {
+  require db.growers_have_names() and forecast.is_shown_by(db, outlook)
+  require access.are_visible(db, user, visible) and are_best_shifts(outlook, visible, shown)
+  claim every it in shown { is_fit_to_show(db, user, outlook.this_week, it) }
+  claim every id: Text { is_covered(db, user, outlook.this_week, shown, id) }
+
+  prove every source in visible {
+    every to: Week {
+      shifts.saving_of(outlook, planting_in(source), to)
+        == forecast.saving(db, outlook.this_week, source.block, to)
+    }
+  } by {
+    savings_agree(db, outlook, planting_in(source))
+  }
+}

@@ -1,0 +1,125 @@
+// Proves that a grower's queries reveal nothing of a neighbor's block but its crates. Nothing calls
+// this code.
+import server/backend { Now, User }
+import server/private_rows { Private }
+import ../share/block { Block }
+import ./access { VisibleBlock }
+import ./blocks
+import ./calendar
+import ./forecast
+import ./plan
+import ./roles { Role }
+import ./state { State }
+import ./suggestions
+
+// Every query that a grower can call and that reads blocks. Add a case for each new one.
+pub type Query = outlook | advice | block_list | block_to_edit(id: Text)
+
+// A neighbor's block can be renamed, allowed other weeks, marked as planted or reopened, and every
+// reply and refusal stays the same.
+pub fn no_reply_differs(
+  edit db: State,
+  user: User,
+  now: Now,
+  query: Query,
+  id: Text,
+  other: Private<Block>,
+) -> ProofOnly<Bool> fails nothing {
+  claim if differs_in_secret(old db, user, id, other) { result }
+
+  before = copy db
+  db.blocks.put(id, other)
+
+  // The replies are made from these, so the proof shows that they're the same first.
+  this_week = calendar.week_at(now)
+  (blocks_a, blocks_b) = (access.visible_blocks(before, user), access.visible_blocks(db, user))
+  (crops_a, crops_b) =
+    (plan.farm_crops(before, user, this_week), plan.farm_crops(db, user, this_week))
+  proof if differs_in_secret(before, user, id, other) {
+    same_blocks(before, db, id, other, user, blocks_a, blocks_b)
+    same_crates(before, db, id, other, user)
+    prove crops_a.size == crops_b.size
+    prove every i, crop in crops_a { crop.farm.id == crops_b[i].farm.id }
+    prove every i, crop in crops_a { identical(crop.crates, crops_b[i].crates) }
+    prove identical(crops_a, crops_b)
+  }
+
+  match query {
+    :outlook => agree(before, db, it => plan.outlook(user, it, now))
+    :advice => agree(before, db, it => suggestions.advice(user, it, now))
+    :block_list => agree(before, db, it => blocks.list(user, it, now))
+    :block_to_edit(asked) => agree(before, db, it => blocks.to_edit(user, it, asked))
+  }
+}
+
+// The user is a grower, the block is someone else's, and `other` gives the same crates.
+spec fn differs_in_secret(db: State, user: User, id: Text, other: Private<Block>) -> Bool {
+  stored = db.blocks.row(id) else return false
+  was = forecast.block_in(stored) else return false
+  now = forecast.block_in(other) else return false
+  user.role < Role.planner.rank()
+    and stored.owner != user.id
+    and other.owner == stored.owner
+    and now.week == was.week
+    and now.hectares == was.hectares
+    and now.variety_id == was.variety_id
+}
+
+type Outcome<T, E> = replied(T) | refused(E)
+
+fn outcome<T, E>(ask: fn() -> T fails E) -> Outcome<T, E> {
+  :replied(ask() catch refusal { return :refused(refusal) })
+}
+
+fn agree<T, E>(a: State, b: State, ask: fn(State) -> T fails E) -> ProofOnly<Bool> {
+  (first, second) = (outcome(() => ask(a)), outcome(() => ask(b)))
+  proof_only(identical(first, second))
+}
+
+// ## Lemmas
+
+proof fn same_blocks(
+  a: State,
+  b: State,
+  id: Text,
+  other: Private<Block>,
+  user: User,
+  xs: [VisibleBlock],
+  ys: [VisibleBlock],
+) {
+  require forecast.only_block_differs(a, b, id) and identical(b.blocks.row(id), some(other))
+  require differs_in_secret(a, user, id, other)
+    and access.are_visible(a, user, xs)
+    and access.are_visible(b, user, ys)
+  claim identical(xs, ys)
+
+  prove every x in xs {
+    any y in ys { identical(x, y) }
+  } by {
+    prove x.grower_id == user.id and x.id != id
+    prove identical(b.blocks.row(x.id), a.blocks.row(x.id))
+    prove ys.any(y => y.id == x.id)
+    if ys.first_where(y => y.id == x.id) is some(y) { prove identical(x, y) }
+  }
+
+  prove every y in ys {
+    any x in xs { identical(x, y) }
+  } by {
+    prove y.grower_id == user.id and y.id != id
+    prove identical(b.blocks.row(y.id), a.blocks.row(y.id))
+    prove xs.any(x => y.id == x.id)
+    if xs.first_where(x => y.id == x.id) is some(x) { prove identical(x, y) }
+  }
+
+  same_members_sorted(xs, ys, (x, y) => x.id < y.id)
+}
+
+proof fn same_crates(a: State, b: State, id: Text, other: Private<Block>, user: User) {
+  require forecast.only_block_differs(a, b, id) and identical(b.blocks.row(id), some(other))
+  require differs_in_secret(a, user, id, other)
+  claim every farm_id: Text {
+    every week: Int {
+      forecast.farm_crates(a, farm_id, week) == forecast.farm_crates(b, farm_id, week)
+    }
+  }
+}
