@@ -68,6 +68,13 @@ pub fn bar(tab: BrowserTab, week: Str, part: Str) -> Text {
   tab.attribute(css("[data-week={week}] {part}"), "style") else ""
 }
 
+// The spreadsheet's lines, with no quotes.
+pub fn downloaded_plan(tab: BrowserTab) -> List<Text> {
+  tab.click("Download the plan")
+  text = tab.downloads()[0].text().replace("\"", "").replace("\u{feff}", "")
+  text.lines().map(it => Text(it))
+}
+
 test "the plan's totals count each week by itself" with scenarios, test_tabs {
   play(() => {
     season = crowded_season()
@@ -121,13 +128,7 @@ test "the table and the spreadsheet have each week's figures" with scenarios, te
 
     tab.click("Preview North")
     expect tab.texts(css("tbody tr"))[4] == "W13 · Mar 29, 2027 600 600 0 0"
-    tab.click("Download the plan")
-    lines = tab.downloads()[0]
-      .text()
-      .replace("\"", "")
-      .replace("\u{feff}", "")
-      .lines()
-      .map(it => Text(it))
+    lines = downloaded_plan(tab)
     expect lines[0] == "Week,Monday,Crop,Capacity,Unpicked,ana,bea"
     expect lines[5] == "W13,2027-03-29,900,600,300,300,600"
       and lines[13] == "W21,2027-05-24,200,,200,0,200"
