@@ -93,6 +93,11 @@ export mutation set_planted(
   seen: Seen<SavedBlock>,
   is_planted: Bool,
 ) {
+  claim if succeeds {
+    forecast.has_block(old db, seen.value.id, user.id, seen.value.block)
+      and is_saved(old db, db, seen.value.id, user, Block { ..seen.value.block, is_planted })
+  }
+
   saved = unchanged_block(db, user, seen)
   block = Block { ..saved, is_planted }
   check_weeks(block, calendar.week_at(now), saved_week: saved.week)
@@ -101,6 +106,12 @@ export mutation set_planted(
 
 // allow(mass-assignment): what was seen is only compared.
 export mutation delete(user: User, edit db: State, seen: Seen<SavedBlock>) {
+  claim if succeeds {
+    forecast.has_block(old db, seen.value.id, user.id, seen.value.block)
+      and db.blocks.row(seen.value.id) is none
+      and forecast.only_block_differs(old db, db, seen.value.id)
+  }
+
   _ = unchanged_block(db, user, seen)
   db.blocks.remove(seen.value.id)
 }

@@ -42,6 +42,16 @@ export mutation set(
   seen: Seen<List<Stretch>>,
   stretch: Stretch,
 ) {
+  claim if succeeds {
+    every week: Week {
+      is_in_stretch = stretch.first <= week <= stretch.last
+      db.capacity.row(week)
+        == if is_in_stretch { some(stretch.crates) } else { (old db).capacity.row(week) }
+    }
+  }
+
+  claim identical(db, State { ..old db, capacity: db.capacity })
+
   Stretch { first, last, crates } = stretch
   this_week = calendar.week_at(now)
   if first < this_week {
