@@ -1,0 +1,287 @@
+// Runs drawn steps on the real server and on a plain list of blocks, and compares what everyone
+// sees after each. The model uses none of the app's counting, and none of forecast.stet.
+import calls { Edit, Seen }
+import server/scenarios { TestClient, kill, move_clock, start }
+import ../share/block { Block, Hectares }
+import ../share/variety { Variety }
+import ./account { joined, signed_in }
+import ./blocks { SavedBlock, add_block }
+import ./calendar { w }
+import ./capacity { set_capacity }
+import ./main { play }
+import ./people { id_of }
+import ./plan
+import ./suggestions { Offer }
+import ./varieties { fortuna }
+
+type Grower = ana | bea
+type Few = Int where 0 <= it <= 3
+
+// The earliest week may have passed.
+data Drawn { earliest: Few, later: Few, latest: Few, size: Few, is_planted: Bool }
+
+type Step =
+  | add(Grower, Drawn)
+  | change(Grower, Drawn)
+  | mark(Grower, is_planted: Bool)
+  | delete(Grower)
+  | look(Grower)
+  | accept(Grower)
+  | set_capacity(weeks_ahead: Few, hundreds: Few)
+  | set_variety(weeks: Few, hundreds: Few)
+  | disable_or_enable(Grower)
+  | next_week
+  | restart
+
+type Steps = List<Step> where it.size <= 12
+
+data ModelBlock { id: Text, grower: Grower, block: Block }
+
+// The weeks are those of 2027, as `w` takes them.
+data Model {
+  now: Int = 9,
+  variety_id: Text,
+  variety: Variety = fortuna,
+  capacity: Map<Int, Int> = Map(),
+  blocks: List<ModelBlock> = [],
+  disabled: List<Grower> = [],
+}
+
+// No drawn harvest reaches beyond these.
+const weeks_compared = 30
+
+fn Model.crates(self, blocks: [ModelBlock], week: Int) -> Int {
+  var total = 0
+  for it in blocks {
+    if @disabled.has(it.grower) { continue }
+    for i, crates in @variety.crates {
+      if it.block.week + @variety.weeks_to_harvest + i == w(week) {
+        total += (2 * crates * it.block.hectares.units + 100) / 200
+      }
+    }
+  }
+
+  total
+}
+
+fn Model.lost(self, blocks: [ModelBlock]) -> Int {
+  var total = 0
+  for week in @now..@now + weeks_compared {
+    total += max(0, @crates(blocks, week) - (@capacity.get(week) else 0))
+  }
+
+  total
+}
+
+// Tries every week for each of the grower's blocks.
+fn Model.offers(self, grower: Grower) -> List<Offer> {
+  var best = List<Offer>()
+  for i, it in @blocks {
+    if it.grower != grower or it.block.is_planted or it.block.week < w(@now) { continue }
+    var tried = List<Offer>()
+    for to in max(w(@now), it.block.earliest)..=it.block.latest {
+      var moved = copy @blocks
+      moved[i].block.week = to
+      saving = @lost(@blocks) - @lost(moved)
+      if saving > 0 {
+        tried.push(Offer { block_id: it.id, block: it.block, to, saving })
+      }
+    }
+
+    first = tried.min_by(offer => (-offer.saving, (offer.to - it.block.week).abs(), offer.to))
+    if first is some(offer) { best.push(offer) }
+  }
+
+  best.sorted_by(offer => -offer.saving)
+}
+
+fn Model.block_from(self, name: Str, drawn: Drawn) -> Block {
+  week = @now - 1 + drawn.earliest + drawn.later
+  sizes: [Hectares] = [1, 0.33, 2, 0.5]
+  Block {
+    name,
+    hectares: sizes[drawn.size],
+    variety_id: @variety_id,
+    week: w(week),
+    earliest: w(week - drawn.later),
+    latest: w(week + drawn.latest),
+    is_planted: drawn.is_planted,
+  }
+}
+
+fn Model.may_save(self, was: Block?, block: Block) -> Bool {
+  is_moved = was?.week != block.week
+  if is_moved and was?.is_planted == true { return false }
+  if block.is_planted { block.week <= w(@now) } else { block.week >= w(@now) or not is_moved }
+}
+
+// ## The server
+
+// `seen` has the suggestion that each grower last looked at, which may since have lapsed.
+data Farms { planner: TestClient, growers: List<TestClient>, seen: List<Offer?> = [none, none] }
+
+fn is_done(call: fn() fails calls.CallError) -> Bool {
+  call() catch e {
+    expect e.kind is :invalid or e.code == "changed_elsewhere"
+    return false
+  }
+
+  true
+}
+
+fn take_step(edit model: Model, edit farms: Farms, step: Step, name: Str) {
+  match step {
+    :add(grower, _)
+        | :change(grower, _)
+        | :mark(grower, _)
+        | :delete(grower)
+        | :look(grower)
+        | :accept(grower) => {
+      if not model.disabled.has(grower) {
+        take_growers_step(edit model, edit farms, grower, step, name)
+      }
+    }
+    :set_capacity(ahead, hundreds) => {
+      first = model.now + 2 + ahead
+      set_capacity(farms.planner, first, first + 1, 200 * hundreds)
+      for week in first..=first + 1 { model.capacity[week] = 200 * hundreds }
+    }
+    :set_variety(weeks, hundreds) => {
+      variety = Variety { ..fortuna, weeks_to_harvest: 1 + weeks, crates: [250, 100 * hundreds] }
+      _ = farms.planner.send(
+        Server.varieties.update(model.variety_id, Edit.of(model.variety, variety))
+      )
+      model.variety = variety
+    }
+    :disable_or_enable(grower) => {
+      was_disabled = model.disabled.has(grower)
+      farms.planner.send(
+        Server.people.set_disabled(id_of(farms.planner, grower.name), not was_disabled)
+      )
+      if was_disabled {
+        model.disabled.retain(it => it != grower)
+        farms.growers[Int(grower)] = signed_in(grower.name)
+      } else {
+        model.disabled.push(grower)
+      }
+    }
+    :next_week => {
+      move_clock(7 * 24h)
+      model.now += 1
+
+      // A session only lasts for a month.
+      farms.planner = signed_in("admin")
+      for grower in Grower.all.filter(it => not model.disabled.has(it)) {
+        farms.growers[Int(grower)] = signed_in(grower.name)
+      }
+    }
+    :restart => {
+      kill()
+      start([])
+    }
+  }
+}
+
+// A step that needs a block takes the grower's oldest.
+fn take_growers_step(edit model: Model, edit farms: Farms, grower: Grower, step: Step, name: Str) {
+  client = copy farms.growers[Int(grower)]
+  if step is :add(_, drawn) {
+    block = model.block_from(name, drawn)
+    if model.may_save(none, block) {
+      model.blocks.push(ModelBlock { id: add_block(client, block).id, grower, block })
+    } else {
+      expect add_block(client, block) fails e and e.kind is :invalid
+    }
+
+    return
+  }
+
+  at = model.blocks.find_where(it => it.grower == grower) else return
+  saved = SavedBlock { id: model.blocks[at].id, block: model.blocks[at].block }
+  match step {
+    :change(_, drawn) => {
+      block = model.block_from(name, drawn)
+      is_saved = is_done(() => {
+        _ = client.send(Server.blocks.update(saved.id, Edit.of(saved.block, block)))
+      })
+
+      expect is_saved == model.may_save(saved.block, block)
+      if is_saved { model.blocks[at].block = block }
+    }
+    :mark(_, is_planted) => {
+      is_saved = is_done(() => client.send(Server.blocks.set_planted(Seen.of(saved), is_planted)))
+      expect is_saved == model.may_save(saved.block, Block { ..saved.block, is_planted })
+      if is_saved { model.blocks[at].block.is_planted = is_planted }
+    }
+    :delete(_) => {
+      client.send(Server.blocks.delete(Seen.of(saved)))
+      model.blocks.remove(at)
+    }
+    :look(_) => farms.seen[Int(grower)] = model.offers(grower).first()
+    else => {
+      offer = copy (farms.seen[Int(grower)] else return)
+      accepting = Server.suggestions.accept(Seen.of(offer))
+      if not model.blocks.any(it => it.id == offer.block_id) {
+        expect client.send(accepting) fails e and e.kind is :not_found
+        return
+      }
+
+      is_taken = is_done(() => client.send(accepting))
+      expect is_taken == model.offers(grower).has(offer)
+      for edit it in model.blocks {
+        if is_taken and it.id == offer.block_id { it.block.week = offer.to }
+      }
+    }
+  }
+}
+
+fn compare(model: Model, farms: Farms) {
+  outlook = farms.planner.send(Server.plan.outlook())
+  expect outlook.unpicked() == model.lost(model.blocks)
+  for i, load in outlook.weeks[..weeks_compared] {
+    week = model.now + i
+    expect load.week == w(week) and (load.capacity else 0) == (model.capacity.get(week) else 0)
+    for grower in Grower.all {
+      shown =
+        outlook.farms.find_where(it => it.name == grower.name).map(f => load.by_farm[f]) else 0
+      expect shown == model.crates(model.blocks.filter(it => it.grower == grower), week)
+    }
+  }
+
+  planners = farms.planner.send(Server.suggestions.advice()).suggestions
+  for grower in Grower.all {
+    offers = model.offers(grower)
+    expect planners.filter(it => it.farm == grower.name).map(it => it.offer)
+      == offers[..min(1, offers.size)]
+    if model.disabled.has(grower) { continue }
+    client = farms.growers[Int(grower)]
+    expect client.send(Server.suggestions.advice()).suggestions.map(it => it.offer) == offers
+    expect blocks.saved_blocks(client).map(it => it.block)
+      == model.blocks.filter(it => it.grower == grower).map(it => it.block)
+  }
+}
+
+// Every run begins with a crowded plan, and with each grower looking at a suggestion.
+const opening: List<Step> = [
+  :set_capacity(1, 2),
+  :set_capacity(3, 2),
+  :add(:ana, Drawn { earliest: 1, later: 1, latest: 3, size: 0, is_planted: false }),
+  :add(:ana, Drawn { earliest: 0, later: 2, latest: 2, size: 1, is_planted: false }),
+  :add(:bea, Drawn { earliest: 2, later: 0, latest: 3, size: 3, is_planted: false }),
+  :look(:ana),
+  :look(:bea),
+]
+
+test "the server agrees with a plain list of blocks" (steps: Steps) with scenarios {
+  set_time_limit(2m)
+  play(() => {
+    var model = Model { variety_id: blocks.add_fortuna() }
+    var farms = Farms { planner: signed_in("admin"), growers: [joined("ana"), joined("bea")] }
+    for i, step in opening { take_step(edit model, edit farms, step, "Opening {i}") }
+    expect farms.seen.all(offer => offer is not none)
+    for i, step in steps {
+      take_step(edit model, edit farms, step, "Block {i}")
+      compare(model, farms)
+    }
+  })
+}
