@@ -10,8 +10,8 @@ import ./blocks { SavedBlock, add_block, add_fortuna, planned }
 import ./calendar { w }
 import ./capacity { set_capacity }
 import ./main { play }
-import ./people { invited }
-import ./varieties { fortuna }
+import ./people { id_of, invited }
+import ./varieties { ListedVariety, fortuna }
 import ./suggestions
 
 // This fails if a user can see or change what's another's, or use what's only for staff. It finds
@@ -102,17 +102,35 @@ fn use_spare_block(user: TestClient, block: Block) {
   user.send(Server.blocks.delete(Seen.of(SavedBlock { id, block: planted })))
 }
 
+fn take_spare_suggestion(user: TestClient, block: Block) {
+  id = add_block(user, block).id
+  advice = user.send(Server.suggestions.advice())
+  offered = advice.suggestions.first_where(it => it.offer.block_id == id) else panic("it has one")
+  user.send(Server.suggestions.accept(Seen.of(offered.offer)))
+}
+
+fn use_spare_variety(planner: TestClient) {
+  spare = Variety { ..fortuna, name: "Spare" }
+  id = planner.send(Server.varieties.add(spare))
+  later = Variety { ..spare, weeks_to_harvest: 3 }
+  variety = planner.send(Server.varieties.update(id, Edit.of(spare, later)))
+  planner.send(Server.varieties.delete(Seen.of(ListedVariety { id, variety })))
+}
+
 // This is called for each of two users, on one server. If the test can't make an export work, it
 // prints a line to add here, and a release waits for that.
 fn set_up_users(name: Str) -> Customer {
   (user, signed_out, admin) = (joined(name), joined("old-{name}"), signed_in("admin"))
   expect signed_out.post("/_calls/sign_out", "").status() == 204
+  admin.send(Server.people.set_role(id_of(admin, "old-{name}"), :planner))
   ((clerk, _), (leaver, leaver_id)) =
     (invited("clerk-{name}", :planner), invited("left-{name}", :planner))
   variety_id = admin.send(Server.varieties.add(Variety { ..fortuna, name: "Fortuna {name.size}" }))
 
   _ = add_block(user, Block { ..planned("{name}'s block", variety_id, 9), latest: w(12) })
   use_spare_block(user, planned("{name}'s spare", variety_id, 9))
+  take_spare_suggestion(user, Block { ..planned("{name}'s mover", variety_id, 9), latest: w(12) })
+  use_spare_variety(clerk)
   Customer {
     people: [user],
     staff: [copy admin, copy clerk],  // They may see every user's data.

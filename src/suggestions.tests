@@ -123,6 +123,28 @@ test "of four growers who go for the same quiet weeks at once, only one moves" w
   })
 }
 
+test "a shift races another farm's, and its own grower's narrowing of the weeks" with scenarios {
+  play(() => {
+    Season { ana, bea, north, .. } = crowded_season()
+    _ = add_block(bea, Block { ..north.block, name: "Low", hectares: 0.5 })
+    (before, anas, beas) = (unpicked(ana), copy offers(ana)[0], copy offers(bea)[0])
+    narrowed = Block { ..north.block, latest: w(11) }
+    requests = [
+      ana.new_call(Server.suggestions.accept(Seen.of(anas))),
+      bea.new_call(Server.suggestions.accept(Seen.of(beas))),
+      ana.new_call(Server.blocks.update(north.id, Edit.of(north.block, narrowed))),
+    ]
+
+    saved = simulate(only: [], () => tasks.map(requests, it => it.send().status() == 200))
+
+    // Ana's shift would make each of the others out of date, and either of them would do so to it.
+    expect saved == [true, false, false] or saved == [false, true, true]
+    expect saved_blocks(ana)[0].block
+      == if saved[0] { Block { ..north.block, week: anas.to } } else { narrowed }
+    expect unpicked(ana) == before - if saved[0] { anas.saving } else { beas.saving }
+  })
+}
+
 test "a shift is taken once, even if the server crashes or its disk fails" with scenarios {
   play(() => {
     ana = crowded_season().ana
