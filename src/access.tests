@@ -1,7 +1,7 @@
 import calls { Edit, Seen }
 import server/access_test { Customer }
 import server/request_search
-import server/scenarios { TestClient, anonymous }
+import server/scenarios { TestClient, anonymous, served_routes }
 import server/two_worlds
 import ../share/block { Block }
 import ../share/variety { Variety }
@@ -28,7 +28,21 @@ test "each route keeps users apart" with scenarios {
   ])
 }
 
-// The test above lets a `:shared` route send anything. This one plays a scene twice, changing only
+test "a visitor can only sign in, or choose a password" with scenarios {
+  play(() => {
+    paths = served_routes().map(it => it.1).filter(path => path.starts_with("/_calls/"))
+    expect paths.has("/_calls/suggestions/advice")
+    expect paths.filter(path => anonymous().post(path, "\{}").status() != 401).sorted() == [
+      "/_calls/account/join",
+      "/_calls/account/sign_in",
+      "/_calls/live",  // This follows only the queries that a visitor may call, and there are none.
+      "/_calls/reset/send_link",
+      "/_calls/reset/set_password",
+    ]
+  })
+}
+
+// The first test lets a `:shared` route send anything. This one plays a scene twice, changing only
 // a secret, and fails if any route then sends an outsider something different.
 test "only a planner can tell what a member's email address is" with scenarios {
   set_time_limit(5m)

@@ -80,6 +80,26 @@ test "a block that makes no sense is refused, with the reason" with scenarios {
   })
 }
 
+test "a block can't be changed into one that couldn't be added" with scenarios {
+  play(() => {
+    (variety_id, ana) = (add_fortuna(), joined("ana"))
+    _ = add_block(ana, planned("North", variety_id, 9))
+    south = add_block(ana, planned("South", variety_id, 10))
+    for (block, reason) in [
+      (Block { ..south.block, name: "NORTH" }, "You already have a block with that name."),
+      (Block { ..south.block, variety_id: "gone" }, "That variety is no longer offered."),
+      (planned("South", variety_id, 8), "That week has passed."),
+      (Block { ..south.block, latest: w(62) }, "up to a year ahead"),
+      (Block { ..south.block, is_planted: true }, "still to come"),
+    ] {
+      changing = Server.blocks.update(south.id, Edit.of(south.block, block))
+      expect ana.send(changing) fails e and e.message.contains(reason)
+    }
+
+    expect saved_blocks(ana)[1] == south
+  })
+}
+
 test "a planted block keeps its week and its variety until it's reopened" with scenarios {
   play(() => {
     (variety_id, ana) = (add_fortuna(), joined("ana"))

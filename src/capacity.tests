@@ -72,6 +72,14 @@ test "weeks that have passed, run backward or are too far off are refused" with 
   })
 }
 
+test "the capacity can be set for the plan's very last week" with scenarios {
+  play(() => {
+    set_capacity(signed_in("admin"), 164, 164, 100)
+    last = signed_in("admin").send(Server.plan.outlook()).weeks.last()
+    expect last?.week == w(164) and last?.capacity == 100
+  })
+}
+
 test "a planner can't overwrite a change that they haven't seen" with scenarios {
   play(() => {
     (admin, (pia, _)) = (signed_in("admin"), invited("pia", :planner))

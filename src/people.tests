@@ -1,3 +1,4 @@
+import calls { Seen }
 import test_tabs { css, open_tab }
 import server/scenarios { TestClient, anonymous, checkpoint, stored_rows }
 import ./account { joined, mailed_code, signed_in }
@@ -9,6 +10,7 @@ import ./reset
 import ./roles { Role }
 import ./blocks
 import ./suggestions
+import ./varieties
 
 // Returns someone whom the admin has invited, and their account's id.
 pub fn invited(name: Str, role: Role = :grower) -> (TestClient, Text) {
@@ -77,6 +79,21 @@ test "a farm that has left is out of the plan, until it's enabled again" with sc
 
     planner.send(Server.people.set_disabled(id_of(planner, "ana"), false))
     expect bea.send(Server.plan.outlook()).crop() == 2_050
+  })
+}
+
+test "the blocks of a farm that has left can't be reached, but still hold their variety"
+    with scenarios {
+  play(() => {
+    Season { planner, north, .. } = crowded_season()
+    for name in ["ana", "bea"] {
+      planner.send(Server.people.set_disabled(id_of(planner, name), true))
+    }
+
+    expect planner.send(Server.blocks.to_edit(north.id)) fails e and e.kind is :not_found
+    listed = planner.send(Server.varieties.to_edit(north.block.variety_id))
+    expect planner.send(Server.varieties.delete(Seen.of(listed))) fails e
+      and e.message.contains("3 blocks have it")
   })
 }
 

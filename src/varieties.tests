@@ -49,6 +49,21 @@ test "a variety needs some crates, and a name of its own" with scenarios {
   })
 }
 
+test "a variety can't be changed to have no crates, or another's name" with scenarios {
+  play(() => {
+    (planner, rociera) = (signed_in("admin"), Variety { ..fortuna, name: "Rociera" })
+    _ = planner.send(Server.varieties.add(fortuna))
+    id = planner.send(Server.varieties.add(rociera))
+    (changed, reason) = each(
+      (Variety { ..rociera, crates: [0] }, "Enter some crates"),
+      (Variety { ..rociera, name: "fortuna" }, "already a variety with that name"),
+    )
+
+    expect planner.send(Server.varieties.update(id, Edit.of(rociera, changed))) fails e
+      and e.message.contains(reason)
+  })
+}
+
 test "a planner adds a variety, corrects it and deletes it" with scenarios, test_tabs {
   play(() => {
     planner = signed_in("admin")
