@@ -99,6 +99,18 @@ pub fn best_shift(outlook: Outlook, planting: Planting) -> Shift? {
 
   var best_week = block.week, most = 0
   for to in max(block.earliest, this_week)..=min(block.latest, this_week + planting_weeks_ahead) {
+    // The best week so far is as near as any that saves as much.
+    invariant best_week < to or most == 0
+    invariant every tried in max(block.earliest, this_week)..to {
+      if most > 0 and saving_of(outlook, planting, tried) == most {
+        is_as_near(block, best_week, tried)
+      }
+    }
+
+    invariant every tried in max(block.earliest, this_week)..to {
+      saving_of(outlook, planting, tried) <= most
+    }
+
     saving = outlook.saving(harvest, to)
     prove saving == saving_of(outlook, planting, to)
     is_nearer = (to - block.week).abs() < (best_week - block.week).abs()
