@@ -1,6 +1,5 @@
 // The crop against the capacity, week by week. The server and the page both count with these.
 import ./harvest { Harvest }
-import ./sums
 import ./weeks { Week }
 
 // `by_farm` is in the order of `Outlook.farms`. `capacity` is none if the planner hasn't entered
@@ -94,7 +93,7 @@ pub fn Outlook.replacing(self, farm_id: Str, gone: Harvest?, come: Harvest) -> O
   changed
 }
 
-pub spec fn gain(gone: Harvest?, come: Harvest, week: Int) -> Int {
+spec fn gain(gone: Harvest?, come: Harvest, week: Int) -> Int {
   come.crates_in(week) - if gone is some(harvest) { harvest.crates_in(week) } else { 0 }
 }
 
@@ -105,38 +104,9 @@ pub fn Outlook.shifting(self, farm_id: Str, harvest: Harvest, to: Week) -> Outlo
   // A shift's preview saves just as many crates as its suggestion says.
   claim if @farms.any(it => it.id == farm_id) {
     result.unpicked() == @unpicked() - @saving(harvest, to)
-  } by {
-    saving_is_the_difference(self, result, harvest, to)
   }
 
   @replacing(farm_id, copy harvest, harvest.moved_to(to))
-}
-
-// `after` is `before` with that harvest moved to the week `to`, however its farms are listed.
-pub spec fn is_moved(before: Outlook, after: Outlook, harvest: Harvest, to: Week) -> Bool {
-  after.weeks.size == before.weeks.size and every i, load in before.weeks {
-    after.weeks[i].capacity == load.capacity
-      and after.weeks[i].by_farm.sum()
-        == load.by_farm.sum()
-          - harvest.crates_in(load.week)
-          + harvest.crates_in(load.week - (to - harvest.planted))
-  }
-}
-
-pub proof fn saving_is_the_difference(before: Outlook, after: Outlook, harvest: Harvest, to: Week) {
-  require is_moved(before, after, harvest, to)
-  claim before.saving(harvest, to) == before.unpicked() - after.unpicked()
-
-  sums.term_by_term(
-    after.weeks,
-    before.weeks,
-    load => max(0, load.by_farm.sum() - (load.capacity else 0)),
-    load => {
-      gone = harvest.crates_in(load.week)
-      come = harvest.crates_in(load.week - (to - harvest.planted))
-      max(0, load.by_farm.sum() - gone + come - (load.capacity else 0))
-    },
-  )
 }
 
 // ## Which weeks to show

@@ -6,7 +6,6 @@ import server/private_rows { Private }
 import ../share/block { Block }
 import ../share/harvest { Harvest }
 import ../share/limits { weeks_in_plan }
-import ../share/sums
 import ../share/variety { Variety }
 import ../share/weeks { Week }
 import ./account
@@ -113,17 +112,12 @@ pub fn weekly_crates(db: State, grower_id: Str, this_week: Week) -> List<Int> {
     harvests.sum(it => it.crates_in(week)) == forecast.farm_crates(db, grower_id, week)
   } by {
     spec rows = db.blocks.entries().filter(it => it.1.owner == grower_id)
-    sums.term_by_term(
-      harvests,
-      rows,
-      it => it.crates_in(week),
-      it => forecast.row_crates(db, it.1, week),
-    )
-    filter_sum(
-      db.blocks.entries(),
-      it => it.1.owner == grower_id,
-      it => forecast.row_crates(db, it.1, week),
-    )
+    prove harvests.size == rows.size and every i, it in rows {
+      harvests[i].crates_in(week) == forecast.row_crates(db, it.1, week)
+    }
+
+    prove harvests.sum(it => it.crates_in(week))
+      == rows.sum(it => forecast.row_crates(db, it.1, week))
   }
 
   harvest.weekly_totals(harvests, this_week)

@@ -4,7 +4,6 @@ import server/private_rows { Private }
 import ../share/block { Block }
 import ../share/limits { weeks_in_plan }
 import ../share/outlook { Farm, Outlook }
-import ../share/sums
 import ../share/variety { Variety }
 import ../share/weeks { Week }
 import ./state { State }

@@ -45,14 +45,6 @@ pub fn outlook_for(db: State, user: User, this_week: Week) -> Outlook {
 
   all = farm_crops(db, user, this_week)
   crops = crops_to_show(all, is_farming(db, user))
-  prove every crop in crops { is_crop_of_a_farm(db, user, this_week, crop) }
-  prove every crop in all {
-    crops.any(it => it.farm.id == crop.farm.id)
-      or every week in this_week..this_week + weeks_in_plan {
-        crop.crates[week - this_week] == 0 and forecast.farm_crates(db, crop.farm.id, week) == 0
-      }
-  }
-
   made = stacked(crops, db.capacity, this_week)
   prove every crop in crops { made.farms.any(farm => farm.id == crop.farm.id) }
   made
@@ -75,18 +67,6 @@ pub fn farm_crops(db: State, user: User, this_week: Week) -> List<FarmCrop> {
   named = db.names.all().keys()
   prove named == db.names.entries().map(it => it.0)
   ids = named.filter(id => not db.departed.has(id))
-  proof filter_same(
-    db.names.entries().map(it => it.0),
-    id => not db.departed.has(id),
-    id => db.departed.row(id) is none,
-  )
-  prove ids == db.names.entries().map(it => it.0).filter(id => db.departed.row(id) is none)
-  prove ids.all_distinct(id => id)
-  prove every id in ids { db.names.row(id) is not none and db.departed.row(id) is none }
-  prove every id: Text {
-    if db.names.row(id) is not none and db.departed.row(id) is none { ids.has(id) }
-  }
-
   ids.map(id => FarmCrop {
     farm: Farm { id, name: account.name_of(db, id), is_own: id == user.id },
     crates: access.weekly_crates(db, id, this_week),

@@ -38,9 +38,6 @@ pub fn no_reply_differs(
   proof if differs_in_secret(before, user, id, other) {
     same_blocks(before, db, id, other, user, blocks_a, blocks_b)
     same_crates(before, db, id, other, user)
-    prove crops_a.size == crops_b.size
-    prove every i, crop in crops_a { crop.farm.id == crops_b[i].farm.id }
-    prove every i, crop in crops_a { identical(crop.crates, crops_b[i].crates) }
     prove identical(crops_a, crops_b)
   }
 
@@ -96,19 +93,7 @@ proof fn same_blocks(
   prove every x in xs {
     any y in ys { identical(x, y) }
   } by {
-    prove x.grower_id == user.id and x.id != id
     prove identical(b.blocks.row(x.id), a.blocks.row(x.id))
-    prove ys.any(y => y.id == x.id)
-    if ys.first_where(y => y.id == x.id) is some(y) { prove identical(x, y) }
-  }
-
-  prove every y in ys {
-    any x in xs { identical(x, y) }
-  } by {
-    prove y.grower_id == user.id and y.id != id
-    prove identical(b.blocks.row(y.id), a.blocks.row(y.id))
-    prove xs.any(x => y.id == x.id)
-    if xs.first_where(x => y.id == x.id) is some(x) { prove identical(x, y) }
   }
 
   same_members_sorted(xs, ys, (x, y) => x.id < y.id)

@@ -141,12 +141,7 @@ pub fn ranked(outlook: Outlook, plantings: [Planting]) -> List<Shift> {
 
   var shifts = List<Shift>()
   for done, planting in plantings {
-    invariant every earlier in plantings[..done] {
-      saves_at_most(outlook, earlier, 0) or any shift in shifts { shift.planting == earlier }
-    }
-
     invariant every shift in shifts { plantings[..done].has(shift.planting) }
-    invariant if plantings.all_distinct(it => it.id) { shifts.all_distinct(it => it.planting.id) }
 
     if best_shift(outlook, planting) is some(shift) { shifts.push(shift) }
   }

@@ -4,7 +4,6 @@ import server/backend { Now, User }
 import server/private_rows { Private }
 import ../share/block { Block }
 import ../share/outlook { Outlook }
-import ../share/sums
 import ../share/variety { Variety }
 import ../share/weeks { Week }
 import ./access { VisibleBlock }
@@ -49,6 +48,7 @@ spec fn is_best(db: State, this_week: Week, offer: Offer) -> Bool {
 spec fn is_fit_to_show(db: State, user: User, this_week: Week, it: Suggestion) -> Bool {
   access.sees(db, user, it.farm_id)
     and it.may_take == (it.farm_id == user.id)
+    and db.names.row(it.farm_id) == it.farm
     and db.varieties.row(it.offer.block.variety_id) == it.variety
     and is_true(db, this_week, it.farm_id, it.offer)
     and is_best(db, this_week, it.offer)
@@ -134,30 +134,7 @@ fn advice_from(outlook: Outlook, visible: [VisibleBlock]) -> Advice {
   }
 }
 
-spec fn planting_in(source: VisibleBlock) -> Planting {
-  Planting { id: source.id, block: source.block, variety: source.variety }
-}
-
-spec fn is_shift_of(outlook: Outlook, source: VisibleBlock, it: Suggestion) -> Bool {
-  shift = Shift { planting: planting_in(source), to: it.offer.to, saving: it.offer.saving }
-  identical(it, suggestion_of(shift, source))
-    and shifts.is_best(outlook, shift)
-    and shifts.wins_its_ties(outlook, shift)
-}
-
-spec fn are_best_shifts(outlook: Outlook, visible: [VisibleBlock], shown: [Suggestion]) -> Bool {
-  (every it in shown {
-    any source in visible { is_shift_of(outlook, source, it) }
-  })
-    and every source in visible {
-      shifts.saves_at_most(outlook, planting_in(source), 0) or any it in shown {
-        it.farm_id == source.grower_id
-          and (not source.may_change or it.offer.block_id == source.id)
-          and shifts.saves_at_most(outlook, planting_in(source), it.offer.saving)
-      }
-    }
-}
-
+// The best shift of each block that has one, with the largest saving first.
 fn for_each_block(outlook: Outlook, visible: [VisibleBlock]) -> List<Suggestion> {
   claim if visible.all_distinct(it => it.id) {
     is_ranked(result) and every it in result {

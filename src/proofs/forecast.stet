@@ -13,13 +13,6 @@ pub proof fn totals_agree(db: State, outlook: Outlook) {
   } by {
     farms_add_up(db, outlook, i)
   }
-
-  sums.term_by_term(
-    outlook.weeks,
-    plan_weeks(outlook.this_week),
-    load => max(0, load.by_farm.sum() - (load.capacity else 0)),
-    week => max(0, crop(db, week) - capacity(db, week)),
-  )
 }
 
 // So the search and the previews never take out of a farm's crates more than is there.
@@ -44,30 +37,10 @@ proof fn farms_add_up(db: State, outlook: Outlook, i: Int) {
   claim outlook.weeks[i].by_farm.sum() == crop(db, outlook.weeks[i].week)
 
   week = outlook.weeks[i].week
-  sums.term_by_term(
-    outlook.weeks[i].by_farm,
-    outlook.farms,
-    it => it,
-    farm => farm_crates(db, farm.id, week),
-  )
   crates_of_farms(db, outlook.farms, week)
   prove every (_, stored) in db.blocks.entries() {
     row_crates(db, stored, week) <= farm_crates(db, stored.owner, week)
   }
-
-  sum_same(
-    db.blocks.entries(),
-    ((_, stored)) => if outlook.farms.any(farm => farm.id == stored.owner) {
-      row_crates(db, stored, week)
-    } else {
-      0
-    },
-    ((_, stored)) => if db.departed.row(stored.owner) is none {
-      row_crates(db, stored, week)
-    } else {
-      0
-    },
-  )
 }
 
 proof fn crates_of_farms(db: State, farms: [Farm], week: Int) {
@@ -158,11 +131,5 @@ pub proof fn saving_farm_is_shown(
     } by {
       holds_each_harvest(db, outlook, id, week - outlook.this_week)
     }
-
-    sum_le(
-      plan_weeks(outlook.this_week),
-      week => max(0, crop(db, week) - capacity(db, week)),
-      week => max(0, crop(db, week) + gain(block, variety, to, week) - capacity(db, week)),
-    )
   }
 }

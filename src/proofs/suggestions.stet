@@ -10,25 +10,10 @@ pub proof fn savings_agree(db: State, outlook: Outlook, planting: Planting) {
       == forecast.saving(db, outlook.this_week, planting.block, to)
   } by {
     forecast.totals_agree(db, outlook)
-    sums.term_by_term(
-      outlook.weeks,
-      forecast.plan_weeks(outlook.this_week),
-      load => max(
-        0,
-        load.by_farm.sum()
-          + forecast.gain(planting.block, planting.variety, to, load.week)
-          - (load.capacity else 0),
-      ),
-      week => max(
-        0,
-        forecast.crop(db, week)
-          + forecast.gain(planting.block, planting.variety, to, week)
-          - forecast.capacity(db, week),
-      ),
-    )
   }
 }
 
+// Once the block has moved, the plan loses as many fewer crates as the offer said.
 proof fn moving_saves(before: State, after: State, this_week: Week, grower_id: Text, offer: Offer) {
   require is_true(before, this_week, grower_id, offer) and before.departed.row(grower_id) is none
   require forecast.has_block(after, offer.block_id, grower_id, Block {
@@ -49,6 +34,32 @@ proof fn moving_saves(before: State, after: State, this_week: Week, grower_id: T
   }
 }
 
+spec fn planting_in(source: VisibleBlock) -> Planting {
+  Planting { id: source.id, block: source.block, variety: source.variety }
+}
+
+spec fn is_shift_of(outlook: Outlook, source: VisibleBlock, it: Suggestion) -> Bool {
+  shift = Shift { planting: planting_in(source), to: it.offer.to, saving: it.offer.saving }
+  identical(it, suggestion_of(shift, source))
+    and shifts.is_best(outlook, shift)
+    and shifts.wins_its_ties(outlook, shift)
+}
+
+// What `advice_from` can say with only the outlook to go by.
+spec fn are_best_shifts(outlook: Outlook, visible: [VisibleBlock], shown: [Suggestion]) -> Bool {
+  (every it in shown {
+    any source in visible { is_shift_of(outlook, source, it) }
+  })
+    and every source in visible {
+      shifts.saves_at_most(outlook, planting_in(source), 0) or any it in shown {
+        it.farm_id == source.grower_id
+          and (not source.may_change or it.offer.block_id == source.id)
+          and shifts.saves_at_most(outlook, planting_in(source), it.offer.saving)
+      }
+    }
+}
+
+// What the search found in the outlook is true of the saved blocks.
 proof fn holds_of_saved_blocks(
   db: State,
   user: User,
