@@ -22,6 +22,7 @@ Who may see and do what:
 The count:
 - A week's unpicked crates are its crop less its capacity, and never fewer than none.
 - Spare capacity never carries over to another week.
+- Every block of a farm that hasn't left is counted once.
 
 Suggestions:
 - A suggestion never moves a planted block.
@@ -29,11 +30,14 @@ Suggestions:
 - A suggestion saves at least one crate, and just as many as it says.
 - No other allowed shift of one of that grower's blocks saves more than the first suggestion.
 - Nothing moves until the grower takes a suggestion, and one that's out of date is refused.
+- Taking a suggestion changes that block's week, and nothing else.
+- A preview shows what the plan would show once the change is saved.
 
 Saved data:
 - A block's planting week is always among the weeks that its grower allows.
 - A block keeps its week and its variety for as long as it's marked as planted.
 - Every block has a variety, so a variety that's in use can't be deleted.
+- Every block's grower has a name.
 
 ## Other rules
 - A week runs from Monday to Sunday, by the clock in mainland Spain, and has its ISO number.
@@ -48,3 +52,4 @@ Saved data:
 - No two varieties have the same name, and nor do two blocks of one farm. A farm has at most 200 blocks.
 - One account is one farm, and people can change their own name. Planners can't add blocks, but a grower who is made a planner keeps theirs.
 - A disabled grower's blocks leave the plan until they're enabled again. They stay saved, so their varieties still can't be deleted.
+- An invitation can be withdrawn until it's accepted, which ends its link and frees its address. After that the account can only be disabled.

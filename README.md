@@ -12,20 +12,39 @@ Sign in at http://127.0.0.1:8080, enter a variety and the capacity, and invite a
 
 ## What's proved
 - **The count.** A block's crates are its variety's, scaled by its area to the nearest crate, in the right weeks after planting. The unpicked total is each week's crop above that week's capacity, so spare capacity never makes up for another week.
-- **The search for a shift.** It never moves a block that's planted or whose week has passed, and stays within the weeks that the grower allows, from this one to a year ahead. Each shift saves at least one crate, and just as many as it says. No allowed shift of any block that it was given saves more than the first, and if it finds none, none would save anything.
-- **Every change to the saved data,** including any that's added later. Growers change only their own blocks. A planted block keeps its week and its variety until it's reopened. Every block has a variety. Only a planner changes a variety or the capacity, or takes a farm out of the plan.
+- **The plan that the server sends.** It has each of the next 156 weeks once, in order, with that week's capacity. Every saved block is counted once, under its own farm, unless that farm has left. The worst week is the earliest of those that lose the most, and the weeks that are picked out to show include every one with a crop.
+- **The suggestions that the server sends.** None moves a block that's planted or whose week has passed, or goes outside the weeks that its grower allows, from this one to a year ahead. Each saves at least one crate, and just as many as it says. No allowed week of that block saves more, and of those that save as much it's the nearest, and then the earlier. A grower gets one for each of their blocks that can save anything, and a planner gets the best of each other farm's. The largest saving is first.
+- **Taking a suggestion.** It's taken if the block is the caller's and is as they saw it, and this is still its best shift, with the same saving. Otherwise it's refused, and nothing changes. It changes that block's week and nothing else, so never the weeks that its grower allows. The plan then loses fewer crates by just the saving that was offered.
+- **Previews.** The preview of a new block, a changed one or a grower's own shift has the same crates for each farm and week, and the same capacity, as the plan has once that's saved, if nothing else changes meanwhile. The preview of any suggestion saves just what the suggestion says.
+- **Saving.** If adding, changing, marking or deleting a block succeeds, or setting the capacity does, it has changed what was asked and nothing else.
+- **Every change to the saved data,** including any that's added later. Growers change only their own blocks. A planted block keeps its week and its variety until it's reopened. Every block has a variety. Only a planner changes a variety, the capacity or someone else's name, or takes a farm out of the plan.
+- **A neighbor's privacy.** A block's name, its allowed weeks and whether it's marked as planted make no difference to another grower's plan, suggestions, list of blocks or form for a block, or to a refusal of one of those.
 
-A block's planting week is checked against its allowed weeks on every call. The compiler checks that only src/access.stet and the store's rules look inside a saved block.
+### Where the proofs stop
+- They begin with who is calling and which week it is, and suppose that a disabled grower can't call. They end at the server's reply or at the function that makes a preview. They don't cover what the page passes to a preview, or what it draws.
+- They're about calls that return, and so say nothing of one that panics. They take the store's word for how its tables and indexes work.
+- The privacy proof covers the four queries that are listed in src/privacy.stet. It says nothing of mutations or timing. A block's id begins with a counter, so a grower could tell that others have been adding things.
+
+## What's checked on every call
+- A block's planting week is among its allowed weeks.
+- Every block's grower has a name. The plan finds its farms by their names, so the proofs about totals and savings rest on this. It's proved that no change breaks it, but only because adding a block and withdrawing an invitation test it first. A release won't start on data that breaks it.
+
+The compiler checks that only src/access.stet and the store's rules look inside a saved block.
 
 ## What's only tested
-- Gathering the right blocks, capacity and week for the count and the search, and breaking ties between weeks.
-- Taking a suggestion: that it saves the shift that was offered, and refuses one that's out of date, even when several growers act at once or the server crashes.
-- That a visitor sees nothing, and a neighbor can't tell a block's name or its allowed weeks.
-- Accounts, and all of the page, including its previews.
+- Which week it is in Spain, and each week's number and dates. That includes seasons that cross New Year, with and without a week 53.
+- That a valid block, variety or capacity is accepted, and that one which breaks a limit in NOTES.md is refused.
+- That disabling an account takes its farm out of the plan, and that changing a variety saves what was typed.
+- Several people acting at once, and crashes. The gate tries about ten orders of each race, and `stet test --for 1m --only races` tries thousands for one of them.
+- That a visitor sees nothing, and that a neighbor learns nothing of a block from any other route.
+- Accounts, the order of the farms, and all of the page.
+
+src/plain_model.tests also compares the running server with a plain list of blocks, over drawn steps.
 
 ## Reading the code
 - share/ has the types and the counting that both sides use. Start with harvest.stet and outlook.stet.
 - src/ is the server. state.stet has the data and its rules, access.stet says who sees what, and shifts.stet is the search.
+- src/forecast.stet says what the saved rows come to, for the claims to use. It never runs, and nor do previews.stet, privacy.stet or the lemmas in src/proofs/.
 - site/src/ is the page, which starts in app.stet.
 - test/largest_plan.py runs the built server on 2,000 blocks.
 
