@@ -1,4 +1,4 @@
-import test_tabs { css }
+import test_tabs { BrowserTab, css }
 import server/scenarios { TestClient, anonymous, kill, start, wait }
 import ./account { joined, signed_in }
 import ./calendar { until_sunday_night, w }
@@ -214,6 +214,22 @@ test "a grower reopens one block, and deletes another" with scenarios, test_tabs
     tab.click("Delete…")
     tab.click("Delete")
     expect tab.texts(css("td .badge")) == ["Was it planted?"]
+  })
+}
+
+// Returns the question that the grower is asked.
+fn ask_to_reopen(tab: BrowserTab, name: Str) -> Text {
+  tab.click("More for {name}")
+  tab.click("Reopen…")
+  copy tab.texts(css("dialog"))[0]
+}
+
+test "a grower isn't invited to replan a block that's still being picked"
+    with scenarios, test_tabs {
+  play(() => {
+    question = ask_to_reopen(crowded_season().ana.open_tab("/blocks"), "Old")
+    expect question.contains("250 crates still to be picked")
+      and question.contains("add another block for its next crop")
   })
 }
 
