@@ -233,6 +233,25 @@ test "a grower isn't invited to replan a block that's still being picked"
   })
 }
 
+test "whatever replanning a planted block takes out of the plan, its grower was told"
+    with scenarios, test_tabs {
+  play(() => {
+    (variety_id, ana) = (add_fortuna(), joined("ana"))
+    block = Block { ..planned("Old", variety_id, each(3..=9)), hectares: 0.33, is_planted: true }
+    id = add_block(ana, block).id
+    before = ana.send(Server.plan.outlook()).crop()
+    tab = ana.open_tab("/blocks")
+    question = ask_to_reopen(tab, "Old")
+    tab.click("Reopen")
+    reopened = Block { ..block, is_planted: false }
+    _ = ana.send(Server.blocks.update(id, Edit.of(reopened, planned("Old", variety_id, 40))))
+
+    gone = before - ana.send(Server.plan.outlook()).weeks[..20].sum(load => load.crop())
+    expect question.contains("It has {gone} crates still to be picked") == (gone > 0)
+    expect question.contains("or plan its next crop") == (gone == 0)
+  })
+}
+
 test "a grower adds a block once, whatever the network does" with scenarios, test_tabs {
   play(() => {
     (variety_id, ana) = (add_fortuna(), joined("ana"))
