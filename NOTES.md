@@ -7,6 +7,7 @@ The brief is silent on these. Each says what the app does today.
 - **Whose crates does a suggestion save?** Everyone's together. The app doesn't say whose fruit is left in a week that's over capacity, since the brief doesn't say whom the fleet serves first.
 - **What's the capacity of a week that the planner hasn't filled in?** Nothing. Its whole crop counts as unpicked, and the plan says why.
 - **Is a block planted once its week has passed?** Only its grower can say so. But it may be in the ground, so no suggestion moves it.
+- **Can a block's next crop be planned while this one is still being picked?** A block holds one crop, so giving it a new week replaces the crates that are in the ground, in everyone's plan. The app allows that, since it looks just like correcting a mistake. It warns the grower, and says to add another block. The alternative is for a block to hold several plantings.
 - **How much of a farm do its neighbors see?** Its name and its crates in each week, which the chart needs. From those they could guess a small farm's variety and planting week, but not which other weeks it allows.
 - **Should the page be in Spanish?** It's in English, as the brief is.
 
@@ -45,7 +46,7 @@ Saved data:
 - A shift moves one block's planting week, and never changes its variety. Of weeks that save as much, the nearest to the planned one wins, and then the earlier.
 - A suggestion is out of date if its block, its week or its saving has changed since the grower saw it.
 - A planting can be planned from this week to 52 weeks ahead. A block can be entered as already planted, up to 104 weeks back.
-- A block can be marked as planted once its week has come. Its grower can reopen it, to correct it or to plan its next crop.
+- A block can be marked as planted once its week has come. Its grower can reopen it, to correct it or to plan its next crop. If it has crates still to be picked, they're warned first.
 - Choosing a week outside a block's allowed ones makes that the only allowed week, until the grower widens them again.
 - Capacity can be set from this week to three years ahead.
 - A variety's first crates come 1 to 52 weeks after planting, and its harvest lasts up to 52 weeks. Changing it changes the forecast for every block that has it, planted or not.

@@ -34,6 +34,11 @@ pub fn Harvest.crates_in(self, week: Int) -> Size {
   if @first_week() <= week <= @last_week() { @crates[week - @first_week()] } else { 0 }
 }
 
+// The crates that ripen in this week or later.
+pub fn Harvest.crates_from(self, week: Int) -> Int {
+  @crates[(week - @first_week()).clamp(0, @crates.size)..].sum()
+}
+
 pub fn Harvest.moved_to(self, planted: Week) -> Harvest { Harvest { ..self, planted } }
 
 // The crates of all these harvests together, in each of the plan's weeks.

@@ -4,15 +4,22 @@ import icons { Icon }
 import widgets/dialog
 import widgets/menus
 import ../../src/blocks { SavedBlock }
+import ./words
 
-pub view BlockActions(saved: SavedBlock, this_week: Int) {
+pub view BlockActions(saved: SavedBlock, this_week: Int, crates_to_come: Int) {
   live block = saved.block
   live decision = calls.deciding_on(saved)
 
   action reopen() {
     skip if running
 
-    detail = "It will no longer count as planted, so that you can correct it or plan its next crop."
+    // A block holds one crop at a time.
+    detail: Text = if crates_to_come > 0 {
+      "It has {words.crates(crates_to_come)} still to be picked, which a new week or variety would replace in everyone's plan. So only reopen it to correct it, and add another block for its next crop."
+    } else {
+      "It will no longer count as planted, so that you can correct it or plan its next crop."
+    }
+
     if await dialog.confirm("Reopen {@block.name}?", detail: detail, accept: "Reopen") {
       await Server.blocks.set_planted(@decision.seen, false)
     }

@@ -97,7 +97,11 @@ pub view BlockTable(list: BlockList, outlook: Outlook) {
         "week" => <Planting listed={listed}/>
         "status" => <span class="badge {row.status.tone}">{row.status.label}</span>
         "actions" => if listed.may_change {
-          <BlockActions saved={listed.saved} this_week={list.this_week}/>
+          <BlockActions
+            saved={listed.saved}
+            this_week={list.this_week}
+            crates_to_come={harvest_of(listed).crates_from(list.this_week)}
+          />
         }
         else => "{@table.cell_text(row, field)}"
       }
