@@ -3,6 +3,7 @@ import server/scenarios { TestClient, anonymous, kill, start, wait }
 import ./account { joined, signed_in }
 import ./calendar { until_sunday_night, w }
 import ./main { play }
+import ./people { id_of }
 import ./plan { bar, crowded_season }
 import ./varieties { fortuna }
 
@@ -353,5 +354,17 @@ test "the form shows what a farm's first block would add" with scenarios, test_t
     tab = joined("cruz").open_tab("/blocks/new")
     tab.type("Hectares", "2")
     expect tab.texts(css(".effect dd")) == ["1,200 crates", "W11–W13", "1,000 (700 more)"]
+  })
+}
+
+test "a planner isn't shown a new block as costing nothing" with scenarios, test_tabs {
+  play(() => {
+    season = crowded_season()
+    tab = joined("cruz").open_tab("/blocks/new")
+    tab.type("Hectares", "10")
+    season.planner.send(Server.people.set_role(id_of(season.planner, "cruz"), :planner))
+    wait(5s)
+    expect tab.texts(css(".effect dd")) == [] and tab.is_visible("Only a grower can add a block.")
+    expect season.planner.open_tab("/blocks/new").is_visible("Only a grower can add a block.")
   })
 }
