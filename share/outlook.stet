@@ -77,10 +77,9 @@ pub fn Outlook.replacing(self, farm_id: Str, gone: Harvest?, come: Harvest) -> O
     }
   }
 
-  claim if @farms.any(it => it.id == farm_id) {
-    every i, load in @weeks {
-      result.weeks[i].by_farm.sum() == load.by_farm.sum() + gain(gone, come, load.week)
-    }
+  // No preview leaves out the harvest that it's about.
+  claim every i, load in @weeks {
+    result.weeks[i].by_farm.sum() == load.by_farm.sum() + gain(gone, come, load.week)
   }
 
   var changed = copy self
@@ -102,9 +101,7 @@ pub fn Outlook.shifting(self, farm_id: Str, harvest: Harvest, to: Week) -> Outlo
   claim result == @replacing(farm_id, harvest, Harvest { ..harvest, planted: to })
 
   // A shift's preview saves just as many crates as its suggestion says.
-  claim if @farms.any(it => it.id == farm_id) {
-    result.unpicked() == @unpicked() - @saving(harvest, to)
-  }
+  claim result.unpicked() == @unpicked() - @saving(harvest, to)
 
   @replacing(farm_id, copy harvest, harvest.moved_to(to))
 }
