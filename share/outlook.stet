@@ -59,31 +59,40 @@ fn WeekLoad.saving(self, gone: Int, come: Int) -> Int {
 // ## Previews
 
 // The outlook as it would be if one farm gave up a harvest, if any, and had another in its place.
-pub fn Outlook.replacing(self, farm_id: Str, gone: Harvest?, come: Harvest) -> Outlook {
-  claim result.this_week == @this_week and result.farms == @farms
-  claim result.weeks.size == @weeks.size
-  claim every i, load in @weeks {
-    result.weeks[i].week == load.week
-      and result.weeks[i].capacity == load.capacity
-      and result.weeks[i].by_farm.size == load.by_farm.size
+// Returns none if that farm isn't in the outlook.
+pub fn Outlook.replacing(self, farm_id: Str, gone: Harvest?, come: Harvest) -> Outlook? {
+  claim (result is not none) == @farms.any(it => it.id == farm_id)
+  claim if result is some(preview) {
+    preview.this_week == @this_week
+      and preview.farms == @farms
+      and preview.weeks.size == @weeks.size
+      and every i, load in @weeks {
+        preview.weeks[i].week == load.week
+          and preview.weeks[i].capacity == load.capacity
+          and preview.weeks[i].by_farm.size == load.by_farm.size
+      }
   }
 
   // That farm's crates change by the difference between the two harvests, and no other farm's do.
-  claim every i, load in @weeks {
-    every f, crates in load.by_farm {
-      is_that_farm = @farms.find_where(it => it.id == farm_id) == f
-      change = if is_that_farm { gain(gone, come, load.week) } else { 0 }
-      result.weeks[i].by_farm[f] == crates + change
+  claim if result is some(preview) {
+    every i, load in @weeks {
+      every f, crates in load.by_farm {
+        is_that_farm = @farms.find_where(it => it.id == farm_id) == f
+        change = if is_that_farm { gain(gone, come, load.week) } else { 0 }
+        preview.weeks[i].by_farm[f] == crates + change
+      }
     }
   }
 
   // No preview leaves out the harvest that it's about.
-  claim every i, load in @weeks {
-    result.weeks[i].by_farm.sum() == load.by_farm.sum() + gain(gone, come, load.week)
+  claim if result is some(preview) {
+    every i, load in @weeks {
+      preview.weeks[i].by_farm.sum() == load.by_farm.sum() + gain(gone, come, load.week)
+    }
   }
 
+  farm = try @farms.find_where(it => it.id == farm_id)
   var changed = copy self
-  farm = @farms.find_where(it => it.id == farm_id) else return changed
   for edit load in changed.weeks {
     load.by_farm[farm] += come.crates_in(load.week)
       - (gone.map(it => it.crates_in(load.week)) else 0)
@@ -97,11 +106,11 @@ spec fn gain(gone: Harvest?, come: Harvest, week: Int) -> Int {
 }
 
 // The outlook as it would be if one farm planted this harvest in the week `to`.
-pub fn Outlook.shifting(self, farm_id: Str, harvest: Harvest, to: Week) -> Outlook {
+pub fn Outlook.shifting(self, farm_id: Str, harvest: Harvest, to: Week) -> Outlook? {
   claim result == @replacing(farm_id, harvest, Harvest { ..harvest, planted: to })
 
   // A shift's preview saves just as many crates as its suggestion says.
-  claim result.unpicked() == @unpicked() - @saving(harvest, to)
+  claim if result is some(preview) { preview.unpicked() == @unpicked() - @saving(harvest, to) }
 
   @replacing(farm_id, copy harvest, harvest.moved_to(to))
 }

@@ -35,15 +35,15 @@ test "the harvest's weeks include a gap in it, and nothing before or after" {
   expect outlook_of([(0, 9)]).harvest_weeks().is_empty()
 }
 
-test "a preview changes one farm's crates, and nothing for a farm that isn't in the plan" {
+test "a preview changes one farm's crates, and there's none for a farm that isn't in the plan" {
   var outlook = outlook_of([(0, 50), (30, 50), (10, 50), (0, none)])
   outlook.farms.push(Farm { id: "bea", name: "Bea", is_own: false })
   for edit load in outlook.weeks { load.by_farm.push(40) }
 
   harvest = Harvest { planted: 100, weeks_to_harvest: 1, crates: [30, 10] }
-  expect outlook.shifting("ana", harvest, 101).weeks.map(load => load.by_farm)
+  expect outlook.shifting("ana", harvest, 101)?.weeks.map(load => load.by_farm)
     == [[0, 40], [0, 40], [30, 40], [10, 40]]
-  expect outlook.replacing("bea", none, harvest).weeks.map(load => load.by_farm)
+  expect outlook.replacing("bea", none, harvest)?.weeks.map(load => load.by_farm)
     == [[0, 40], [30, 70], [10, 50], [0, 40]]
-  expect outlook.replacing("cruz", none, harvest) == outlook
+  expect outlook.replacing("cruz", none, harvest) is none
 }

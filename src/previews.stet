@@ -27,11 +27,11 @@ pub fn a_changed_block_is_as_previewed(
   (shown, saved) = (plan.outlook(user, db, now), blocks.to_edit(user, db, id))
   preview = shown.replacing(user.id, harvest_of(db, saved), harvest_of(db, typed))
   _ = blocks.update(user, edit db, now, id, Edit.of(saved, typed))
-  proof if before.growers_have_names() {
-    forecast.preview_follows(before, db, id, user.id, shown, preview)
+  proof if before.growers_have_names() and preview is some(it) {
+    forecast.preview_follows(before, db, id, user.id, shown, it)
   }
 
-  proof_only(forecast.is_shown_by(db, preview))
+  proof_only(shows_the_plan(db, preview))
 }
 
 pub fn a_new_block_is_as_previewed(
@@ -46,11 +46,11 @@ pub fn a_new_block_is_as_previewed(
   shown = plan.outlook(user, db, tx.now)
   preview = shown.replacing(user.id, none, harvest_of(db, typed))
   _id = blocks.add(user, edit db, edit tx, typed)
-  proof if before.departed.row(user.id) is none {
-    forecast.preview_follows(before, db, _id, user.id, shown, preview)
+  proof if before.departed.row(user.id) is none and preview is some(it) {
+    forecast.preview_follows(before, db, _id, user.id, shown, it)
   }
 
-  proof_only(forecast.is_shown_by(db, preview))
+  proof_only(shows_the_plan(db, preview))
 }
 
 // This also says that a suggestion which has just been shown to its grower is never refused.
@@ -65,11 +65,11 @@ pub fn a_shift_is_as_previewed(user: User, edit db: State, now: Now, at: Int) ->
   harvest = Harvest(it.variety, it.offer.block.hectares, it.offer.block.week)
   preview = shown.shifting(it.farm_id, harvest, it.offer.to)
   suggestions.accept(user, edit db, now, Seen.of(it.offer))
-  proof if before.growers_have_names() {
-    forecast.preview_follows(before, db, it.offer.block_id, user.id, shown, preview)
+  proof if before.growers_have_names() and preview is some(shifted) {
+    forecast.preview_follows(before, db, it.offer.block_id, user.id, shown, shifted)
   }
 
-  proof_only(forecast.is_shown_by(db, preview))
+  proof_only(shows_the_plan(db, preview))
 }
 
 // This holds for a planner too, who previews other farms' shifts and can't take them.
@@ -89,7 +89,7 @@ pub fn a_preview_saves_what_is_said(user: User, db: State, now: Now, at: Int) ->
     == saving
 }
 
-fn previewed_saving(shown: Outlook, farm_id: Str, planting: Planting, to: Week) -> Int {
+fn previewed_saving(shown: Outlook, farm_id: Str, planting: Planting, to: Week) -> Int? {
   claim if shown.farms.any(farm => farm.id == farm_id) {
     result == shifts.saving_of(shown, planting, to)
   }
@@ -100,7 +100,12 @@ fn previewed_saving(shown: Outlook, farm_id: Str, planting: Planting, to: Week) 
     harvest.crates_in(week) == forecast.block_crates(block, variety, week)
   }
 
-  shown.unpicked() - shown.shifting(farm_id, harvest, to).unpicked()
+  preview = try shown.shifting(farm_id, harvest, to)
+  shown.unpicked() - preview.unpicked()
+}
+
+spec fn shows_the_plan(db: State, preview: Outlook?) -> Bool {
+  preview is some(it) and forecast.is_shown_by(db, it)
 }
 
 fn harvest_of(db: State, block: Block) -> Harvest {

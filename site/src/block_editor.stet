@@ -2,6 +2,7 @@
 import editing { Draft }
 import router
 import ../../share/block { Block }
+import ../../src/account
 import ../../src/blocks
 import ../../src/plan
 import ../../src/varieties
@@ -12,6 +13,7 @@ import ./what_if { WhatIf }
 view NewBlock() at "/blocks/new" in Shell {
   live offered = await Server.varieties.list()
   live outlook = await Server.plan.outlook()
+  live is_planner = await Server.account.is_planner()
   var draft = Draft<Block>.blank().preset((edit new) => {
     if @offered.first() is some(first) { new.variety_id.set(first.id) }
     new.week.set(@outlook.this_week)
@@ -21,7 +23,9 @@ view NewBlock() at "/blocks/new" in Shell {
 
   <title>"Add a block"</title>
   <h1>"Add a block"</h1>
-  if @offered.is_empty() {
+  if @is_planner {
+    <p class="empty">"Only a grower can add a block."</p>
+  } else if @offered.is_empty() {
     <p class="empty">
       "The planner hasn't entered any varieties yet, so there's nothing to plant."
     </p>

@@ -17,7 +17,7 @@ pub view ChartAndAdvice(outlook: Outlook, advice: Advice, is_planner: Bool) {
   var previewed: Text? = none
   var format = Format.chart
   live shown = advice.suggestions.first_where(it => @previewed == it.offer.block_id)
-  live preview = @shown.map(it => with_shift(outlook, it))
+  live preview = if @shown is some(it) { with_shift(outlook, it) } else { none }
   live shown_id = @shown?.offer.block_id
 
   // On a phone the chart may be off the screen. A shift that has been taken, or has lapsed, is
@@ -31,7 +31,7 @@ pub view ChartAndAdvice(outlook: Outlook, advice: Advice, is_planner: Bool) {
   <div class="plan">
     <div class="card stack">
       <div class="row" id="weeks">
-        if @shown is some(it) {
+        if @shown is some(it) and @preview is not none {
           <h2 class="previewing">
             "If {it.offer.block.name} were planted in {words.week(it.offer.to)}"
           </h2>
@@ -65,7 +65,7 @@ pub view ChartAndAdvice(outlook: Outlook, advice: Advice, is_planner: Bool) {
   </div>
 }
 
-fn with_shift(outlook: Outlook, suggestion: Suggestion) -> Outlook {
+fn with_shift(outlook: Outlook, suggestion: Suggestion) -> Outlook? {
   Offer { block, to, .. } = suggestion.offer
   harvest = Harvest(suggestion.variety, block.hectares, block.week)
   outlook.shifting(suggestion.farm_id, harvest, to)

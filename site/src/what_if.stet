@@ -18,19 +18,18 @@ pub view WhatIf(
 ) {
   live typed = typed_harvest(@draft, offered)
   live before = saved_harvest(saved, offered)
-  live farm_id = outlook.farms.first_where(farm => farm.is_own)?.id else ""
   live choices = weeks_to_compare(@draft, outlook.this_week)
 
   <div class="card stack">
     <h2>"What this does to the plan"</h2>
     if @typed is some(harvest) {
-      preview = outlook.replacing(@farm_id, @before, harvest)
+      preview = on_own_farm(outlook, @before, harvest) else return
       <Effect harvest={harvest} before={outlook.unpicked()} after={preview.unpicked()}/>
       if @choices.size > 1 {
         <WeekChoices
-          choices={@choices.map(week => Choice {
+          choices={@choices.filter_map(week => Choice {
             week,
-            unpicked: outlook.replacing(@farm_id, @before, harvest.moved_to(week)).unpicked(),
+            unpicked: (try on_own_farm(outlook, @before, harvest.moved_to(week))).unpicked(),
           })}
           chosen={harvest.planted}
           on.choose={@draft.week.set(value)}
@@ -41,6 +40,12 @@ pub view WhatIf(
       <p class="empty">"Enter the block's hectares to see its harvest among everyone else's."</p>
     }
   </div>
+}
+
+// Returns none for a planner who has no farm.
+fn on_own_farm(outlook: Outlook, gone: Harvest?, come: Harvest) -> Outlook? {
+  own = try outlook.farms.first_where(farm => farm.is_own)
+  outlook.replacing(own.id, gone, come)
 }
 
 fn typed_harvest(draft: Draft<Block>, offered: [ListedVariety]) -> Harvest? {
