@@ -38,6 +38,19 @@ test "a planner enters a season's capacity, and then lowers one week's" with sce
   })
 }
 
+test "Change fills in its row's weeks again, after others have been chosen"
+    with scenarios, test_tabs {
+  play(() => {
+    tab = crowded_season().planner.open_tab("/capacity")
+    tab.click("Change W9–W20")
+    tab.type("From", "{w(15)}")
+    tab.click("Change W9–W20")
+    tab.type("Crates a week", "850")
+    tab.click("Set capacity")
+    expect tab.texts(css(".stretches b")) == ["850 crates"]
+  })
+}
+
 test "a planner sees at once what more capacity does for the peak" with scenarios, test_tabs {
   play(() => {
     tab = crowded_season().planner.open_tab("/capacity")
