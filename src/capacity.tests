@@ -51,6 +51,28 @@ test "Change fills in its row's weeks again, after others have been chosen"
   })
 }
 
+test "whatever came before, Change fills the form with its row as it now is"
+    with scenarios, test_tabs {
+  play(() => {
+    planner = signed_in("admin")
+    set_capacity(planner, 9, 12, 500)
+    set_capacity(planner, 13, 20, 600)
+    tab = planner.open_tab("/capacity")
+    if each(none, some("Change W9–W12"), some("Change W13–W20")) is some(row) { tab.click(row) }
+    if each(false, true) {
+      tab.type("Through", "{w(30)}")
+      tab.type("Crates a week", "77")
+    }
+
+    last = each(20, 15)
+    if last < 20 { set_capacity(planner, last + 1, 20, 0) }
+    wait(5s)
+    tab.click("Change W13–W{last}")
+    expect ["From", "Through", "Crates a week"].map(field => tab.value(field))
+      == ["{w(13)}", "{w(last)}", "600"]
+  })
+}
+
 test "a planner sees at once what more capacity does for the peak" with scenarios, test_tabs {
   play(() => {
     tab = crowded_season().planner.open_tab("/capacity")
