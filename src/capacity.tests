@@ -35,6 +35,7 @@ test "a planner enters a season's capacity, and then lowers one week's" with sce
     tab.type("Crates a week", "4500")
     tab.click("Set capacity")
     expect tab.texts(css(".stretches b")) == ["4,000 crates", "0 crates", "4,500 crates"]
+    expect tab.value("From") == "{w(9)}" and tab.value("Crates a week") == ""
   })
 }
 

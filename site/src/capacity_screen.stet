@@ -16,6 +16,12 @@ view CapacityScreen() at "/capacity" in Shell {
   live outlook = await Server.plan.outlook()
   live is_planner = await Server.account.is_planner()
   var changing: Stretch? = none
+  var changes_begun = 0  // The form starts over whenever this goes up.
+
+  fn begin_change(stretch: Stretch) {
+    @changing = stretch
+    @changes_begun += 1
+  }
 
   <title>"Picking capacity"</title>
   <header>
@@ -34,7 +40,7 @@ view CapacityScreen() at "/capacity" in Shell {
       }
       <ul class="list stretches">
         for stretch in @schedule.stretches {
-          <StretchRow stretch={stretch} may_change={@is_planner} on.change={@changing = stretch}/>
+          <StretchRow stretch={stretch} may_change={@is_planner} on.change={begin_change(stretch)}/>
         }
       </ul>
     </section>
@@ -42,7 +48,7 @@ view CapacityScreen() at "/capacity" in Shell {
       <section>
         <h2>"Set some weeks"</h2>
         <CapacityForm
-          key={@changing?.first else 0}
+          key={@changes_begun}
           schedule={@schedule}
           start={@changing}
           on.saved={@changing = none}
