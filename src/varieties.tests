@@ -94,6 +94,17 @@ test "a planner adds a variety, corrects it and deletes it" with scenarios, test
   })
 }
 
+test "a variety with an added week is still there after a reload" with scenarios, test_tabs {
+  play(() => {
+    tab = signed_in("admin").open_tab("/varieties/new")
+    tab.type("Name", "Rociera")
+    tab.click("Add a week")
+    tab.type("Week +9", "250")
+    tab.reload()
+    expect tab.value("Name") == "Rociera" and tab.value("Week +9") == "250"
+  })
+}
+
 test "a planner whose screen is out of date can't undo another's change" with scenarios {
   play(() => {
     planner = signed_in("admin")
