@@ -48,6 +48,7 @@ Saved data:
 - A planting can be planned from this week to 52 weeks ahead. A block can be entered as already planted, up to 104 weeks back.
 - A block can be marked as planted once its week has come. Its grower can reopen it, to correct it or to plan its next crop. If it has crates still to be picked, they're warned first.
 - Choosing a week outside a block's allowed ones makes that the only allowed week, until the grower widens them again.
+- What's entered in the form for a block or a variety stays on that device until it's saved or canceled, even through a sign-out. Only that account is shown it.
 - Capacity can be set from this week to three years ahead.
 - A variety's first crates come 1 to 52 weeks after planting, and its harvest lasts up to 52 weeks. Changing it changes the forecast for every block that has it, planted or not.
 - No two varieties have the same name, and nor do two blocks of one farm. A farm has at most 200 blocks.

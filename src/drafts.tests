@@ -96,3 +96,15 @@ test "a week that was chosen earlier doesn't move a block that has since been pl
     expect saved_blocks(ana)[0].block.week == w(10) and tab.is_visible("Norte")
   })
 }
+
+test "what was typed for a block can still be read once that's been deleted"
+    with scenarios, test_tabs {
+  play(() => {
+    Season { ana, north, .. } = crowded_season()
+    tab = ana.open_tab("/blocks/{north.id}")
+    tab.type("Name", "Norte")
+    ana.send(Server.blocks.delete(Seen.of(north)))
+    wait(5s)
+    expect tab.has_text(css("main"), "has been deleted") and tab.screen().contains("Norte")
+  })
+}

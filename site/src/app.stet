@@ -1,5 +1,6 @@
 // The page. Each screen is a view with an address. Its file has to be imported here.
 import calls { CallError }
+import drafts
 import site
 import ./layout { Layout }
 import ./account_screen
@@ -25,6 +26,7 @@ view ErrorPage(error: CallError) at else in Layout {
   } else {
     <main class="flow narrow">
       <h1>{error.message}</h1>
+      <drafts.UnsavedDrafts/>
       <a href="/">"Go to the plan"</a>
     </main>
   }

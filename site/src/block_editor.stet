@@ -1,4 +1,5 @@
 // Where a grower adds a block, or changes one.
+import drafts
 import editing { Draft }
 import router
 import ../../share/block { Block }
@@ -39,8 +40,12 @@ view NewBlock() at "/blocks/new" in Shell {
           router.push("/blocks")
         }
       >
+        <drafts.Autosave name="block"/>
         <BlockFields draft={edit @draft} offered={@offered} this_week={@outlook.this_week}/>
-        <FormButtons label="Add block"/>
+        <footer>
+          <button type="button" on.click={form.reset(); router.push("/blocks")}>"Cancel"</button>
+          <button class="primary">"Add block"</button>
+        </footer>
       </form>
       <WhatIf draft={edit @draft} saved={none} offered={@offered} outlook={@outlook}/>
     </div>
@@ -76,21 +81,18 @@ view EditBlock(id: Text) at "/blocks/{id}" in Shell {
         router.push("/blocks")
       }
     >
+      <drafts.Autosave name="block"/>
       <BlockFields
         draft={edit @draft}
         offered={@offered}
         this_week={@outlook.this_week}
         is_locked={@saved.is_planted}
       />
-      <FormButtons label="Save"/>
+      <footer>
+        <button type="button" on.click={form.reset(); router.push("/blocks")}>"Cancel"</button>
+        <button class="primary">"Save"</button>
+      </footer>
     </form>
     <WhatIf draft={edit @draft} saved={@saved} offered={@offered} outlook={@outlook}/>
   </div>
-}
-
-view FormButtons(label: Str) {
-  <footer>
-    <button type="button" on.click={router.push("/blocks")}>"Cancel"</button>
-    <button class="primary">{label}</button>
-  </footer>
 }

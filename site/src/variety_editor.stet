@@ -1,5 +1,6 @@
 // Where a planner adds a variety, or changes one.
 import calls
+import drafts
 import editing { Draft }
 import icons { Icon }
 import router
@@ -26,9 +27,10 @@ view NewVariety() at "/varieties/new" in Shell {
       router.push("/varieties")
     }
   >
+    <drafts.Autosave name="variety"/>
     <VarietyFields draft={edit @draft}/>
     <footer>
-      <button type="button" on.click={router.push("/varieties")}>"Cancel"</button>
+      <button type="button" on.click={form.reset(); router.push("/varieties")}>"Cancel"</button>
       <button class="primary">"Add variety"</button>
     </footer>
   </form>
@@ -66,9 +68,10 @@ view EditVariety(id: Text) at "/varieties/{id}" in Shell {
       router.push("/varieties")
     }
   >
+    <drafts.Autosave name="variety"/>
     <VarietyFields draft={edit @draft}/>
     <footer>
-      <button type="button" on.click={router.push("/varieties")}>"Cancel"</button>
+      <button type="button" on.click={form.reset(); router.push("/varieties")}>"Cancel"</button>
       <button class="primary">"Save"</button>
     </footer>
   </form>
