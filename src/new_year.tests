@@ -169,3 +169,24 @@ test "a planner sets the capacity from December into January" with scenarios, te
     expect outlook.weeks[9..15].map(load => load.capacity else 0) == [0, 700, 700, 700, 700, 0]
   })
 }
+
+// ## Plans that are over a year long, in which a week's number comes round again
+
+// It's week 9. Ana's North is planted in it and may wait a year, and Bea's Hill is larger and does.
+// The fleet picks 200 crates a week, and so loses the most in week 12 of 2028.
+fn two_seasons() -> TestClient {
+  (variety_id, ana, bea) = (add_fortuna(), joined("ana"), joined("bea"))
+  set_capacity(signed_in("admin"), 9, 70, 200)
+  _ = add_block(ana, Block { ..planned("North", variety_id, 9), latest: w(61) })
+  _ = add_block(bea, Block { ..planned("Hill", variety_id, 61), hectares: 2 })
+  ana
+}
+
+test "next year's weeks aren't mistaken for this year's" with scenarios, test_tabs {
+  play(() => {
+    tab = two_seasons().open_tab("/")
+    expect totals(tab)[3] == "Worst week W12 2028 400 crates unpicked"
+    tab.visit("/blocks")
+    expect tab.texts(css("td .planting small")) == ["W9 2027–W9 2028 allowed"]
+  })
+}
