@@ -1,6 +1,6 @@
 // A real season is planted in October and picked until May, so its week numbers start over midway.
 // `w` counts from 2027, so w(0) is week 53 of 2026, and w(-11) is its week 42.
-import test_tabs { becomes_true, css }
+import test_tabs { BrowserTab, becomes_true, css }
 import server/scenarios { TestClient, move_clock, wait }
 import ../share/block { Block }
 import ../share/variety { Variety }
@@ -188,5 +188,32 @@ test "next year's weeks aren't mistaken for this year's" with scenarios, test_ta
     expect totals(tab)[3] == "Worst week W12 2028 400 crates unpicked"
     tab.visit("/blocks")
     expect tab.texts(css("td .planting small")) == ["W9 2027–W9 2028 allowed"]
+  })
+}
+
+fn are_all_different(names: [Text]) -> Bool { names.size > 52 and Set.of(names).size == names.size }
+
+// The part of each element's attribute that's before the colon.
+fn names_in(tab: BrowserTab, items: Str, part: Str, attribute: Str) -> List<Text> {
+  List.filled_by(tab.count(css(items)), i => {
+    text = tab.attribute(css("{items}:nth-of-type({i + 1}) {part}"), attribute) else ""
+    Text(text.cut(':').0)
+  })
+}
+
+test "no list of weeks gives two of them the same name" with scenarios, test_tabs {
+  play(() => {
+    ana = two_seasons()
+    tab = ana.open_tab(each("/", "/capacity", "/blocks/{saved_blocks(ana)[0].id}"))
+    expect are_all_different(names_in(tab, ".plot .week", "input", "aria-label"))
+    if tab.address() == "/" {
+      // A phone leaves out the date, which follows the dot.
+      tab.click("Table")
+      weeks = tab.texts(css("tbody tr > :first-child")).map(it => Text(it.cut_text(" ·").0))
+      expect are_all_different(weeks)
+    } else if tab.address() != "/capacity" {
+      expect are_all_different(names_in(tab, ".choices button", "", "aria-label"))
+      expect are_all_different(tab.texts(css(".choices button > :first-child")))
+    }
   })
 }
