@@ -41,7 +41,7 @@ Saved data:
 - Every block's grower has a name.
 
 ## Other rules
-- A week runs from Monday to Sunday, by the clock in mainland Spain, and has its ISO number.
+- A week runs from Monday to Sunday, by the clock in mainland Spain, and has its ISO number. In a list of weeks, or as the worst one, it also has its year if it's a year or more ahead. So do both ends of a range that's as long.
 - The plan looks forward. Its chart and its totals begin with this week.
 - A shift moves one block's planting week, and never changes its variety. Of weeks that save as much, the nearest to the planned one wins, and then the earlier.
 - A suggestion is out of date if its block, its week or its saving has changed since the grower saw it.

@@ -15,6 +15,7 @@ pub fn monday(week: Int) -> time.Date { time.Date.from_day_number(first_monday +
 pub fn sunday(week: Int) -> time.Date { time.Date.from_day_number(first_monday + 7 * week + 6) }
 
 pub fn iso_number(week: Int) -> Int { monday(week).iso_week().1 }
+pub fn iso_year(week: Int) -> Int { monday(week).iso_week().0 }
 
 test "a week runs from Monday to Sunday, and 2026 has a week 53" {
   (day, starts, number) = each(

@@ -9,6 +9,7 @@ import ./words
 pub view Chart(
   farms: List<Farm>,
   loads: List<WeekLoad>,
+  this_week: Int,
   outlines: Map<Int, Int>,
   selected: Int?,
   on.select: Int,
@@ -27,11 +28,11 @@ pub view Chart(
       <div class="plot" role="radiogroup" aria-label="Crates in each week">
         for tick in @ticks key tick { <hr style.bottom="{percent(tick, @top)}%"/> }
         for i, load in loads key load.week {
-          <label class="week" data-week={words.week(load.week)} data-tip={describe(load)}>
+          <label class="week" data-week={words.week(load.week)} data-tip={describe(load, this_week)}>
             <input
               type="radio"
               name="week"
-              aria-label={describe(load)}
+              aria-label={describe(load, this_week)}
               checked={selected == Int(load.week)}
               on.change={on.select(load.week)}
             />
@@ -117,14 +118,14 @@ pub view FarmName(farm: Farm, index: Int) {
 // The style sheet has ten colors.
 fn color_of(farm_index: Int) -> Int { farm_index % 10 }
 
-fn describe(load: WeekLoad) -> Text {
+fn describe(load: WeekLoad, this_week: Int) -> Text {
   outcome = if load.unpicked() > 0 {
     "{locale.number(load.unpicked())} unpicked"
   } else {
     "all picked"
   }
 
-  "{words.week(load.week)}: {words.crates(load.crop())}, {outcome}"
+  "{words.week_ahead(load.week, this_week)}: {words.crates(load.crop())}, {outcome}"
 }
 
 fn percent(crates: Int, top: Int) -> F64 { (10_000.0 * F64(crates) / F64(top)).round() / 100.0 }

@@ -33,7 +33,7 @@ pub view ChartAndAdvice(outlook: Outlook, advice: Advice, is_planner: Bool) {
       <div class="row" id="weeks">
         if @shown is some(it) and @preview is not none {
           <h2 class="previewing">
-            "If {it.offer.block.name} were planted in {words.week(it.offer.to)}"
+            "If {it.offer.block.name} were planted in {words.week_ahead(it.offer.to, outlook.this_week)}"
           </h2>
         } else {
           <h2>"Crates in each week"</h2>

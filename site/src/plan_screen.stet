@@ -76,7 +76,7 @@ view Totals(outlook: Outlook) {
     <div>
       <dt>"Worst week"</dt>
       if outlook.worst_week() is some(worst) {
-        <dd>{words.week(worst.week)}</dd>
+        <dd>{words.week_ahead(worst.week, outlook.this_week)}</dd>
         <dd>"{words.crates(worst.unpicked())} unpicked"</dd>
       } else {
         <dd>"None"</dd>

@@ -21,7 +21,7 @@ pub view Timeline(lines: List<Line>, outlook: Outlook) {
           most = line.harvest.crates.max() else 0
           <div class="line">
             <span class="name">{line.label}</span>
-            for load in @loads { <Cell line={line} load={load} most={most}/> }
+            for load in @loads { <Cell line={line} load={load} most={most} this_week={outlook.this_week}/> }
           </div>
         }
         <div class="line weeks">
@@ -42,7 +42,7 @@ pub view Timeline(lines: List<Line>, outlook: Outlook) {
 }
 
 // `most` is the block's largest weekly crop, which fills a cell's height.
-view Cell(line: Line, load: WeekLoad, most: Int) {
+view Cell(line: Line, load: WeekLoad, most: Int, this_week: Int) {
   live block = line.block
   live crates = line.harvest.crates_in(load.week)
 
@@ -50,7 +50,7 @@ view Cell(line: Line, load: WeekLoad, most: Int) {
     class="cell"
     class.allowed={not @block.is_planted and @block.earliest <= load.week <= @block.latest}
     data-week={words.week(load.week)}
-    data-tip={if @crates > 0 { "{words.week(load.week)}: {words.crates(@crates)}" }}
+    data-tip={if @crates > 0 { "{words.week_ahead(load.week, this_week)}: {words.crates(@crates)}" }}
   >
     if @crates > 0 {
       <span

@@ -45,7 +45,7 @@ pub view WeekTable(outlook: Outlook, preview: Outlook?) {
     view cell(row, field) {
       match field {
         "monday" => {
-          {words.week(row.week)}
+          {words.week_ahead(row.week, outlook.this_week)}
           <span class="wide-only">" · {locale.date(row.monday)}"</span>
         }
         "crop" => "{locale.number(row.crop)}"

@@ -16,6 +16,7 @@ pub view WeeklyChart(outlook: Outlook, preview: Outlook? = none) {
   <Chart
     farms={@drawn.farms}
     loads={@loads}
+    this_week={outlook.this_week}
     outlines={
       if preview is none {
         Map()

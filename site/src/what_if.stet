@@ -29,6 +29,7 @@ pub view WhatIf(
         <WeekChoices
           choices={@choices.filter_map(week => Choice {
             week,
+            name: words.week_ahead(week, outlook.this_week),
             unpicked: (try on_own_farm(outlook, @before, harvest.moved_to(week))).unpicked(),
           })}
           chosen={harvest.planted}
@@ -88,7 +89,7 @@ view Effect(harvest: Harvest, before: Int, after: Int) {
   </dl>
 }
 
-data Choice { key week: Week, unpicked: Int }
+data Choice { key week: Week, name: Text, unpicked: Int }
 
 view WeekChoices(choices: List<Choice>, chosen: Week, on.choose: Week) {
   live fewest = choices.map(it => it.unpicked).min() else 0
@@ -104,10 +105,10 @@ view WeekChoices(choices: List<Choice>, chosen: Week, on.choose: Week) {
           class="plain"
           class.fewest={is_best}
           aria-pressed={choice.week == chosen}
-          aria-label="{words.week(choice.week)}: {words.crates(choice.unpicked)} unpicked"
+          aria-label="{choice.name}: {words.crates(choice.unpicked)} unpicked"
           on.click={on.choose(choice.week)}
         >
-          <small>{words.week(choice.week)}</small>
+          <small>{choice.name}</small>
           <b>{locale.number(choice.unpicked)}</b>
           if is_best { <small>"Best"</small> }
         </button>

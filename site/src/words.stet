@@ -6,11 +6,21 @@ pub fn crates(count: Int) -> Text {
   "{locale.number(count)} {if count == 1 { "crate" } else { "crates" }}"
 }
 
-// Such as "W9".
+// Such as "W9". A number comes round again each year, so this needs a date beside it.
 pub fn week(number: Int) -> Text { "W{weeks.iso_number(number)}" }
 
-// Such as "W9–W12", or "W9" if that's the only one.
+// Such as "W9", or "W9 2028" if it's a year or more ahead.
+pub fn week_ahead(number: Int, this_week: Int) -> Text {
+  if number - this_week < weeks_in_year { week(number) } else { week_and_year(number) }
+}
+
+const weeks_in_year = 52  // at least
+
+fn week_and_year(number: Int) -> Text { "{week(number)} {weeks.iso_year(number)}" }
+
+// Such as "W9–W12", "W9 2027–W9 2028", or "W9" if that's the only one.
 pub fn week_range(first: Int, last: Int) -> Text {
+  if last - first >= weeks_in_year { return "{week_and_year(first)}–{week_and_year(last)}" }
   if first == last { week(first) } else { "{week(first)}–{week(last)}" }
 }
 
