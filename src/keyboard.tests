@@ -2,7 +2,7 @@
 import test_tabs { BrowserTab, css, role }
 import server/scenarios { wait }
 import ./main { play }
-import ./plan { crowded_season }
+import ./plan { Season, crowded_season }
 
 // Presses Tab until the focus is inside `group`, and then each key. Returns the tooltips that show.
 fn tips_by_keyboard(tab: BrowserTab, group: Str, keys: [Str]) -> List<Text> {
@@ -37,5 +37,26 @@ test "a grower reads their blocks' weekly crates by keyboard" with scenarios, te
     expect tips_by_keyboard(tab, ".timeline", ["right", "tab", "right", "left"]) == [
       "W9: 150 crates", "W10: 100 crates", "W12: 100 crates", "W13: 300 crates", "W12: 100 crates",
     ]
+  })
+}
+
+test "on every screen, whatever has a tooltip can take the focus" with scenarios, test_tabs {
+  play(() => {
+    Season { planner, ana, north, .. } = crowded_season()
+    (person, address) = each(
+      (copy ana, Text("/")),
+      (copy ana, "/blocks"),
+      (copy ana, "/blocks/{north.id}"),
+      (copy ana, "/varieties"),
+      (copy ana, "/account"),
+      (copy planner, "/blocks"),
+      (copy planner, "/capacity"),
+      (copy planner, "/varieties/new"),
+      (copy planner, "/people"),
+    )
+
+    tab = person.open_tab(address)
+    with_tips = "main :is([data-tip], [title])"
+    expect tab.count(css("{with_tips}:not(a, button, [tabindex], :has(input))")) == 0
   })
 }
