@@ -1,4 +1,12 @@
-.timeline { display: grid; gap: .5rem; overflow: auto hidden; padding-bottom: 2.6rem; print-color-adjust: exact }
+.timeline {
+  --name-width: min(15rem, 28vw);
+  display: grid;
+  gap: .5rem;
+  overflow: auto hidden;
+  padding-bottom: 2.6rem;
+  scroll-padding-inline-start: var(--name-width);
+  print-color-adjust: exact;
+}
 .line { display: flex; height: 1.9rem; min-width: min-content; border-bottom: 1px solid var(--border) }
 .weeks { height: 0; margin-top: -.5rem; border: 0; font-size: .72rem; color: var(--muted-foreground) }
 .name {
@@ -6,7 +14,7 @@
   inset-inline-start: 0;
   z-index: 1;
   flex: none;
-  width: min(15rem, 28vw);
+  width: var(--name-width);
   padding-inline-end: .75rem;
   overflow: hidden;
   line-height: 1.9rem;
@@ -15,6 +23,7 @@
   background: var(--card);
 }
 .cell { position: relative; display: flex; flex: 1; align-items: end; min-width: 1.2rem }
+.cell:focus-visible { outline: 2px solid var(--foreground); outline-offset: -2px }
 .allowed { background: color-mix(in srgb, var(--leaf) 17%, transparent) }
 .ripe { background: var(--leaf) }
 .ripe.over { background: var(--stripes) }

@@ -2,6 +2,7 @@
 import ../../share/block { Block }
 import ../../share/harvest { Harvest }
 import ../../share/outlook { Outlook, WeekLoad }
+import ./bar_keys
 import ./chart { WeekLabel }
 import ./words
 
@@ -16,10 +17,10 @@ pub view Timeline(lines: List<Line>, outlook: Outlook) {
   if not @coming.is_empty() {
     <div class="card stack">
       <h2>"From planting to picking"</h2>
-      <div class="timeline" role="img" aria-label="Each block's planting and harvest weeks">
+      <div class="timeline" role="group" aria-label="Each block's planting and harvest weeks">
         for line in @coming {
           most = line.harvest.crates.max() else 0
-          <div class="line">
+          <div class="line" role="group" aria-label={line.label}>
             <span class="name">{line.label}</span>
             for load in @loads { <Cell line={line} load={load} most={most} this_week={outlook.this_week}/> }
           </div>
@@ -46,11 +47,23 @@ view Cell(line: Line, load: WeekLoad, most: Int, this_week: Int) {
   live block = line.block
   live crates = line.harvest.crates_in(load.week)
 
+  // Each week of the harvest that's still to come is a bar, even if it has no crates.
+  live first_bar = max(this_week, line.harvest.first_week())
+  live bars = line.harvest.last_week() - @first_bar + 1
+  live at = load.week - @first_bar
+  live is_bar = 0 <= @at < @bars
+  live tip = "{words.week_ahead(load.week, this_week)}: {words.crates(@crates)}"
+
   <span
     class="cell"
     class.allowed={not @block.is_planted and @block.earliest <= load.week <= @block.latest}
     data-week={words.week(load.week)}
-    data-tip={if @crates > 0 { "{words.week_ahead(load.week, this_week)}: {words.crates(@crates)}" }}
+    id={if @is_bar { bar_keys.id(line.id, @at) }}
+    tabindex={if @is_bar { bar_keys.tabindex(@at) }}
+    role={if @is_bar { "img" }}
+    aria-label={if @is_bar { @tip }}
+    data-tip={if @is_bar { @tip }}
+    on.keydown={bar_keys.move_focus(event, line.id, @at, @bars)}
   >
     if @crates > 0 {
       <span

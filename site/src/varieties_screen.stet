@@ -49,7 +49,7 @@ view VarietyCard(id: Str, variety: Variety, may_edit: Bool) {
         </a>
       }
     </div>
-    <Curve first={variety.weeks_to_harvest} crates={variety.crates.map(it => Int(it))}/>
+    <Curve id={id} first={variety.weeks_to_harvest} crates={variety.crates.map(it => Int(it))}/>
     <dl class="facts">
       <div><dt>"Per hectare"</dt><dd>{words.crates(variety.crates.sum())}</dd></div>
       <div>

@@ -120,7 +120,7 @@ view VarietyFields(edit draft: Draft<Variety>) {
     </div>
     <div class="card stack preview">
       <h2>"{words.crates(@crates.sum())} per hectare"</h2>
-      <Curve first={@first} crates={@crates}/>
+      <Curve id="typed" first={@first} crates={@crates}/>
     </div>
   </div>
 }
