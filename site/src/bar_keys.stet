@@ -4,7 +4,9 @@ import widgets/list_keys
 
 pub fn id(row: Str, at: Int) -> HtmlName { "bar-{row}-{at}" }
 
-pub fn tabindex(at: Int) -> Int { if at == 0 { 0 } else { -1 } }
+pub fn tabindex(at: Int) -> Int {
+  if at == 0 { 0 } else { -1 }
+}
 
 pub fn move_focus(event: KeyEvent, row: Str, at: Int, count: Int) {
   move = list_keys.move_for(event.key, :row) else return

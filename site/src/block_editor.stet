@@ -43,7 +43,15 @@ view NewBlock() at "/blocks/new" in Shell {
         <drafts.Autosave name="block"/>
         <BlockFields draft={edit @draft} offered={@offered} this_week={@outlook.this_week}/>
         <footer>
-          <button type="button" on.click={form.reset(); router.push("/blocks")}>"Cancel"</button>
+          <button
+            type="button"
+            on.click={
+              form.reset()
+              router.push("/blocks")
+            }
+          >
+            "Cancel"
+          </button>
           <button class="primary">"Add block"</button>
         </footer>
       </form>
@@ -89,7 +97,15 @@ view EditBlock(id: Text) at "/blocks/{id}" in Shell {
         is_locked={@saved.is_planted}
       />
       <footer>
-        <button type="button" on.click={form.reset(); router.push("/blocks")}>"Cancel"</button>
+        <button
+          type="button"
+          on.click={
+            form.reset()
+            router.push("/blocks")
+          }
+        >
+          "Cancel"
+        </button>
         <button class="primary">"Save"</button>
       </footer>
     </form>

@@ -28,7 +28,11 @@ pub view Chart(
       <div class="plot" role="radiogroup" aria-label="Crates in each week">
         for tick in @ticks key tick { <hr style.bottom="{percent(tick, @top)}%"/> }
         for i, load in loads key load.week {
-          <label class="week" data-week={words.week(load.week)} data-tip={describe(load, this_week)}>
+          <label
+            class="week"
+            data-week={words.week(load.week)}
+            data-tip={describe(load, this_week)}
+          >
             <input
               type="radio"
               name="week"

@@ -22,7 +22,9 @@ pub view Timeline(lines: List<Line>, outlook: Outlook) {
           most = line.harvest.crates.max() else 0
           <div class="line" role="group" aria-label={line.label}>
             <span class="name">{line.label}</span>
-            for load in @loads { <Cell line={line} load={load} most={most} this_week={outlook.this_week}/> }
+            for load in @loads {
+              <Cell line={line} load={load} most={most} this_week={outlook.this_week}/>
+            }
           </div>
         }
         <div class="line weeks">

@@ -30,7 +30,15 @@ view NewVariety() at "/varieties/new" in Shell {
     <drafts.Autosave name="variety"/>
     <VarietyFields draft={edit @draft}/>
     <footer>
-      <button type="button" on.click={form.reset(); router.push("/varieties")}>"Cancel"</button>
+      <button
+        type="button"
+        on.click={
+          form.reset()
+          router.push("/varieties")
+        }
+      >
+        "Cancel"
+      </button>
       <button class="primary">"Add variety"</button>
     </footer>
   </form>
@@ -71,7 +79,15 @@ view EditVariety(id: Text) at "/varieties/{id}" in Shell {
     <drafts.Autosave name="variety"/>
     <VarietyFields draft={edit @draft}/>
     <footer>
-      <button type="button" on.click={form.reset(); router.push("/varieties")}>"Cancel"</button>
+      <button
+        type="button"
+        on.click={
+          form.reset()
+          router.push("/varieties")
+        }
+      >
+        "Cancel"
+      </button>
       <button class="primary">"Save"</button>
     </footer>
   </form>
