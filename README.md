@@ -18,12 +18,12 @@ Sign in at http://127.0.0.1:8080, enter a variety and the capacity, and invite a
 - **Previews.** The preview of a new block, a changed one or a grower's own shift has the same crates for each farm and week, and the same capacity, as the plan has once that's saved, if nothing else changes meanwhile. The preview of any suggestion saves just what the suggestion says.
 - **Saving.** If adding, changing, marking or deleting a block succeeds, or setting the capacity does, it has changed what was asked and nothing else.
 - **Every change to the saved data,** including any that's added later. Growers change only their own blocks. A planted block keeps its week and its variety until it's reopened. Every block has a variety. Only a planner changes a variety, the capacity or someone else's name, or takes a farm out of the plan.
-- **A neighbor's privacy.** A block's name, its allowed weeks and whether it's marked as planted make no difference to another grower's plan, suggestions, list of blocks or form for a block, or to a refusal of one of those.
+- **A neighbor's privacy.** Only a block's crates in each week make any difference to another grower's plan, suggestions, list of blocks or form for a block, or to a refusal of one of those. Any other block with the same crates would give them the same replies, whatever its name, area, variety, weeks or mark as planted.
 
 ### Where the proofs stop
 - They begin with who is calling and which week it is, and suppose that a disabled grower can't call. They end at the server's reply or at the function that makes a preview. They don't cover what the page passes to a preview, or what it draws.
 - They're about calls that return, and so say nothing of one that panics. They take the store's word for how its tables and indexes work.
-- The privacy proof covers the four queries that are listed in src/privacy.stet. It says nothing of mutations or timing. A block's id begins with a counter, so a grower could tell that others have been adding things.
+- The privacy proof covers the four queries that are listed in src/privacy.stet. It says nothing of mutations, timing or how many blocks a farm has. An id begins with the time that it was made, so the plan's reply shows when each farm was invited.
 
 ## What's checked on every call
 - A block's planting week is among its allowed weeks.

@@ -15,8 +15,8 @@ import ./suggestions
 // Every query that a grower can call and that reads blocks. Add a case for each new one.
 pub type Query = outlook | advice | block_list | block_to_edit(id: Text)
 
-// A neighbor's block can be renamed, allowed other weeks, marked as planted or reopened, and every
-// reply and refusal stays the same.
+// A neighbor's block can be swapped for any other that gives the same crates in each week, and
+// every reply and refusal stays the same.
 pub fn no_reply_differs(
   edit db: State,
   user: User,
@@ -52,14 +52,12 @@ pub fn no_reply_differs(
 // The user is a grower, the block is someone else's, and `other` gives the same crates.
 spec fn differs_in_secret(db: State, user: User, id: Text, other: Private<Block>) -> Bool {
   stored = db.blocks.row(id) else return false
-  was = forecast.block_in(stored) else return false
-  now = forecast.block_in(other) else return false
   user.role < Role.planner.rank()
     and stored.owner != user.id
     and other.owner == stored.owner
-    and now.week == was.week
-    and now.hectares == was.hectares
-    and now.variety_id == was.variety_id
+    and every week: Int {
+      forecast.row_crates(db, other, week) == forecast.row_crates(db, stored, week)
+    }
 }
 
 type Outcome<T, E> = replied(T) | refused(E)
