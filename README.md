@@ -16,8 +16,8 @@ Sign in at http://127.0.0.1:8080, enter a variety and the capacity, and invite a
 - **The suggestions that the server sends.** None moves a block that's planted or whose week has passed, or goes outside the weeks that its grower allows, from this one to a year ahead. Each saves at least one crate, and just as many as it says. No allowed week of that block saves more, and of those that save as much it's the nearest, and then the earlier. A grower gets one for each of their blocks that can save anything, and a planner gets the best of each other farm's. The largest saving is first.
 - **Taking a suggestion.** It's taken if the block is the caller's and is as they saw it, and this is still its best shift, with the same saving. Otherwise it's refused, and nothing changes. It changes that block's week and nothing else, so never the weeks that its grower allows. The plan then loses fewer crates by just the saving that was offered.
 - **Previews.** The preview of a new block, a changed one or a grower's own shift has the same crates for each farm and week, and the same capacity, as the plan has once that's saved, if nothing else changes meanwhile. The preview of any suggestion saves just what the suggestion says.
-- **Saving.** If adding, changing, marking or deleting a block succeeds, or setting the capacity does, it has changed what was asked and nothing else.
-- **Every change to the saved data,** including any that's added later. Growers change only their own blocks. A planted block keeps its week and its variety until it's reopened. Every block has a variety. Only a planner changes a variety, the capacity or someone else's name, or takes a farm out of the plan.
+- **Saving.** If adding, changing, marking or deleting a block succeeds, or setting the capacity does, it has changed what was asked and nothing else. A block that's added or changed has no crates beyond the plan's last week, whatever becomes of its variety.
+- **Every change to the saved data,** including any that's added later. Growers change only their own blocks. A planted block keeps its week and its variety until it's reopened or deleted. Every block has a variety. Only a planner changes a variety, the capacity or someone else's name, or takes a farm out of the plan.
 - **A neighbor's privacy.** Only a block's crates in each week make any difference to another grower's plan, suggestions, list of blocks or form for a block, or to a refusal of one of those. Any other block with the same crates would give them the same replies, whatever its name, area, variety, weeks or mark as planted.
 
 ### Where the proofs stop

@@ -4,7 +4,7 @@ import unicode
 import server/backend { Now, Tx, User }
 import server/private_rows { Private }
 import ../share/block { Block }
-import ../share/limits { max_blocks, planted_weeks_ago, planting_weeks_ahead }
+import ../share/limits { max_blocks, planted_weeks_ago, planting_weeks_ahead, weeks_in_plan }
 import ../share/variety { Variety }
 import ../share/weeks { Week }
 import ./access
@@ -41,6 +41,8 @@ export mutation add(user: User, edit db: State, edit tx: Tx, block: Block) -> Te
       and db.names.row(user.id) is not none
   }
 
+  claim if succeeds { ripens_within_the_plan(block, calendar.week_at(tx.now)) }
+
   access.check_may_add_blocks(user)
   if not db.names.has(user.id) { panic("every account has a name") }
   if db.block_ids_of(user.id).size >= max_blocks {
@@ -70,6 +72,8 @@ export mutation update(
       and identical(result, change.over(was))
       and is_saved(old db, db, id, user, result)
   }
+
+  claim if succeeds { ripens_within_the_plan(result, calendar.week_at(now)) }
 
   saved = access.own_block(db, user, id)
   block = change.over(saved)
@@ -119,6 +123,16 @@ export mutation delete(user: User, edit db: State, seen: Seen<SavedBlock>) {
 // The block is now the user's, under that id, and nothing else has changed.
 spec fn is_saved(before: State, after: State, id: Text, user: User, block: Block) -> Bool {
   forecast.has_block(after, id, user.id, block) and forecast.only_block_differs(before, after, id)
+}
+
+// The plan's totals only go so far ahead, and would miss any crates that came later. This is for
+// any variety, since a planner may change the block's.
+spec fn ripens_within_the_plan(block: Block, this_week: Week) -> Bool {
+  every variety: Variety {
+    every week: Int {
+      if week >= this_week + weeks_in_plan { forecast.block_crates(block, variety, week) == 0 }
+    }
+  }
 }
 
 fn unchanged_block(db: State, user: User, seen: Seen<SavedBlock>) -> Block {
