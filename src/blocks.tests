@@ -368,3 +368,23 @@ test "a planner isn't shown a new block as costing nothing" with scenarios, test
     expect season.planner.open_tab("/blocks/new").is_visible("Only a grower can add a block.")
   })
 }
+
+test "a form with no preview asks for just what's missing" with scenarios, test_tabs {
+  play(() => {
+    (planner, variety_id) = (signed_in("admin"), add_fortuna())
+    _ = planner.send(Server.varieties.add(Variety { ..fortuna, name: "Rociera" }))
+    tab = joined("ana").open_tab("/blocks/new")
+    (has_area, has_variety) = (each(false, true), each(false, true))
+    tab.type("Name", "North")
+    if has_area { tab.type("Hectares", "1") }
+    if not has_variety {
+      listed = planner.send(Server.varieties.to_edit(variety_id))
+      planner.send(Server.varieties.delete(Seen.of(listed)))
+      wait(5s)
+    }
+
+    hint = tab.texts(css(".empty")).join("")
+    expect hint.contains("Choose a variety") == not has_variety
+    expect hint.contains("hectares") == (has_variety and not has_area)
+  })
+}
