@@ -37,6 +37,8 @@ pub view WhatIf(
         />
       }
       <WeeklyChart outlook={outlook} preview={if @typed != @before { preview } else { none }}/>
+    } else if not offered.any(it => @draft.variety_id.value() == it.id) {
+      <p class="empty">"Choose a variety to see this block's harvest among everyone else's."</p>
     } else {
       <p class="empty">"Enter the block's hectares to see its harvest among everyone else's."</p>
     }
