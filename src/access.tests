@@ -144,6 +144,12 @@ fn set_up_users(name: Str) -> Customer {
   _ = add_block(user, Block { ..planned("{name}'s block", variety_id, 9), latest: w(12) })
   use_spare_block(user, planned("{name}'s spare", variety_id, 9))
   take_spare_suggestion(user, Block { ..planned("{name}'s mover", variety_id, 9), latest: w(12) })
+
+  // This puts the schedule back as it was, so that what a replay has seen is still true.
+  for crates in [500, 1_000_000] { set_capacity(clerk, 30, 30, crates) }
+
+  // This is left for the search to withdraw.
+  clerk.send(Server.people.invite("spare-{name}", "spare-{name}@example.com", :grower))
   use_spare_variety(clerk)
   Customer {
     people: [user],
