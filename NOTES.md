@@ -9,6 +9,8 @@ The brief is silent on these. Each says what the app does today.
 - **Is a block planted once its week has passed?** Only its grower can say so. But it may be in the ground, so no suggestion moves it.
 - **Can a block's next crop be planned while this one is still being picked?** A block holds one crop, so giving it a new week replaces the crates that are in the ground, in everyone's plan. The app allows that, since it looks just like correcting a mistake. It warns the grower, and says to add another block. The alternative is for a block to hold several plantings.
 - **How much of a farm do its neighbors see?** Its name and its crates in each week, which the chart needs. From those they could guess a small farm's variety and planting week, but not which other weeks it allows.
+- **May two farms have the same name?** They may, and growers choose their own. So one could pass for a neighbor on the chart, in the download and in a planner's lists of blocks and shifts. Only People tells them apart, by their addresses. The alternative is to refuse a name that's taken, or to let only planners name a farm.
+- **Does a disabled farm's crop still need picking?** The app supposes not, and drops even its planted blocks. So disabling an account just to lock it for a while makes the plan look better than it is. The alternative is a separate step for a farm that leaves.
 - **Should the page be in Spanish?** It's in English, as the brief is.
 
 ## Rules that must always hold

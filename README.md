@@ -37,7 +37,7 @@ The compiler checks that only src/access.stet and the store's rules look inside 
 - That disabling an account takes its farm out of the plan, and that changing a variety saves what was typed.
 - Several people acting at once, and crashes. The gate tries about ten orders of each race, and `stet test --for 1m --only races` tries thousands for one of them.
 - That a visitor sees nothing, and that a neighbor learns nothing of a block from any other route.
-- Accounts, the order of the farms, and all of the page.
+- Accounts, the order of the farms, the lists of varieties and capacities, and all of the page.
 
 src/plain_model.tests also compares the running server with a plain list of blocks, over drawn steps.
 
@@ -48,7 +48,7 @@ src/plain_model.tests also compares the running server with a plain list of bloc
 - site/src/ is the page, which starts in app.stet.
 - test/largest_plan.py runs the built server on 2,000 blocks.
 
-The page uses Stet's look, data tables, dialogs, menus, tabs, toasts, tooltips, avatars and icons. Stet has no part for charts, so those are drawn here. These parts might have fitted, and were left:
+The page uses Stet's look, data tables, dialogs, menus, tabs, toasts, tooltips, list keys, drafts, avatars and icons. Stet has no part for charts, so those are drawn here. These parts might have fitted, and were left:
 - range_slider, for a block's allowed weeks. A thumb is hard to put on one week of 53, and a select names each week's date.
 - data_table's grid, for the capacity and a variety's crates. Capacity is set for a run of weeks at once, and a variety is one row of numbers that's saved whole.
 - combobox, for weeks and varieties. Both are short or ordered lists, which suit a phone's own select.
