@@ -1,31 +1,27 @@
 # Notes
 
 ## Open questions
-The brief is silent on these. Each says what the app does today.
-
-- **Are a variety's crates for a block, or for an area?** Blocks differ in size, so the planner enters crates per hectare, and each block has an area. A block of 1 hectare gives exactly the planner's figures.
-- **Whose crates does a suggestion save?** Everyone's together. The app doesn't say whose fruit is left in a week that's over capacity, since the brief doesn't say whom the fleet serves first.
-- **What's the capacity of a week that the planner hasn't filled in?** Nothing. Its whole crop counts as unpicked, and the plan says why.
-- **Is a block planted once its week has passed?** Only its grower can say so. But it may be in the ground, so no suggestion moves it.
-- **Can a block's next crop be planned while this one is still being picked?** A block holds one crop, so giving it a new week replaces the crates that are in the ground, in everyone's plan. The app allows that, since it looks just like correcting a mistake. It warns the grower, and says to add another block. The alternative is for a block to hold several plantings.
-- **How much of a farm do its neighbors see?** Its name and its crates in each week, which the chart needs. From those they could guess a small farm's variety and planting week, but not which other weeks it allows.
-- **May two farms have the same name?** They may, and growers choose their own. So one could pass for a neighbor on the chart, in the download and in a planner's lists of blocks and shifts. Only People tells them apart, by their addresses. The alternative is to refuse a name that's taken, or to let only planners name a farm.
-- **Does a disabled farm's crop still need picking?** The app supposes not, and drops even its planted blocks. So disabling an account just to lock it for a while makes the plan look better than it is. The alternative is a separate step for a farm that leaves.
-- **Should the page be in Spanish?** It's in English, as the brief is.
+None.
 
 ## Rules that must always hold
 Who may see and do what:
 - Only people who have been invited can sign in, and a visitor sees nothing of the plan.
 - Everyone who is signed in sees the capacity, the varieties and each farm's crates in each week.
+- Neighbors see only a farm's name and its weekly crates.
 - A grower adds blocks, and sees their own blocks and the suggestions for them.
-- A planner sees every block and every farm's best suggestion, and invites and disables growers. An admin is a planner who also gives out roles.
+- A planner sees the blocks and the best suggestion of every farm in the plan, and invites and disables growers. An admin is a planner who also gives out roles.
 - Only a planner changes the capacity or a variety.
 - Growers change only their own blocks. Not even a planner or an admin changes them, or takes a suggestion for them.
+
+Accounts:
+- Disabling an account never changes a crate, a total or a suggestion that anyone else sees.
+- A farm is out of the plan only while its account is disabled, and only because a planner took it out.
+- No invitation or change of name gives an account a name that another has, even when two arrive at once.
 
 The count:
 - A week's unpicked crates are its crop less its capacity, and never fewer than none.
 - Spare capacity never carries over to another week.
-- Every block of a farm that hasn't left is counted once.
+- Every block is counted once, unless its farm is out of the plan.
 
 Suggestions:
 - A suggestion never moves a planted block.
@@ -45,15 +41,28 @@ Saved data:
 ## Other rules
 - A week runs from Monday to Sunday, by the clock in mainland Spain, and has its ISO number. In a list of weeks, or as the worst one, it also has its year if it's a year or more ahead. So do both ends of a range that's as long.
 - The plan looks forward. Its chart and its totals begin with this week.
+- A variety's crates are per hectare, and each block has an area.
+- A week with no capacity entered picks nothing. Its whole crop counts as unpicked, and the plan says why.
+- A saving is for all the farms together. The app doesn't say whose fruit is left in a week that's over capacity.
+- No suggestion moves a block whose week has passed, even if it isn't marked as planted.
 - A shift moves one block's planting week, and never changes its variety. Of weeks that save as much, the nearest to the planned one wins, and then the earlier.
 - A suggestion is out of date if its block, its week or its saving has changed since the grower saw it.
 - A planting can be planned from this week to 52 weeks ahead. A block can be entered as already planted, up to 104 weeks back.
-- A block can be marked as planted once its week has come. Its grower can reopen it, to correct it or to plan its next crop. If it has crates still to be picked, they're warned first.
+- A block can be marked as planted once its week has come. Its grower can reopen it, to correct it or to plan its next crop.
+- A block holds one crop, so a new week replaces the crates that are in the ground. A grower who reopens one that has crates still to be picked is warned first, and told to add another block.
 - Choosing a week outside a block's allowed ones makes that the only allowed week, until the grower widens them again.
 - What's entered in the form for a block or a variety stays on that device until it's saved or canceled, even through a sign-out. Only that account is shown it.
 - Capacity can be set from this week to three years ahead.
 - A variety's first crates come 1 to 52 weeks after planting, and its harvest lasts up to 52 weeks. Changing it changes the forecast for every block that has it, planted or not.
-- No two varieties have the same name, and nor do two blocks of one farm. A farm has at most 200 blocks.
+- No two varieties have the same name, and nor do two blocks of one farm. Capitals, and spaces at either end, make no difference to a name, but accents do. A farm has at most 200 blocks.
 - One account is one farm, and people can change their own name. Planners can't add blocks, but a grower who is made a planner keeps theirs.
-- A disabled grower's blocks leave the plan until they're enabled again. They stay saved, so their varieties still can't be deleted.
-- An invitation can be withdrawn until it's accepted, which ends its link and frees its address. After that the account can only be disabled.
+- An invitation or a change of name is refused if another account has that name, compared as varieties' are. Every account counts, whatever its role, and even if it's only invited, disabled or out of the plan. So is a name that ends in "(you)". The refusal shows beside the name and gives no address. Nothing is saved, and no mail is sent.
+- An account may always keep the name that it has, or change its capitals, and its invitation can be sent again under it. That goes for a name that was saved before these rules too, even if it's shared or ends in "(you)".
+- An admin who comes from the server's settings is always added, as "Admin", even if that name is taken.
+- Disabling an account signs the person out and keeps them out. Their blocks still count, and planners still see them and their best shift. The question before disabling says that the crop stays.
+- Whoever may disable an account may, once it's disabled, take its farm out of the plan. They're first told how many crates will leave, from this week on, and how many of those are in blocks marked as planted. It's refused if either figure has changed since.
+- A farm that's out of the plan is in no chart, total, suggestion or list of blocks, and People marks it. Its blocks stay saved, so their varieties still can't be deleted. Enabling its account puts it back.
+- An account that was disabled before those were two steps starts as out of the plan.
+- On a grower's chart, no neighbor has the grower's own color. Neighbors' colors may repeat.
+- An invitation can be withdrawn until it's accepted, which ends its link and frees its address and its name. After that the account can only be disabled.
+- The page is in English.
