@@ -88,6 +88,10 @@ fn visible_block(db: State, user: User, id: Str) -> VisibleBlock? {
   }
 }
 
+pub fn visible_blocks_of(db: State, user: User, grower_id: Str) -> List<VisibleBlock> {
+  db.block_ids_of(grower_id).filter_map(id => visible_block(db, user, id))
+}
+
 pub fn own_blocks(db: State, user: User) -> List<VisibleBlock> {
   visible_blocks(db, user).filter(it => it.may_change)
 }

@@ -10,7 +10,7 @@ import ./blocks { SavedBlock, add_block, add_fortuna, planned }
 import ./calendar { w }
 import ./capacity { set_capacity }
 import ./main { play }
-import ./people { id_of, invited }
+import ./people { Departure, disable_and_take_out, id_of, invited }
 import ./varieties { ListedVariety, fortuna }
 import ./suggestions
 
@@ -91,12 +91,14 @@ fn try_writes(outsider: TestClient, variety_id: Str) {
   offer = copy outsider.send(Server.suggestions.advice()).suggestions[0].offer
   outsider.send(Server.suggestions.accept(Seen.of(offer)))
   expect set_capacity(outsider, 9, 9, 1) fails _
+  departure = Departure { farm_id: id_of(signed_in("admin"), "admin"), crates: 0, planted: 0 }
+  expect outsider.send(Server.people.take_out(Seen.of(departure))) fails _
 }
 
 // List what a lower role may use after `except`, so that a route that's added later is refused too.
 const only_for_admins = """
   /_calls/people/* except /_calls/people/list /_calls/people/invite /_calls/people/withdraw
-  /_calls/people/set_disabled
+  /_calls/people/set_disabled /_calls/people/departure /_calls/people/take_out
   """
 
 // Nothing is picked before week 14, so each user's block has a suggestion.
@@ -144,6 +146,13 @@ fn set_up_users(name: Str) -> Customer {
   _ = add_block(user, Block { ..planned("{name}'s block", variety_id, 9), latest: w(12) })
   use_spare_block(user, planned("{name}'s spare", variety_id, 9))
   take_spare_suggestion(user, Block { ..planned("{name}'s mover", variety_id, 9), latest: w(12) })
+
+  // This is left disabled, for the search to take out of the plan again.
+  clerk.send(Server.people.invite("gone-{name}", "gone-{name}@example.com", :grower))
+  disable_and_take_out(clerk, "gone-{name}")
+  for is_disabled in [false, true] {
+    clerk.send(Server.people.set_disabled(id_of(clerk, "gone-{name}"), is_disabled))
+  }
 
   // This puts the schedule back as it was, so that what a replay has seen is still true.
   for crates in [500, 1_000_000] { set_capacity(clerk, 30, 30, crates) }

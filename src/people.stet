@@ -4,13 +4,17 @@
 //
 // Nothing here sets a password or an address, since whoever can do that can sign in as anyone, and
 // read what's private to them. People choose their own passwords, by a link that's mailed to them.
-import calls
-import server/backend { After, Staff, Tx }
+import calls { Seen }
+import server/backend { After, Now, Staff, Tx, User }
 import server/members
 import server/password_reset
+import ../share/harvest { Harvest }
+import ../share/weeks { Week }
+import ./access
 import ./account
 import ./account { UserName }
 import ./account_mail
+import ./calendar
 import ./roles
 import ./roles { Role }
 import ./state { database, State }
@@ -34,6 +38,7 @@ pub data Person {
   role: Role,
   is_invited: Bool,
   is_disabled: Bool,
+  is_out_of_plan: Bool,
   may_change: Bool,
 }
 
@@ -45,6 +50,7 @@ export query list(staff: Staff) -> List<Person> {
     role: roles.with_rank(member.role),
     is_invited: member.invited,
     is_disabled: member.disabled,
+    is_out_of_plan: database.state().departed.has(member.id),
     may_change: member.role < staff.role
       or (member.role == staff.role and staff.role >= Role.admin.rank() and member.id != staff.id),
   })
@@ -85,8 +91,8 @@ export mutation set_role(staff: Staff, edit _db: State, edit tx: Tx, id: Text, r
   members.set_role(edit tx, id, role.rank(), members.as_staff(staff), database)
 }
 
-// For someone who has left. They're signed out and can't sign in, and their blocks stay
-// saved but leave the plan.
+// Someone who is disabled is signed out and can't sign in, but their crop still needs picking.
+// Enabling them also puts their farm back, if it was taken out of the plan.
 export mutation set_disabled(
   staff: Staff,
   edit db: State,
@@ -96,9 +102,49 @@ export mutation set_disabled(
 ) {
   if is_disabled {
     members.disable(edit tx, id, members.as_staff(staff), database)
-    db.departed.put(id, tx.now)
   } else {
     members.enable(edit tx, id, members.as_staff(staff), database)
     db.departed.remove(id)
   }
+}
+
+// What the plan loses if a farm is taken out: its crates from this week on, and how many of those
+// are in planted blocks.
+pub data Departure { key farm_id: Text, crates: Int, planted: Int }
+
+export query departure(staff: Staff, db: State, now: Now, id: Text) -> Departure {
+  departure_of(db, User.of_staff(staff), id, calendar.week_at(now))
+}
+
+// For a farm that has left. Its blocks stay saved.
+// allow(mass-assignment): what was seen is only compared.
+export mutation take_out(staff: Staff, edit db: State, edit tx: Tx, seen: Seen<Departure>) {
+  id = seen.value.farm_id
+  member = tx.members.get(id) else fail calls.not_found("That account no longer exists.")
+  if not member.disabled {
+    fail calls.invalid("A farm can only be taken out of the plan while its account is disabled.")
+  }
+
+  // They're disabled already, but this refuses anyone who may not disable them.
+  members.disable(edit tx, id, members.as_staff(staff), database)
+  seen.check_unchanged(
+    departure_of(db, User.of_staff(staff), id, calendar.week_at(tx.now)),
+    message: "That farm's crates have changed since you were asked. Try again.",
+  )
+
+  db.departed.put(id, tx.now)
+}
+
+fn departure_of(db: State, planner: User, id: Str, this_week: Week) -> Departure {
+  if db.departed.has(id) { fail calls.invalid("That farm is already out of the plan.") }
+  blocks = access.visible_blocks_of(db, planner, id)
+  Departure {
+    farm_id: id,
+    crates: blocks.sum(it => crates_to_come(it, this_week)),
+    planted: blocks.filter(it => it.block.is_planted).sum(it => crates_to_come(it, this_week)),
+  }
+}
+
+fn crates_to_come(it: access.VisibleBlock, this_week: Week) -> Int {
+  Harvest(it.variety, it.block.hectares, it.block.week).crates_from(this_week)
 }

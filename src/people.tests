@@ -25,6 +25,17 @@ pub fn id_of(staff: TestClient, name: Str) -> Text {
   copy (everyone.first_where(it => it.email == "{name}@example.com") else panic("not listed")).id
 }
 
+// Takes a disabled account's farm out of the plan, as a yes to the question does.
+pub fn take_farm_out(staff: TestClient, id: Str) {
+  staff.send(Server.people.take_out(Seen.of(staff.send(Server.people.departure(id)))))
+}
+
+pub fn disable_and_take_out(staff: TestClient, name: Str) {
+  id = id_of(staff, name)
+  staff.send(Server.people.set_disabled(id, true))
+  take_farm_out(staff, id)
+}
+
 test "an admin invites someone as a planner, demotes them, and disables them"
     with scenarios, test_tabs {
   play(() => {
@@ -72,7 +83,7 @@ test "a farm that has left is out of the plan, until it's enabled again" with sc
   play(() => {
     Season { planner, bea, .. } = crowded_season()
     set_capacity(planner, 13, 13, 500)
-    planner.send(Server.people.set_disabled(id_of(planner, "ana"), true))
+    disable_and_take_out(planner, "ana")
     expect bea.send(Server.plan.outlook()).crop() == 1_200
     expect planner.send(Server.blocks.list()).blocks.map(it => it.farm) == ["bea"]
     expect planner.send(Server.suggestions.advice()).suggestions.is_empty()
@@ -86,10 +97,7 @@ test "the blocks of a farm that has left can't be reached, but still hold their 
     with scenarios {
   play(() => {
     Season { planner, north, .. } = crowded_season()
-    for name in ["ana", "bea"] {
-      planner.send(Server.people.set_disabled(id_of(planner, name), true))
-    }
-
+    for name in ["ana", "bea"] { disable_and_take_out(planner, name) }
     expect planner.send(Server.blocks.to_edit(north.id)) fails e and e.kind is :not_found
     listed = planner.send(Server.varieties.to_edit(north.block.variety_id))
     expect planner.send(Server.varieties.delete(Seen.of(listed))) fails e
@@ -102,9 +110,9 @@ test "withdrawing an invitation ends its link, and frees its address" with scena
     (planner, since) = (signed_in("admin"), checkpoint())
     planner.send(Server.people.invite("Cruz", "cruz@example.com", :grower))
     code = mailed_code("cruz", since)
-    if each(false, true) {
-      planner.send(Server.people.set_disabled(id_of(planner, "cruz"), true))
-    }
+    (id, steps) = (id_of(planner, "cruz"), each(0, 1, 2))
+    if steps >= 1 { planner.send(Server.people.set_disabled(id, true)) }
+    if steps >= 2 { take_farm_out(planner, id) }
 
     tab = planner.open_tab("/people")
     tab.click("Change cruz@example.com")

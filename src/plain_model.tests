@@ -9,7 +9,7 @@ import ./blocks { SavedBlock, add_block }
 import ./calendar { w }
 import ./capacity { set_capacity }
 import ./main { play }
-import ./people { id_of }
+import ./people { Departure, id_of }
 import ./plan
 import ./suggestions { Offer }
 import ./varieties { fortuna }
@@ -30,6 +30,7 @@ type Step =
   | set_capacity(weeks_ahead: Few, hundreds: Few)
   | set_variety(weeks: Few, hundreds: Few)
   | disable_or_enable(Grower)
+  | take_out(Grower, disables_first: Bool)
   | next_week
   | restart
 
@@ -45,6 +46,7 @@ data Model {
   capacity: Map<Int, Int> = Map(),
   blocks: List<ModelBlock> = [],
   disabled: List<Grower> = [],
+  taken_out: List<Grower> = [],
 }
 
 // No drawn harvest reaches beyond these.
@@ -53,7 +55,7 @@ const weeks_compared = 30
 fn Model.crates(self, blocks: [ModelBlock], week: Int) -> Int {
   var total = 0
   for it in blocks {
-    if @disabled.has(it.grower) { continue }
+    if @taken_out.has(it.grower) { continue }
     for i, crates in @variety.crates {
       if it.block.week + @variety.weeks_to_harvest + i == w(week) {
         total += (2 * crates * it.block.hectares.units + 100) / 200
@@ -70,6 +72,12 @@ fn Model.lost(self, blocks: [ModelBlock]) -> Int {
     total += max(0, @crates(blocks, week) - (@capacity.get(week) else 0))
   }
 
+  total
+}
+
+fn Model.crates_to_come(self, blocks: [ModelBlock]) -> Int {
+  var total = 0
+  for week in @now..@now + weeks_compared { total += @crates(blocks, week) }
   total
 }
 
@@ -160,10 +168,30 @@ fn take_step(edit model: Model, edit farms: Farms, step: Step, name: Str) {
       )
       if was_disabled {
         model.disabled.retain(it => it != grower)
+        model.taken_out.retain(it => it != grower)
         farms.growers[Int(grower)] = signed_in(grower.name)
       } else {
         model.disabled.push(grower)
       }
+    }
+    :take_out(grower, disables_first) => {
+      farm_id = id_of(farms.planner, grower.name)
+      if disables_first {
+        farms.planner.send(Server.people.set_disabled(farm_id, true))
+        model.disabled.push(grower)
+      }
+
+      // The server refuses any figures but its own.
+      own = model.blocks.filter(it => it.grower == grower)
+      seen = Seen.of(Departure {
+        farm_id,
+        crates: model.crates_to_come(own),
+        planted: model.crates_to_come(own.filter(it => it.block.is_planted)),
+      })
+
+      is_taken_out = is_done(() => farms.planner.send(Server.people.take_out(seen)))
+      expect is_taken_out == (model.disabled.has(grower) and not model.taken_out.has(grower))
+      if is_taken_out { model.taken_out.push(grower) }
     }
     :next_week => {
       move_clock(7 * 24h)
@@ -249,10 +277,15 @@ fn compare(model: Model, farms: Farms) {
   }
 
   planners = farms.planner.send(Server.suggestions.advice()).suggestions
+  listed = farms.planner.send(Server.blocks.list()).blocks
   for grower in Grower.all {
     offers = model.offers(grower)
     expect planners.filter(it => it.farm == grower.name).map(it => it.offer)
       == offers[..min(1, offers.size)]
+    expect listed.filter(it => it.farm == grower.name).map(it => it.saved.id)
+      == model.blocks
+        .filter(it => it.grower == grower and not model.taken_out.has(grower))
+        .map(it => it.id)
     if model.disabled.has(grower) { continue }
     client = farms.growers[Int(grower)]
     expect client.send(Server.suggestions.advice()).suggestions.map(it => it.offer) == offers

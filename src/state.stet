@@ -29,7 +29,7 @@ pub type State {
   // By user id. Show these to others, and not email addresses.
   pub names: store.Table<Text, UserName> = store.Table(),
 
-  // When each disabled account was disabled, by user id. Their blocks aren't in the plan.
+  // When each farm that has left was taken out of the plan, by user id. Its blocks don't count.
   pub departed: store.Table<Text, Moment> = store.Table(),
 
   pub varieties: store.Table<Text, Variety> = store.Table(),  // by id

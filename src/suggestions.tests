@@ -11,7 +11,7 @@ import ./main { play }
 import ./people { id_of }
 import ./plan { Season, bar, crowded_season, totals }
 
-fn offers(client: TestClient) -> List<Offer> {
+pub fn offers(client: TestClient) -> List<Offer> {
   client.send(Server.suggestions.advice()).suggestions.map(it => it.offer)
 }
 
@@ -19,7 +19,7 @@ fn savings(client: TestClient) -> List<(Text, Int)> {
   offers(client).map(it => (Text(it.block.name), it.saving))
 }
 
-fn take_offer(grower: TestClient, offer: Offer) {
+pub fn take_offer(grower: TestClient, offer: Offer) {
   grower.send(Server.suggestions.accept(Seen.of(offer)))
 }
 

@@ -1,7 +1,9 @@
 // The planners' list of accounts. For anyone else the query is refused, and they get the error
 // page.
 import avatar { Avatar }
+import calls { Seen }
 import icons { Icon }
+import locale
 import widgets/dialog
 import widgets/menus
 import widgets/toasts
@@ -9,6 +11,7 @@ import ../../src/account
 import ../../src/people { Person }
 import ../../src/roles { Role }
 import ./layout { Field, Shell }
+import ./words
 
 view PeopleScreen() at "/people" in Shell {
   live everyone = await Server.people.list()
@@ -63,6 +66,7 @@ view PersonRow(person: Person, is_admin: Bool) {
     <div>{person.name} <small>{person.email}</small></div>
     if person.is_invited { <span class="badge warning">"invited"</span> }
     if person.is_disabled { <span class="badge danger">"disabled"</span> }
+    if person.is_out_of_plan { <span class="badge">"out of the plan"</span> }
     <span class="badge" class.primary={person.role is :grower}>{person.role.name}</span>
     if person.may_change { <PersonMenu person={person} is_admin={is_admin}/> }
   </li>
@@ -72,11 +76,21 @@ view PersonMenu(person: Person, is_admin: Bool) {
   action disable() {
     skip if running
 
-    detail =
-      "They won't be able to sign in, and their crates will leave the plan until you enable them."
+    detail = "They'll be signed out, and won't be able to sign in until you enable them. Their crop stays in the plan."
     question = "Disable {person.name}?"
     if await dialog.confirm(question, detail: detail, accept: "Disable", is_destructive: true) {
       await Server.people.set_disabled(person.id, true)
+    }
+  }
+
+  action take_out() {
+    skip if running
+
+    departure = await Server.people.departure(person.id)
+    detail = "From this week on, {words.crates(departure.crates)} will leave the plan, with {locale.number(departure.planted)} of them planted. The blocks stay saved, and enabling the account puts them back."
+    question = "Take {person.name} out of the plan?"
+    if await dialog.confirm(question, detail: detail, accept: "Take out", is_destructive: true) {
+      await Server.people.take_out(Seen.of(departure))
     }
   }
 
@@ -91,6 +105,9 @@ view PersonMenu(person: Person, is_admin: Bool) {
       <menus.MenuItem on.click={await Server.people.set_disabled(person.id, false)}>
         "Enable"
       </menus.MenuItem>
+      if not person.is_out_of_plan {
+        <menus.MenuItem on.click={take_out()}>"Take out of the plan…"</menus.MenuItem>
+      }
     } else {
       <menus.MenuItem on.click={disable()}>"Disable…"</menus.MenuItem>
     }
