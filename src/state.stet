@@ -110,6 +110,10 @@ pub State is saved_state.Stored {
       tx.keeps_rule("only a planner takes a farm out of the plan", is_planner or same_farms)
     proved require kept_farms
 
+    // This reads every row, since enabling an account could break it without changing one.
+    all_disabled = departed.all().keys().all(id => tx.members.get(id)?.disabled == true)
+    tx.guard_rule("a farm is only out of the plan while its account is disabled", all_disabled)
+
     same_varieties = varieties.all_changes(before.varieties, (_, _, _) => false)
     kept_varieties = tx.keeps_rule("only a planner changes a variety", is_planner or same_varieties)
     proved require kept_varieties

@@ -31,9 +31,31 @@ test "only a planner can set someone else's name" {
   expect is_allowed("pia", :planner, db => db.names.put("ana", "Ana"))
 }
 
+// Returns the id of a new account, which only this change has.
+fn add_account(edit tx: saved_state.Tx, is_disabled: Bool) -> Text {
+  id = copy members.add_account(edit tx, "cruz@example.com", members.no_password(), database).id
+  if is_disabled {
+    members.disable(edit tx, id, members.allowed_by_app(), database)
+  }
+
+  id
+}
+
 test "only a planner takes a farm out of the plan" {
   role = each(Role.grower, Role.planner)
-  expect is_allowed("bea", role, db => db.departed.put("ana", Moment.epoch())) == (role is :planner)
+  var after = sample_state(), tx = saved_state.fake_tx("bea", Moment.epoch(), role.rank())
+  after.departed.put(add_account(edit tx, true), Moment.epoch())
+  saved_state.run_rules(sample_state(), after, edit tx)
+  expect (tx.broken_rule is none) == (role is :planner)
+}
+
+test "a farm is only out of the plan while its account is disabled" {
+  (is_disabled, was_out) = (each(true, false), each(true, false))
+  var after = sample_state(), tx = saved_state.fake_tx("pia", Moment.epoch(), Role.admin.rank())
+  after.departed.put(add_account(edit tx, is_disabled), Moment.epoch())
+  saved_state.run_rules(if was_out { copy after } else { sample_state() }, after, edit tx)
+  expect (tx.broken_rule is none) == is_disabled
+  expect not is_allowed("pia", :admin, db => db.departed.put("nobody", Moment.epoch()))
 }
 
 test "only a planner changes a variety" {
