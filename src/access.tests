@@ -147,6 +147,11 @@ fn set_up_users(name: Str) -> Customer {
   use_spare_block(user, planned("{name}'s spare", variety_id, 9))
   take_spare_suggestion(user, Block { ..planned("{name}'s mover", variety_id, 9), latest: w(12) })
 
+  // This puts the name back as it was, so that a replay can change it again.
+  for (from, to) in [(Text(name), "Finca {name}"), ("Finca {name}", Text(name))] {
+    _ = user.send(Server.account.rename(Edit.of(from, to)))
+  }
+
   // This is left disabled, for the search to take out of the plan again.
   clerk.send(Server.people.invite("gone-{name}", "gone-{name}@example.com", :grower))
   disable_and_take_out(clerk, "gone-{name}")

@@ -1,5 +1,7 @@
 // Joining, signing in, and a user's own account.
 import calls { Edit }
+import error
+import unicode
 import server/backend { Password, Session, User }
 import ../share/joining { anyone_may_join }
 import ./access
@@ -15,12 +17,30 @@ fn own_name(db: State, user: User) -> UserName {
   db.names.get(user.id) else panic("every account has a name")
 }
 
+// Saves a name that nobody could take for someone else's. An account may always keep the one that
+// it has, since older data and the server's settings can give two accounts the same.
+pub fn set_name(edit db: State, id: Text, name: UserName) {
+  name_key = unicode.name_key(name)
+  is_kept = db.names.get(id) is some(own) and unicode.name_key(own) == name_key
+
+  // The chart puts that after the reader's own name.
+  if not is_kept and name_key.ends_with("(you)") {
+    fail calls.invalid("A name can't end in “(you)”.", field: "name")
+  }
+
+  if not is_kept and db.names.all().values().any(it => unicode.name_key(it) == name_key) {
+    fail calls.invalid("Another account already has that name.", field: "name")
+  }
+
+  db.names.put(id, name)
+}
+
 export query my_name(user: User, db: State) -> UserName { own_name(db, user) }
 
 // A grower's name stands for their farm on everyone's chart.
 export mutation rename(user: User, edit db: State, change: Edit<UserName>) -> UserName {
   name = change.over(own_name(db, user))
-  db.names.put(user.id, name)
+  set_name(edit db, user.id, name)
   name
 }
 
@@ -43,7 +63,9 @@ export mutation join(
   if not anyone_may_join { fail calls.forbidden("You need an invitation to join.") }
   account_mail.check_can_send()
   backend.sign_up_with_code(edit session, email, password, code, database, (draft, user) => {
-    draft.state.names.insert(user.id, name)
+    set_name(edit draft.state, user.id, name) catch _ {
+      fail error.with_field(error.bad_request("Choose another name."), "name")
+    }
   })
 }
 

@@ -1,5 +1,6 @@
 // What the server saves, and the rules that it follows. Rows are held in memory, and each change is
 // synced to a log on disk before the reply is sent.
+import unicode
 import server/members
 import server/private_rows { Private }
 import server/saved_state
@@ -104,6 +105,22 @@ pub State is saved_state.Stored {
     kept_names =
       tx.keeps_rule("only a planner can set someone else's name", only_own_name or is_planner)
     proved require kept_names
+
+    // An admin who comes from the server's settings is added in a change of their own.
+    names_are_free = names.all_changes(before.names, (id, old_name, new_name) => {
+      name_key = unicode.name_key(new_name else return true)
+      is_excused = match old_name {
+        some(was) => unicode.name_key(was) == name_key
+        none => id == tx.user_id and tx.role >= Role.admin.rank()
+      }
+
+      is_excused or names.all()
+        .to_list()
+        .all(((other_id, other)) => { other_id == id or unicode.name_key(other) != name_key })
+    })
+
+    kept_free = tx.keeps_rule("no account is given a name that another has", names_are_free)
+    proved require kept_free
 
     same_farms = departed.all_changes(before.departed, (_, _, _) => false)
     kept_farms =

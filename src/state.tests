@@ -31,6 +31,18 @@ test "only a planner can set someone else's name" {
   expect is_allowed("pia", :planner, db => db.names.put("ana", "Ana"))
 }
 
+test "no account is given a name that another has" {
+  role = each(Role.planner, Role.admin)
+  expect not is_allowed("bea", role, db => db.names.put("bea", " finca ANA"))
+  expect not is_allowed("pia", role, db => db.names.put("cruz", "Finca Ana"))
+  expect not is_allowed("pia", role, db => {
+    for id in ["cruz", "dora"] { db.names.put(id, "Sol") }
+  })
+
+  expect is_allowed("bea", role, db => db.names.put("bea", "FINCA BEA"))
+  expect is_allowed("pia", role, db => db.names.put("pia", "Finca Ana")) == (role is :admin)
+}
+
 // Returns the id of a new account, which only this change has.
 fn add_account(edit tx: saved_state.Tx, is_disabled: Bool) -> Text {
   id = copy members.add_account(edit tx, "cruz@example.com", members.no_password(), database).id

@@ -26,7 +26,10 @@ view NameForm(name: account.UserName) {
       toasts.show("Your name has been changed.", kind: :success)
     }
   >
-    <Field label="Your name, or your farm's" value={edit @draft} required/>
+    // A draft of one text has no field's name, so this is where a refusal of the name goes.
+    <fieldset name="name">
+      <Field label="Your name, or your farm's" value={edit @draft} required/>
+    </fieldset>
     <p class="muted">"Everyone sees this beside your crates on the plan."</p>
     <button>"Change name"</button>
   </form>
