@@ -1,0 +1,62 @@
+// Data from before disabling and leaving were two steps, and before a name could be refused.
+import test_tabs { css }
+import server/scenarios { anonymous, checkpoint, wait }
+import ./account { mailed_code, signed_in }
+import ./leaving { badges, choose, crop_and_unpicked }
+import ./main { play_on }
+import ./names { reserved, taken, try_name }
+import ./people
+import ./reset
+import ./suggestions { offers, take_offer }
+
+// That version wrote these in a scene, which began as `two_farms` does. Then Ana was disabled, Bea
+// renamed herself "ana", Cruz joined as "Cruz (you)", and Dora was invited as "admin".
+const first_log: [u8] = embed "../test/first_version/state.0"
+const second_log: [u8] = embed "../test/first_version/state.1"
+const log_end: [u8] = embed "../test/first_version/state.end"
+
+fn play_on_old_data(scene: fn()) {
+  files: [(Str, [u8])] = [
+    ("data/state.0", first_log),
+    ("data/state.1", second_log),
+    ("data/state.end", log_end),
+  ]
+  play_on(files, () => {
+    // Every scene draws the same idempotency keys, so the saved ones have to expire first.
+    wait(3 * 24h)
+    scene()
+  })
+}
+
+test "an account that was already disabled starts as out of the plan" with scenarios, test_tabs {
+  play_on_old_data(() => {
+    (planner, second_ana) = (signed_in("admin"), signed_in("bea"))
+    expect crop_and_unpicked(planner) == (600, 0)
+    tab = planner.open_tab("/people")
+    expect badges(tab, "ana") == ["disabled", "out of the plan", "grower"]
+    choose(tab, "ana", "Enable")
+    expect badges(tab, "ana") == ["grower"] and crop_and_unpicked(planner) == (2_400, 400)
+    expect second_ana.open_tab("/").texts(css(".legend li"))[..2] == ["ana (you)", "ana"]
+
+    take_offer(second_ana, offers(second_ana)[0])
+    expect crop_and_unpicked(signed_in("ana")) == (2_400, 200)
+    expect try_name(second_ana, "bea") is none
+    expect try_name(second_ana, "ana") == taken
+  })
+}
+
+test "an account keeps a name that would now be refused" with scenarios {
+  play_on_old_data(() => {
+    (planner, second_ana, cruz) = (signed_in("admin"), signed_in("bea"), signed_in("cruz"))
+    expect planner.send(Server.people.list()).map(it => it.name)
+      == ["Admin", "ana", "ana", "Cruz (you)", "admin"]
+    for name in ["ana", "Ana"] { expect try_name(second_ana, name) is none }
+    for name in ["Cruz (you)", "CRUZ (you)"] { expect try_name(cruz, name) is none }
+    expect try_name(cruz, "ana (you)") == reserved
+
+    since = checkpoint()
+    planner.send(Server.people.invite("admin", "dora@example.com", :grower))
+    anonymous().send(Server.reset.set_password(mailed_code("dora", since), "a-password"))
+    expect signed_in("dora").send(Server.account.my_name()) == "admin"
+  })
+}
