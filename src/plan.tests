@@ -7,7 +7,9 @@ import ./big_season { big_season }
 import ./blocks { SavedBlock, add_block, add_fortuna, planned }
 import ./calendar { w }
 import ./capacity { set_capacity }
+import ./leaving { TwoFarms, two_farms }
 import ./main { play }
+import ./people { disable_and_take_out }
 import ./varieties
 
 pub data Season { planner: TestClient, ana: TestClient, bea: TestClient, north: SavedBlock }
@@ -104,6 +106,29 @@ test "the chart stacks the farms, and marks what's above the capacity" with scen
   })
 }
 
+test "no neighbor has a grower's own color, however many there are" with scenarios, test_tabs {
+  play(() => {
+    TwoFarms { bea, variety_id, .. } = two_farms()
+    for i in 0..20 {
+      _ = add_block(joined("farm{i}"), planned("North", variety_id, 9))
+    }
+
+    tab = bea.open_tab("/")
+    expect tab.texts(css(".legend li:has(.farm-0)")) == ["bea (you)"]
+    expect tab.texts(css(".week-detail li:has(.farm-0)")) == ["bea (you) 300"]
+    expect tab.count(css("[data-week=W12] .farm-0")) == 1
+
+    // The other 21 share the other nine, and have the same one in each place.
+    for place in [".legend", ".week-detail", "[data-week=W12]"] {
+      counts = List.filled_by(9, i => tab.count(css("{place} .farm-{i + 1}")))
+      expect counts == [3, 3, 3, 2, 2, 2, 2, 2, 2]
+    }
+
+    // A planner has no farm, and so has all ten colors for the others.
+    expect signed_in("admin").open_tab("/").count(css(".legend .farm-0")) == 3
+  })
+}
+
 test "the worst week's figures show until another week is chosen" with scenarios, test_tabs {
   play(() => {
     tab = crowded_season().ana.open_tab("/")
@@ -145,6 +170,17 @@ test "an open plan follows other people's changes, and explains a missing capaci
     _ = add_block(season.bea, planned("Late", season.north.block.variety_id, 18))
     expect becomes_true(5s, () => totals(tab)[1] == "Crates unpicked 500 18.9% of the crop")
     expect tab.has_text(css(".alert"), "for 2 weeks with a crop, starting with W21 · May 24, 2027")
+  })
+}
+
+test "an open chart loses a farm that's taken out of the plan" with scenarios, test_tabs {
+  play(() => {
+    TwoFarms { planner, bea, .. } = two_farms()
+    tab = bea.open_tab("/")
+    disable_and_take_out(planner, "ana")
+    expect becomes_true(5s, () => totals(tab)[0] == "Crates expected 600 600 are yours")
+    expect tab.texts(css(".legend li")) == ["bea (you)", "Unpicked", "Capacity"]
+    expect tab.texts(css(".week-detail li")) == ["bea (you) 100"]
   })
 }
 

@@ -40,7 +40,7 @@ pub view Chart(
               checked={selected == Int(load.week)}
               on.change={on.select(load.week)}
             />
-            <Bar load={load} top={@top}/>
+            <Bar load={load} farms={farms} top={@top}/>
             if i > 0 {
               <Riser from={loads[i - 1].capacity} to={load.capacity} top={@top}/>
             }
@@ -56,13 +56,13 @@ pub view Chart(
   <Legend farms={farms} has_outlines={outlines.size > 0}/>
 }
 
-view Bar(load: WeekLoad, top: Int) {
+view Bar(load: WeekLoad, farms: List<Farm>, top: Int) {
   live capacity = percent(load.capacity else 0, top)
 
   <span class="crop">
     for i, crates in load.by_farm key i {
       if crates > 0 {
-        <span class="farm-{color_of(i)}" style.height="{percent(crates, top)}%"></span>
+        <span class="farm-{color_of(farms, i)}" style.height="{percent(crates, top)}%"></span>
       }
     }
   </span>
@@ -106,7 +106,7 @@ pub view WeekLabel(week: Int, is_first: Bool) {
 
 view Legend(farms: List<Farm>, has_outlines: Bool) {
   <ul class="legend">
-    for i, farm in farms key i { <li><FarmName farm={farm} index={i}/></li> }
+    for i in 0..farms.size key i { <li><FarmName farms={farms} index={i}/></li> }
     <li><span class="swatch unpicked"></span>"Unpicked"</li>
     <li><span class="line"></span>"Capacity"</li>
     if has_outlines { <li><span class="swatch dashed"></span>"As now planned"</li> }
@@ -114,13 +114,17 @@ view Legend(farms: List<Farm>, has_outlines: Bool) {
 }
 
 // `index` is the farm's place in the outlook, which decides its color.
-pub view FarmName(farm: Farm, index: Int) {
-  <span class="swatch farm-{color_of(index)}"></span>
-  if farm.is_own { "{farm.name} (you)" } else { "{farm.name}" }
+pub view FarmName(farms: List<Farm>, index: Int) {
+  live farm = farms[index]
+
+  <span class="swatch farm-{color_of(farms, index)}"></span>
+  if @farm.is_own { "{@farm.name} (you)" } else { "{@farm.name}" }
 }
 
-// The style sheet has ten colors.
-fn color_of(farm_index: Int) -> Int { farm_index % 10 }
+// The style sheet has ten colors. The reader's own farm comes first, and has the first to itself.
+fn color_of(farms: [Farm], index: Int) -> Int {
+  if index > 0 and farms[0].is_own { 1 + (index - 1) % 9 } else { index % 10 }
+}
 
 fn describe(load: WeekLoad, this_week: Int) -> Text {
   outcome = if load.unpicked() > 0 {

@@ -53,7 +53,7 @@ view WeekDetail(load: WeekLoad, farms: List<Farm>) {
     <ul>
       for i, crates in load.by_farm key i {
         if crates > 0 {
-          <li><span><FarmName farm={farms[i]} index={i}/></span> <b>{locale.number(crates)}</b></li>
+          <li><span><FarmName farms={farms} index={i}/></span> <b>{locale.number(crates)}</b></li>
         }
       }
     </ul>
