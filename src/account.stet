@@ -20,6 +20,18 @@ fn own_name(db: State, user: User) -> UserName {
 // Saves a name that nobody could take for someone else's. An account may always keep the one that
 // it has, since older data and the server's settings can give two accounts the same.
 pub fn set_name(edit db: State, id: Text, name: UserName) {
+  claim succeeds
+    == (has_name(old db, id, name)
+      or not (unicode.name_key(name).ends_with("(you)")
+        or any other: Text { has_name(old db, other, name) }))
+  claim if fails {
+    identical(db, old db)
+  } else {
+    db.names.row(id) == name
+      and db.names.differs_only_at((old db).names, id)
+      and identical(db, State { ..old db, names: db.names })
+  }
+
   name_key = unicode.name_key(name)
   is_kept = db.names.get(id) is some(own) and unicode.name_key(own) == name_key
 
@@ -33,6 +45,10 @@ pub fn set_name(edit db: State, id: Text, name: UserName) {
   }
 
   db.names.put(id, name)
+}
+
+spec fn has_name(db: State, id: Text, name: Str) -> Bool {
+  db.names.row(id) is some(saved) and unicode.name_key(saved) == unicode.name_key(name)
 }
 
 export query my_name(user: User, db: State) -> UserName { own_name(db, user) }

@@ -27,6 +27,12 @@ pub spec fn only_block_differs(before: State, after: State, id: Text) -> Bool {
     and identical(after, State { ..before, blocks: after.blocks })
 }
 
+// That farm may have been taken out of the plan or put back, and all else is as it was.
+pub spec fn only_departure_differs(before: State, after: State, farm_id: Text) -> Bool {
+  after.departed.differs_only_at(before.departed, farm_id)
+    and identical(after, State { ..before, departed: after.departed })
+}
+
 // The variety's crates for that many weeks after planting, times the area, to the nearest crate.
 pub spec fn block_crates(block: Block, variety: Variety, week: Int) -> Int {
   claim result >= 0

@@ -15,9 +15,10 @@ import ./account
 import ./account { UserName }
 import ./account_mail
 import ./calendar
+import ./forecast
 import ./roles
 import ./roles { Role }
-import ./state { database, State }
+import ./state { database, first_admin_name, State }
 
 // If the role went to whoever joined first, a stranger could take over a new server. If no admin
 // can sign in, a new ADMIN_EMAIL adds another, who can then disable the old ones.
@@ -27,7 +28,7 @@ pub fn add_first_admin() {
     "ADMIN_PASSWORD",
     database,
     Role.admin.rank(),
-    (draft, admin) => { draft.state.names.insert(admin.id, "Admin") },
+    (draft, admin) => { draft.state.names.insert(admin.id, first_admin_name) },
   )
 }
 
@@ -100,6 +101,12 @@ export mutation set_disabled(
   id: Text,
   is_disabled: Bool,
 ) {
+  // The plan and the suggestions are made from `db`, so disabling changes none of them.
+  claim if is_disabled { identical(db, old db) }
+  claim if succeeds and not is_disabled {
+    db.departed.row(id) is none and forecast.only_departure_differs(old db, db, id)
+  }
+
   if is_disabled {
     members.disable(edit tx, id, members.as_staff(staff), database)
   } else {
@@ -119,6 +126,18 @@ export query departure(staff: Staff, db: State, now: Now, id: Text) -> Departure
 // For a farm that has left. Its blocks stay saved.
 // allow(mass-assignment): what was seen is only compared.
 export mutation take_out(staff: Staff, edit db: State, edit tx: Tx, seen: Seen<Departure>) {
+  claim if succeeds {
+    db.departed.row(seen.value.farm_id) is not none
+      and forecast.only_departure_differs(old db, db, seen.value.farm_id)
+  }
+
+  // The plan loses just as many crates as the planner was told.
+  claim if succeeds {
+    forecast.plan_weeks(calendar.week_at(tx.now))
+        .sum(week => forecast.crop(old db, week) - forecast.crop(db, week))
+      == seen.value.crates
+  }
+
   id = seen.value.farm_id
   member = tx.members.get(id) else fail calls.not_found("That account no longer exists.")
   if not member.disabled {
@@ -136,15 +155,15 @@ export mutation take_out(staff: Staff, edit db: State, edit tx: Tx, seen: Seen<D
 }
 
 fn departure_of(db: State, planner: User, id: Str, this_week: Week) -> Departure {
-  if db.departed.has(id) { fail calls.invalid("That farm is already out of the plan.") }
-  blocks = access.visible_blocks_of(db, planner, id)
-  Departure {
-    farm_id: id,
-    crates: blocks.sum(it => crates_to_come(it, this_week)),
-    planted: blocks.filter(it => it.block.is_planted).sum(it => crates_to_come(it, this_week)),
+  claim if succeeds {
+    db.departed.row(id) is none
+      and result.crates
+        == forecast.plan_weeks(this_week).sum(week => forecast.farm_crates(db, id, week))
   }
-}
 
-fn crates_to_come(it: access.VisibleBlock, this_week: Week) -> Int {
-  Harvest(it.variety, it.block.hectares, it.block.week).crates_from(this_week)
+  if db.departed.has(id) { fail calls.invalid("That farm is already out of the plan.") }
+  planted = access.visible_blocks_of(db, planner, id)
+    .filter(it => it.block.is_planted)
+    .sum(it => Harvest(it.variety, it.block.hectares, it.block.week).crates_from(this_week))
+  Departure { farm_id: id, crates: access.weekly_crates(db, id, this_week).sum(), planted }
 }

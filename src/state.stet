@@ -14,6 +14,9 @@ import ./roles { Role }
 pub type UserName = Text
   where not it.is_blank() and it.char_count() <= 100, "Enter a name of up to 100 characters."
 
+// What an admin who comes from the server's settings is called, even if that's taken.
+pub const first_admin_name = "Admin"
+
 // In crates a week.
 pub type Capacity = Int where 0 <= it <= 10_000_000, "Enter a whole number from 0 to 10,000,000."
 
@@ -111,7 +114,7 @@ pub State is saved_state.Stored {
       name_key = unicode.name_key(new_name else return true)
       is_excused = match old_name {
         some(was) => unicode.name_key(was) == name_key
-        none => id == tx.user_id and tx.role >= Role.admin.rank()
+        none => id == tx.user_id and new_name == first_admin_name
       }
 
       is_excused or names.all()

@@ -40,7 +40,17 @@ test "no account is given a name that another has" {
   })
 
   expect is_allowed("bea", role, db => db.names.put("bea", "FINCA BEA"))
-  expect is_allowed("pia", role, db => db.names.put("pia", "Finca Ana")) == (role is :admin)
+  expect not is_allowed("pia", role, db => db.names.put("pia", "Finca Ana"))
+}
+
+test "only a new account's own change can add a second Admin" {
+  (user_id, id) = (each("pia", "bea"), each("pia", "bea"))
+  var before = sample_state(), tx = saved_state.fake_tx(user_id, Moment.epoch(), Role.admin.rank())
+  before.names.put("ana", "Admin")
+  var after = copy before
+  after.names.put(id, "Admin")
+  saved_state.run_rules(before, after, edit tx)
+  expect (tx.broken_rule is none) == (user_id == "pia" and id == "pia")
 }
 
 // Returns the id of a new account, which only this change has.

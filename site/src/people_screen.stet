@@ -90,6 +90,7 @@ view PersonMenu(person: Person, is_admin: Bool) {
     detail = "From this week on, {words.crates(departure.crates)} will leave the plan, with {locale.number(departure.planted)} of them planted. The blocks stay saved, and enabling the account puts them back."
     question = "Take {person.name} out of the plan?"
     if await dialog.confirm(question, detail: detail, accept: "Take out", is_destructive: true) {
+      // allow(unchecked-edit): no refresh changes this, so it's just what the question showed.
       await Server.people.take_out(Seen.of(departure))
     }
   }
