@@ -97,6 +97,17 @@ def check():
     moved.remove(best["block"]["week"])
     assert best["saving"] == unpicked(plan) - unpicked(moved) > 0
 
+    def crop():
+        return sum(sum(week["by_farm"]) for week in planner.call("plan/outlook")["weeks"])
+
+    farm_id, farm_crop = suggestions[0]["farm_id"], BLOCKS * sum(CURVE)
+    planner.call("people/set_disabled", id=farm_id, is_disabled=True)
+    assert crop() == FARMS * farm_crop
+    departure = planner.call("people/departure", id=farm_id)
+    assert departure == {"farm_id": farm_id, "crates": farm_crop, "planted": 0}
+    planner.call("people/take_out", seen=departure)
+    assert crop() == (FARMS - 1) * farm_crop
+
 
 settings = {"ADMIN_EMAIL": "admin@example.com", "ADMIN_PASSWORD": PASSWORD, "SMTP": "log"}
 with open("server.log", "w") as log:
