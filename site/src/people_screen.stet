@@ -64,10 +64,12 @@ view PersonRow(person: Person, is_admin: Bool) {
   <li tabindex="-1">
     <Avatar name={person.name}/>
     <div>{person.name} <small>{person.email}</small></div>
-    if person.is_invited { <span class="badge warning">"invited"</span> }
-    if person.is_disabled { <span class="badge danger">"disabled"</span> }
-    if person.is_out_of_plan { <span class="badge">"out of the plan"</span> }
-    <span class="badge" class.primary={person.role is :grower}>{person.role.name}</span>
+    <span class="badges">
+      if person.is_invited { <span class="badge warning">"invited"</span> }
+      if person.is_disabled { <span class="badge danger">"disabled"</span> }
+      if person.is_out_of_plan { <span class="badge">"out of the plan"</span> }
+      <span class="badge" class.primary={person.role is :grower}>{person.role.name}</span>
+    </span>
     if person.may_change { <PersonMenu person={person} is_admin={is_admin}/> }
   </li>
 }
