@@ -1,6 +1,10 @@
 # Strawberry Peak
 
-One planting plan for the strawberry farms that share a picking fleet. The planner enters the fleet's weekly capacity and each variety's crates. Growers enter their blocks, each with the weeks that it could be planted in. The app stacks all the harvests on one chart, marks the crates that would go unpicked, and offers each grower the shift that saves the most, to preview, take or undo. [NOTES.md](NOTES.md) has the rules and the open questions.
+One planting plan for the strawberry farms that share a picking fleet. The planner enters the fleet's weekly capacity and each variety's crates. Growers enter their blocks, each with the weeks that it could be planted in. The app stacks all the harvests on one chart, marks the crates that would go unpicked, and offers each grower the shift that saves the most, to preview, take or undo. [NOTES.md](NOTES.md) has the rules.
+
+Under People, disabling an account only locks its owner out, and their crop still counts. If the farm has left, a planner then takes it out of the plan. Enabling the account puts it back.
+
+A name is refused if another account has it, ignoring capitals and spaces at either end, or if it ends in "(you)". Names that only look alike aren't caught, such as "ana" and "aná", or one with a Cyrillic "а" or an invisible character in it. Accounts that already shared a name keep it, and an admin from the server's settings is always called "Admin". People tells those apart by their addresses.
 
 ## Starting it
 
@@ -12,21 +16,24 @@ Sign in at http://127.0.0.1:8080, enter a variety and the capacity, and invite a
 
 ## What's proved
 - **The count.** A block's crates are its variety's, scaled by its area to the nearest crate, in the right weeks after planting. The unpicked total is each week's crop above that week's capacity, so spare capacity never makes up for another week.
-- **The plan that the server sends.** It has each of the next 156 weeks once, in order, with that week's capacity. Every saved block is counted once, under its own farm, unless that farm has left. The worst week is the earliest of those that lose the most, and the weeks that are picked out to show include every one with a crop.
+- **The plan that the server sends.** It has each of the next 156 weeks once, in order, with that week's capacity. Every saved block is counted once, under its own farm, unless that farm is out of the plan. The worst week is the earliest of those that lose the most, and the weeks that are picked out to show include every one with a crop.
 - **The suggestions that the server sends.** None moves a block that's planted or whose week has passed, or goes outside the weeks that its grower allows, from this one to a year ahead. Each saves at least one crate, and just as many as it says. No allowed week of that block saves more, and of those that save as much it's the nearest, and then the earlier. A grower gets one for each of their blocks that can save anything, and a planner gets the best of each other farm's. The largest saving is first.
 - **Taking a suggestion.** It's taken if the block is the caller's and is as they saw it, and this is still its best shift, with the same saving. Otherwise it's refused, and nothing changes. It changes that block's week and nothing else, so never the weeks that its grower allows. The plan then loses fewer crates by just the saving that was offered.
 - **Previews.** The preview of a new block, a changed one or a grower's own shift has the same crates for each farm and week, and the same capacity, as the plan has once that's saved, if nothing else changes meanwhile. The preview of any suggestion saves just what the suggestion says.
 - **Saving.** If adding, changing, marking or deleting a block succeeds, or setting the capacity does, it has changed what was asked and nothing else. A block that's added or changed has no crates beyond the plan's last week, whatever becomes of its variety.
-- **Every change to the saved data,** including any that's added later. Growers change only their own blocks. A planted block keeps its week and its variety until it's reopened or deleted. Every block has a variety. Only a planner changes a variety, the capacity or someone else's name, or takes a farm out of the plan.
+- **Disabling and leaving.** Disabling an account changes nothing that the plan or a suggestion is made from. Taking a farm out, or enabling its account to put it back, changes no block and no other farm. Taking it out removes just as many crates as the planner agreed to.
+- **Names.** The function that saves a name accepts it just when the account already has it, or when no account has it and it doesn't end in "(you)". That invitations and changes of name go through it is only tested.
+- **Every change to the saved data,** including any that's added later. Growers change only their own blocks. A planted block keeps its week and its variety until it's reopened or deleted. Every block has a variety. Only a planner changes a variety, the capacity or someone else's name, or takes a farm out of the plan. No account is given a name that another has, except a new one that adds itself as "Admin", as an admin from the server's settings does.
 - **A neighbor's privacy.** Only a block's crates in each week make any difference to another grower's plan, suggestions, list of blocks or form for a block, or to a refusal of one of those. Any other block with the same crates would give them the same replies, whatever its name, area, variety, weeks or mark as planted.
 
 ### Where the proofs stop
-- They begin with who is calling and which week it is, and suppose that a disabled grower can't call. They end at the server's reply or at the function that makes a preview. They don't cover what the page passes to a preview, or what it draws.
-- They're about calls that return, and so say nothing of one that panics. They take the store's word for how its tables and indexes work.
+- They begin with who is calling and which week it is, and suppose that a grower whose farm is out of the plan can't call. They end at the server's reply or at the function that makes a preview. They don't cover what the page passes to a preview, or what it draws.
+- They're about calls that return, and so say nothing of one that panics. They take the store's word for how its tables and indexes work, and `unicode.name_key`'s for which names are the same.
 - The privacy proof covers the four queries that are listed in src/privacy.stet. It says nothing of mutations, timing or how many blocks a farm has. An id begins with the time that it was made, so the plan's reply shows when each farm was invited.
 
 ## What's checked on every call
 - A block's planting week is among its allowed weeks.
+- A farm is only out of the plan while its account is disabled.
 - Every block's grower has a name. The plan finds its farms by their names, so the proofs about totals and savings rest on this. It's proved that no change breaks it, but only because adding a block and withdrawing an invitation test it first. A release won't start on data that breaks it.
 
 The compiler checks that only src/access.stet and the store's rules look inside a saved block.
@@ -34,7 +41,9 @@ The compiler checks that only src/access.stet and the store's rules look inside 
 ## What's only tested
 - Which week it is in Spain, and each week's number and dates. That includes seasons that cross New Year, with and without a week 53.
 - That a valid block, variety or capacity is accepted, and that one which breaks a limit in NOTES.md is refused.
-- That disabling an account takes its farm out of the plan, and that changing a variety saves what was typed.
+- That a disabled account is locked out, which planners may take which farms out, and how many of the crates that leave are planted.
+- That a refused invitation sends no mail, and that changing a variety saves what was typed.
+- That data from the app's first version opens, with its disabled farms out of the plan and its names as they were. test/first_version/ has a sample.
 - Several people acting at once, and crashes. The gate tries about ten orders of each race, and `stet test --for 1m --only races` tries thousands for one of them.
 - That a visitor sees nothing, and that a neighbor learns nothing of a block from any other route.
 - Accounts, the order of the farms, the lists of varieties and capacities, and all of the page.
