@@ -44,7 +44,7 @@ The compiler checks that only src/access.stet and the store's rules look inside 
 - That a disabled account is locked out, which planners may take which farms out, and how many of the crates that leave are planted.
 - That a refused invitation sends no mail, and that changing a variety saves what was typed.
 - That data from the app's first version opens, with its disabled farms out of the plan and its names as they were. test/first_version/ has a sample.
-- Several people acting at once, and crashes. The gate tries about ten orders of each race, and `stet test --for 1m --only races` tries thousands for one of them.
+- Several people acting at once, and crashes. The gate tries about ten orders of each race, and `stet test src/names.tests --for 1m --only races` tries thousands for one in that file.
 - That a visitor sees nothing, and that a neighbor learns nothing of a block from any other route.
 - Accounts, the order of the farms, the lists of varieties and capacities, and all of the page.
 
