@@ -7,14 +7,14 @@ None.
 Who may see and do what:
 - Only people who have been invited can sign in, and a visitor sees nothing of the plan.
 - Everyone who is signed in sees the capacity, the varieties and each farm's crates in each week.
-- Neighbors see only a farm's name and its weekly crates.
+- Neighbors see only a farm's name and its weekly crates. Of a proposal, a grower learns their own part, its figures and whether any part is waiting, and never another farm's moves or answer.
 - A grower adds blocks, and sees their own blocks and the suggestions for them.
 - A planner sees the blocks and the best suggestion of every farm in the plan, and invites and disables growers. An admin is a planner who also gives out roles.
-- Only a planner changes the capacity or a variety.
-- Growers change only their own blocks. Not even a planner or an admin changes them, or takes a suggestion for them.
+- Only a planner changes the capacity or a variety, or drafts, sends or closes a proposal.
+- Growers change only their own blocks. Not even a planner or an admin changes them, or takes a suggestion or answers a proposal for them.
 
 Accounts:
-- Disabling an account never changes a crate, a total or a suggestion that anyone else sees.
+- Disabling an account never changes a crate, a total or a suggestion that anyone else sees. The one exception is that a new draft can't ask it.
 - A farm is out of the plan only while its account is disabled, and only because a planner took it out.
 - No invitation or change of name gives an account a name that another has, even when two arrive at once.
 
@@ -28,9 +28,15 @@ Suggestions:
 - A suggestion never goes outside the weeks that its grower allows, or into a week that has passed.
 - A suggestion saves at least one crate, and just as many as it says.
 - No other allowed shift of one of that grower's blocks saves more than the first suggestion.
-- Nothing moves until the grower takes a suggestion, and one that's out of date is refused.
+- A suggestion moves nothing until its grower takes it, and one that's out of date is refused.
 - Taking a suggestion changes that block's week, and nothing else.
 - A preview shows what the plan would show once the change is saved.
+
+Proposals:
+- If every part is accepted, in any order, and nothing else changes, just as many crates go unpicked as the draft said.
+- A proposal moves a block only when its own grower accepts, and then makes all of that part's moves as shown, or none.
+- A proposal never moves a planted block, or goes outside the weeks that its grower allows, or into a week that has passed.
+- At most one proposal is open, and each part is answered at most once.
 
 Saved data:
 - A block's planting week is always among the weeks that its grower allows.
@@ -47,6 +53,17 @@ Saved data:
 - No suggestion moves a block whose week has passed, even if it isn't marked as planted.
 - A shift moves one block's planting week, and never changes its variety. Of weeks that save as much, the nearest to the planned one wins, and then the earlier.
 - A suggestion is out of date if its block, its week or its saving has changed since the grower saw it.
+- On a phone the best shift is above the chart, unless the reader's own part of a proposal is waiting. The worst week is given with its Monday's date.
+- A planner drafts a proposal for the farms that they choose. By default that's every farm in the plan that has a block, apart from those whose accounts are disabled, which are never asked. Every farm in the plan still counts, and drafting changes nothing.
+- A draft moves only the asked farms' blocks, within a suggestion's limits. With its other moves made, each of their movable blocks is in the week that leaves the fewest crates unpicked, with ties settled as for a shift.
+- A draft saves at least as much as those farms' best single shift, though it needn't be the best possible. The same plan and farms always give the same draft. For 2,000 blocks it takes a few seconds at most.
+- Sending is refused if the draft has no moves, or if drafting again would give other moves, or other unpicked crates before or after. It moves no block, and sends no mail.
+- A proposal is open until any planner closes it or sends another. Both ask first, end its unanswered parts, and undo nothing. So both are refused if a proposal has been sent since the planner was asked.
+- Each farm with moves has its part at the top of its plan, with the crates unpicked now, if only this farm accepts, and if every waiting farm does. Those follow the plan. Its preview has only that farm's moves.
+- A part that loses crates by itself says so, and can still be accepted. The grower accepts or declines all of it, after a question, and sees their answer until the proposal ends.
+- An unanswered part is out of date, and not waiting, while one of its blocks is gone or differs in any way from when it was sent, a move's old or new week has passed, or its farm is out of the plan. It then says why, and can only be declined. Nothing else puts it out of date.
+- Planners see each part's moves, and whether it's waiting, accepted, declined or out of date. They see the crates unpicked as sent, which is what the draft would leave, now, and if every waiting farm accepts.
+- While any part is waiting, suggestions warn that they don't allow for the proposal.
 - A planting can be planned from this week to 52 weeks ahead. A block can be entered as already planted, up to 104 weeks back.
 - A block can be marked as planted once its week has come. Its grower can reopen it, to correct it or to plan its next crop.
 - A block holds one crop, so a new week replaces the crates that are in the ground. A grower who reopens one that has crates still to be picked is warned first, and told to add another block.
