@@ -46,7 +46,7 @@ test "the chart runs from December to May, with week 53 between 52 and 1"
       "Crates expected 3,050 1,100 are yours",
       "Crates unpicked 300 9.8% of the crop",
       "Weeks over capacity 2 Out of 22 with a crop",
-      "Worst week W1 200 crates unpicked",
+      "Worst week W1 Jan 4, 2027 200 crates unpicked",
     ]
 
     numbers = tab.texts(css(".when > span"))
@@ -185,7 +185,7 @@ fn two_seasons() -> TestClient {
 test "next year's weeks aren't mistaken for this year's" with scenarios, test_tabs {
   play(() => {
     tab = two_seasons().open_tab("/")
-    expect totals(tab)[3] == "Worst week W12 2028 400 crates unpicked"
+    expect totals(tab)[3] == "Worst week W12 2028 Mar 20, 2028 400 crates unpicked"
     tab.visit("/blocks")
     expect tab.texts(css("td .planting small")) == ["W9 2027–W9 2028 allowed"]
   })

@@ -85,7 +85,7 @@ test "the plan's totals count each week by itself" with scenarios, test_tabs {
       "Crates expected 2,050 850 are yours",
       "Crates unpicked 350 17.1% of the crop",
       "Weeks over capacity 2 Out of 5 with a crop",
-      "Worst week W13 300 crates unpicked",
+      "Worst week W13 Mar 29, 2027 300 crates unpicked",
     ]
 
     expect totals(season.planner.open_tab("/"))[0] == "Crates expected 2,050 From 2 farms"
@@ -209,7 +209,7 @@ test "a realistic season adds up" with scenarios, test_tabs {
       "Crates expected 80,978 25,278 are yours",
       "Crates unpicked 9,219 11.4% of the crop",
       "Weeks over capacity 4 Out of 26 with a crop",
-      "Worst week W23 3,353 crates unpicked",
+      "Worst week W23 Jun 7, 2027 3,353 crates unpicked",
     ]
 
     expect tab.texts(css(".legend li"))[..3]

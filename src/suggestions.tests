@@ -255,3 +255,18 @@ test "a grower whose click is overtaken by a change is told, and nothing moves"
     expect saved_blocks(ana)[0] == north
   })
 }
+
+test "on a phone the best shift is on the first screen, and the others are below the chart"
+    with scenarios, test_tabs {
+  play(() => {
+    tab = big_season()[0].open_tab("/")
+    tab.resize(390, 800)
+    (cards, chart) = (tab.bounding_boxes(css(".suggestion")), tab.bounding_box(css(".chart")))
+    bottom_bar = tab.bounding_box(css("nav")).y
+    expect cards[0].y + cards[0].height < min(chart.y, bottom_bar) and cards[1].y > chart.y
+
+    tab.click("Preview Camino Alto")
+    previewed = tab.bounding_box(css(".chart"))
+    expect previewed.y > 0 and previewed.y + previewed.height < bottom_bar
+  })
+}

@@ -10,3 +10,9 @@ aside { --gap: .75rem; outline: none }
 .best .saving { font: 600 1.3rem var(--font-heading) }
 .meter { margin-top: .2rem; height: .5rem; overflow: hidden; border-radius: 1rem; background: color-mix(in srgb, var(--berry) 35%, transparent) }
 .meter span { display: block; height: 100%; background: var(--leaf) }
+
+/* In one column, the heading and the best shift go above the chart, and the rest stay below it. */
+@media (max-width: 62rem) {
+  .leads { display: contents }
+  .leads > h2, .leads > .best { order: -1 }
+}

@@ -8,9 +8,10 @@ import ../../src/blocks
 import ../../src/suggestions { Advice, Offer, Suggestion }
 import ./words
 
-// `previewed` is the id of the block whose shift is drawn on the chart.
-pub view AdvicePanel(advice: Advice, unpicked: Int, is_planner: Bool, edit previewed: Text?) {
-  <aside class="stack" aria-label="Suggestions" tabindex="-1">
+// `previewed` is the id of the block whose shift is drawn on the chart. `is_above_chart` is where the
+// best shift goes on a phone.
+pub view AdvicePanel(advice: Advice, unpicked: Int, is_planner: Bool, is_above_chart: Bool, edit previewed: Text?) {
+  <aside class="stack" class.leads={is_above_chart} aria-label="Suggestions" tabindex="-1">
     <h2>
       if is_planner { "Each farm's best shift" } else { "Your best shift" }
     </h2>

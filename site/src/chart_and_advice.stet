@@ -60,6 +60,7 @@ pub view ChartAndAdvice(outlook: Outlook, advice: Advice, is_planner: Bool) {
       advice={advice}
       unpicked={outlook.unpicked()}
       is_planner={is_planner}
+      is_above_chart={not advice.suggestions.is_empty()}
       previewed={edit @previewed}
     />
   </div>

@@ -2,6 +2,7 @@
 import icons { Icon }
 import locale
 import ../../share/outlook { Outlook, WeekLoad }
+import ../../share/weeks
 import ../../src/account
 import ../../src/plan
 import ../../src/suggestions
@@ -77,6 +78,7 @@ view Totals(outlook: Outlook) {
       <dt>"Worst week"</dt>
       if outlook.worst_week() is some(worst) {
         <dd>{words.week_ahead(worst.week, outlook.this_week)}</dd>
+        <dd>{locale.date(weeks.monday(worst.week))}</dd>
         <dd>"{words.crates(worst.unpicked())} unpicked"</dd>
       } else {
         <dd>"None"</dd>
