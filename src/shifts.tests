@@ -3,7 +3,7 @@ import ../share/outlook { outlook_of }
 // It's week 100. A hectare of this gives 50 crates, in the week after it's planted.
 const quick = Variety { name: "Quick", weeks_to_harvest: 1, crates: [50] }
 
-fn planting(
+pub fn planting(
   id: Str,
   earliest: Week,
   week: Week,
@@ -57,12 +57,12 @@ test "nothing is saved by moving a crop to a week that has passed, or has no cap
 // ## Against a plain model
 
 type Few = Int where 0 <= it <= 4
-type Tens = Int where 0 <= it <= 9
+pub type Tens = Int where 0 <= it <= 9
 
-data Drawn { earliest: Few, later: Few, latest: Few, is_planted: Bool, crates: (Tens, Tens, Tens) }
+pub data Drawn { earliest: Few, later: Few, latest: Few, is_planted: Bool, crates: (Tens, Tens, Tens) }
 
 // Some of these are in weeks that have passed.
-fn planting_from(id: Int, drawn: Drawn) -> Planting {
+pub fn planting_from(id: Int, drawn: Drawn) -> Planting {
   (a, b, c) = drawn.crates
   variety = Variety { name: "Drawn", weeks_to_harvest: 2, crates: [10 * a, 10 * b, 10 * c] }
   week = 97 + drawn.earliest + drawn.later
@@ -72,7 +72,7 @@ fn planting_from(id: Int, drawn: Drawn) -> Planting {
 }
 
 // Lays every harvest out afresh, with none of the app's counting.
-fn weekly_crop(plantings: [Planting]) -> List<Int> {
+pub fn weekly_crop(plantings: [Planting]) -> List<Int> {
   var crop = List.filled(20, 0)
   for it in plantings {
     for i, crates in it.variety.crates {
@@ -84,7 +84,7 @@ fn weekly_crop(plantings: [Planting]) -> List<Int> {
   crop
 }
 
-fn lost(plantings: [Planting], capacity: [Int]) -> Int {
+pub fn lost(plantings: [Planting], capacity: [Int]) -> Int {
   var total = 0
   for i, crop in weekly_crop(plantings) {
     if crop > capacity[i] { total += crop - capacity[i] }
