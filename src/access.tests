@@ -171,7 +171,7 @@ fn set_up_users(name: Str) -> Customer {
     staff_only: [
       "/_calls/people/*", "/_calls/capacity/set", "/_calls/varieties/add",
       "/_calls/varieties/update", "/_calls/varieties/delete", "/_calls/varieties/to_edit",
-      "/_calls/varieties/usual_harvest_weeks",
+      "/_calls/varieties/usual_harvest_weeks", "/_calls/proposals/*",
     ],
     refused: [(signed_out, "/_calls/account/my_name"), (clerk, only_for_admins)],
     leavers: [(leaver, admin.new_call(Server.people.set_disabled(leaver_id, true)))],

@@ -7,6 +7,7 @@ import ./blocks
 import ./capacity
 import ./people
 import ./plan
+import ./proposals
 import ./reset
 import ./state { database }
 import ./suggestions
@@ -25,6 +26,7 @@ pub fn add(edit router: backend.Router) {
   capacity.add_routes(edit router)
   people.add_routes(edit router)
   plan.add_routes(edit router)
+  proposals.add_routes(edit router)
   reset.add_routes(edit router)
   suggestions.add_routes(edit router)
   varieties.add_routes(edit router)
