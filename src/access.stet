@@ -1,5 +1,6 @@
 // Who may see and do what. Queries and mutations don't test the user themselves, except that one
-// which is only for planners takes `Staff`. Blocks are private, so they all come from here.
+// which is only for planners takes `Staff`. Blocks and a proposal's parts are private, so they all
+// come from here.
 import calls
 import server/backend { User }
 import server/private_rows { Private }
@@ -10,13 +11,15 @@ import ../share/variety { Variety }
 import ../share/weeks { Week }
 import ./account
 import ./forecast
+import ./moves { FarmMoves }
+import ./plan
 import ./roles { Role }
-import ./state { State }
+import ./state { Part, State }
 
 pub fn is_planner(user: User) -> Bool { user.role >= Role.planner.rank() }
 
-// Returns none if the user may not see this block.
-pub fn open(user: User, stored: Private<Block>) -> read Block? {
+// Returns none if the user may not see this row.
+pub fn open<T>(user: User, stored: Private<T>) -> read T? {
   from stored
 
   claim (result is not none) == (stored.owner == user.id or user.role >= Role.planner.rank())
@@ -141,4 +144,26 @@ pub fn may_add_blocks(user: User) -> Bool { not is_planner(user) }
 
 pub fn check_may_add_blocks(user: User) {
   if not may_add_blocks(user) { fail calls.forbidden("Only a grower can add a block.") }
+}
+
+// ## Proposals
+
+// A grower sees their own part, and a planner sees every farm's.
+pub fn visible_part(db: State, user: User, farm_id: Str) -> Part? {
+  stored = try db.parts.get(farm_id)
+  try open(user, stored)
+}
+
+// What a grower may know of the other parts: this one figure, and whether any is waiting.
+pub fn unpicked_if_all_accept(db: State, user: User, this_week: Week) -> Int {
+  plan.outlook_for(moves.supposing(db, waiting_moves(db, this_week)), user, this_week).unpicked()
+}
+
+// This has every farm's, so it stays in this file.
+fn waiting_moves(db: State, this_week: Week) -> List<FarmMoves> {
+  db.parts.all().to_list().filter_map(((farm_id, stored)) => {
+    asked = stored.read(private_rows.read_as(stored.owner)) else panic("an owner can read their row")
+    if moves.standing(db, farm_id, asked, this_week) is not :waiting { return none }
+    FarmMoves { farm_id, farm: account.name_of(db, farm_id), moves: asked.moves }
+  })
 }

@@ -19,9 +19,10 @@ import ./privacy
 import ./routes
 import ./state { database }
 
-// Only these can look inside a saved block. This doesn't cover a copy of one.
+// Only these can look inside a saved block or part. This doesn't cover a copy of one.
 claim never uses private_rows.read_as except [
   access.open,
+  access.waiting_moves,
   access.weekly_crates,
   state.State.rules,
   state.State.invariants,

@@ -1,9 +1,40 @@
-// Makes a proposal's moves, in the saved plan or in a copy that shows how it would be.
+// Says whether a proposal's moves still stand, and makes them, in the saved plan or in a copy that
+// shows how it would be.
 import server/private_rows { Private }
 import ../share/move { Move }
-import ./state { State }
+import ../share/weeks { Week }
+import ./state { Part, State }
 
 pub data FarmMoves { key farm_id: Text, farm: Text, moves: List<Move> }
+
+pub type Standing = waiting | accepted | declined | out_of_date(Lapse)
+
+pub type Lapse =
+  | farm_left
+  | block_gone(Move)
+  | block_changed(Move)
+  | old_week_passed(Move)
+  | new_week_passed(Move)
+
+// This is never saved, so a part is waiting again once what put it out of date is undone.
+pub fn standing(db: State, farm_id: Str, asked: Part, this_week: Week) -> Standing {
+  if asked.answer == :accepted { return :accepted }
+  if asked.answer == :declined { return :declined }
+  if db.departed.has(farm_id) { return :out_of_date(:farm_left) }
+  for it in asked.moves {
+    if lapse_of(db, farm_id, it, this_week) is some(lapse) { return :out_of_date(lapse) }
+  }
+
+  :waiting
+}
+
+fn lapse_of(db: State, farm_id: Str, it: Move, this_week: Week) -> Lapse? {
+  stored = db.blocks.get(it.block_id) else return :block_gone(it)
+  if stored != Private(farm_id, it.block) { return :block_changed(it) }
+  if it.block.week < this_week { return :old_week_passed(it) }
+  if it.to < this_week { return :new_week_passed(it) }
+  none
+}
 
 pub fn make(edit db: State, farm_id: Str, moves: [Move]) {
   for it in moves {

@@ -1,11 +1,13 @@
-import server/scenarios { TestClient, anonymous }
+import calls { Edit }
+import tasks
+import server/scenarios { TestClient, anonymous, checkpoint, kill, start, wait }
 import ../share/block { Block }
 import ./account { joined, signed_in }
 import ./blocks { SavedBlock, add_block, add_fortuna, planned, saved_blocks }
 import ./calendar { w }
 import ./capacity { set_capacity }
 import ./main { play }
-import ./people { disable_and_take_out, id_of }
+import ./people { disable_and_take_out, id_of, invited }
 
 pub data ThreeFarms {
   planner: TestClient,
@@ -40,6 +42,34 @@ pub const everyone: [Str] = ["ana", "bea", "cruz"]
 
 pub fn drafted(planner: TestClient, names: [Str] = everyone) -> Draft {
   planner.send(Server.proposals.draft(names.map(name => id_of(planner, name))))
+}
+
+pub fn progress_of(planner: TestClient) -> Progress {
+  planner.send(Server.proposals.progress()) else panic("no proposal is open")
+}
+
+// Sends a draft in place of any proposal that's open, as a yes to the question does.
+pub fn send_draft(planner: TestClient, it: Draft) {
+  open_id = planner.send(Server.proposals.progress())?.id
+  planner.send(Server.proposals.send(it.asked, Seen.of(it.terms), open_id))
+}
+
+pub fn propose(planner: TestClient, names: [Str] = everyone) {
+  send_draft(planner, drafted(planner, names))
+}
+
+pub fn close_proposal(planner: TestClient) {
+  planner.send(Server.proposals.close(progress_of(planner).id))
+}
+
+// As sent, now, and if every waiting farm accepts.
+pub fn planners_figures(planner: TestClient) -> (Int, Int, Int) {
+  open = progress_of(planner)
+  (open.as_sent, open.now, open.if_all_accept)
+}
+
+pub fn standings(planner: TestClient) -> List<Standing> {
+  progress_of(planner).parts.map(it => it.standing)
 }
 
 pub fn unpicked(client: TestClient) -> Int { client.send(Server.plan.outlook()).unpicked() }
@@ -108,5 +138,121 @@ test "only a planner drafts" with scenarios {
     expect ana.send(drafting) fails e and e.kind is :forbidden
     expect ana.send(Server.proposals.farms()) fails e and e.kind is :forbidden
     expect anonymous().send(drafting) fails e and e.kind is :signed_out
+  })
+}
+
+// ## Sending and closing
+
+test "sending moves no block and sends no mail, and the proposal outlasts a restart"
+    with scenarios {
+  play(() => {
+    (planner, since) = (three_farms().planner, checkpoint())
+    expect planner.send(Server.proposals.progress()) is none
+    propose(planner)
+    wait(1m)
+    expect since.outgoing_calls("MAIL").is_empty()
+    kill()
+    start([])
+    expect progress_of(planner).parts.map(it => (it.farm, in_words(it.moves), it.standing))
+      == [("ana", ["A1 to 14", "A2 to 17"], :waiting), ("bea", ["B1 to 11"], :waiting)]
+    expect planners_figures(planner) == (400, 1_300, 400)
+    expect planting_weeks(planner) == [11, 15, 10, 9]
+  })
+}
+
+test "a draft with no moves can't be sent, and leaves the open proposal as it is" with scenarios {
+  play(() => {
+    planner = three_farms().planner
+    propose(planner)
+    open = progress_of(planner)
+    expect propose(planner, ["cruz"]) fails e and e.message == "That draft has no moves to send."
+    expect progress_of(planner) == open
+  })
+}
+
+type Meanwhile = after_changes | before_changes | farm_is_disabled | week_passes | move_is_forged
+
+test "a draft isn't sent if drafting again would give other moves or figures" with scenarios {
+  play(() => {
+    planner = three_farms().planner
+    var seen = drafted(planner)
+    match each(
+      Meanwhile.after_changes, :before_changes, :farm_is_disabled, :week_passes, :move_is_forged,
+    ) {
+      :after_changes => set_capacity(planner, 17, 17, 600)
+      :before_changes => set_capacity(planner, 12, 12, 390)
+      :farm_is_disabled => planner.send(Server.people.set_disabled(id_of(planner, "bea"), true))
+      :week_passes => wait(14 * 24h)
+      :move_is_forged => seen.terms.moves[0].to = w(13)
+    }
+
+    expect send_draft(planner, seen) fails e and e.message.contains("has changed since that draft")
+    expect planner.send(Server.proposals.progress()) is none
+  })
+}
+
+test "a draft is still sent after changes that leave its moves and figures alone" with scenarios {
+  play(() => {
+    ThreeFarms { planner, ana, a1, .. } = three_farms()
+    seen = drafted(planner)
+    set_capacity(planner, 29, 29, 0)
+    planner.send(Server.people.set_disabled(id_of(planner, "cruz"), true))
+    _ = ana.send(Server.account.rename(Edit.of("ana", "zoe")))
+    _ = ana.send(Server.blocks.update(a1.id, Edit.of(a1.block, Block { ..a1.block, name: "Top" })))
+    send_draft(planner, seen)
+    expect progress_of(planner).parts.flat_map(it => in_words(it.moves))
+      == ["B1 to 11", "Top to 14", "A2 to 17"]
+    expect standings(planner) == [:waiting, :waiting]
+  })
+}
+
+test "any planner replaces or closes a proposal, but only the one that they were asked about"
+    with scenarios {
+  play(() => {
+    (planner, (clerk, _)) = (three_farms().planner, invited("clerk", :planner))
+    propose(planner)
+    (first_id, seen) = (progress_of(planner).id, drafted(planner))
+    propose(clerk, ["ana"])
+    expect progress_of(planner).parts.map(it => it.farm) == ["ana"]
+
+    expect planner.send(Server.proposals.close(first_id)) fails e and e.kind is :invalid
+    for replaced_id in [none, some(first_id)] {
+      sending = Server.proposals.send(seen.asked, Seen.of(seen.terms), replaced_id)
+      expect planner.send(sending) fails e and e.message.contains("Another proposal")
+    }
+
+    expect planners_figures(planner) == (700, 1_300, 700)
+    close_proposal(planner)
+    expect clerk.send(Server.proposals.progress()) is none
+    expect clerk.send(Server.proposals.close(first_id)) fails e and e.kind is :not_found
+  })
+}
+
+test "of two planners who send at once, only one's proposal is sent" with scenarios {
+  play(() => {
+    (planner, (clerk, _)) = (three_farms().planner, invited("clerk", :planner))
+    (all, only_ana) = (drafted(planner), drafted(clerk, ["ana"]))
+    requests = [
+      planner.new_call(Server.proposals.send(all.asked, Seen.of(all.terms), none)),
+      clerk.new_call(Server.proposals.send(only_ana.asked, Seen.of(only_ana.terms), none)),
+    ]
+
+    statuses = simulate(only: [], () => tasks.map(requests, it => it.send().status()))
+    expect statuses == [200, 400] or statuses == [400, 200]
+    expect planners_figures(planner)
+      == if statuses[0] == 200 { (400, 1_300, 400) } else { (700, 1_300, 700) }
+  })
+}
+
+test "a grower can't send, close or follow a proposal" with scenarios {
+  play(() => {
+    ThreeFarms { planner, ana, .. } = three_farms()
+    propose(planner)
+    (open_id, seen) = (progress_of(planner).id, drafted(planner, ["ana"]))
+    sending = Server.proposals.send(seen.asked, Seen.of(seen.terms), open_id)
+    expect ana.send(sending) fails e and e.kind is :forbidden
+    expect ana.send(Server.proposals.close(open_id)) fails e and e.kind is :forbidden
+    expect ana.send(Server.proposals.progress()) fails e and e.kind is :forbidden
+    expect progress_of(planner).id == open_id
   })
 }

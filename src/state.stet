@@ -6,6 +6,7 @@ import server/private_rows { Private }
 import server/saved_state
 import server/store
 import ../share/block { Block }
+import ../share/move { Move }
 import ../share/variety { Variety }
 import ../share/weeks { Week }
 import ./roles { Role }
@@ -29,6 +30,14 @@ pub BlockIndexes is store.Indexes<Text, Private<Block>> {
   }
 }
 
+// `unpicked` is how many crates its draft would have left.
+pub data Proposal { id: Text, unpicked: Int }
+
+pub type Answer = accepted | declined
+
+// What a proposal asks of one farm. Only its answer ever changes, so its id stands for its moves.
+pub data Part { id: Text, moves: List<Move>, answer: Answer? }
+
 pub type State {
   // By user id. Show these to others, and not email addresses.
   pub names: store.Table<Text, UserName> = store.Table(),
@@ -41,6 +50,11 @@ pub type State {
 
   // By id. A block's owner is its grower.
   pub blocks: store.Table<Text, Private<Block>, store.InMemory, BlockIndexes> = store.Table(),
+
+  pub proposal: Proposal? = none,  // the one that's open
+
+  // The open proposal's, by the id of the grower, who is also the part's owner.
+  pub parts: store.Table<Text, Private<Part>> = store.Table(),
 }
 
 pub State is store.Tables
@@ -101,7 +115,7 @@ pub State is saved_state.Stored {
   // This runs after every change, whichever mutation, job or sign-up made it. If a rule is broken,
   // nothing is saved. `stet prove` shows that no mutation breaks one that has a `proved require`.
   fn rules(before: State, after: State, edit tx: saved_state.Tx) {
-    State { names, departed, varieties, capacity, blocks } = after
+    State { names, departed, varieties, capacity, blocks, proposal, parts } = after
     is_planner = tx.role >= Role.planner.rank()
 
     only_own_name = names.all_changes(before.names, (member_id, _, _) => member_id == tx.user_id)
@@ -155,6 +169,12 @@ pub State is saved_state.Stored {
 
     kept_planted = tx.keeps_rule("a planted block keeps its week and its variety", planted_stay)
     proved require kept_planted
+
+    same_proposal = proposal == before.proposal
+      and parts.all_changes(before.parts, (_, old_row, new_row) => is_same_part(old_row, new_row))
+    kept_proposal =
+      tx.keeps_rule("only a planner sends or closes a proposal", is_planner or same_proposal)
+    proved require kept_proposal
   }
 
   // These are tested on all the saved rows too, when a release starts.
@@ -193,7 +213,12 @@ pub State is saved_state.Stored {
   }
 }
 
-// The rules look at every grower's blocks. main.stet keeps any query from calling this.
-fn look_inside(stored: Private<Block>) -> Block {
+fn is_same_part(old_row: Private<Part>?, new_row: Private<Part>?) -> Bool {
+  (was, now) = (old_row else return false, new_row else return false)
+  look_inside(was).id == look_inside(now).id
+}
+
+// The rules look at every grower's rows. main.stet keeps any query from calling this.
+fn look_inside<T: Copy + Owned>(stored: Private<T>) -> T {
   stored.read(private_rows.read_as(stored.owner)) else panic("an owner can read their row")
 }

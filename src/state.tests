@@ -1,11 +1,21 @@
 // These tests break each rule on purpose. The mutations never do, so nothing else would notice if a
 // rule were weakened or removed.
 import ./blocks { planned }
+import ./calendar { w }
 import ./varieties { fortuna }
 
 const north = Block { ..planned("North", "fortuna", 5), is_planted: true }
 
-// Ana has one block, which is planted, and Bea has none. Nobody grows Rociera.
+const east = Block { ..planned("East", "fortuna", 10), latest: w(12) }
+
+const anas_part = Part {
+  id: "part",
+  moves: [Move { block_id: "east", block: east, to: w(12) }],
+  answer: none,
+}
+
+// Ana has a planted block, and one that she's been asked to move. Bea has none, and nobody grows
+// Rociera.
 fn sample_state() -> State {
   var sample = State {}
   sample.names.insert("ana", "Finca Ana")
@@ -13,6 +23,9 @@ fn sample_state() -> State {
   sample.varieties.insert("fortuna", fortuna)
   sample.varieties.insert("rociera", Variety { ..fortuna, name: "Rociera" })
   sample.blocks.insert("north", Private("ana", north))
+  sample.blocks.insert("east", Private("ana", east))
+  sample.proposal = Proposal { id: "first", unpicked: 0 }
+  sample.parts.insert("ana", Private("ana", anas_part))
   sample
 }
 
@@ -118,4 +131,13 @@ test "every block's grower has a name" {
   expect is_allowed("bea", :grower, db => db.blocks.put("south", Private("bea", north)))
   expect not is_allowed("pia", :planner, db => db.names.remove("ana"))
   expect is_allowed("pia", :planner, db => db.names.remove("bea"))
+}
+
+test "only a planner sends or closes a proposal" {
+  role = each(Role.grower, Role.planner)
+  (is_planner, other) = (role is :planner, Private("ana", Part { ..anas_part, id: "other" }))
+  expect is_allowed("ana", role, db => db.proposal = none) == is_planner
+  expect is_allowed("ana", role, db => db.parts.remove("ana")) == is_planner
+  expect is_allowed("ana", role, db => db.parts.put("ana", other)) == is_planner
+  expect is_allowed("bea", role, db => db.parts.put("bea", Private("bea", anas_part))) == is_planner
 }
