@@ -154,7 +154,19 @@ pub fn visible_part(db: State, user: User, farm_id: Str) -> Part? {
   try open(user, stored)
 }
 
-// What a grower may know of the other parts: this one figure, and whether any is waiting.
+// Returns a part that the user may answer. Anyone else can't even tell that it exists.
+pub fn own_part(db: State, user: User, id: Str) -> Part {
+  gone = calls.not_found("That proposal has been closed or replaced, or that part isn't yours.")
+  asked = visible_part(db, user, user.id) else fail gone
+  if asked.id != id { fail gone }
+  asked
+}
+
+// These two are all that a grower may know of the other farms' parts.
+pub fn is_any_part_waiting(db: State, this_week: Week) -> Bool {
+  not waiting_moves(db, this_week).is_empty()
+}
+
 pub fn unpicked_if_all_accept(db: State, user: User, this_week: Week) -> Int {
   plan.outlook_for(moves.supposing(db, waiting_moves(db, this_week)), user, this_week).unpicked()
 }

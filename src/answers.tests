@@ -1,0 +1,233 @@
+import calls { Edit, Seen }
+import server/scenarios { TestClient, anonymous, kill, move_clock, start }
+import ../share/block { Block }
+import ../share/variety { Variety }
+import ./account { signed_in }
+import ./blocks { SavedBlock, add_block, planned }
+import ./calendar { w }
+import ./capacity { set_capacity }
+import ./main { play }
+import ./moves { Lapse }
+import ./people { id_of, take_farm_out }
+import ./proposals {
+  ThreeFarms, close_proposal, drafted, in_words, planners_figures, planting_weeks, propose,
+  standings, three_farms, unpicked,
+}
+import ./suggestions { offers, take_offer }
+import ./varieties { fortuna }
+
+// The three farms, once the draft for all of them has been sent.
+pub fn proposed() -> ThreeFarms {
+  farms = three_farms()
+  propose(farms.planner)
+  farms
+}
+
+pub fn part_of(grower: TestClient) -> OwnPart {
+  grower.send(Server.answers.inbox()).own else panic("they have no part")
+}
+
+pub fn accept_part(grower: TestClient) { grower.send(Server.answers.accept(part_of(grower).id)) }
+pub fn decline_part(grower: TestClient) { grower.send(Server.answers.decline(part_of(grower).id)) }
+
+// Now, if only this farm accepts, and if every waiting farm does.
+fn figures(grower: TestClient) -> (Int, Int, Int)? {
+  part_of(grower).prospects.map(it => (it.now, it.if_own_accepted, it.if_all_accept))
+}
+
+fn is_any_waiting(client: TestClient) -> Bool { client.send(Server.answers.inbox()).is_any_waiting }
+
+pub fn change_block(grower: TestClient, saved: SavedBlock, block: Block) {
+  _ = grower.send(Server.blocks.update(saved.id, Edit.of(saved.block, block)))
+}
+
+test "each farm with moves gets its part, and the plan is as drafted once both accept"
+    with scenarios {
+  play(() => {
+    ThreeFarms { planner, ana, bea, cruz, .. } = proposed()
+    expect in_words(part_of(ana).moves) == ["A1 to 14", "A2 to 17"]
+    expect figures(ana) == (1_300, 700, 400) and figures(bea) == (1_300, 1_400, 400)
+    expect cruz.send(Server.answers.inbox()).own is none
+
+    (first, second, between) = each((copy bea, copy ana, 1_400), (copy ana, copy bea, 700))
+    preview = part_of(first).prospects?.preview
+    accept_part(first)
+    expect first.send(Server.plan.outlook()) == preview
+    expect figures(second) == (between, 400, 400) and figures(first) is none
+    kill()
+    start([])
+    accept_part(second)
+    expect unpicked(cruz) == 400 and planting_weeks(planner) == [14, 17, 11, 9]
+    expect standings(planner) == [:accepted, :accepted] and not is_any_waiting(cruz)
+    expect drafted(planner).parts.is_empty()
+    expect accept_part(ana) fails e and e.message == "You've already accepted your part."
+    expect decline_part(ana) fails e and e.kind is :invalid
+  })
+}
+
+test "a declined part stays declined, and a new proposal ends the old one's parts" with scenarios {
+  play(() => {
+    ThreeFarms { planner, ana, bea, .. } = proposed()
+    decline_part(bea)
+    expect accept_part(bea) fails e and e.message == "You've already declined your part."
+    expect planting_weeks(bea) == [10] and standings(planner) == [:waiting, :declined]
+    expect figures(ana) == (1_300, 700, 700) and planners_figures(planner) == (400, 1_300, 700)
+
+    earlier = part_of(ana)
+    propose(planner, ["ana", "cruz"])
+    expect ana.send(Server.answers.accept(earlier.id)) fails e and e.kind is :not_found
+    expect ana.send(Server.answers.decline(earlier.id)) fails e and e.kind is :not_found
+    expect bea.send(Server.answers.inbox()).own is none and planting_weeks(ana) == [11, 15]
+    accept_part(ana)
+    expect planting_weeks(ana) == [13, 16]
+    close_proposal(planner)
+    expect planting_weeks(ana) == [13, 16] and ana.send(Server.answers.inbox()).own is none
+  })
+}
+
+test "only its own grower answers a part, and only while the proposal is open" with scenarios {
+  play(() => {
+    ThreeFarms { planner, ana, bea, cruz, .. } = proposed()
+    id = part_of(ana).id
+    for other in [copy planner, bea, cruz] {
+      expect other.send(Server.answers.accept(id)) fails e and e.kind is :not_found
+      expect other.send(Server.answers.decline(id)) fails e and e.kind is :not_found
+    }
+
+    expect anonymous().send(Server.answers.inbox()) fails e and e.kind is :signed_out
+    expect standings(planner) == [:waiting, :waiting] and is_any_waiting(ana)
+    close_proposal(planner)
+    expect ana.send(Server.answers.accept(id)) fails e and e.kind is :not_found
+    expect unpicked(ana) == 1_300 and not is_any_waiting(ana)
+  })
+}
+
+test "a grower who is made a planner is still asked, and still answers" with scenarios {
+  play(() => {
+    planner = three_farms().planner
+    planner.send(Server.people.set_role(id_of(planner, "ana"), :planner))
+    promoted = signed_in("ana")
+    propose(promoted)
+    accept_part(promoted)
+    expect planting_weeks(planner) == [14, 17, 10, 9]
+  })
+}
+
+// ## Going out of date
+
+// Expects that accepting is refused and moves nothing, and returns why the part is out of date.
+fn refused(grower: TestClient) -> Lapse {
+  before = planting_weeks(grower)
+  expect accept_part(grower) fails e and e.message.contains("out of date")
+  expect planting_weeks(grower) == before and figures(grower) is none
+  :out_of_date(lapse) = part_of(grower).standing else panic("it isn't out of date")
+  lapse
+}
+
+test "taking a suggestion puts a part out of date, until it's undone" with scenarios {
+  play(() => {
+    ThreeFarms { ana, bea, a1, .. } = proposed()
+    offer = copy offers(ana)[0]
+    expect offer.block_id == a1.id and offer.to == w(13) and offer.saving == 500
+    take_offer(ana, offer)
+    expect refused(ana) is :block_changed(it) and it.block_id == a1.id
+    expect planting_weeks(ana) == [13, 15] and figures(bea) == (800, 700, 700)
+
+    change_block(ana, SavedBlock { ..a1, block: Block { ..a1.block, week: w(13) } }, a1.block)
+    expect part_of(ana).standing is :waiting and figures(ana) == (1_300, 700, 400)
+  })
+}
+
+test "any change to one of its blocks puts a part out of date, and it can still be declined"
+    with scenarios {
+  play(() => {
+    ThreeFarms { planner, ana, a2, .. } = proposed()
+    change_block(
+      ana,
+      a2,
+      each(
+        Block { ..a2.block, name: "Other" },
+        Block { ..a2.block, hectares: 1.01 },
+        Block { ..a2.block, latest: w(16) },
+        Block { ..a2.block, earliest: w(14) },
+      ),
+    )
+    expect refused(ana) is :block_changed(it) and it.block_id == a2.id
+    decline_part(ana)
+    expect standings(planner) == [:declined, :waiting]
+  })
+}
+
+test "a part outlasts its blocks and their variety" with scenarios {
+  play(() => {
+    ThreeFarms { planner, ana, bea, cruz, a1, .. } = proposed()
+    for grower in [copy ana, bea, cruz] {
+      for saved in blocks.saved_blocks(grower) { grower.send(Server.blocks.delete(Seen.of(saved))) }
+    }
+
+    planner.send(Server.varieties.delete(Seen.of(planner.send(Server.varieties.list())[0])))
+    expect refused(ana) is :block_gone(it) and it.block_id == a1.id
+    expect planners_figures(planner) == (400, 0, 0) and not is_any_waiting(ana)
+  })
+}
+
+test "the figures follow the capacity, the variety and other blocks, and the parts stay waiting"
+    with scenarios {
+  play(() => {
+    ThreeFarms { planner, ana, a1, .. } = proposed()
+    set_capacity(planner, 17, 17, 600)
+    expect figures(ana) == (1_300, 500, 200)
+
+    // Nothing is picked after week 29.
+    _ = add_block(ana, planned("Late", a1.block.variety_id, 40))
+    expect figures(ana) == (1_900, 1_100, 800)
+
+    // A hectare now gives 500 crates in one week, so A2 would lose 100 by leaving the larger one.
+    once = Variety { ..fortuna, crates: [500] }
+    _ = planner.send(Server.varieties.update(a1.block.variety_id, Edit.of(fortuna, once)))
+    expect figures(ana) == (1_800, 1_900, 1_900) and standings(planner) == [:waiting, :waiting]
+  })
+}
+
+test "a part is out of date once a move's old week has passed, or while its block is planted"
+    with scenarios {
+  play(() => {
+    ThreeFarms { ana, bea, a1, .. } = proposed()
+    move_clock(7 * 24h)
+    expect part_of(bea).standing is :waiting
+    move_clock(7 * 24h)
+    expect refused(bea) is :old_week_passed(_) and figures(ana) == (1_300, 700, 700)
+
+    ana.send(Server.blocks.set_planted(Seen.of(a1), true))
+    expect refused(ana) is :block_changed(_) and planting_weeks(ana) == [11, 15]
+    planted = SavedBlock { ..a1, block: Block { ..a1.block, is_planted: true } }
+    ana.send(Server.blocks.set_planted(Seen.of(planted), false))
+    accept_part(ana)
+    expect unpicked(ana) == 700
+  })
+}
+
+test "a part is out of date once a move's new week has passed" with scenarios {
+  play(() => {
+    ThreeFarms { planner, bea, .. } = three_farms()
+    set_capacity(planner, 11, 12, 2_000)
+    propose(planner, ["bea"])
+    expect in_words(part_of(bea).moves) == ["B1 to 9"] and part_of(bea).standing is :waiting
+    move_clock(7 * 24h)
+    expect refused(bea) is :new_week_passed(_)
+  })
+}
+
+test "a disabled farm's part is waiting, except while the farm is out of the plan" with scenarios {
+  play(() => {
+    ThreeFarms { planner, ana, .. } = proposed()
+    bea_id = id_of(planner, "bea")
+    planner.send(Server.people.set_disabled(bea_id, true))
+    expect figures(ana) == (1_300, 700, 400) and drafted(planner).after.unpicked() == 700
+    take_farm_out(planner, bea_id)
+    expect standings(planner) == [:waiting, :out_of_date(:farm_left)]
+    expect figures(ana) == (200, 200, 200)
+    planner.send(Server.people.set_disabled(bea_id, false))
+    expect standings(planner) == [:waiting, :waiting] and figures(ana) == (1_300, 700, 400)
+  })
+}
