@@ -174,7 +174,8 @@ pub fn unpicked_if_all_accept(db: State, user: User, this_week: Week) -> Int {
 // This has every farm's, so it stays in this file.
 fn waiting_moves(db: State, this_week: Week) -> List<FarmMoves> {
   db.parts.all().to_list().filter_map(((farm_id, stored)) => {
-    asked = stored.read(private_rows.read_as(stored.owner)) else panic("an owner can read their row")
+    asked =
+      stored.read(private_rows.read_as(stored.owner)) else panic("an owner can read their row")
     if moves.standing(db, farm_id, asked, this_week) is not :waiting { return none }
     FarmMoves { farm_id, farm: account.name_of(db, farm_id), moves: asked.moves }
   })

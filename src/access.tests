@@ -6,11 +6,13 @@ import server/two_worlds
 import ../share/block { Block }
 import ../share/variety { Variety }
 import ./account { joined, signed_in }
+import ./answers { accept_part, decline_part, part_of }
 import ./blocks { SavedBlock, add_block, add_fortuna, planned }
 import ./calendar { w }
 import ./capacity { set_capacity }
 import ./main { play }
 import ./people { Departure, disable_and_take_out, id_of, invited }
+import ./proposals { ThreeFarms, close_proposal, drafted, propose, three_farms }
 import ./varieties { ListedVariety, fortuna }
 import ./suggestions
 
@@ -21,6 +23,7 @@ test "each route keeps users apart" with scenarios {
   access_test.run(play_with_late_fleet, set_up_users, [
     :shared("/_calls/account/join"),
     :shared("/_calls/reset/*"),
+    :shared_reply("/_calls/answers/inbox"),  // A part's figures and preview count every farm.
     :shared_reply("/_calls/capacity/schedule"),
     :shared_reply("/_calls/plan/outlook"),
     :shared_reply("/_calls/varieties/list"),
@@ -74,10 +77,33 @@ test "a neighbor can't tell a block's name, or which weeks its grower allows" wi
   })
 }
 
+// Either way A2 goes to week 17, so the figures that Bea is shown are the same.
+test "a neighbor can't tell anything of the blocks in another farm's part" with scenarios {
+  set_time_limit(5m)
+  two_worlds.run(play, worlds => {
+    ThreeFarms { planner, ana, bea, cruz, a2, .. } = three_farms()
+    (renamed, widened) = (Block { ..a2.block, name: "Low" }, Block { ..a2.block, latest: w(17) })
+    _ = worlds.secretly_either(
+      owner: ana,
+      outsiders: [copy bea, copy cruz, anonymous()],
+      () => ana.post_call(Server.blocks.update(a2.id, Edit.of(a2.block, renamed))),
+      () => ana.post_call(Server.blocks.update(a2.id, Edit.of(a2.block, widened))),
+    )
+    propose(planner)
+    for outsider in [copy bea, copy cruz] {
+      expect drafted(outsider, []) fails _
+      _ = outsider.send(Server.answers.inbox())
+    }
+
+    accept_part(bea)
+    try_writes(cruz, a2.block.variety_id)
+  })
+}
+
 test "no request breaks a rule, or makes the server panic" (seed: request_search.Seed)
     with scenarios {
   set_time_limit(10m)
-  request_search.run(play_with_late_fleet, seed, set_up_users, requests: 200)
+  request_search.run(play_with_late_fleet, seed, set_up_with_proposal, requests: 200)
 }
 
 // These are the writes whose arguments two_worlds can't make up.
@@ -125,12 +151,32 @@ fn take_spare_suggestion(user: TestClient, block: Block) {
   user.send(Server.suggestions.accept(Seen.of(offered.offer)))
 }
 
+// This leaves none open, since the two users' set-ups have to send the same requests.
+fn answer_proposals(user: TestClient, planner: TestClient, name: Str, variety_id: Str) {
+  _ = add_block(user, Block { ..planned("{name}'s asked", variety_id, 9), latest: w(12) })
+  propose(planner, [name])
+  accept_part(user)
+  close_proposal(planner)
+  _ = add_block(user, Block { ..planned("{name}'s block", variety_id, 9), latest: w(12) })
+  propose(planner, [name])
+  decline_part(user)
+  close_proposal(planner)
+}
+
 fn use_spare_variety(planner: TestClient) {
   spare = Variety { ..fortuna, name: "Spare" }
   id = planner.send(Server.varieties.add(spare))
   later = Variety { ..spare, weeks_to_harvest: 3 }
   variety = planner.send(Server.varieties.update(id, Edit.of(spare, later)))
   planner.send(Server.varieties.delete(Seen.of(ListedVariety { id, variety })))
+}
+
+// The search can only answer a part that's still open.
+fn set_up_with_proposal(name: Str) -> Customer {
+  customer = set_up_users(name)
+  propose(customer.staff[1], [name])
+  _ = part_of(customer.people[0])
+  customer
 }
 
 // This is called for each of two users, on one server. If the test can't make an export work, it
@@ -143,9 +189,9 @@ fn set_up_users(name: Str) -> Customer {
     (invited("clerk-{name}", :planner), invited("left-{name}", :planner))
   variety_id = admin.send(Server.varieties.add(Variety { ..fortuna, name: "Fortuna {name.size}" }))
 
-  _ = add_block(user, Block { ..planned("{name}'s block", variety_id, 9), latest: w(12) })
   use_spare_block(user, planned("{name}'s spare", variety_id, 9))
   take_spare_suggestion(user, Block { ..planned("{name}'s mover", variety_id, 9), latest: w(12) })
+  answer_proposals(user, clerk, name, variety_id)
 
   // This puts the name back as it was, so that a replay can change it again.
   for (from, to) in [(Text(name), "Finca {name}"), ("Finca {name}", Text(name))] {

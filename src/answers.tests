@@ -1,4 +1,5 @@
 import calls { Edit, Seen }
+import tasks
 import server/scenarios { TestClient, anonymous, kill, move_clock, start }
 import ../share/block { Block }
 import ../share/variety { Variety }
@@ -229,5 +230,52 @@ test "a disabled farm's part is waiting, except while the farm is out of the pla
     expect figures(ana) == (200, 200, 200)
     planner.send(Server.people.set_disabled(bea_id, false))
     expect standings(planner) == [:waiting, :waiting] and figures(ana) == (1_300, 700, 400)
+  })
+}
+
+// ## At the same time
+
+test "two growers who accept at once both succeed" with scenarios {
+  play(() => {
+    ThreeFarms { ana, bea, .. } = proposed()
+    requests = [copy ana, bea].map(it => it.new_call(Server.answers.accept(part_of(it).id)))
+    expect simulate(only: [], () => tasks.map(requests, it => it.send().status())) == [200, 200]
+    expect unpicked(ana) == 400
+  })
+}
+
+type Rival = declining | closing | narrowing
+
+test "accepting races declining, closing or a change to a block, and makes both moves or neither"
+    with scenarios {
+  play(() => {
+    ThreeFarms { planner, ana, a2, .. } = proposed()
+    (id, rival) = (part_of(ana).id, each(Rival.declining, :closing, :narrowing))
+    narrowed = Edit.of(a2.block, Block { ..a2.block, latest: w(16) })
+    requests = [
+      ana.new_call(Server.answers.accept(id)),
+      match rival {
+        :declining => ana.new_call(Server.answers.decline(id))
+        :closing => planner.new_call(Server.proposals.close(proposals.progress_of(planner).id))
+        :narrowing => ana.new_call(Server.blocks.update(a2.id, narrowed))
+      },
+    ]
+
+    saved = simulate(only: [], () => tasks.map(requests, it => it.send().status() == 200))
+    expect saved[1] == (rival is :closing or not saved[0])
+    expect planting_weeks(ana) == if saved[0] { [14, 17] } else { [11, 15] }
+  })
+}
+
+test "a part is accepted whole and once, even if the server crashes or its disk fails"
+    with scenarios {
+  play(() => {
+    ana = proposed().ana
+    (same_call, id) = (ana.with_header("idempotency-key", "k1"), part_of(ana).id)
+    _ = simulate(() => same_call.post_call(Server.answers.accept(id)))
+    expect planting_weeks(ana)
+      == if part_of(ana).standing is :accepted { [14, 17] } else { [11, 15] }
+    same_call.send(Server.answers.accept(id))
+    expect planting_weeks(ana) == [14, 17]
   })
 }

@@ -175,6 +175,27 @@ pub State is saved_state.Stored {
     kept_proposal =
       tx.keeps_rule("only a planner sends or closes a proposal", is_planner or same_proposal)
     proved require kept_proposal
+
+    only_answers = parts.all_changes(before.parts, (_, old_row, new_row) => {
+      stored = new_row else return true
+      now = look_inside(stored)
+      if not is_same_part(old_row, new_row) { return now.answer is none }
+      was = look_inside(old_row else return true)
+      stored.owner == tx.user_id and was.answer is none and now.moves == was.moves
+    })
+
+    tx.guard_rule("a part only changes when its own grower first answers it", only_answers)
+
+    moves_are_made = parts.all_changes(before.parts, (_, _, new_row) => {
+      stored = new_row else return true
+      asked = look_inside(stored)
+      asked.answer != :accepted or asked.moves.all(it => {
+        before.blocks.get(it.block_id) == Private(stored.owner, it.block)
+          and blocks.get(it.block_id) == Private(stored.owner, it.moved_block())
+      })
+    })
+
+    tx.guard_rule("accepting a part makes all of its moves, as they were shown", moves_are_made)
   }
 
   // These are tested on all the saved rows too, when a release starts.

@@ -141,3 +141,31 @@ test "only a planner sends or closes a proposal" {
   expect is_allowed("ana", role, db => db.parts.put("ana", other)) == is_planner
   expect is_allowed("bea", role, db => db.parts.put("bea", Private("bea", anas_part))) == is_planner
 }
+
+fn answer(edit db: State, given: Answer?) {
+  db.parts.put("ana", Private("ana", Part { ..anas_part, answer: given }))
+}
+
+test "a part only changes when its own grower first answers it" {
+  (user_id, role) = each(("ana", Role.grower), ("bea", :grower), ("pia", :admin))
+  expect is_allowed(user_id, role, db => answer(edit db, :declined)) == (user_id == "ana")
+  for changed in [
+    Part { ..anas_part, moves: [] },
+    Part { ..anas_part, id: "new", answer: :declined },
+  ] {
+    expect not is_allowed(user_id, role, db => db.parts.put("ana", Private("ana", changed)))
+  }
+
+  var declined = sample_state(), tx = saved_state.fake_tx(user_id, Moment.epoch(), role.rank())
+  answer(edit declined, :declined)
+  saved_state.run_rules(declined, sample_state(), edit tx)
+  expect tx.broken_rule is not none
+}
+
+test "accepting a part makes all of its moves, as they were shown" {
+  week = each(10, 11, 12)
+  expect (week == 12) == is_allowed("ana", :grower, db => {
+    answer(edit db, :accepted)
+    db.blocks.put("east", Private("ana", Block { ..east, week: w(week) }))
+  })
+}
