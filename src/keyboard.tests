@@ -53,6 +53,7 @@ test "on every screen, whatever has a tooltip can take the focus" with scenarios
       (copy planner, "/capacity"),
       (copy planner, "/varieties/new"),
       (copy planner, "/people"),
+      (copy planner, "/proposal"),
     )
 
     tab = person.open_tab(address)

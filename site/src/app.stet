@@ -9,6 +9,7 @@ import ./blocks_screen
 import ./capacity_screen
 import ./people_screen
 import ./plan_screen
+import ./proposal_screen
 import ./reset_screens
 import ./varieties_screen
 import ./variety_editor

@@ -41,6 +41,12 @@ pub view Shell(children: view()) in Layout {
         <a href="/" aria-current={current_if("")}>
           <Icon name={icons.chart_column_stacked}/>"Plan"
         </a>
+        if @is_planner {
+          <a href="/proposal" aria-current={current_if("proposal")}>
+            <Icon name={icons.handshake}/>
+            "Proposal"
+          </a>
+        }
         <a href="/blocks" aria-current={current_if("blocks")}>
           <Icon name={icons.sprout}/>
           "Blocks"
