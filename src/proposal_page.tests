@@ -1,11 +1,16 @@
 // Proposals through the page. `three_farms` has the plan that these begin with.
 import test_tabs { BrowserTab, becomes_true, css }
-import server/scenarios
-import ./answers { accept_part, decline_part, proposed }
+import server/scenarios { move_clock }
+import ../share/block { Block }
+import ./answers { accept_part, change_block, decline_part, proposed }
 import ./capacity { set_capacity }
 import ./main { play }
 import ./people { id_of, take_farm_out }
-import ./proposals { ThreeFarms, planners_figures, progress_of, propose, three_farms, unpicked }
+import ./proposals {
+  ThreeFarms, close_proposal, planting_weeks, planners_figures, progress_of, propose, three_farms,
+  unpicked,
+}
+import ./plan
 
 const a1_to_14 = "A1: plant 3 weeks later W14 · Apr 5, 2027, instead of W11 · Mar 15, 2027"
 const a2_to_17 = "A2: plant 2 weeks later W17 · Apr 26, 2027, instead of W15 · Apr 12, 2027"
@@ -139,3 +144,139 @@ test "a grower has no way to the planners' screen" with scenarios, test_tabs {
     expect not tab.is_visible("Draft") and not tab.received_text().contains("A1")
   })
 }
+
+// ## The growers
+
+fn figures(tab: BrowserTab) -> List<Text> { tab.texts(css(".part .facts dd")) }
+
+const warning = "A proposal is waiting for answers, and these suggestions don't allow for it."
+
+test "a grower reads their part, previews it, and accepts it as a neighbor's page follows"
+    with scenarios, test_tabs {
+  play(() => {
+    ThreeFarms { ana, bea, .. } = proposed()
+    (anas, beas) = (ana.open_tab("/"), bea.open_tab("/"))
+    expect anas.texts(css(".part li")) == [a1_to_14, a2_to_17]
+    expect anas.texts(css(".part .facts > div"))
+      == ["Now 1,300", "If only you accept 700", "If every waiting farm does 400"]
+    expect anas.count(css(".part .alert")) == 0 and figures(beas) == ["1,300", "1,400", "400"]
+    expect beas.texts(css(".part .alert"))
+      == ["Your part alone loses 100 more crates, since it relies on your neighbors' moves."]
+
+    // Ana's blocks are still where she planned them.
+    beas.click("Preview your part")
+    expect beas.count(css("h2", text: "If only you accept")) == 1
+    expect bars(beas, 11, 17) == ["100", "300", "600", "1,200", "800", "0", "100"]
+
+    beas.click("Accept…")
+    expect beas.has_text(css("dialog"), "B1 will move to W11 · Mar 15, 2027.")
+    expect beas.has_text(css("dialog"), "loses 100 more crates")
+    beas.click("Cancel")
+    expect planting_weeks(bea) == [10]
+    beas.click("Accept…")
+    beas.click("Accept")
+    expect beas.texts(css(".part .badge")) == ["Accepted"] and not beas.is_visible("Decline…")
+    expect beas.is_visible("Crates in each week")
+
+    expect becomes_true(5s, () => figures(anas) == ["1,400", "400", "400"])
+    anas.click("Accept…")
+    anas.click("Accept")
+    expect plan.totals(anas)[1] == "Crates unpicked 400 11.1% of the crop"
+  })
+}
+
+test "a grower declines after a question, and can't accept afterward" with scenarios, test_tabs {
+  play(() => {
+    bea = proposed().bea
+    tab = bea.open_tab("/")
+    tab.click("Decline…")
+    tab.click("Cancel")
+    expect tab.texts(css(".part .badge")) == ["Waiting"]
+    tab.click("Decline…")
+    tab.click("Decline")
+    expect tab.texts(css(".part .badge")) == ["Declined"] and not tab.is_visible("Accept…")
+    expect planting_weeks(bea) == [10]
+  })
+}
+
+test "a yes doesn't accept a part that was sent during the question" with scenarios, test_tabs {
+  play(() => {
+    ThreeFarms { planner, ana, .. } = proposed()
+    tab = ana.open_tab("/")
+    tab.click("Accept…")
+    propose(planner, ["ana"])
+    expect becomes_true(5s, () => tab.has_text(css(".part"), "A1: plant 2 weeks later"))
+    tab.click("Accept")
+    expect tab.screen().contains("That proposal has been closed or replaced")
+    expect planting_weeks(ana) == [11, 15]
+    tab.click("Accept…")
+    tab.click("Accept")
+    expect planting_weeks(ana) == [13, 16]
+  })
+}
+
+test "a grower takes a suggestion despite the warning, and their part is out of date until they undo it"
+    with scenarios, test_tabs {
+  play(() => {
+    tab = proposed().ana.open_tab("/")
+    expect tab.is_visible(warning) and tab.texts(css(".saving")) == ["Saves 500 crates"]
+    tab.click("Move to W13: A1")
+    expect tab.has_text(css(".part .alert"), "A1 has been changed or marked as planted")
+    expect tab.texts(css(".part button")) == ["Decline…"] and figures(tab).is_empty()
+    tab.click("Undo")
+    expect figures(tab) == ["1,300", "700", "400"]
+  })
+}
+
+test "a grower is told which week has passed" with scenarios, test_tabs {
+  play(() => {
+    bea = proposed().bea
+    move_clock(14 * 24h)
+    expect bea.open_tab("/").texts(css(".part .alert")) == [
+      "B1 was planned for W10 · Mar 8, 2027, which has passed. So this part can only be declined.",
+    ]
+  })
+}
+
+test "a part and the warning go when the proposal is closed" with scenarios, test_tabs {
+  play(() => {
+    ThreeFarms { planner, ana, .. } = proposed()
+    tabs = [ana.open_tab("/"), planner.open_tab("/")]
+    expect tabs.all(tab => tab.is_visible(warning))
+    close_proposal(planner)
+    expect becomes_true(5s, () => tabs.all(tab => not tab.is_visible(warning)))
+    expect tabs[0].count(css(".part")) == 0
+  })
+}
+
+test "nothing that a neighbor's page is sent has a farm's blocks or moves in it"
+    with scenarios, test_tabs {
+  play(() => {
+    ThreeFarms { ana, bea, cruz, a1, a2, .. } = proposed()
+    tabs = [bea.open_tab("/"), cruz.open_tab("/")]
+    change_block(ana, a2, Block { ..a2.block, name: "Secret" })
+    expect becomes_true(5s, () => figures(tabs[0]) == ["1,300", "1,400", "1,400"])
+    expect tabs[0].received_text().contains("\"B1\"") and tabs[1].count(css(".part")) == 0
+    secrets: List<Text> = ["\"A1\"", "\"A2\"", "Secret", a1.id, a2.id, "out_of_date"]
+    for tab in tabs {
+      expect not secrets.any(it => tab.received_text().contains(it))
+    }
+  })
+}
+
+test "on a phone the best shift is below the chart only while the grower's own part is waiting"
+    with scenarios, test_tabs {
+  play(() => {
+    tab = proposed().ana.open_tab("/")
+    tab.resize(390, 800)
+    expect top_of(tab, ".part")
+      < top_of(tab, ".stats")
+      < top_of(tab, ".chart")
+      < top_of(tab, ".best")
+    tab.click("Decline…")
+    tab.click("Decline")
+    expect top_of(tab, "aside .alert") < top_of(tab, ".best") < top_of(tab, ".chart")
+  })
+}
+
+fn top_of(tab: BrowserTab, selector: Str) -> F64 { tab.bounding_box(css(selector)).y }

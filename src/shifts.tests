@@ -59,7 +59,13 @@ test "nothing is saved by moving a crop to a week that has passed, or has no cap
 type Few = Int where 0 <= it <= 4
 pub type Tens = Int where 0 <= it <= 9
 
-pub data Drawn { earliest: Few, later: Few, latest: Few, is_planted: Bool, crates: (Tens, Tens, Tens) }
+pub data Drawn {
+  earliest: Few,
+  later: Few,
+  latest: Few,
+  is_planted: Bool,
+  crates: (Tens, Tens, Tens),
+}
 
 // Some of these are in weeks that have passed.
 pub fn planting_from(id: Int, drawn: Drawn) -> Planting {

@@ -14,5 +14,5 @@ aside { --gap: .75rem; outline: none }
 /* In one column, the heading and the best shift go above the chart, and the rest stay below it. */
 @media (max-width: 62rem) {
   .leads { display: contents }
-  .leads > h2, .leads > .best { order: -1 }
+  .leads > h2, .leads > .alert, .leads > .best { order: -1 }
 }

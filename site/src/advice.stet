@@ -8,15 +8,26 @@ import ../../src/blocks
 import ../../src/suggestions { Advice, Offer, Suggestion }
 import ./words
 
-// `previewed` is the id of the block whose shift is drawn on the chart. `is_above_chart` is where the
-// best shift goes on a phone.
-pub view AdvicePanel(advice: Advice, unpicked: Int, is_planner: Bool, is_above_chart: Bool, edit previewed: Text?) {
+// `previewed` is the id of the block whose shift is drawn on the chart. `is_above_chart` is where
+// the best shift goes on a phone.
+pub view AdvicePanel(
+  advice: Advice,
+  unpicked: Int,
+  is_planner: Bool,
+  is_above_chart: Bool,
+  is_proposal_waiting: Bool,
+  edit previewed: Text?,
+) {
   <aside class="stack" class.leads={is_above_chart} aria-label="Suggestions" tabindex="-1">
     <h2>
       if is_planner { "Each farm's best shift" } else { "Your best shift" }
     </h2>
     if advice.suggestions.is_empty() {
       <NoShift unpicked={unpicked} has_leeway={advice.has_leeway} is_planner={is_planner}/>
+    } else if is_proposal_waiting {
+      <p class="alert warning">
+        "A proposal is waiting for answers, and these suggestions don't allow for it."
+      </p>
     }
     for i, it in advice.suggestions key it.offer.block_id {
       if i == 1 and not is_planner { <h3>"Or instead"</h3> }

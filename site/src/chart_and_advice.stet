@@ -2,6 +2,7 @@
 import widgets/tabs
 import ../../share/harvest { Harvest }
 import ../../share/outlook { Outlook }
+import ../../src/answers { Inbox }
 import ../../src/suggestions { Advice, Offer, Suggestion }
 import ./advice { AdvicePanel }
 import ./week_table { WeekTable }
@@ -13,15 +14,22 @@ table Format | label: Str {
   figures    | "Table"
 }
 
-pub view ChartAndAdvice(outlook: Outlook, advice: Advice, is_planner: Bool) {
-  var previewed: Text? = none
+pub view ChartAndAdvice(
+  outlook: Outlook,
+  advice: Advice,
+  inbox: Inbox,
+  is_planner: Bool,
+  edit previewed: Text?,
+) {
   var format = Format.chart
   live shown = advice.suggestions.first_where(it => @previewed == it.offer.block_id)
-  live preview = if @shown is some(it) { with_shift(outlook, it) } else { none }
-  live shown_id = @shown?.offer.block_id
+  live part_preview = if @previewed == inbox.own?.id { inbox.own?.prospects?.preview } else { none }
+  live preview = if @shown is some(it) { with_shift(outlook, it) } else { @part_preview }
+  live shown_id = if @part_preview is none { @shown?.offer.block_id } else { inbox.own?.id }
+  live has_waiting_part = inbox.own?.standing == :waiting
 
-  // On a phone the chart may be off the screen. A shift that has been taken, or has lapsed, is
-  // forgotten, so that it isn't previewed again if it comes back.
+  // On a phone the chart may be off the screen. A shift or a part that has been taken, or has
+  // lapsed, is forgotten, so that it isn't previewed again if it comes back.
   task follow_preview {
     restart on @shown_id
 
@@ -35,6 +43,8 @@ pub view ChartAndAdvice(outlook: Outlook, advice: Advice, is_planner: Bool) {
           <h2 class="previewing">
             "If {it.offer.block.name} were planted in {words.week_ahead(it.offer.to, outlook.this_week)}"
           </h2>
+        } else if @part_preview is not none {
+          <h2 class="previewing">"If only you accept"</h2>
         } else {
           <h2>"Crates in each week"</h2>
         }
@@ -60,7 +70,8 @@ pub view ChartAndAdvice(outlook: Outlook, advice: Advice, is_planner: Bool) {
       advice={advice}
       unpicked={outlook.unpicked()}
       is_planner={is_planner}
-      is_above_chart={not advice.suggestions.is_empty()}
+      is_above_chart={not advice.suggestions.is_empty() and not @has_waiting_part}
+      is_proposal_waiting={inbox.is_any_waiting}
       previewed={edit @previewed}
     />
   </div>

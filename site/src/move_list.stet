@@ -29,8 +29,11 @@ pub fn reason(lapse: Lapse) -> Text {
   match lapse {
     :farm_left => "The farm has been taken out of the plan."
     :block_gone(it) => "{it.block.name} has been deleted."
-    :block_changed(it) => "{it.block.name} has been changed or marked as planted since the proposal was sent."
-    :old_week_passed(it) => "{it.block.name} was planned for {words.dated_week(it.block.week)}, which has passed."
-    :new_week_passed(it) => "{it.block.name} would move to {words.dated_week(it.to)}, which has passed."
+    :block_changed(it) =>
+      "{it.block.name} has been changed or marked as planted since the proposal was sent."
+    :old_week_passed(it) =>
+      "{it.block.name} was planned for {words.dated_week(it.block.week)}, which has passed."
+    :new_week_passed(it) =>
+      "{it.block.name} would move to {words.dated_week(it.to)}, which has passed."
   }
 }

@@ -4,17 +4,21 @@ import locale
 import ../../share/outlook { Outlook, WeekLoad }
 import ../../share/weeks
 import ../../src/account
+import ../../src/answers
 import ../../src/plan
 import ../../src/suggestions
 import ./chart_and_advice { ChartAndAdvice }
 import ./layout { Shell }
+import ./own_part { OwnPartCard }
 import ./words
 
 view PlanScreen() at "/" in Shell {
   live outlook = await Server.plan.outlook()
   live advice = await Server.suggestions.advice()
+  live inbox = await Server.answers.inbox()
   live is_planner = await Server.account.is_planner()
   live loads = @outlook.harvest_weeks()
+  var previewed: Text? = none  // The id of a suggestion's block, or of the reader's part.
 
   <title>"Harvest plan"</title>
   <header>
@@ -23,12 +27,25 @@ view PlanScreen() at "/" in Shell {
       <p>"Every farm's crop from this week, {words.week(@outlook.this_week)}, onward."</p>
     </hgroup>
   </header>
+  if @inbox.own is some(own) {
+    <OwnPartCard
+      own={own}
+      is_previewed={@previewed == own.id}
+      on.preview={@previewed = if value { own.id } else { none }}
+    />
+  }
   if @loads.is_empty() {
     <NoCrop is_planner={@is_planner}/>
   } else {
     <Totals outlook={@outlook}/>
     <MissingCapacity loads={@loads} is_planner={@is_planner}/>
-    <ChartAndAdvice outlook={@outlook} advice={@advice} is_planner={@is_planner}/>
+    <ChartAndAdvice
+      outlook={@outlook}
+      advice={@advice}
+      inbox={@inbox}
+      is_planner={@is_planner}
+      previewed={edit @previewed}
+    />
   }
 }
 

@@ -17,7 +17,9 @@ view ProposalScreen() at "/proposal" in Shell {
   <header>
     <hgroup>
       <h1>"Proposal"</h1>
-      <p>"Ask several farms to shift their planting together. Each farm decides on its own part."</p>
+      <p>
+        "Ask several farms to shift their planting together. Each farm decides on its own part."
+      </p>
     </hgroup>
   </header>
   if @progress is some(open) { <OpenProposal open={open}/> }
@@ -38,7 +40,12 @@ view OpenProposal(open: Progress) {
     skip if running
 
     detail = "Farms that haven't answered will no longer be able to. Moves that were accepted stay."
-    if await dialog.confirm("Close the proposal?", detail: detail, accept: "Close it", is_destructive: true) {
+    if await dialog.confirm(
+      "Close the proposal?",
+      detail: detail,
+      accept: "Close it",
+      is_destructive: true,
+    ) {
       await Server.proposals.close(id)
     }
   }
@@ -86,8 +93,18 @@ view Drafting(farms: List<ListedFarm>, open_id: Text?) {
   action send(draft: Draft, replaced_id: Text?) {
     skip if running
 
-    question: Text = if replaced_id is none { "Send this proposal?" } else { "Replace the open proposal?" }
-    ending: Text = if replaced_id is none { "" } else { "Its unanswered parts will end, and moves that were accepted stay. " }
+    question: Text = if replaced_id is none {
+      "Send this proposal?"
+    } else {
+      "Replace the open proposal?"
+    }
+
+    ending: Text = if replaced_id is none {
+      ""
+    } else {
+      "Its unanswered parts will end, and moves that were accepted stay. "
+    }
+
     detail = "{ending}{draft.parts.size.with_noun("farm", "farms")} will be asked, at the top of their plan. No mail is sent, and nothing moves until a farm accepts."
     if await dialog.confirm(question, detail: detail, accept: "Send") {
       // allow(unchecked-edit): no refresh changes a draft, so it's just what was shown.
@@ -109,7 +126,9 @@ view Drafting(farms: List<ListedFarm>, open_id: Text?) {
             disabled={not it.may_ask}
             on.change={choose(it.id, checked)}
           />
-          <span>if it.may_ask { {it.name} } else { "{it.name} (disabled)" }</span>
+          <span>
+            if it.may_ask { {it.name} } else { "{it.name} (disabled)" }
+          </span>
         </label>
       }
     </fieldset>
@@ -117,10 +136,14 @@ view Drafting(farms: List<ListedFarm>, open_id: Text?) {
       <button class.primary={@shown is none} aria-busy={make_draft.running} on.click={make_draft()}>
         if @shown is none { "Draft" } else { "Draft again" }
       </button>
-      <small class="muted">"Every farm's crop counts, whoever is asked. Drafting changes nothing."</small>
+      <small class="muted">
+        "Every farm's crop counts, whoever is asked. Drafting changes nothing."
+      </small>
     </div>
   </section>
-  if @shown is some(draft) { <ShownDraft draft={draft} on.send={send(draft, open_id)}/> }
+  if @shown is some(draft) {
+    <ShownDraft draft={draft} on.send={send(draft, open_id)}/>
+  }
 }
 
 view ShownDraft(draft: Draft, on.send) {
@@ -136,11 +159,13 @@ view ShownDraft(draft: Draft, on.send) {
       <Figure label="Unpicked after" crates={draft.terms.unpicked_after}/>
     </dl>
     if draft.parts.is_empty() {
-      <p class="empty">"This draft has no moves, since no shift by those farms would save a crate."</p>
+      <p class="empty">
+        "This draft has no moves, since no shift by those farms would save a crate."
+      </p>
     } else {
       <div class="card stack">
         <h3>"If every farm accepts"</h3>
-        <WeeklyChart outlook={draft.before} preview={draft.after}/>
+        <WeeklyChart outlook={draft.before} preview={copy draft.after}/>
       </div>
       <div class="parts">
         for it in draft.parts {
