@@ -3,16 +3,20 @@
 import calls { Edit, Seen }
 import server/scenarios { TestClient, kill, move_clock, start }
 import ../share/block { Block, Hectares }
+import ../share/move { Move }
 import ../share/variety { Variety }
 import ./account { joined, signed_in }
+import ./answers { accept_part, decline_part }
 import ./blocks { SavedBlock, add_block }
 import ./calendar { w }
 import ./capacity { set_capacity }
 import ./main { play }
 import ./people { Departure, id_of }
 import ./plan
+import ./proposals { close_proposal, drafted, send_draft }
 import ./suggestions { Offer }
 import ./varieties { fortuna }
+import ../share/weeks { Week }
 
 type Grower = ana | bea
 type Few = Int where 0 <= it <= 3
@@ -31,12 +35,18 @@ type Step =
   | set_variety(weeks: Few, hundreds: Few)
   | disable_or_enable(Grower)
   | take_out(Grower, disables_first: Bool)
+  | propose(leaves_out: Grower?)
+  | accept_part(Grower)
+  | decline_part(Grower)
+  | close
   | next_week
   | restart
 
 type Steps = List<Step> where it.size <= 12
 
 data ModelBlock { id: Text, grower: Grower, block: Block }
+
+data ModelPart { grower: Grower, moves: List<Move>, is_accepted: Bool? = none }
 
 // The weeks are those of 2027, as `w` takes them.
 data Model {
@@ -47,6 +57,8 @@ data Model {
   blocks: List<ModelBlock> = [],
   disabled: List<Grower> = [],
   taken_out: List<Grower> = [],
+  as_sent: Int? = none,
+  parts: List<ModelPart> = [],
 }
 
 // No drawn harvest reaches beyond these.
@@ -123,6 +135,50 @@ fn Model.may_save(self, was: Block?, block: Block) -> Bool {
   if block.is_planted { block.week <= w(@now) } else { block.week >= w(@now) or not is_moved }
 }
 
+fn with_moves(blocks: [ModelBlock], made: [Move]) -> List<ModelBlock> {
+  var moved = copy blocks
+  for edit it in moved {
+    for move in made {
+      if move.block_id == it.id { it.block.week = move.to }
+    }
+  }
+
+  moved
+}
+
+fn Model.is_waiting(self, asked: ModelPart) -> Bool {
+  asked.is_accepted is none and not @taken_out.has(asked.grower) and asked.moves.all(move => {
+    @blocks.any(it => it.id == move.block_id and it.block == move.block)
+      and min(move.block.week, move.to) >= w(@now)
+  })
+}
+
+fn Model.lost_if_all_accept(self) -> Int {
+  @lost(with_moves(@blocks, @parts.filter(it => @is_waiting(it)).flat_map(it => it.moves)))
+}
+
+// Many drafts would do, so the model doesn't make its own, and tests the server's.
+fn Model.check_draft(self, asked: [Grower], made: [Move]) {
+  moved = with_moves(@blocks, made)
+  for i, it in @blocks {
+    planned = it.block.week
+    var tried: List<(Int, Int, Week)> = []
+    if asked.has(it.grower) and not it.block.is_planted and planned >= w(@now) {
+      for to in max(w(@now), it.block.earliest)..=it.block.latest {
+        var other = copy moved
+        other[i].block.week = to
+        tried.push((@lost(other), (to - planned).abs(), to))
+      }
+    }
+
+    expect moved[i].block.week == (tried.min()?.2 else planned)
+  }
+
+  for offer in asked.flat_map(grower => @offers(grower)) {
+    expect @lost(@blocks) - @lost(moved) >= offer.saving
+  }
+}
+
 // ## The server
 
 // `seen` has the suggestion that each grower last looked at, which may since have lapsed.
@@ -192,6 +248,41 @@ fn take_step(edit model: Model, edit farms: Farms, step: Step, name: Str) {
       is_taken_out = is_done(() => farms.planner.send(Server.people.take_out(seen)))
       expect is_taken_out == (model.disabled.has(grower) and not model.taken_out.has(grower))
       if is_taken_out { model.taken_out.push(grower) }
+    }
+    :propose(leaves_out) => {
+      chosen = Grower.all.filter(it => leaves_out != it)
+      draft = drafted(farms.planner, chosen.map(it => it.name))
+      made = draft.parts.flat_map(it => it.moves)
+      model.check_draft(chosen.filter(it => not model.disabled.has(it)), made)
+      expect draft.terms.unpicked_before == model.lost(model.blocks)
+      expect draft.terms.unpicked_after == model.lost(with_moves(model.blocks, made))
+      expect is_done(() => send_draft(farms.planner, draft)) == not made.is_empty()
+      if made.is_empty() { return }
+      model.as_sent = draft.terms.unpicked_after
+      model.parts = Grower.all
+        .map(grower => ModelPart {
+          grower,
+          moves: made.filter(
+            move => model.blocks.any(it => it.id == move.block_id and it.grower == grower)
+          ),
+        })
+        .filter(it => not it.moves.is_empty())
+    }
+    :accept_part(grower) | :decline_part(grower) => {
+      at = model.parts.find_where(it => it.grower == grower) else return
+      if model.disabled.has(grower) { return }
+      (client, asked) = (copy farms.growers[Int(grower)], copy model.parts[at])
+      accepts = step is :accept_part(_)
+      is_answered = is_done(() => if accepts { accept_part(client) } else { decline_part(client) })
+      expect is_answered
+        == if accepts { model.is_waiting(asked) } else { asked.is_accepted is none }
+      if is_answered { model.parts[at].is_accepted = accepts }
+      if is_answered and accepts { model.blocks = with_moves(model.blocks, asked.moves) }
+    }
+    :close => {
+      if model.as_sent is not none { close_proposal(farms.planner) }
+      model.as_sent = none
+      model.parts.clear()
     }
     :next_week => {
       move_clock(7 * 24h)
@@ -294,7 +385,38 @@ fn compare(model: Model, farms: Farms) {
   }
 }
 
-// Every run begins with a crowded plan, and with each grower looking at a suggestion.
+fn compare_proposal(model: Model, farms: Farms) {
+  (now, if_all) = (model.lost(model.blocks), model.lost_if_all_accept())
+  progress = farms.planner.send(Server.proposals.progress())
+  expect progress.map(it => (it.as_sent, it.now, it.if_all_accept))
+    == model.as_sent.map(as_sent => (as_sent, now, if_all))
+  listed = progress?.parts else []
+  expect listed.size == model.parts.size
+  for i, it in model.parts {
+    expect listed[i].farm == it.grower.name and listed[i].moves == it.moves
+    expect match listed[i].standing {
+      :waiting => model.is_waiting(it)
+      :accepted => it.is_accepted == true
+      :declined => it.is_accepted == false
+      :out_of_date(_) => it.is_accepted is none and not model.is_waiting(it)
+    }
+  }
+
+  for grower in Grower.all.filter(it => not model.disabled.has(it)) {
+    inbox = farms.growers[Int(grower)].send(Server.answers.inbox())
+    own = model.parts.first_where(it => it.grower == grower)
+    expect inbox.is_any_waiting == model.parts.any(it => model.is_waiting(it))
+    expect inbox.own?.moves == own?.moves
+    figures = inbox.own?.prospects.map(it => (it.now, it.if_own_accepted, it.if_all_accept))
+    if own is some(it) and model.is_waiting(it) {
+      expect figures == (now, model.lost(with_moves(model.blocks, it.moves)), if_all)
+    } else {
+      expect figures is none
+    }
+  }
+}
+
+// Every run begins with a crowded plan, and with each grower looking at a suggestion and a part.
 const opening: List<Step> = [
   :set_capacity(1, 2),
   :set_capacity(3, 2),
@@ -303,6 +425,7 @@ const opening: List<Step> = [
   :add(:bea, Drawn { earliest: 2, later: 0, latest: 3, size: 3, is_planted: false }),
   :look(:ana),
   :look(:bea),
+  :propose(none),
 ]
 
 test "the server agrees with a plain list of blocks" (steps: Steps) with scenarios {
@@ -311,10 +434,11 @@ test "the server agrees with a plain list of blocks" (steps: Steps) with scenari
     var model = Model { variety_id: blocks.add_fortuna() }
     var farms = Farms { planner: signed_in("admin"), growers: [joined("ana"), joined("bea")] }
     for i, step in opening { take_step(edit model, edit farms, step, "Opening {i}") }
-    expect farms.seen.all(offer => offer is not none)
+    expect farms.seen.all(offer => offer is not none) and model.parts.size == 2
     for i, step in steps {
       take_step(edit model, edit farms, step, "Block {i}")
       compare(model, farms)
+      compare_proposal(model, farms)
     }
   })
 }

@@ -3,6 +3,7 @@
 
 Ten farms each have as many blocks as they may, with the longest harvest and a year of leeway.
 """
+import collections
 import http.cookiejar
 import json
 import os
@@ -14,6 +15,7 @@ import urllib.request
 
 FARMS, BLOCKS, CAPACITY, MAX_SECONDS = 10, 200, 30_000, 20
 CURVE = [10 + min(i, 51 - i) for i in range(52)]
+MAX_DRAFT_SECONDS = 5
 PASSWORD = "a-long-password"
 URL = os.environ["URL"]
 
@@ -56,10 +58,50 @@ def invited(planner, number):
 
 def unpicked(planting_weeks):
     crop = {}
-    for week in planting_weeks:
+    for week, blocks in collections.Counter(planting_weeks).items():
         for i, crates in enumerate(CURVE):
-            crop[week + 52 + i] = crop.get(week + 52 + i, 0) + crates
+            crop[week + 52 + i] = crop.get(week + 52 + i, 0) + blocks * crates
     return sum(max(0, crates - CAPACITY) for crates in crop.values())
+
+
+def timed(what, call):
+    started = time.monotonic()
+    result = call()
+    seconds = time.monotonic() - started
+    print(f"{what} took {seconds:.2f} s.")
+    return result, seconds
+
+
+def check_proposal(planner, growers, now, best_saving):
+    """Drafts for every farm, tries every other week for each block, and has every farm accept."""
+    weeks = {it["saved"]["id"]: it["saved"]["block"]["week"] for it in planner.call("blocks/list")["blocks"]}
+    farm_ids = [farm["id"] for farm in planner.call("proposals/farms")]
+    draft, seconds = timed("A draft", lambda: planner.call("proposals/draft", farm_ids=farm_ids))
+    assert seconds < MAX_DRAFT_SECONDS
+    terms = draft["terms"]
+    moved = weeks | {move["block_id"]: move["to"] for move in terms["moves"]}
+    assert terms["unpicked_before"] == unpicked(weeks.values())
+    assert terms["unpicked_after"] == unpicked(moved.values()) <= terms["unpicked_before"] - best_saving
+
+    # The blocks differ only in their weeks, so one stands for all that have the same move.
+    for planned, drafted in {(weeks[id], moved[id]) for id in weeks}:
+        others = collections.Counter(moved.values()) - collections.Counter([drafted])
+        tried = [
+            (unpicked(others + collections.Counter([to])), abs(to - planned), to)
+            for to in range(now, now + 53)
+        ]
+        assert min(tried)[2] == drafted
+
+    sending = {"farm_ids": farm_ids, "seen": terms, "replaced_id": None}
+    timed(f"Sending {len(terms['moves'])} moves", lambda: planner.call("proposals/send", **sending))
+    for grower in growers:
+        if own := grower.call("answers/inbox").get("own"):
+            assert own["prospects"]["if_all_accept"] == terms["unpicked_after"]
+            grower.call("answers/accept", id=own["id"])
+
+    progress = planner.call("proposals/progress")
+    assert progress["now"] == terms["unpicked_after"]
+    planner.call("proposals/close", id=progress["id"])
 
 
 def check():
@@ -75,8 +117,8 @@ def check():
         })
 
     weeks = [now + 20 + i % 10 for i in range(BLOCKS)]
-    for number in range(FARMS):
-        grower = invited(planner, number)
+    growers = [invited(planner, number) for number in range(FARMS)]
+    for grower in growers:
         for i, week in enumerate(weeks):
             add_block(grower, f"Block {i}", week)
 
@@ -86,16 +128,15 @@ def check():
     except urllib.error.HTTPError as refusal:
         assert b"up to 200 blocks" in refusal.read()
 
-    started = time.monotonic()
-    suggestions = planner.call("suggestions/advice")["suggestions"]
-    seconds = time.monotonic() - started
-    print(f"Suggestions for {FARMS * BLOCKS} blocks took {seconds:.2f} s.")
+    advice, seconds = timed(f"Suggestions for {FARMS * BLOCKS} blocks", lambda: planner.call("suggestions/advice"))
+    suggestions = advice["suggestions"]
     assert seconds < MAX_SECONDS and len(suggestions) == FARMS
 
     best, plan = suggestions[0]["offer"], weeks * FARMS
     moved = plan + [best["to"]]
     moved.remove(best["block"]["week"])
     assert best["saving"] == unpicked(plan) - unpicked(moved) > 0
+    check_proposal(planner, growers, now, best["saving"])
 
     def crop():
         return sum(sum(week["by_farm"]) for week in planner.call("plan/outlook")["weeks"])
