@@ -13,6 +13,7 @@ import ./account
 import ./forecast
 import ./moves { FarmMoves }
 import ./plan
+import ./promises
 import ./roles { Role }
 import ./state { Part, State }
 
@@ -150,7 +151,14 @@ pub fn check_may_add_blocks(user: User) {
 
 // A grower sees their own part, and a planner sees every farm's.
 pub fn visible_part(db: State, user: User, farm_id: Str) -> Part? {
+  claim if farm_id == user.id or user.role >= Role.planner.rank() {
+    identical(result, promises.part_of(db, farm_id))
+  } else {
+    result is none
+  }
+
   stored = try db.parts.get(farm_id)
+  if stored.owner != farm_id { panic("a part is saved under its grower's id") }
   try open(user, stored)
 }
 
@@ -164,19 +172,41 @@ pub fn own_part(db: State, user: User, id: Str) -> Part {
 
 // These two are all that a grower may know of the other farms' parts.
 pub fn is_any_part_waiting(db: State, this_week: Week) -> Bool {
+  claim result == any farm_id: Text { promises.is_waiting(db, this_week, farm_id) }
+
   not waiting_moves(db, this_week).is_empty()
 }
 
 pub fn unpicked_if_all_accept(db: State, user: User, this_week: Week) -> Int {
-  plan.outlook_for(moves.supposing(db, waiting_moves(db, this_week)), user, this_week).unpicked()
+  claim if db.growers_have_names() { promises.would_leave(db, this_week, result) }
+
+  waiting = waiting_moves(db, this_week)
+  supposed = moves.supposing(db, waiting)
+  outlook = plan.outlook_for(supposed, user, this_week)
+  proof if db.growers_have_names() {
+    forecast.totals_agree(supposed, outlook)
+    promises.supposing_foretells(db, supposed, this_week, waiting)
+  }
+
+  outlook.unpicked()
 }
 
 // This has every farm's, so it stays in this file.
 fn waiting_moves(db: State, this_week: Week) -> List<FarmMoves> {
-  db.parts.all().to_list().filter_map(((farm_id, stored)) => {
-    asked =
-      stored.read(private_rows.read_as(stored.owner)) else panic("an owner can read their row")
-    if moves.standing(db, farm_id, asked, this_week) is not :waiting { return none }
-    FarmMoves { farm_id, farm: account.name_of(db, farm_id), moves: asked.moves }
-  })
+  claim promises.are_waiting(db, this_week, result)
+
+  db.parts.all().keys().filter_map(farm_id => waiting_moves_of(db, this_week, farm_id))
+}
+
+fn waiting_moves_of(db: State, this_week: Week, farm_id: Str) -> FarmMoves? {
+  claim (result is not none) == promises.is_waiting(db, this_week, farm_id)
+  claim if result is some(it) {
+    it.farm_id == farm_id and identical(promises.part_of(db, farm_id)?.moves, some(it.moves))
+  }
+
+  stored = try db.parts.get(farm_id)
+  asked =
+    stored.read(private_rows.read_as(farm_id)) else panic("a part is saved under its grower's id")
+  if moves.standing(db, farm_id, asked, this_week) is not :waiting { return none }
+  FarmMoves { farm_id, farm: account.name_of(db, farm_id), moves: asked.moves }
 }

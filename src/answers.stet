@@ -2,15 +2,18 @@
 import calls
 import server/backend { Now, User }
 import server/private_rows { Private }
+import ../share/block { Block }
 import ../share/move { Move }
 import ../share/outlook { Outlook }
 import ../share/weeks { Week }
 import ./access
 import ./account
 import ./calendar
+import ./forecast
 import ./moves { FarmMoves, Standing }
 import ./plan
-import ./state { Part, State }
+import ./promises
+import ./state { Answer, Part, State }
 
 // The figures are unpicked crates. `preview` is the plan if only this farm accepts, so it shows
 // nothing of where the neighbors would move.
@@ -23,6 +26,15 @@ pub data OwnPart { key id: Text, moves: List<Move>, standing: Standing, prospect
 pub data Inbox { own: OwnPart?, is_any_waiting: Bool }
 
 export query inbox(user: User, db: State, now: Now) -> Inbox {
+  claim succeeds and (result.own is none) == (promises.part_of(db, user.id) is none)
+  claim if succeeds and result.own is some(own) {
+    is_shown_as_it_is(db, user, calendar.week_at(now), own)
+  }
+
+  claim succeeds
+    and result.is_any_waiting
+      == any farm_id: Text { promises.is_waiting(db, calendar.week_at(now), farm_id) }
+
   this_week = calendar.week_at(now)
   Inbox {
     own: own_part(db, user, this_week),
@@ -31,6 +43,9 @@ export query inbox(user: User, db: State, now: Now) -> Inbox {
 }
 
 fn own_part(db: State, user: User, this_week: Week) -> OwnPart? {
+  claim (result is none) == (promises.part_of(db, user.id) is none)
+  claim if result is some(own) { is_shown_as_it_is(db, user, this_week, own) }
+
   asked = try access.visible_part(db, user, user.id)
   standing = moves.standing(db, user.id, asked, this_week)
   prospects = if standing is :waiting {
@@ -43,10 +58,21 @@ fn own_part(db: State, user: User, this_week: Week) -> OwnPart? {
 }
 
 fn prospects_of(db: State, user: User, asked: Part, this_week: Week) -> Prospects {
-  own = FarmMoves { farm_id: user.id, farm: account.name_of(db, user.id), moves: asked.moves }
-  preview = plan.outlook_for(moves.supposing(db, [own]), user, this_week)
+  claim if db.growers_have_names() and promises.fit(db, user.id, asked.moves) {
+    are_true(db, user, this_week, asked.moves, result)
+  }
+
+  alone = [FarmMoves { farm_id: user.id, farm: account.name_of(db, user.id), moves: asked.moves }]
+  supposed = moves.supposing(db, alone)
+  (outlook, preview) =
+    (plan.outlook_for(db, user, this_week), plan.outlook_for(supposed, user, this_week))
+  proof if db.growers_have_names() and promises.fit(db, user.id, asked.moves) {
+    forecast.totals_agree(db, outlook)
+    promises.preview_foretells(db, supposed, alone, preview)
+  }
+
   Prospects {
-    now: plan.outlook_for(db, user, this_week).unpicked(),
+    now: outlook.unpicked(),
     if_own_accepted: preview.unpicked(),
     if_all_accept: access.unpicked_if_all_accept(db, user, this_week),
     preview,
@@ -56,6 +82,26 @@ fn prospects_of(db: State, user: User, asked: Part, this_week: Week) -> Prospect
 // The figures aren't compared with those that were shown, since each neighbor's answer changes
 // them.
 export mutation accept(user: User, edit db: State, now: Now, id: Text) {
+  spec this_week = calendar.week_at(now)
+  claim succeeds
+    == (promises.part_of(old db, user.id)?.id == id
+      and promises.is_waiting(old db, this_week, user.id))
+
+  // It makes all of the caller's own part's moves, or none.
+  claim if fails {
+    identical(db, old db)
+  } else {
+    promises.part_of(old db, user.id) is some(was)
+      and promises.has_moves(old db, db, user.id, was.moves)
+      and is_answered(old db, db, user.id, :accepted)
+  }
+
+  claim every block_id: Text { is_unharmed(old db, db, user, this_week, block_id) } by {
+    if succeeds {
+      waiting_moves_are_harmless(old db, db, user, this_week, block_id)
+    }
+  }
+
   asked = unanswered_part(db, user, id)
   if moves.standing(db, user.id, asked, calendar.week_at(now)) is not :waiting {
     fail calls.invalid("Your part is out of date, so it can only be declined. Nothing has moved.")
@@ -66,6 +112,11 @@ export mutation accept(user: User, edit db: State, now: Now, id: Text) {
 }
 
 export mutation decline(user: User, edit db: State, id: Text) {
+  claim succeeds
+    == (promises.part_of(old db, user.id) is some(was) and was.id == id and was.answer is none)
+  claim if fails { identical(db, old db) } else { is_answered(old db, db, user.id, :declined) }
+  claim identical(db, State { ..old db, parts: db.parts })
+
   asked = unanswered_part(db, user, id)
   db.parts.put(user.id, Private(user.id, Part { ..asked, answer: :declined }))
 }
@@ -77,4 +128,69 @@ fn unanswered_part(db: State, user: User, id: Str) -> Part {
   }
 
   asked
+}
+
+// ## The rules, as the claims above use them
+
+// It's the user's own part, and has figures just while it's waiting.
+spec fn is_shown_as_it_is(db: State, user: User, this_week: Week, own: OwnPart) -> Bool {
+  asked = promises.part_of(db, user.id) else return false
+  is_waiting = promises.is_waiting(db, this_week, user.id)
+  own.id == asked.id
+    and identical(own.moves, asked.moves)
+    and (own.standing is :waiting) == is_waiting
+    and (own.prospects is not none) == is_waiting
+    and if own.prospects is some(it) and db.growers_have_names() {
+      are_true(db, user, this_week, asked.moves, it)
+    }
+}
+
+spec fn are_true(db: State, user: User, this_week: Week, own: [Move], it: Prospects) -> Bool {
+  it.now == forecast.unpicked(db, this_week)
+    and promises.would_leave(db, this_week, it.if_all_accept)
+    and it.preview.this_week == this_week
+    and every after: State {
+      if promises.has_moves(db, after, user.id, own) {
+        forecast.is_shown_by(after, it.preview)
+          and it.if_own_accepted == forecast.unpicked(after, this_week)
+      }
+    }
+}
+
+// That farm's part now has this answer, and the rest of the proposal is as it was.
+spec fn is_answered(before: State, after: State, farm_id: Text, answer: Answer) -> Bool {
+  was = promises.part_of(before, farm_id) else return false
+  now = promises.part_of(after, farm_id) else return false
+  (now.id, now.moves, now.answer) == (was.id, was.moves, some(answer))
+    and after.parts.differs_only_at(before.parts, farm_id)
+    and after.proposal == before.proposal
+}
+
+// The block is as it was. Or it's the user's own and isn't planted, and only its week has changed,
+// from one that's still to come to another that they allow.
+spec fn is_unharmed(before: State, after: State, user: User, this_week: Week, id: Text) -> Bool {
+  if identical(after.blocks.row(id), before.blocks.row(id)) { return true }
+  old_row = before.blocks.row(id) else return false
+  new_row = after.blocks.row(id) else return false
+  was = forecast.block_in(old_row) else return false
+  now = forecast.block_in(new_row) else return false
+  old_row.owner == user.id
+    and new_row.owner == user.id
+    and not was.is_planted
+    and was.earliest <= now.week <= was.latest
+    and min(was.week, now.week) >= this_week
+    and identical(now, Block { ..was, week: now.week })
+}
+
+proof fn waiting_moves_are_harmless(
+  before: State,
+  after: State,
+  user: User,
+  this_week: Week,
+  id: Text,
+) {
+  require promises.is_waiting(before, this_week, user.id)
+  require promises.part_of(before, user.id) is some(was)
+    and promises.has_moves(before, after, user.id, was.moves)
+  claim is_unharmed(before, after, user, this_week, id)
 }

@@ -11,9 +11,13 @@ import ./shifts { Planting }
 // changes. That ends, since each change either saves crates, or saves as many in a week that wins
 // the tie.
 pub fn flatten(outlook: Outlook, plantings: [Planting]) -> List<Week> {
+  claim are_allowed(plantings, outlook.this_week, result)
+
   var fleet = Fleet(outlook), weeks = plantings.map(it => it.block.week)
   var movable = List<Movable>()
   for index, it in plantings {
+    invariant every made in movable { keeps_to_its_block(made, plantings, outlook.this_week) }
+
     if shifts.may_move(it.block, outlook.this_week) {
       movable.push(Movable(index, it, outlook.this_week))
     }
@@ -24,8 +28,12 @@ pub fn flatten(outlook: Outlook, plantings: [Planting]) -> List<Week> {
   weeks[movable[best].index] = fleet.replant(movable[best], movable[best].harvest.planted)
 
   loop {
+    invariant are_allowed(plantings, outlook.this_week, weeks)
+
     var is_settled = true
     for it in movable {
+      invariant are_allowed(plantings, outlook.this_week, weeks)
+
       to = fleet.replant(it, weeks[it.index])
       if to != weeks[it.index] { is_settled = false }
       weeks[it.index] = to
@@ -33,6 +41,19 @@ pub fn flatten(outlook: Outlook, plantings: [Planting]) -> List<Week> {
 
     if is_settled { return weeks }
   }
+}
+
+// Each block stays, or goes to a week that a suggestion could take it to.
+spec fn are_allowed(plantings: [Planting], this_week: Week, weeks: [Week]) -> Bool {
+  weeks.size == plantings.size and every i, it in plantings {
+    weeks[i] == it.block.week or shifts.is_allowed(it.block, this_week, weeks[i])
+  }
+}
+
+spec fn keeps_to_its_block(it: Movable, plantings: [Planting], this_week: Week) -> Bool {
+  block = plantings.get(it.index)?.block else return false
+  it.harvest.planted == block.week
+    and every to in it.first..=it.last { shifts.is_allowed(block, this_week, to) }
 }
 
 // `harvest` is as it's planned. It may be planted from the week `first` through `last`.
@@ -58,6 +79,8 @@ fn Fleet.new(outlook: Outlook) -> Fleet {
 
 // Moves a block from the week that it's in to its best one, which it returns.
 fn Fleet.replant(edit self, it: Movable, from: Week) -> Week {
+  claim result == it.harvest.planted or it.first <= result <= it.last
+
   @lift(it.harvest, from)
   to = @best_week(it)
   @plant(it.harvest, to)

@@ -3,6 +3,8 @@
 import server/private_rows { Private }
 import ../share/move { Move }
 import ../share/weeks { Week }
+import ./forecast
+import ./promises
 import ./state { Part, State }
 
 pub data FarmMoves { key farm_id: Text, farm: Text, moves: List<Move> }
@@ -18,6 +20,13 @@ pub type Lapse =
 
 // This is never saved, so a part is waiting again once what put it out of date is undone.
 pub fn standing(db: State, farm_id: Str, asked: Part, this_week: Week) -> Standing {
+  claim if identical(promises.part_of(db, farm_id), some(asked)) {
+    (result is :waiting) == promises.is_waiting(db, this_week, farm_id)
+  }
+
+  claim (result is :accepted) == (asked.answer == :accepted)
+  claim (result is :declined) == (asked.answer == :declined)
+
   if asked.answer == :accepted { return :accepted }
   if asked.answer == :declined { return :declined }
   if db.departed.has(farm_id) { return :out_of_date(:farm_left) }
@@ -29,6 +38,11 @@ pub fn standing(db: State, farm_id: Str, asked: Part, this_week: Week) -> Standi
 }
 
 fn lapse_of(db: State, farm_id: Str, it: Move, this_week: Week) -> Lapse? {
+  claim (result is none)
+    == (forecast.has_block(db, it.block_id, farm_id, it.block)
+      and it.block.week >= this_week
+      and it.to >= this_week)
+
   stored = db.blocks.get(it.block_id) else return :block_gone(it)
   if stored != Private(farm_id, it.block) { return :block_changed(it) }
   if it.block.week < this_week { return :old_week_passed(it) }
@@ -36,15 +50,27 @@ fn lapse_of(db: State, farm_id: Str, it: Move, this_week: Week) -> Lapse? {
   none
 }
 
-pub fn make(edit db: State, farm_id: Str, moves: [Move]) {
-  for it in moves {
+pub fn make(edit db: State, farm_id: Str, listed: [Move]) {
+  claim identical(db, State { ..old db, blocks: db.blocks })
+  claim if listed.all_distinct(it => it.block_id) {
+    promises.has_moves(old db, db, farm_id, listed)
+  }
+
+  for it in listed {
     db.blocks.put(it.block_id, Private(farm_id, it.moved_block()))
   }
 }
 
 // The plan as it would be if all of these farms accepted.
 pub fn supposing(db: State, parts: [FarmMoves]) -> State {
+  claim if promises.all_fit(db, parts) { promises.has_parts(db, result, parts) }
+
   var supposed = copy db
-  for it in parts { make(edit supposed, it.farm_id, it.moves) }
+  for done, it in parts {
+    invariant if promises.all_fit(db, parts) { promises.has_parts(db, supposed, parts[..done]) }
+
+    make(edit supposed, it.farm_id, it.moves)
+  }
+
   supposed
 }

@@ -2,14 +2,18 @@
 // code. Each function takes the page's steps, through the real exports: it reads the plan, makes
 // the preview, and saves the change.
 import calls { Edit, Seen }
-import server/backend { Now, Tx, User }
+import server/backend { Now, Staff, Tx, User }
 import ../share/block { Block }
 import ../share/harvest { Harvest }
 import ../share/outlook { Outlook }
 import ../share/weeks { Week }
+import ./answers
 import ./blocks
+import ./calendar
 import ./forecast
 import ./plan
+import ./promises
+import ./proposals { Terms }
 import ./shifts { Planting }
 import ./state { State }
 import ./suggestions { Offer }
@@ -87,6 +91,39 @@ pub fn a_preview_saves_what_is_said(user: User, db: State, now: Now, at: Int) ->
 
   previewed_saving(shown, it.farm_id, Planting { id: block_id, block, variety: it.variety }, to)
     == saving
+}
+
+// A planner sends a draft, and then each of these people accepts their part, if they have one
+// that's waiting. None is refused, and once every farm has had its turn, the plan is as the draft
+// said.
+pub fn a_proposal_is_as_drafted(
+  staff: Staff,
+  edit db: State,
+  edit tx: Tx,
+  farm_ids: List<Text>,
+  terms: Terms,
+  growers: [User],
+) -> ProofOnly<Bool> {
+  claim if (old db).growers_have_names() and farm_ids.all(id => growers.any(it => it.id == id)) {
+    succeeds and result
+  }
+
+  proposals.send(staff, edit db, edit tx, farm_ids, Seen.of(terms), copy db.proposal?.id) catch _ {
+    return proof_only(true)
+  }
+
+  spec sent = db
+  this_week = calendar.week_at(tx.now)
+  for done, grower in growers {
+    invariant promises.is_under_way(sent, db, this_week, growers[..done])
+
+    spec before = db
+    if answers.inbox(grower, db, tx.now).own is some(own) and own.standing is :waiting {
+      answers.accept(grower, edit db, tx.now, own.id)
+    }
+  }
+
+  proof_only(forecast.unpicked(db, this_week) == terms.unpicked_after)
 }
 
 fn previewed_saving(shown: Outlook, farm_id: Str, planting: Planting, to: Week) -> Int? {

@@ -11,8 +11,10 @@ import ./access
 import ./account
 import ./calendar
 import ./flattening
+import ./forecast
 import ./moves { FarmMoves, Standing }
 import ./plan
+import ./promises
 import ./shifts { Planting }
 import ./state { database, Part, Proposal, State }
 
@@ -56,18 +58,32 @@ export query draft(staff: Staff, now: Now, farm_ids: List<Text>) -> Draft {
 }
 
 fn draft_for(db: State, planner: User, asked: [Text], this_week: Week) -> Draft {
+  claim are_allowed(db, this_week, asked, result.parts)
+    and are_listed(result.parts, result.terms.moves)
+  claim forecast.is_shown_by(db, result.before) and result.after.this_week == this_week
+  claim if db.growers_have_names() {
+    result.terms.unpicked_before == forecast.unpicked(db, this_week)
+  }
+
+  // The chart and the figure are those of the plan with every move made.
+  claim every moved: State {
+    if db.growers_have_names() and promises.has_parts(db, moved, result.parts) {
+      forecast.is_shown_by(moved, result.after)
+        and result.terms.unpicked_after == forecast.unpicked(moved, this_week)
+    }
+  }
+
   before = plan.outlook_for(db, planner, this_week)
-  parts = moves_for(db, planner, asked, before)
-  after = plan.outlook_for(moves.supposing(db, parts), planner, this_week)
-  changes = parts
-    .flat_map(own => own.moves.map(it => Change {
-      block_id: it.block_id,
-      from: it.block.week,
-      to: it.to,
-    }))
-    .sorted_by(it => it.block_id[..])
+  parts = parts_for(db, planner, asked, before)
+  supposed = moves.supposing(db, parts)
+  after = plan.outlook_for(supposed, planner, this_week)
+  proof if db.growers_have_names() {
+    forecast.totals_agree(db, before)
+    promises.preview_foretells(db, supposed, parts, after)
+  }
+
   terms = Terms {
-    moves: changes,
+    moves: changes_in(parts),
     unpicked_before: before.unpicked(),
     unpicked_after: after.unpicked(),
   }
@@ -75,23 +91,97 @@ fn draft_for(db: State, planner: User, asked: [Text], this_week: Week) -> Draft 
   Draft { asked, parts, before, after, terms }
 }
 
-// The blocks go to the search with the oldest first, so the order of `asked` makes no difference.
-fn moves_for(db: State, planner: User, asked: [Text], outlook: Outlook) -> List<FarmMoves> {
+fn parts_for(db: State, planner: User, asked: [Text], outlook: Outlook) -> List<FarmMoves> {
+  claim are_allowed(db, outlook.this_week, asked, result)
+
   asked_ids = Set.of(asked)
-  blocks = access.visible_blocks(db, planner).filter(it => asked_ids.has(it.grower_id))
+  found = search(db, planner, asked_ids, outlook)
+  db.names.all()
+    .keys()
+    .filter(id => asked_ids.has(id))
+    .filter_map(id => part_for(db, id, found))
+    .sorted_by(it => unicode.name_key(it.farm))
+}
+
+data Found { farm_id: Text, move: Move }
+
+// The blocks go to the search with the oldest first, so the order of `asked` makes no difference.
+fn search(db: State, planner: User, asked: Set<Text>, outlook: Outlook) -> List<Found> {
+  claim result.all_distinct(it => it.move.block_id)
+  claim every it in result { is_allowed(db, outlook.this_week, it.farm_id, it.move) }
+
+  blocks = access.visible_blocks(db, planner).filter(it => asked.has(it.grower_id))
+  prove blocks.all_distinct(it => it.id)
   plantings = blocks.map(it => Planting { id: it.id, block: it.block, variety: it.variety })
   weeks = flattening.flatten(outlook, plantings)
 
-  var by_farm = Map<Text, List<Move>>()
+  var found = List<Found>()
   for i, it in blocks {
+    invariant every made in found { blocks[..i].any(done => done.id == made.move.block_id) }
+
     if weeks[i] == it.block.week { continue }
     move = Move { block_id: it.id, block: it.block, to: weeks[i] }
-    by_farm.get_or_insert(it.grower_id, []).push(move)
+    found.push(Found { farm_id: it.grower_id, move })
   }
 
-  by_farm
-    .map((farm_id, own) => FarmMoves { farm_id, farm: account.name_of(db, farm_id), moves: own })
-    .sorted_by(it => unicode.name_key(it.farm))
+  found
+}
+
+fn part_for(db: State, farm_id: Str, found: [Found]) -> FarmMoves? {
+  claim if result is some(own) {
+    own.farm_id == farm_id
+      and own.moves.size > 0
+      and (every move in own.moves {
+        found.any(it => it.farm_id == farm_id and identical(it.move, move))
+      })
+      and if found.all_distinct(it => it.move.block_id) {
+        own.moves.all_distinct(it => it.block_id)
+      }
+  }
+
+  own = found.filter(it => it.farm_id == farm_id).map(it => it.move)
+  if own.is_empty() { return none }
+  FarmMoves { farm_id, farm: account.name_of(db, farm_id), moves: own }
+}
+
+fn changes_in(parts: [FarmMoves]) -> List<Change> {
+  claim are_listed(parts, result)
+
+  parts
+    .flat_map(own => own.moves.map(it => Change {
+      block_id: it.block_id,
+      from: it.block.week,
+      to: it.to,
+    }))
+    .sorted_by(it => it.block_id[..])
+}
+
+// Each part is for another of the asked farms, and has some moves, all of which are allowed.
+spec fn are_allowed(db: State, this_week: Week, asked: [Text], parts: [FarmMoves]) -> Bool {
+  promises.all_fit(db, parts) and every own in parts {
+    asked.has(own.farm_id)
+      and own.moves.size > 0
+      and every it in own.moves { is_allowed(db, this_week, own.farm_id, it) }
+  }
+}
+
+// It moves a block of that farm, which is in the plan, within a suggestion's limits.
+spec fn is_allowed(db: State, this_week: Week, farm_id: Str, it: Move) -> Bool {
+  db.departed.row(farm_id) is none
+    and forecast.has_block(db, it.block_id, farm_id, it.block)
+    and it.to != it.block.week
+    and shifts.is_allowed(it.block, this_week, it.to)
+}
+
+// The changes are those parts' moves, and no others.
+spec fn are_listed(parts: [FarmMoves], changes: [Change]) -> Bool {
+  (every own in parts {
+    every it in own.moves { changes.any(change => is_change(it, change)) }
+  }) and every change in changes { parts.any(own => own.moves.any(it => is_change(it, change))) }
+}
+
+spec fn is_change(it: Move, change: Change) -> Bool {
+  (change.block_id, change.from, change.to) == (it.block_id, it.block.week, it.to)
 }
 
 // ## Sending and closing
@@ -107,6 +197,30 @@ export mutation send(
   seen: Seen<Terms>,
   replaced_id: Text?,
 ) {
+  spec this_week = calendar.week_at((old tx).now)
+
+  // It moves no block.
+  claim if fails {
+    identical(db, old db)
+  } else {
+    identical(db, State { ..old db, proposal: db.proposal, parts: db.parts })
+  }
+
+  // Every part is now waiting, for a farm that was chosen, and their moves leave what the planner
+  // was told.
+  claim if succeeds {
+    every farm_id: Text {
+      if db.parts.row(farm_id) is not none {
+        farm_ids.has(farm_id) and promises.is_waiting(db, this_week, farm_id)
+      }
+    }
+  }
+
+  claim if succeeds and (old db).growers_have_names() {
+    db.proposal?.unpicked == seen.value.unpicked_after
+      and promises.would_leave(db, this_week, seen.value.unpicked_after)
+  }
+
   check_no_other_is_open(db, replaced_id)
   asked = farm_ids.filter(id => may_ask(tx.members, id))
   made = draft_for(db, User.of_staff(staff), asked, calendar.week_at(tx.now))
@@ -116,18 +230,19 @@ export mutation send(
   )
   if made.parts.is_empty() { fail calls.invalid("That draft has no moves to send.") }
 
-  remove_parts(edit db)
+  spec before = db
   db.proposal = Proposal { id: tx.new_id(), unpicked: made.terms.unpicked_after }
-  for it in made.parts {
-    db.parts.put(it.farm_id, Private(it.farm_id, Part {
-      id: tx.new_id(),
-      moves: it.moves,
-      answer: none,
-    }))
-  }
+  replace_parts(edit db, edit tx, made.parts)
+  proof promises.sent_parts_are_waiting(before, db, this_week, made.parts)
 }
 
 export mutation close(_: Staff, edit db: State, id: Text) {
+  claim succeeds == ((old db).proposal?.id == id)
+  claim identical(db, State { ..old db, proposal: db.proposal, parts: db.parts })
+  claim if succeeds {
+    db.proposal is none and every farm_id: Text { db.parts.row(farm_id) is none }
+  }
+
   if db.proposal is none {
     fail calls.not_found("That proposal has already been closed.")
   }
@@ -143,7 +258,28 @@ fn check_no_other_is_open(db: State, id: Text?) {
   }
 }
 
+fn replace_parts(edit db: State, edit tx: Tx, parts: [FarmMoves]) {
+  claim identical(db, State { ..old db, parts: db.parts })
+  claim if parts.all_distinct(it => it.farm_id) { promises.has_just_sent(db, parts) }
+
+  remove_parts(edit db)
+  for done, it in parts {
+    invariant if parts.all_distinct(own => own.farm_id) {
+      promises.has_just_sent(db, parts[..done])
+    }
+
+    db.parts.put(it.farm_id, Private(it.farm_id, Part {
+      id: tx.new_id(),
+      moves: it.moves,
+      answer: none,
+    }))
+  }
+}
+
 fn remove_parts(edit db: State) {
+  claim identical(db, State { ..old db, parts: db.parts })
+  claim every farm_id: Text { db.parts.row(farm_id) is none }
+
   for farm_id in db.parts.all().keys() { db.parts.remove(farm_id) }
 }
 
@@ -156,6 +292,13 @@ pub data Progress { id: Text, as_sent: Int, now: Int, if_all_accept: Int, parts:
 
 // Returns none if no proposal is open.
 export query progress(staff: Staff, db: State, now: Now) -> Progress? {
+  claim succeeds and (result is none) == (db.proposal is none)
+  claim if succeeds and result is some(it) and db.growers_have_names() {
+    db.proposal?.unpicked == it.as_sent
+      and it.now == forecast.unpicked(db, calendar.week_at(now))
+      and promises.would_leave(db, calendar.week_at(now), it.if_all_accept)
+  }
+
   open = try db.proposal
   (planner, this_week) = (User.of_staff(staff), calendar.week_at(now))
   parts = db.parts.all().keys().filter_map(farm_id => {
@@ -164,10 +307,12 @@ export query progress(staff: Staff, db: State, now: Now) -> Progress? {
     ListedPart { farm_id, farm: account.name_of(db, farm_id), moves: asked.moves, standing }
   })
 
+  outlook = plan.outlook_for(db, planner, this_week)
+  proof if db.growers_have_names() { forecast.totals_agree(db, outlook) }
   Progress {
     id: open.id,
     as_sent: open.unpicked,
-    now: plan.outlook_for(db, planner, this_week).unpicked(),
+    now: outlook.unpicked(),
     if_all_accept: access.unpicked_if_all_accept(db, planner, this_week),
     parts: parts.sorted_by(it => unicode.name_key(it.farm)),
   }

@@ -36,7 +36,17 @@ pub data Proposal { id: Text, unpicked: Int }
 pub type Answer = accepted | declined
 
 // What a proposal asks of one farm. Only its answer ever changes, so its id stands for its moves.
-pub data Part { id: Text, moves: List<Move>, answer: Answer? }
+pub data Part { id: Text, moves: List<Move>, answer: Answer? } where has_no_block_twice(moves)
+
+fn has_no_block_twice(moves: [Move]) -> Bool {
+  claim result == moves.all_distinct(it => it.block_id)
+
+  for i, it in moves {
+    if moves[..i].any(earlier => earlier.block_id == it.block_id) { return false }
+  }
+
+  true
+}
 
 pub type State {
   // By user id. Show these to others, and not email addresses.
@@ -195,7 +205,9 @@ pub State is saved_state.Stored {
       })
     })
 
-    tx.guard_rule("accepting a part makes all of its moves, as they were shown", moves_are_made)
+    kept_moves =
+      tx.keeps_rule("accepting a part makes all of its moves, as they were shown", moves_are_made)
+    proved require kept_moves
   }
 
   // These are tested on all the saved rows too, when a release starts.

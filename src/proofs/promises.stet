@@ -1,0 +1,66 @@
+// Lemmas about proposals.
+part of promises
+
+// Two plans that have the same rows show and lose the same crates.
+pub proof fn same_rows_lose_the_same(a: State, b: State, this_week: Week) {
+  require only_blocks_differ(a, b)
+  require every id: Text { identical(a.blocks.row(id), b.blocks.row(id)) }
+  claim identical(a.blocks.entries(), b.blocks.entries())
+  claim forecast.unpicked(a, this_week) == forecast.unpicked(b, this_week)
+
+  same_members_sorted(a.blocks.entries(), b.blocks.entries(), (x, y) => x.0 < y.0)
+}
+
+// What's found on a copy with the waiting parts' moves made is what accepting them would leave.
+pub proof fn supposing_foretells(db: State, supposed: State, this_week: Week, parts: [FarmMoves]) {
+  require are_waiting(db, this_week, parts) and has_parts(db, supposed, parts)
+  claim has_waiting_moves(db, supposed, this_week)
+  claim would_leave(db, this_week, forecast.unpicked(supposed, this_week))
+
+  prove has_waiting_moves(db, supposed, this_week)
+  prove every after: State {
+    if has_waiting_moves(db, after, this_week) {
+      forecast.unpicked(after, this_week) == forecast.unpicked(supposed, this_week)
+    }
+  } by {
+    if has_waiting_moves(db, after, this_week) {
+      same_rows_lose_the_same(supposed, after, this_week)
+    }
+  }
+}
+
+// The plan of a copy with these moves made is the plan once their farms accept.
+pub proof fn preview_foretells(db: State, supposed: State, parts: [FarmMoves], preview: Outlook) {
+  require db.growers_have_names() and all_fit(db, parts)
+  require has_parts(db, supposed, parts) and forecast.is_shown_by(supposed, preview)
+  claim every after: State {
+    if has_parts(db, after, parts) {
+      forecast.is_shown_by(after, preview)
+        and preview.weeks.sum(load => max(0, load.by_farm.sum() - (load.capacity else 0)))
+          == forecast.unpicked(after, preview.this_week)
+    }
+  } by {
+    forecast.totals_agree(supposed, preview)
+    if has_parts(db, after, parts) { same_rows_lose_the_same(supposed, after, preview.this_week) }
+  }
+}
+
+// Accepting the parts that have just been sent makes their moves, and no others.
+pub proof fn sent_parts_are_waiting(
+  before: State,
+  sent: State,
+  this_week: Week,
+  parts: [FarmMoves],
+) {
+  require identical(sent, State { ..before, proposal: sent.proposal, parts: sent.parts })
+  require all_fit(before, parts) and has_just_sent(sent, parts)
+  require every own in parts {
+    before.departed.row(own.farm_id) is none
+      and every it in own.moves { it.block.week >= this_week and it.to >= this_week }
+  }
+
+  claim are_waiting(sent, this_week, parts)
+  claim every after: State {
+    if has_waiting_moves(sent, after, this_week) { has_parts(before, after, parts) }
+  }
+}
