@@ -268,5 +268,8 @@ test "on a phone the best shift is on the first screen, and the others are below
     tab.click("Preview Camino Alto")
     previewed = tab.bounding_box(css(".chart"))
     expect previewed.y > 0 and previewed.y + previewed.height < bottom_bar
+
+    tab.press_in("Move to W15: Camino Alto", "enter")
+    expect becomes_true(5s, () => tab.count(css("aside :focus")) == 1)
   })
 }

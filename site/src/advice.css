@@ -1,4 +1,5 @@
-aside { --gap: .75rem; outline: none }
+aside { --gap: .75rem }
+aside, h2 { outline: none }
 .card { --gap: .35rem; padding: 1rem }
 .card p { margin: 0 }
 [aria-pressed=true] { background: var(--foreground); color: var(--background) }

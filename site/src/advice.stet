@@ -19,7 +19,7 @@ pub view AdvicePanel(
   edit previewed: Text?,
 ) {
   <aside class="stack" class.leads={is_above_chart} aria-label="Suggestions" tabindex="-1">
-    <h2>
+    <h2 id="advice" tabindex="-1">
       if is_planner { "Each farm's best shift" } else { "Your best shift" }
     </h2>
     if advice.suggestions.is_empty() {
@@ -129,6 +129,9 @@ fn take_offer(seen: Seen<Offer>) {
   await Server.suggestions.accept(seen)
   @last_taken = seen.value
   @own_changes += 1
+
+  // The button goes with its card, and on a phone the panel has no box that could take the focus.
+  Window.focus("advice")
 }
 
 // If an action did the waiting, leaving the page meanwhile would count as abandoning a save.
