@@ -12,7 +12,9 @@ import ./roles { Role }
 import ./state { State }
 import ./suggestions
 
-// Every query that a grower can call and that reads blocks. Add a case for each new one.
+// Every query that a grower can call and that reads blocks. Add a case for each new one. The
+// exception is `answers.inbox`, whose figures do change if a neighbor's part goes out of date. Its
+// own claims say what it shows.
 pub type Query = outlook | advice | block_list | block_to_edit(id: Text)
 
 // A neighbor's block can be swapped for any other that gives the same crates in each week, and
