@@ -240,6 +240,13 @@ pub State is saved_state.Stored {
     kept_names = checks.keeps_rule("a grower who has blocks keeps a name", names_stay)
     proved require kept_names
 
+    // At a start, every block is new.
+    prove every id: Text {
+      if checks.have_passed() and blocks.row(id) is some(stored) and before.blocks.row(id) is none {
+        names.row(stored.owner) is not none
+      }
+    }
+
     proved require if before.growers_have_names() and checks.have_passed() {
       after.growers_have_names()
     }
