@@ -1,7 +1,7 @@
 # Notes
 
 ## Open questions
-None.
+- Is it all right that a grower can sometimes work out a neighbor's answer? They're never sent it, but the figure for every waiting farm changes when a neighbor declines, and the warning on suggestions goes with the last answer. With only two parts, that gives it away. For now both are shown, as the ticket asks.
 
 ## Rules that must always hold
 Who may see and do what:

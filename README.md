@@ -2,7 +2,9 @@
 
 One planting plan for the strawberry farms that share a picking fleet. The planner enters the fleet's weekly capacity and each variety's crates. Growers enter their blocks, each with the weeks that it could be planted in. The app stacks all the harvests on one chart, marks the crates that would go unpicked, and offers each grower the shift that saves the most, to preview, take or undo. [NOTES.md](NOTES.md) has the rules.
 
-Under People, disabling an account only locks its owner out, and their crop still counts. If the farm has left, a planner then takes it out of the plan. Enabling the account puts it back.
+Under Proposal, a planner drafts the whole season's shifts at once, for the farms that they choose, and sends them. Each farm then finds its part at the top of its plan, and accepts or declines all of it. No mail is sent. A draft stops when no single block could do better, so another set of moves may sometimes save more.
+
+Under People, disabling an account locks its owner out and keeps them out of new drafts, and their crop still counts. If the farm has left, a planner then takes it out of the plan. Enabling the account puts it back.
 
 A name is refused if another account has it, ignoring capitals and spaces at either end, or if it ends in "(you)". Names that only look alike aren't caught, such as "ana" and "aná", or one with a Cyrillic "а" or an invisible character in it. Accounts that already shared a name keep it, and an admin from the server's settings is always called "Admin". People tells those apart by their addresses.
 
@@ -20,32 +22,39 @@ Sign in at http://127.0.0.1:8080, enter a variety and the capacity, and invite a
 - **The suggestions that the server sends.** None moves a block that's planted or whose week has passed, or goes outside the weeks that its grower allows, from this one to a year ahead. Each saves at least one crate, and just as many as it says. No allowed week of that block saves more, and of those that save as much it's the nearest, and then the earlier. A grower gets one for each of their blocks that can save anything, and a planner gets the best of each other farm's. The largest saving is first.
 - **Taking a suggestion.** It's taken if the block is the caller's and is as they saw it, and this is still its best shift, with the same saving. Otherwise it's refused, and nothing changes. It changes that block's week and nothing else, so never the weeks that its grower allows. The plan then loses fewer crates by just the saving that was offered.
 - **Previews.** The preview of a new block, a changed one or a grower's own shift has the same crates for each farm and week, and the same capacity, as the plan has once that's saved, if nothing else changes meanwhile. The preview of any suggestion saves just what the suggestion says.
+- **A draft.** It moves only the asked farms' blocks, within a suggestion's limits. Its figures and its chart are those of the plan before, and with every move made. Which weeks it chooses is only tested.
+- **A proposal.** Sending or closing one moves no block. Once it's sent, every part is waiting. If they're all accepted, in any order and with nothing else changing, none is refused, and just as many crates go unpicked as the draft said.
+- **Answering.** Accepting succeeds just when the part is the caller's own and is waiting. It then makes all of that part's moves and no other, and otherwise changes nothing. It never moves a planted block, or goes outside the weeks that its grower allows, or into a week that has passed. Declining moves nothing, and neither answer can be given twice.
+- **A proposal's figures.** The part that a grower is sent is their own, and is waiting just when NOTES.md says so. Its three figures are right, and its preview is the plan with only their own moves made. The planners' three figures are right too.
 - **Saving.** If adding, changing, marking or deleting a block succeeds, or setting the capacity does, it has changed what was asked and nothing else. A block that's added or changed has no crates beyond the plan's last week, whatever becomes of its variety.
-- **Disabling and leaving.** Disabling an account changes nothing that the plan or a suggestion is made from. Taking a farm out, or enabling its account to put it back, changes no block and no other farm. Taking it out removes just as many crates as the planner agreed to.
+- **Disabling and leaving.** Disabling an account changes nothing that the plan, a suggestion or a sent proposal's figures are made from. Taking a farm out, or enabling its account to put it back, changes no block and no other farm. Taking it out removes just as many crates as the planner agreed to.
 - **Names.** The function that saves a name accepts it just when the account already has it, or when no account has it and it doesn't end in "(you)". That invitations and changes of name go through it is only tested.
-- **Every change to the saved data,** including any that's added later. Growers change only their own blocks. A planted block keeps its week and its variety until it's reopened or deleted. Every block has a variety. Only a planner changes a variety, the capacity or someone else's name, or takes a farm out of the plan. No account is given a name that another has, except a new one that adds itself as "Admin", as an admin from the server's settings does.
+- **Every change to the saved data,** including any that's added later. Growers change only their own blocks. A planted block keeps its week and its variety until it's reopened or deleted. Every block has a variety. Only a planner changes a variety, the capacity or someone else's name, takes a farm out of the plan, or sends or closes a proposal. A part is only marked as accepted by a change that makes all of its moves. No account is given a name that another has, except a new one that adds itself as "Admin", as an admin from the server's settings does.
 - **A neighbor's privacy.** Only a block's crates in each week make any difference to another grower's plan, suggestions, list of blocks or form for a block, or to a refusal of one of those. Any other block with the same crates would give them the same replies, whatever its name, area, variety, weeks or mark as planted.
 
 ### Where the proofs stop
 - They begin with who is calling and which week it is, and suppose that a grower whose farm is out of the plan can't call. They end at the server's reply or at the function that makes a preview. They don't cover what the page passes to a preview, or what it draws.
 - They're about calls that return, and so say nothing of one that panics. They take the store's word for how its tables and indexes work, and `unicode.name_key`'s for which names are the same.
-- The privacy proof covers the four queries that are listed in src/privacy.stet. It says nothing of mutations, timing or how many blocks a farm has. An id begins with the time that it was made, so the plan's reply shows when each farm was invited.
+- The privacy proof covers the four queries that are listed in src/privacy.stet. It leaves out a grower's part of a proposal, since its last figure, and the warning on suggestions, follow whether the neighbors' parts are waiting. It says nothing of mutations, timing or how many blocks a farm has. An id begins with the time that it was made, so the plan's reply shows when each farm was invited.
 
 ## What's checked on every call
 - A block's planting week is among its allowed weeks.
 - A farm is only out of the plan while its account is disabled.
+- A part that's been sent only changes when its own grower first answers it, and has no block twice.
 - Every block's grower has a name. The plan finds its farms by their names, so the proofs about totals and savings rest on this. It's proved that no change breaks it, but only because adding a block and withdrawing an invitation test it first. A release won't start on data that breaks it.
 
-The compiler checks that only src/access.stet and the store's rules look inside a saved block.
+The compiler checks that only src/access.stet and the store's rules look inside a saved block or part.
 
 ## What's only tested
 - Which week it is in Spain, and each week's number and dates. That includes seasons that cross New Year, with and without a week 53.
 - That a valid block, variety or capacity is accepted, and that one which breaks a limit in NOTES.md is refused.
 - That a disabled account is locked out, which planners may take which farms out, and how many of the crates that leave are planted.
+- That a draft leaves each movable block in its best week, saves as much as the best single shift, is the same each time, and leaves out disabled accounts.
+- That a draft is sent just when it has moves and drafting again gives the same ones and the same figures. Also the planners' list of parts, and the reason that's given for one that's out of date.
 - That a refused invitation sends no mail, and that changing a variety saves what was typed.
 - That data from the app's first version opens, with its disabled farms out of the plan and its names as they were. test/first_version/ has a sample.
 - Several people acting at once, and crashes. The gate tries about ten orders of each race, and `stet test src/names.tests --for 1m --only races` tries thousands for one in that file.
-- That a visitor sees nothing, and that a neighbor learns nothing of a block from any other route.
+- That a visitor sees nothing, and that a neighbor learns nothing more of a block, or of another farm's part, from any other route.
 - Accounts, the order of the farms, the lists of varieties and capacities, and all of the page.
 
 src/plain_model.tests also compares the running server with a plain list of blocks, over drawn steps.
@@ -53,14 +62,17 @@ src/plain_model.tests also compares the running server with a plain list of bloc
 ## Reading the code
 - share/ has the types and the counting that both sides use. Start with harvest.stet and outlook.stet.
 - src/ is the server. state.stet has the data and its rules, access.stet says who sees what, and shifts.stet is the search.
-- src/forecast.stet says what the saved rows come to, for the claims to use. It never runs, and nor do previews.stet, privacy.stet or the lemmas in src/proofs/.
+- A proposal is drafted and sent in src/proposals.stet, with the search in flattening.stet, and is answered in answers.stet. moves.stet says whether a part is out of date.
+- src/forecast.stet and promises.stet say what the saved rows come to, for the claims to use. They never run, and nor do previews.stet, privacy.stet or the lemmas in src/proofs/.
 - site/src/ is the page, which starts in app.stet.
-- test/largest_plan.py runs the built server on 2,000 blocks.
+- test/largest_plan.py runs the built server on 2,000 blocks. A draft for that many took 0.01 to 0.1 seconds in the plans that were tried, and sending one holds up other saves for as long.
 
 The page uses Stet's look, data tables, dialogs, menus, tabs, toasts, tooltips, list keys, drafts, avatars and icons. Stet has no part for charts, so those are drawn here. These parts might have fitted, and were left:
 - range_slider, for a block's allowed weeks. A thumb is hard to put on one week of 53, and a select names each week's date.
 - data_table's grid, for the capacity and a variety's crates. Capacity is set for a run of weeks at once, and a variety is one row of numbers that's saved whole.
 - combobox, for weeks and varieties. Both are short or ordered lists, which suit a phone's own select.
+- combobox's MultiSelect, for the farms to ask. They all start ticked, and a disabled one has to show why it isn't.
+- data_table, for a part's moves. They're a few lines in a card, worded as a suggestion is, with nothing to sort or filter.
 - zoomable, for the chart, which fits its width and has a table beside it.
 
 ## Putting it online
