@@ -1,7 +1,7 @@
 # Notes
 
 ## Open questions
-- Is it all right that a grower can sometimes work out a neighbor's answer? They're never sent it, but the figure for every waiting farm changes when a neighbor declines, and the warning on suggestions goes with the last answer. With only two parts, that gives it away. For now both are shown, as the ticket asks.
+- When a part is taken back, what should become of a block that's since been marked as planted, or whose old week has passed or is no longer one that its grower allows? The ticket would move it, and the rules below forbid that. For now it stays where it is, the question says why, and the other blocks go back. The other way would be to refuse the whole part.
 
 ## Rules that must always hold
 Who may see and do what:
@@ -11,7 +11,7 @@ Who may see and do what:
 - A grower adds blocks, and sees their own blocks and the suggestions for them.
 - A planner sees the blocks and the best suggestion of every farm in the plan, and invites and disables growers. An admin is a planner who also gives out roles.
 - Only a planner changes the capacity or a variety, or drafts, sends or closes a proposal.
-- Growers change only their own blocks. Not even a planner or an admin changes them, or takes a suggestion or answers a proposal for them.
+- Growers change only their own blocks. Not even a planner or an admin changes them, or takes a suggestion, answers a proposal or takes a part back for them.
 
 Accounts:
 - Disabling an account never changes a crate, a total or a suggestion that anyone else sees. The one exception is that a new draft can't ask it.
@@ -34,9 +34,11 @@ Suggestions:
 
 Proposals:
 - If every part is accepted, in any order, and nothing else changes, just as many crates go unpicked as the draft said.
-- A proposal moves a block only when its own grower accepts, and then makes all of that part's moves as shown, or none.
-- A proposal never moves a planted block, or goes outside the weeks that its grower allows, or into a week that has passed.
-- At most one proposal is open, and each part is answered at most once.
+- A proposal moves a block only when its own grower accepts or takes back their part, and then makes all of the moves that they were shown, or none.
+- A proposal never moves a planted block, or goes outside the weeks that its grower allows, or into a week that has passed. That goes for taking a part back too.
+- Taking a part back changes nothing in a block but its week.
+- If nothing has changed since a part was accepted, taking it back leaves every block as it was before. A block's old week passing counts as a change.
+- At most one proposal is open, and each part is answered at most once. One that's accepted is taken back at most once.
 
 Saved data:
 - A block's planting week is always among the weeks that its grower allows.
@@ -58,11 +60,15 @@ Saved data:
 - A draft moves only the asked farms' blocks, within a suggestion's limits. With its other moves made, each of their movable blocks is in the week that leaves the fewest crates unpicked, with ties settled as for a shift.
 - A draft saves at least as much as those farms' best single shift, though it needn't be the best possible. The same plan and farms always give the same draft. For 2,000 blocks it takes a few seconds at most.
 - Sending is refused if the draft has no moves, or if drafting again would give other moves, or other unpicked crates before or after. It moves no block, and sends no mail.
-- A proposal is open until any planner closes it or sends another. Both ask first, end its unanswered parts, and undo nothing. So both are refused if a proposal has been sent since the planner was asked.
+- A proposal is open until any planner closes it or sends another. Both ask first, end its parts, and undo nothing. So both are refused if a proposal has been sent since the planner was asked.
 - Each farm with moves has its part at the top of its plan, with the crates unpicked now, if only this farm accepts, and if every waiting farm does. Those follow the plan. Its preview has only that farm's moves.
-- A part that loses crates by itself says so, and can still be accepted. The grower accepts or declines all of it, after a question, and sees their answer until the proposal ends.
+- A part that loses crates by itself says so, and can still be accepted. The grower accepts or declines all of it, after a question, and sees their answer until the proposal ends. The question before accepting says that it can be taken back.
+- While the proposal is open, a grower can take back a part that they accepted. Its blocks go back to the weeks that they had before, and keep any other changes. Neighbors aren't told, and their parts stay as they are.
+- Taking back leaves out a block that's been deleted, or isn't in the week that the part gave it. It also leaves out, by name and with the reason, one that's marked as planted, or whose old week has passed or is no longer allowed. One that isn't marked does go back from a week that has passed, as it could by hand. With none left there's nothing to take back, and the part stays accepted.
+- Taking back asks first, with each move back and its date, and the crates unpicked now and afterward. If more would be lost it says so, and the grower can still go on. It's refused if the blocks to move, or their weeks, are no longer those in the question. Other figures, or a block's new name or area, don't stop it.
+- A part that's been taken back isn't waiting, and can't be accepted, declined or taken back again.
 - An unanswered part is out of date, and not waiting, while one of its blocks is gone or differs in any way from when it was sent, a move's old or new week has passed, or its farm is out of the plan. It then says why, and can only be declined. Nothing else puts it out of date.
-- Planners see each part's moves, and whether it's waiting, accepted, declined or out of date. They see the crates unpicked as sent, which is what the draft would leave, now, and if every waiting farm accepts.
+- Planners see each part's moves, and whether it's waiting, accepted, declined, taken back or out of date. They see the crates unpicked if all goes as drafted, now, and if every waiting farm accepts.
 - While any part is waiting, suggestions warn that they don't allow for the proposal.
 - A planting can be planned from this week to 52 weeks ahead. A block can be entered as already planted, up to 104 weeks back.
 - A block can be marked as planted once its week has come. Its grower can reopen it, to correct it or to plan its next crop.

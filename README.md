@@ -4,6 +4,8 @@ One planting plan for the strawberry farms that share a picking fleet. The plann
 
 Under Proposal, a planner drafts the whole season's shifts at once, for the farms that they choose, and sends them. Each farm then finds its part at the top of its plan, and accepts or declines all of it. No mail is sent. A draft stops when no single block could do better, so another set of moves may sometimes save more.
 
+A grower is never sent a neighbor's answer, but can sometimes work it out, and that's all right. Their figures change when a neighbor answers, and the warning on suggestions goes with the last answer. With only two parts, that gives it away.
+
 Under People, disabling an account locks its owner out and keeps them out of new drafts, and their crop still counts. If the farm has left, a planner then takes it out of the plan. Enabling the account puts it back.
 
 A name is refused if another account has it, ignoring capitals and spaces at either end, or if it ends in "(you)". Names that only look alike aren't caught, such as "ana" and "aná", or one with a Cyrillic "а" or an invisible character in it. Accounts that already shared a name keep it, and an admin from the server's settings is always called "Admin". People tells those apart by their addresses.
