@@ -10,3 +10,8 @@ pub data Move { key block_id: Text, block: Block, to: Week }
 pub Move is Json
 
 pub fn Move.moved_block(self) -> Block { Block { ..@block, week: @to } }
+
+// What someone agrees to in a move. The rest of its block may change meanwhile.
+pub data Change { block_id: Text, from: Week, to: Week }
+
+pub fn Move.change(self) -> Change { Change { block_id: @block_id, from: @block.week, to: @to } }

@@ -110,6 +110,13 @@ pub fn own_block(db: State, user: User, id: Str) -> Block {
   block
 }
 
+// Returns none if the block has been deleted, or isn't the user's.
+pub fn find_own_block(db: State, user: User, id: Str) -> Block? {
+  stored = try db.blocks.get(id)
+  if stored.owner != user.id { return none }
+  try open(user, stored)
+}
+
 // What everyone may know of a farm's blocks: their crates together, in each of the plan's weeks.
 pub fn weekly_crates(db: State, grower_id: Str, this_week: Week) -> List<Int> {
   claim result.size == weeks_in_plan

@@ -6,7 +6,7 @@ import server/two_worlds
 import ../share/block { Block }
 import ../share/variety { Variety }
 import ./account { joined, signed_in }
-import ./answers { accept_part, decline_part, part_of }
+import ./answers { accept_part, decline_part, part_of, take_part_back }
 import ./blocks { SavedBlock, add_block, add_fortuna, planned }
 import ./calendar { w }
 import ./capacity { set_capacity }
@@ -96,6 +96,7 @@ test "a neighbor can't tell anything of the blocks in another farm's part" with 
     }
 
     accept_part(bea)
+    take_part_back(bea)
     try_writes(cruz, a2.block.variety_id)
   })
 }
@@ -156,6 +157,7 @@ fn answer_proposals(user: TestClient, planner: TestClient, name: Str, variety_id
   _ = add_block(user, Block { ..planned("{name}'s asked", variety_id, 9), latest: w(12) })
   propose(planner, [name])
   accept_part(user)
+  take_part_back(user)
   close_proposal(planner)
   _ = add_block(user, Block { ..planned("{name}'s block", variety_id, 9), latest: w(12) })
   propose(planner, [name])

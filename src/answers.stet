@@ -1,9 +1,10 @@
-// Shows a grower their part of the open proposal, and lets them accept or decline it.
-import calls
+// Shows a grower their part of the open proposal, and lets them accept it, decline it or take it
+// back.
+import calls { Seen }
 import server/backend { Now, User }
 import server/private_rows { Private }
 import ../share/block { Block }
-import ../share/move { Move }
+import ../share/move { Change, Move }
 import ../share/outlook { Outlook }
 import ../share/weeks { Week }
 import ./access
@@ -14,13 +15,20 @@ import ./moves { FarmMoves, Standing }
 import ./plan
 import ./promises
 import ./state { Answer, Part, State }
+import ./way_back { WayBack }
 
 // The figures are unpicked crates. `preview` is the plan if only this farm accepts, so it shows
 // nothing of where the neighbors would move.
 pub data Prospects { now: Int, if_own_accepted: Int, if_all_accept: Int, preview: Outlook }
 
-// Only a part that's waiting has `prospects`.
-pub data OwnPart { key id: Text, moves: List<Move>, standing: Standing, prospects: Prospects? }
+// Only a part that's waiting has `prospects`, and only one that's accepted has a `way_back`.
+pub data OwnPart {
+  key id: Text,
+  moves: List<Move>,
+  standing: Standing,
+  prospects: Prospects?,
+  way_back: WayBack?,
+}
 
 // All that a grower is told of the open proposal.
 pub data Inbox { own: OwnPart?, is_any_waiting: Bool }
@@ -54,7 +62,13 @@ fn own_part(db: State, user: User, this_week: Week) -> OwnPart? {
     none
   }
 
-  OwnPart { id: asked.id, moves: asked.moves, standing, prospects }
+  back = if standing is :accepted {
+    some(way_back.of(db, user, this_week, asked.moves))
+  } else {
+    none
+  }
+
+  OwnPart { id: asked.id, moves: asked.moves, standing, prospects, way_back: back }
 }
 
 fn prospects_of(db: State, user: User, asked: Part, this_week: Week) -> Prospects {
@@ -121,13 +135,50 @@ export mutation decline(user: User, edit db: State, id: Text) {
   db.parts.put(user.id, Private(user.id, Part { ..asked, answer: :declined }))
 }
 
-fn unanswered_part(db: State, user: User, id: Str) -> Part {
-  asked = access.own_part(db, user, id)
-  if asked.answer is some(answer) {
-    fail calls.invalid("You've already {answer.name} your part.")
+// Only the moves are compared with those that were shown. Each is made on its block as it's saved.
+// allow(mass-assignment): what was seen is only compared.
+export mutation take_back(
+  user: User,
+  edit db: State,
+  now: Now,
+  id: Text,
+  seen: Seen<List<Change>>,
+) {
+  asked = accepted_part(db, user, id)
+  back = way_back.moves_back(db, user, calendar.week_at(now), asked.moves)
+  if back.is_empty() {
+    fail calls.invalid(
+      "There's nothing to take back, since none of your part's blocks can go back."
+    )
   }
 
+  seen.check_unchanged(
+    back.map(it => it.change()),
+    message: "The moves back have changed since you were asked, so nothing has moved. Have another look.",
+  )
+
+  moves.make(edit db, user.id, back)
+  db.parts.put(user.id, Private(user.id, Part { ..asked, answer: :taken_back }))
+}
+
+fn unanswered_part(db: State, user: User, id: Str) -> Part {
+  asked = access.own_part(db, user, id)
+  if asked.answer is some(answer) { fail calls.invalid(already(answer)) }
   asked
+}
+
+fn accepted_part(db: State, user: User, id: Str) -> Part {
+  asked = access.own_part(db, user, id)
+  answer = asked.answer
+    else fail calls.invalid("You haven't accepted your part, so there's nothing to take back.")
+  if answer is not :accepted { fail calls.invalid(already(answer)) }
+  asked
+}
+
+table already(answer: Answer) -> Str {
+  :accepted   => "You've already accepted your part."
+  :declined   => "You've already declined your part."
+  :taken_back => "You've already taken back your part."
 }
 
 // ## The rules, as the claims above use them

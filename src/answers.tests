@@ -1,4 +1,4 @@
-import calls { Edit, Seen }
+import calls { Edit, ExportCall, Seen }
 import tasks
 import server/scenarios { TestClient, anonymous, kill, move_clock, start }
 import ../share/block { Block }
@@ -31,12 +31,23 @@ pub fn part_of(grower: TestClient) -> OwnPart {
 pub fn accept_part(grower: TestClient) { grower.send(Server.answers.accept(part_of(grower).id)) }
 pub fn decline_part(grower: TestClient) { grower.send(Server.answers.decline(part_of(grower).id)) }
 
+// Returns the call that a yes would make, to the question that they'd be asked now.
+pub fn yes_to_taking_back(grower: TestClient) -> ExportCall<()> {
+  own = part_of(grower)
+  shown = own.way_back?.moves else []
+  Server.answers.take_back(own.id, Seen.of(shown.map(it => it.change())))
+}
+
+pub fn take_part_back(grower: TestClient) { grower.send(yes_to_taking_back(grower)) }
+
 // Now, if only this farm accepts, and if every waiting farm does.
-fn figures(grower: TestClient) -> (Int, Int, Int)? {
+pub fn figures(grower: TestClient) -> (Int, Int, Int)? {
   part_of(grower).prospects.map(it => (it.now, it.if_own_accepted, it.if_all_accept))
 }
 
-fn is_any_waiting(client: TestClient) -> Bool { client.send(Server.answers.inbox()).is_any_waiting }
+pub fn is_any_waiting(client: TestClient) -> Bool {
+  client.send(Server.answers.inbox()).is_any_waiting
+}
 
 pub fn change_block(grower: TestClient, saved: SavedBlock, block: Block) {
   _ = grower.send(Server.blocks.update(saved.id, Edit.of(saved.block, block)))

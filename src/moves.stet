@@ -9,7 +9,7 @@ import ./state { Part, State }
 
 pub data FarmMoves { key farm_id: Text, farm: Text, moves: List<Move> }
 
-pub type Standing = waiting | accepted | declined | out_of_date(Lapse)
+pub type Standing = waiting | accepted | declined | taken_back | out_of_date(Lapse)
 
 pub type Lapse =
   | farm_left
@@ -26,9 +26,11 @@ pub fn standing(db: State, farm_id: Str, asked: Part, this_week: Week) -> Standi
 
   claim (result is :accepted) == (asked.answer == :accepted)
   claim (result is :declined) == (asked.answer == :declined)
+  claim (result is :taken_back) == (asked.answer == :taken_back)
 
   if asked.answer == :accepted { return :accepted }
   if asked.answer == :declined { return :declined }
+  if asked.answer == :taken_back { return :taken_back }
   if db.departed.has(farm_id) { return :out_of_date(:farm_left) }
   for it in asked.moves {
     if lapse_of(db, farm_id, it, this_week) is some(lapse) { return :out_of_date(lapse) }

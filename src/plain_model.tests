@@ -398,6 +398,7 @@ fn compare_proposal(model: Model, farms: Farms) {
       :waiting => model.is_waiting(it)
       :accepted => it.is_accepted == true
       :declined => it.is_accepted == false
+      :taken_back => false
       :out_of_date(_) => it.is_accepted is none and not model.is_waiting(it)
     }
   }

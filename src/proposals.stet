@@ -4,7 +4,7 @@ import unicode
 import server/backend { Now, Staff, Tx, User }
 import server/members { Members }
 import server/private_rows { Private }
-import ../share/move { Move }
+import ../share/move { Change, Move }
 import ../share/outlook { Outlook }
 import ../share/weeks { Week }
 import ./access
@@ -48,7 +48,6 @@ pub data Draft {
 // All that a planner's decision to send a draft rests on. The moves are in order of their blocks'
 // ids, so that a farm's new name doesn't change them.
 pub data Terms { moves: List<Change>, unpicked_before: Int, unpicked_after: Int }
-pub data Change { block_id: Text, from: Week, to: Week }
 
 // It leaves out any of these farms that can't be asked.
 export query draft(staff: Staff, now: Now, farm_ids: List<Text>) -> Draft {
@@ -147,13 +146,7 @@ fn part_for(db: State, farm_id: Str, found: [Found]) -> FarmMoves? {
 fn changes_in(parts: [FarmMoves]) -> List<Change> {
   claim are_listed(parts, result)
 
-  parts
-    .flat_map(own => own.moves.map(it => Change {
-      block_id: it.block_id,
-      from: it.block.week,
-      to: it.to,
-    }))
-    .sorted_by(it => it.block_id[..])
+  parts.flat_map(own => own.moves.map(it => it.change())).sorted_by(it => it.block_id[..])
 }
 
 // Each part is for another of the asked farms, and has some moves, all of which are allowed.

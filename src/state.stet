@@ -33,7 +33,7 @@ pub BlockIndexes is store.Indexes<Text, Private<Block>> {
 // `unpicked` is how many crates its draft would have left.
 pub data Proposal { id: Text, unpicked: Int }
 
-pub type Answer = accepted | declined
+pub type Answer = accepted | declined | taken_back
 
 // What a proposal asks of one farm. Only its answer ever changes, so its id stands for its moves.
 pub data Part { id: Text, moves: List<Move>, answer: Answer? } where has_no_block_twice(moves)
@@ -191,10 +191,14 @@ pub State is saved_state.Stored {
       now = look_inside(stored)
       if not is_same_part(old_row, new_row) { return now.answer is none }
       was = look_inside(old_row else return true)
-      stored.owner == tx.user_id and was.answer is none and now.moves == was.moves
+      answer_before: Answer? = if now.answer == :taken_back { :accepted } else { none }
+      stored.owner == tx.user_id and was.answer == answer_before and now.moves == was.moves
     })
 
-    tx.guard_rule("a part only changes when its own grower first answers it", only_answers)
+    tx.guard_rule(
+      "a part only changes when its own grower first answers it, or takes it back once accepted",
+      only_answers,
+    )
 
     moves_are_made = parts.all_changes(before.parts, (_, _, new_row) => {
       stored = new_row else return true
@@ -208,6 +212,23 @@ pub State is saved_state.Stored {
     kept_moves =
       tx.keeps_rule("accepting a part makes all of its moves, as they were shown", moves_are_made)
     proved require kept_moves
+
+    only_weeks_go_back = parts.all_changes(before.parts, (_, _, new_row) => {
+      asked = look_inside(new_row else return true)
+      asked.answer != :taken_back
+        or blocks.all_changes(before.blocks, (id, old_block, new_block) => {
+          was = look_inside(old_block else return false)
+          now = look_inside(new_block else return false)
+          now == Block { ..was, week: now.week }
+            and asked.moves.any(
+              it => it.block_id == id and it.to == was.week and it.block.week == now.week
+            )
+        })
+    })
+
+    kept_weeks =
+      tx.keeps_rule("taking a part back only returns its blocks to their weeks", only_weeks_go_back)
+    proved require kept_weeks
   }
 
   // These are tested on all the saved rows too, when a release starts.

@@ -162,6 +162,42 @@ test "a part only changes when its own grower first answers it" {
   expect tx.broken_rule is not none
 }
 
+// Returns whether the rules let this person make this edit, once Ana's part has that answer and
+// East is in week 12.
+fn is_allowed_after(given: Answer?, user_id: Str, make_edit: fn(edit State)) -> Bool {
+  var before = sample_state(), tx = saved_state.fake_tx(user_id, Moment.epoch(), Role.admin.rank())
+  answer(edit before, given)
+  before.blocks.put("east", Private("ana", Block { ..east, week: w(12) }))
+  var after = copy before
+  make_edit(edit after)
+  saved_state.run_rules(before, after, edit tx)
+  tx.broken_rule is none
+}
+
+test "only its own grower takes a part back, once it's accepted, and it then stays taken back" {
+  (user_id, given) = (each("ana", "pia"), each(some(Answer.accepted), :declined, none))
+  expect is_allowed_after(given, user_id, db => answer(edit db, :taken_back))
+    == (user_id == "ana" and given == :accepted)
+  expect not is_allowed_after(:taken_back, user_id, db => answer(edit db, given))
+  expect not is_allowed_after(:accepted, user_id, db => answer(edit db, :declined))
+}
+
+test "taking a part back only returns its blocks to their weeks" {
+  (id, block) = each(
+    ("east", some(east)),
+    ("east", Block { ..east, week: w(11) }),
+    ("east", Block { ..east, name: "Este" }),
+    ("east", none),
+    ("north", Block { ..north, name: "Norte" }),
+    ("new", east),
+  )
+
+  expect (id == "east" and block == east) == is_allowed_after(:accepted, "ana", db => {
+    answer(edit db, :taken_back)
+    if block is some(it) { db.blocks.put(id, Private("ana", it)) } else { db.blocks.remove(id) }
+  })
+}
+
 test "accepting a part makes all of its moves, as they were shown" {
   week = each(10, 11, 12)
   expect (week == 12) == is_allowed("ana", :grower, db => {

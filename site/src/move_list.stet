@@ -21,6 +21,7 @@ pub view StandingBadge(standing: Standing) {
     :waiting => <span class="badge hue-1">"Waiting"</span>
     :accepted => <span class="badge success">"Accepted"</span>
     :declined => <span class="badge">"Declined"</span>
+    :taken_back => <span class="badge">"Taken back"</span>
     :out_of_date(_) => <span class="badge warning">"Out of date"</span>
   }
 }

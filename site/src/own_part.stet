@@ -38,7 +38,7 @@ pub view OwnPartCard(own: OwnPart, is_previewed: Bool, on.preview: Bool) {
     <div class="row">
       <h2>"Your part of the proposal"</h2> <StandingBadge standing={own.standing}/>
     </div>
-    if own.standing is :accepted | :declined {
+    if own.standing is :accepted | :declined | :taken_back {
       <details>
         <summary>"What you were asked"</summary>
         <MoveList listed={own.moves}/>
