@@ -1,25 +1,22 @@
-// Data from before disabling and leaving were two steps, and before a name could be refused.
+// Data that earlier versions saved.
+import tasks
 import test_tabs { css }
 import server/scenarios { anonymous, checkpoint, wait }
 import ./account { mailed_code, signed_in }
+import ./answers { yes_to_taking_back }
 import ./leaving { badges, choose, crop_and_unpicked }
 import ./main { play_on }
 import ./names { reserved, taken, try_name }
 import ./people
+import ./proposals { standings, unpicked }
 import ./reset
 import ./suggestions { offers, take_offer }
 
-// That version wrote these in a scene, which began as `two_farms` does. Then Ana was disabled, Bea
-// renamed herself "ana", Cruz joined as "Cruz (you)", and Dora was invited as "admin".
-const first_log: [u8] = embed "../test/first_version/state.0"
-const second_log: [u8] = embed "../test/first_version/state.1"
-const log_end: [u8] = embed "../test/first_version/state.end"
-
-fn play_on_old_data(scene: fn()) {
+fn play_on_logs(first: [u8], second: [u8], end: [u8], scene: fn()) {
   files: [(Str, [u8])] = [
-    ("data/state.0", first_log),
-    ("data/state.1", second_log),
-    ("data/state.end", log_end),
+    ("data/state.0", first),
+    ("data/state.1", second),
+    ("data/state.end", end),
   ]
   play_on(files, () => {
     // Every scene draws the same idempotency keys, so the saved ones have to expire first.
@@ -27,6 +24,16 @@ fn play_on_old_data(scene: fn()) {
     scene()
   })
 }
+
+// ## From before disabling and leaving were two steps, and before a name could be refused
+
+// That version wrote these in a scene, which began as `two_farms` does. Then Ana was disabled, Bea
+// renamed herself "ana", Cruz joined as "Cruz (you)", and Dora was invited as "admin".
+const first_log: [u8] = embed "../test/first_version/state.0"
+const second_log: [u8] = embed "../test/first_version/state.1"
+const log_end: [u8] = embed "../test/first_version/state.end"
+
+fn play_on_old_data(scene: fn()) { play_on_logs(first_log, second_log, log_end, scene) }
 
 test "an account that was already disabled starts as out of the plan" with scenarios, test_tabs {
   play_on_old_data(() => {
@@ -58,5 +65,24 @@ test "an account keeps a name that would now be refused" with scenarios {
     planner.send(Server.people.invite("admin", "dora@example.com", :grower))
     anonymous().send(Server.reset.set_password(mailed_code("dora", since), "a-password"))
     expect signed_in("dora").send(Server.account.my_name()) == "admin"
+  })
+}
+
+// ## From before a part could be taken back
+
+// That version wrote these in a scene in which Ana accepted her part of `proposed`.
+const accepted_first: [u8] = embed "../test/before_taking_back/state.0"
+const accepted_second: [u8] = embed "../test/before_taking_back/state.1"
+const accepted_end: [u8] = embed "../test/before_taking_back/state.end"
+
+test "a part that was already accepted is taken back just once, from two devices at once"
+    with scenarios {
+  play_on_logs(accepted_first, accepted_second, accepted_end, () => {
+    (planner, devices) = (signed_in("admin"), [signed_in("ana"), signed_in("ana")])
+    expect standings(planner) == [:accepted, :waiting] and unpicked(planner) == 700
+    requests = devices.map(it => it.new_call(yes_to_taking_back(it)))
+    statuses = simulate(only: [], () => tasks.map(requests, it => it.send().status()))
+    expect statuses.sorted() == [200, 400]
+    expect standings(planner) == [:taken_back, :waiting] and unpicked(planner) == 1_300
   })
 }

@@ -1,6 +1,7 @@
 // Taking a part back. `three_farms` has the plan that these begin with. Its proposal moves A1 from
 // week 11 to 14, A2 from 15 to 17, and B1 from 10 to 11.
-import calls { Seen }
+import calls { Edit, Seen }
+import tasks
 import server/scenarios { TestClient, anonymous, kill, move_clock, start }
 import ../share/move { Change }
 import ./account { signed_in }
@@ -14,8 +15,8 @@ import ./capacity { set_capacity }
 import ./main { play }
 import ./people { id_of }
 import ./proposals {
-  ThreeFarms, close_proposal, in_words, planners_figures, planting_weeks, propose, standings,
-  three_farms, unpicked,
+  ThreeFarms, close_proposal, in_words, planners_figures, planting_weeks, progress_of, propose,
+  standings, three_farms, unpicked,
 }
 
 fn way_back_of(grower: TestClient) -> WayBack {
@@ -250,5 +251,57 @@ test "a block stays while it's marked as planted, and otherwise can leave a week
     bea.send(Server.blocks.set_planted(Seen.of(saved_blocks(bea)[0]), false))
     bea.send(yes)
     expect planting_weeks(bea) == [12]
+  })
+}
+
+// ## At the same time
+
+type Rival = closing | moving | renaming
+
+test "taking back races closing or a change to a block, and makes both moves or neither"
+    with scenarios {
+  play(() => {
+    ThreeFarms { planner, ana, .. } = proposed()
+    accept_part(ana)
+    (a2, rival) = (copy saved_blocks(ana)[1], each(Rival.closing, :moving, :renaming))
+    changed = if rival is :moving {
+      Block { ..a2.block, week: w(18) }
+    } else {
+      Block { ..a2.block, name: "Low" }
+    }
+
+    requests = [
+      ana.new_call(yes_to_taking_back(ana)),
+      if rival is :closing {
+        planner.new_call(Server.proposals.close(progress_of(planner).id))
+      } else {
+        ana.new_call(Server.blocks.update(a2.id, Edit.of(a2.block, changed)))
+      },
+    ]
+
+    saved = simulate(only: [], () => tasks.map(requests, it => it.send().status() == 200))
+    expect match rival {
+      :closing => saved[1]
+      :moving => saved[0] != saved[1]
+      :renaming => saved[0]
+        and saved_blocks(ana)[1].block.name == if saved[1] { "Low" } else { "A2" }
+    }
+
+    stayed = if rival is :moving { 18 } else { 17 }
+    expect planting_weeks(ana) == if saved[0] { [11, 15] } else { [14, stayed] }
+  })
+}
+
+test "a part is taken back whole and once, even if the server crashes or its disk fails"
+    with scenarios {
+  play(() => {
+    ana = proposed().ana
+    accept_part(ana)
+    (same_call, yes) = (ana.with_header("idempotency-key", "k1"), yes_to_taking_back(ana))
+    _ = simulate(() => same_call.post_call(yes))
+    expect planting_weeks(ana)
+      == if part_of(ana).standing is :taken_back { [11, 15] } else { [14, 17] }
+    same_call.send(yes)
+    expect planting_weeks(ana) == [11, 15]
   })
 }

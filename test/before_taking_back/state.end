@@ -1,0 +1,2 @@
+
+2313164082 20357 34 2 4909
