@@ -93,8 +93,11 @@ test "a planner follows the answers, replaces the proposal, and closes it"
     tab = planner.open_tab("/proposal")
     decline_part(bea)
     expect becomes_true(5s, () => tab.texts(css(".open .badge")) == ["Waiting", "Declined"])
-    expect tab.texts(css(".open .stats > div"))
-      == ["Unpicked as sent 400", "Unpicked now 1,300", "If every waiting farm accepts 700"]
+    expect tab.texts(css(".open .stats > div")) == [
+      "Unpicked if all goes as drafted 400",
+      "Unpicked now 1,300",
+      "If every waiting farm accepts 700",
+    ]
 
     tab.click("bea")
     tab.click("Draft")

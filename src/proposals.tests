@@ -62,7 +62,7 @@ pub fn close_proposal(planner: TestClient) {
   planner.send(Server.proposals.close(progress_of(planner).id))
 }
 
-// As sent, now, and if every waiting farm accepts.
+// If all goes as drafted, now, and if every waiting farm accepts.
 pub fn planners_figures(planner: TestClient) -> (Int, Int, Int) {
   open = progress_of(planner)
   (open.as_sent, open.now, open.if_all_accept)

@@ -56,7 +56,7 @@ view OpenProposal(open: Progress) {
       <button class="end" on.click={close(open.id)}>"Close proposal…"</button>
     </div>
     <dl class="stats">
-      <Figure label="Unpicked as sent" crates={open.as_sent}/>
+      <Figure label="Unpicked if all goes as drafted" crates={open.as_sent}/>
       <Figure label="Unpicked now" crates={open.now}/>
       <Figure label="If every waiting farm accepts" crates={open.if_all_accept}/>
     </dl>
