@@ -150,7 +150,7 @@ test "a grower has no way to the planners' screen" with scenarios, test_tabs {
 
 // ## The growers
 
-fn figures(tab: BrowserTab) -> List<Text> { tab.texts(css(".part .facts dd")) }
+pub fn figures(tab: BrowserTab) -> List<Text> { tab.texts(css(".part .facts dd")) }
 
 const warning = "A proposal is waiting for answers, and these suggestions don't allow for it."
 
@@ -173,6 +173,7 @@ test "a grower reads their part, previews it, and accepts it as a neighbor's pag
 
     beas.click("Accept…")
     expect beas.has_text(css("dialog"), "B1 will move to W11 · Mar 15, 2027.")
+    expect beas.has_text(css("dialog"), "You can take it back while the proposal is open.")
     expect beas.has_text(css("dialog"), "loses 100 more crates")
     beas.click("Cancel")
     expect planting_weeks(bea) == [10]

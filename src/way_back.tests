@@ -218,7 +218,7 @@ test "a block doesn't go back to a week that its grower no longer allows" with s
 }
 
 // Bea has accepted a move of B1 from week 12 to week 9, which is this one.
-fn moved_earlier() -> TestClient {
+pub fn moved_earlier() -> TestClient {
   ThreeFarms { planner, bea, .. } = three_farms()
   edit_block(bea, 0, it => it.week = w(12))
   set_capacity(planner, 11, 12, 2_000)

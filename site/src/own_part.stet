@@ -5,16 +5,17 @@ import widgets/dialog
 import ../../share/move { Move }
 import ../../src/answers { OwnPart, Prospects }
 import ./move_list { MoveList, StandingBadge }
+import ./take_back { TakeBackButton }
 import ./words
 
 // The actions are given the part as it was when the button was pressed, so that a yes can't answer
 // one that was sent during the question.
-pub view OwnPartCard(own: OwnPart, is_previewed: Bool, on.preview: Bool) {
+pub view OwnPartCard(own: OwnPart, is_previewed: Bool, on.preview: Bool, on.take_back) {
   action accept(asked: OwnPart) {
     skip if running
 
     loss = asked.prospects.map(it => loss_alone(it) else "") else ""
-    detail = "{summary(asked.moves)} You can only answer once. {loss}"
+    detail = "{summary(asked.moves)} You can take it back while the proposal is open. {loss}"
     if await dialog.confirm("Accept your part?", detail: detail.trim(), accept: "Accept") {
       await Server.answers.accept(asked.id)
     }
@@ -43,6 +44,7 @@ pub view OwnPartCard(own: OwnPart, is_previewed: Bool, on.preview: Bool) {
         <summary>"What you were asked"</summary>
         <MoveList listed={own.moves}/>
       </details>
+      if own.way_back is some(back) { <TakeBackButton way_back={back} on.ask={on.take_back()}/> }
     } else {
       <MoveList listed={own.moves}/>
       if own.prospects is some(prospects) { <Figures prospects={prospects}/> }
@@ -86,7 +88,7 @@ view Figures(prospects: Prospects) {
 fn loss_alone(prospects: Prospects) -> Text? {
   more = prospects.if_own_accepted - prospects.now
   if more <= 0 { return none }
-  "Your part alone loses {locale.number(more)} more {if more == 1 { "crate" } else { "crates" }}, since it relies on your neighbors' moves."
+  "Your part alone loses {words.more_crates(more)}, since it relies on your neighbors' moves."
 }
 
 // Names the first few moves, which is enough to tell one proposal from another.

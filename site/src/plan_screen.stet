@@ -4,12 +4,13 @@ import locale
 import ../../share/outlook { Outlook, WeekLoad }
 import ../../share/weeks
 import ../../src/account
-import ../../src/answers
+import ../../src/answers { OwnPart }
 import ../../src/plan
 import ../../src/suggestions
 import ./chart_and_advice { ChartAndAdvice }
 import ./layout { Shell }
 import ./own_part { OwnPartCard }
+import ./take_back { TakeBackQuestion }
 import ./words
 
 view PlanScreen() at "/" in Shell {
@@ -19,6 +20,7 @@ view PlanScreen() at "/" in Shell {
   live is_planner = await Server.account.is_planner()
   live loads = @outlook.harvest_weeks()
   var previewed: Text? = none  // The id of a suggestion's block, or of the reader's part.
+  var taking_back: OwnPart? = none
 
   <title>"Harvest plan"</title>
   <header>
@@ -32,8 +34,10 @@ view PlanScreen() at "/" in Shell {
       own={own}
       is_previewed={@previewed == own.id}
       on.preview={@previewed = if value { own.id } else { none }}
+      on.take_back={@taking_back = own}
     />
   }
+  <TakeBackQuestion asked={edit @taking_back}/>
   if @loads.is_empty() {
     <NoCrop is_planner={@is_planner}/>
   } else {

@@ -6,6 +6,10 @@ pub fn crates(count: Int) -> Text {
   "{locale.number(count)} {if count == 1 { "crate" } else { "crates" }}"
 }
 
+pub fn more_crates(count: Int) -> Text {
+  "{locale.number(count)} more {if count == 1 { "crate" } else { "crates" }}"
+}
+
 // Such as "W9". A number comes round again each year, so this needs a date beside it.
 pub fn week(number: Int) -> Text { "W{weeks.iso_number(number)}" }
 
