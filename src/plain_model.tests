@@ -3,10 +3,10 @@
 import calls { Edit, Seen }
 import server/scenarios { TestClient, kill, move_clock, start }
 import ../share/block { Block, Hectares }
-import ../share/move { Move }
+import ../share/move { Change, Move }
 import ../share/variety { Variety }
 import ./account { joined, signed_in }
-import ./answers { accept_part, decline_part }
+import ./answers { accept_part, decline_part, part_of }
 import ./blocks { SavedBlock, add_block }
 import ./calendar { w }
 import ./capacity { set_capacity }
@@ -38,6 +38,7 @@ type Step =
   | propose(leaves_out: Grower?)
   | accept_part(Grower)
   | decline_part(Grower)
+  | take_back(Grower, looks_first: Bool)
   | close
   | next_week
   | restart
@@ -46,7 +47,12 @@ type Steps = List<Step> where it.size <= 12
 
 data ModelBlock { id: Text, grower: Grower, block: Block }
 
-data ModelPart { grower: Grower, moves: List<Move>, is_accepted: Bool? = none }
+data ModelPart {
+  grower: Grower,
+  moves: List<Move>,
+  is_accepted: Bool? = none,
+  is_taken_back: Bool = false,
+}
 
 // The weeks are those of 2027, as `w` takes them.
 data Model {
@@ -157,6 +163,31 @@ fn Model.lost_if_all_accept(self) -> Int {
   @lost(with_moves(@blocks, @parts.filter(it => @is_waiting(it)).flat_map(it => it.moves)))
 }
 
+// Returns none unless the grower's part stands accepted.
+fn Model.moves_back(self, grower: Grower) -> List<Move>? {
+  asked = try @parts.first_where(it => it.grower == grower)
+  if asked.is_accepted != true or asked.is_taken_back { return none }
+  var back = List<Move>()
+  for it in @blocks {
+    for made in asked.moves {
+      if made.block_id != it.id or made.to != it.block.week or it.block.is_planted { continue }
+      if max(w(@now), it.block.earliest) <= made.block.week <= it.block.latest {
+        back.push(Move { block_id: it.id, block: it.block, to: made.block.week })
+      }
+    }
+  }
+
+  back
+}
+
+fn Model.question(self, grower: Grower) -> List<Change> {
+  (@moves_back(grower) else []).map(it => Change {
+    block_id: it.block_id,
+    from: it.block.week,
+    to: it.to,
+  })
+}
+
 // Many drafts would do, so the model doesn't make its own, and tests the server's.
 fn Model.check_draft(self, asked: [Grower], made: [Move]) {
   moved = with_moves(@blocks, made)
@@ -181,8 +212,14 @@ fn Model.check_draft(self, asked: [Grower], made: [Move]) {
 
 // ## The server
 
-// `seen` has the suggestion that each grower last looked at, which may since have lapsed.
-data Farms { planner: TestClient, growers: List<TestClient>, seen: List<Offer?> = [none, none] }
+// `seen` has the suggestion that each grower last looked at, and `seen_back` their moves back.
+// Either may since have lapsed.
+data Farms {
+  planner: TestClient,
+  growers: List<TestClient>,
+  seen: List<Offer?> = [none, none],
+  seen_back: List<List<Change>> = [[], []],
+}
 
 fn is_done(call: fn() fails calls.CallError) -> Bool {
   call() catch e {
@@ -279,6 +316,18 @@ fn take_step(edit model: Model, edit farms: Farms, step: Step, name: Str) {
       if is_answered { model.parts[at].is_accepted = accepts }
       if is_answered and accepts { model.blocks = with_moves(model.blocks, asked.moves) }
     }
+    :take_back(grower, looks_first) => {
+      at = model.parts.find_where(it => it.grower == grower) else return
+      if model.disabled.has(grower) { return }
+      if looks_first { farms.seen_back[Int(grower)] = model.question(grower) }
+      (client, seen) = (copy farms.growers[Int(grower)], copy farms.seen_back[Int(grower)])
+      yes = Server.answers.take_back(part_of(client).id, Seen.of(seen))
+      is_taken_back = is_done(() => client.send(yes))
+      expect is_taken_back == (not seen.is_empty() and seen == model.question(grower))
+      if not is_taken_back { return }
+      model.blocks = with_moves(model.blocks, model.moves_back(grower) else [])
+      model.parts[at].is_taken_back = true
+    }
     :close => {
       if model.as_sent is not none { close_proposal(farms.planner) }
       model.as_sent = none
@@ -336,7 +385,10 @@ fn take_growers_step(edit model: Model, edit farms: Farms, grower: Grower, step:
       client.send(Server.blocks.delete(Seen.of(saved)))
       model.blocks.remove(at)
     }
-    :look(_) => farms.seen[Int(grower)] = model.offers(grower).first()
+    :look(_) => {
+      farms.seen[Int(grower)] = model.offers(grower).first()
+      farms.seen_back[Int(grower)] = model.question(grower)
+    }
     else => {
       offer = copy (farms.seen[Int(grower)] else return)
       accepting = Server.suggestions.accept(Seen.of(offer))
@@ -396,9 +448,9 @@ fn compare_proposal(model: Model, farms: Farms) {
     expect listed[i].farm == it.grower.name and listed[i].moves == it.moves
     expect match listed[i].standing {
       :waiting => model.is_waiting(it)
-      :accepted => it.is_accepted == true
+      :accepted => it.is_accepted == true and not it.is_taken_back
       :declined => it.is_accepted == false
-      :taken_back => false
+      :taken_back => it.is_taken_back
       :out_of_date(_) => it.is_accepted is none and not model.is_waiting(it)
     }
   }
@@ -408,6 +460,9 @@ fn compare_proposal(model: Model, farms: Farms) {
     own = model.parts.first_where(it => it.grower == grower)
     expect inbox.is_any_waiting == model.parts.any(it => model.is_waiting(it))
     expect inbox.own?.moves == own?.moves
+    expect inbox.own?.way_back.map(it => (it.moves, it.now, it.afterward))
+      == model.moves_back(grower)
+        .map(back => (back, now, model.lost(with_moves(model.blocks, back))))
     figures = inbox.own?.prospects.map(it => (it.now, it.if_own_accepted, it.if_all_accept))
     if own is some(it) and model.is_waiting(it) {
       expect figures == (now, model.lost(with_moves(model.blocks, it.moves)), if_all)
@@ -429,8 +484,7 @@ const opening: List<Step> = [
   :propose(none),
 ]
 
-test "the server agrees with a plain list of blocks" (steps: Steps) with scenarios {
-  set_time_limit(2m)
+fn play_and_compare(steps: [Step]) {
   play(() => {
     var model = Model { variety_id: blocks.add_fortuna() }
     var farms = Farms { planner: signed_in("admin"), growers: [joined("ana"), joined("bea")] }
@@ -442,4 +496,18 @@ test "the server agrees with a plain list of blocks" (steps: Steps) with scenari
       compare_proposal(model, farms)
     }
   })
+}
+
+test "the server agrees with a plain list of blocks" (steps: Steps) with scenarios {
+  set_time_limit(2m)
+  play_and_compare(steps)
+}
+
+test "it agrees whatever comes between accepting and taking back" (steps: Steps) with scenarios {
+  set_time_limit(2m)
+  accepting: List<Step> = [:accept_part(:ana), :accept_part(:bea), :look(:ana), :look(:bea)]
+  taking_back: List<Step> = [
+    :take_back(:ana, false), :take_back(:ana, true), :take_back(:bea, true),
+  ]
+  play_and_compare(accepting + steps + taking_back)
 }

@@ -72,9 +72,24 @@ def timed(what, call):
     return result, seconds
 
 
+def take_back(grower, weeks):
+    """Takes back the grower's part, if they have one, and puts its blocks' old weeks in `weeks`."""
+    inbox, seconds = timed("A question", lambda: grower.call("answers/inbox"))
+    if not (own := inbox.get("own")):
+        return
+    back = own["way_back"]
+    assert back["now"] == unpicked(weeks.values())
+    weeks |= {move["block_id"]: move["block"]["week"] for move in own["moves"]}
+    assert back["afterward"] == unpicked(weeks.values())
+    seen = [{"block_id": it["block_id"], "from": it["block"]["week"], "to": it["to"]} for it in back["moves"]]
+    _, more = timed(f"Taking back {len(seen)} moves", lambda: grower.call("answers/take_back", id=own["id"], seen=seen))
+    assert seconds + more < MAX_DRAFT_SECONDS
+
+
 def check_proposal(planner, growers, now, best_saving):
-    """Drafts for every farm, tries every other week for each block, and has every farm accept."""
-    weeks = {it["saved"]["id"]: it["saved"]["block"]["week"] for it in planner.call("blocks/list")["blocks"]}
+    """Drafts for every farm, tries every other week for each block, and has every farm accept and take back."""
+    blocks = planner.call("blocks/list")["blocks"]
+    weeks = {it["saved"]["id"]: it["saved"]["block"]["week"] for it in blocks}
     farm_ids = [farm["id"] for farm in planner.call("proposals/farms")]
     draft, seconds = timed("A draft", lambda: planner.call("proposals/draft", farm_ids=farm_ids))
     assert seconds < MAX_DRAFT_SECONDS
@@ -101,6 +116,9 @@ def check_proposal(planner, growers, now, best_saving):
 
     progress = planner.call("proposals/progress")
     assert progress["now"] == terms["unpicked_after"]
+    for grower in growers:
+        take_back(grower, moved)
+    assert planner.call("blocks/list")["blocks"] == blocks
     planner.call("proposals/close", id=progress["id"])
 
 
