@@ -44,7 +44,9 @@ pub view OwnPartCard(own: OwnPart, is_previewed: Bool, on.preview: Bool, on.take
         <summary>"What you were asked"</summary>
         <MoveList listed={own.moves}/>
       </details>
-      if own.way_back is some(back) { <TakeBackButton way_back={back} on.ask={on.take_back()}/> }
+      if own.way_back is some(back) {
+        <TakeBackButton way_back={back} on.ask={on.take_back()}/>
+      }
     } else {
       <MoveList listed={own.moves}/>
       if own.prospects is some(prospects) { <Figures prospects={prospects}/> }

@@ -24,12 +24,17 @@ pub view TakeBackQuestion(edit asked: OwnPart?) {
     overlap if running
 
     @asked = none
+
     // allow(unchecked-edit): no refresh changes the question, so it's just what was shown.
     await Server.answers.take_back(id, Seen.of(shown))
   }
 
   if @asked is some(own) and own.way_back is some(back) {
-    <dialog.AlertDialog aria-labelledby="take-back-title" aria-describedby="take-back-detail" on.close={@asked = none}>
+    <dialog.AlertDialog
+      aria-labelledby="take-back-title"
+      aria-describedby="take-back-detail"
+      on.close={@asked = none}
+    >
       <div class="stack question">
         <h2 id="take-back-title">"Take back your part?"</h2>
         <p id="take-back-detail" class="muted">
@@ -51,6 +56,7 @@ pub view TakeBackQuestion(edit asked: OwnPart?) {
 
 view Figures(now: Int, afterward: Int) {
   more = afterward - now
+
   <div>
     <small class="muted">"Crates unpicked on all farms"</small>
     <dl class="facts">
@@ -58,7 +64,9 @@ view Figures(now: Int, afterward: Int) {
       <div><dt>"Afterward"</dt><dd>{locale.number(afterward)}</dd></div>
     </dl>
   </div>
-  if more > 0 { <p class="alert warning">"{words.more_crates(more)} would be lost."</p> }
+  if more > 0 {
+    <p class="alert warning">"{words.more_crates(more)} would be lost."</p>
+  }
 }
 
 view HeldBlocks(held: List<HeldBlock>) {
