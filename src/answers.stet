@@ -144,6 +144,32 @@ export mutation take_back(
   id: Text,
   seen: Seen<List<Change>>,
 ) {
+  spec this_week = calendar.week_at(now)
+  claim succeeds
+    == (promises.part_of(old db, user.id) is some(was)
+      and was.id == id
+      and was.answer == :accepted
+      and seen.value.size > 0
+      and promises.are_moves_back(old db, this_week, user.id, was.moves, seen.value))
+
+  // It makes all of the moves that the caller was shown, or none.
+  claim if fails {
+    identical(db, old db)
+  } else {
+    promises.has_changes(old db, db, user.id, seen.value)
+      and is_answered(old db, db, user.id, :taken_back)
+  }
+
+  // No block that moves is planted, or goes outside its allowed weeks or into one that has passed.
+  claim every it in seen.value {
+    if succeeds {
+      db.blocks.row(it.block_id) is some(stored)
+        and forecast.block_in(stored) is some(block)
+        and not block.is_planted
+        and max(this_week, block.earliest) <= block.week <= block.latest
+    }
+  }
+
   asked = accepted_part(db, user, id)
   back = way_back.moves_back(db, user, calendar.week_at(now), asked.moves)
   if back.is_empty() {
@@ -157,8 +183,10 @@ export mutation take_back(
     message: "The moves back have changed since you were asked, so nothing has moved. Have another look.",
   )
 
+  spec before = db
   moves.make(edit db, user.id, back)
   db.parts.put(user.id, Private(user.id, Part { ..asked, answer: :taken_back }))
+  proof promises.moves_only_change_weeks(before, db, user.id, back, seen.value)
 }
 
 fn unanswered_part(db: State, user: User, id: Str) -> Part {
@@ -183,7 +211,8 @@ table already(answer: Answer) -> Str {
 
 // ## The rules, as the claims above use them
 
-// It's the user's own part, and has figures just while it's waiting.
+// It's the user's own part, and has figures just while it's waiting, and a way back just while it's
+// accepted.
 spec fn is_shown_as_it_is(db: State, user: User, this_week: Week, own: OwnPart) -> Bool {
   asked = promises.part_of(db, user.id) else return false
   is_waiting = promises.is_waiting(db, this_week, user.id)
@@ -191,6 +220,8 @@ spec fn is_shown_as_it_is(db: State, user: User, this_week: Week, own: OwnPart) 
     and identical(own.moves, asked.moves)
     and (own.standing is :waiting) == is_waiting
     and (own.prospects is not none) == is_waiting
+    and (own.way_back is not none) == (asked.answer == :accepted)
+    and (if own.way_back is some(it) { way_back.is_true(db, user, this_week, asked.moves, it) })
     and if own.prospects is some(it) and db.growers_have_names() {
       are_true(db, user, this_week, asked.moves, it)
     }

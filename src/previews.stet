@@ -126,6 +126,54 @@ pub fn a_proposal_is_as_drafted(
   proof_only(forecast.unpicked(db, this_week) == terms.unpicked_after)
 }
 
+// A grower is asked about taking their part back, and says yes. If the question has any moves, that
+// isn't refused, and the plan then loses what the question said.
+pub fn taking_back_is_as_asked(user: User, edit db: State, now: Now) -> ProofOnly<Bool> {
+  claim if (old db).growers_have_names() { succeeds and result }
+
+  own = answers.inbox(user, db, now).own else return proof_only(true)
+  back = own.way_back else return proof_only(true)
+  if back.moves.is_empty() { return proof_only(true) }
+  spec before = db
+  shown = back.moves.map(it => it.change())
+  answers.take_back(user, edit db, now, own.id, Seen.of(shown))
+  proof promises.changes_are_moves(before, db, user.id, back.moves, shown)
+  proof_only(forecast.unpicked(db, calendar.week_at(now)) == back.afterward)
+}
+
+// A grower accepts their part, and takes it back before any of its blocks' old weeks has passed.
+// That isn't refused, and every block is as it was.
+pub fn taking_back_undoes_accepting(
+  user: User,
+  edit db: State,
+  now: Now,
+  later: Now,
+  id: Text,
+) -> ProofOnly<Bool> {
+  claim if promises.part_of(old db, user.id) is some(asked)
+      and asked.moves.size > 0
+      and asked.moves.all(it => it.block.week >= calendar.week_at(later)) {
+    succeeds and result
+  }
+
+  spec before = db
+  answers.accept(user, edit db, now, id) catch _ { return proof_only(true) }
+  back = answers.inbox(user, db, later).own?.way_back else return proof_only(false)
+  spec accepted = db
+  shown = back.moves.map(it => it.change())
+  proof if promises.part_of(before, user.id) is some(asked)
+      and asked.moves.all(it => it.block.week >= calendar.week_at(later)) {
+    promises.all_can_go_back(before, accepted, calendar.week_at(later), user.id, asked.moves, shown)
+  }
+
+  answers.take_back(user, edit db, later, id, Seen.of(shown))
+  proof_only(
+    every block_id: Text {
+      identical(db.blocks.row(block_id), before.blocks.row(block_id))
+    }
+  )
+}
+
 fn previewed_saving(shown: Outlook, farm_id: Str, planting: Planting, to: Week) -> Int? {
   claim if shown.farms.any(farm => farm.id == farm_id) {
     result == shifts.saving_of(shown, planting, to)

@@ -3,7 +3,7 @@
 import server/backend { User }
 import server/private_rows { Private }
 import ../share/block { Block }
-import ../share/move { Move }
+import ../share/move { Change, Move }
 import ../share/outlook { Outlook }
 import ../share/weeks { Week }
 import ./forecast
@@ -133,5 +133,46 @@ pub spec fn is_under_way(sent: State, db: State, this_week: Week, growers: [User
       } else {
         identical(db.blocks.row(id), sent.blocks.row(id))
       }
+    }
+}
+
+// ## Taking a part back
+
+// The block is still in the week that this move gave it, and a proposal may move it to its old one.
+pub spec fn can_go_back(db: State, this_week: Week, farm_id: Str, made: Move) -> Bool {
+  stored = db.blocks.row(made.block_id) else return false
+  block = forecast.block_in(stored) else return false
+  stored.owner == farm_id
+    and block.week == made.to
+    and not block.is_planted
+    and max(this_week, block.earliest) <= made.block.week <= block.latest
+}
+
+// `shown` reverses each of the moves in `made` whose block can go back, and no other.
+pub spec fn are_moves_back(
+  db: State,
+  this_week: Week,
+  farm_id: Str,
+  made: [Move],
+  shown: [Change],
+) -> Bool {
+  shown == made
+    .filter(it => can_go_back(db, this_week, farm_id, it))
+    .map(it => Change { block_id: it.block_id, from: it.to, to: it.block.week })
+}
+
+// `after` is the plan with all of these changes of week made, and nothing else changed in any
+// block.
+pub spec fn has_changes(before: State, after: State, farm_id: Str, shown: [Change]) -> Bool {
+  only_blocks_differ(before, after)
+    and (every it in shown {
+      before.blocks.row(it.block_id) is some(stored)
+        and forecast.block_in(stored) is some(was)
+        and stored.owner == farm_id
+        and was.week == it.from
+        and forecast.has_block(after, it.block_id, farm_id, Block { ..was, week: it.to })
+    })
+    and every id: Text {
+      shown.any(it => it.block_id == id) or identical(after.blocks.row(id), before.blocks.row(id))
     }
 }

@@ -5,8 +5,10 @@ import ../share/move { Move }
 import ../share/weeks { Week }
 import ./access
 import ./account
+import ./forecast
 import ./moves { FarmMoves }
 import ./plan
+import ./promises
 import ./state { State }
 
 // Why a block can't go back, though it's still in the week that the part gave it.
@@ -19,11 +21,18 @@ pub data WayBack { moves: List<Move>, held: List<HeldBlock>, now: Int, afterward
 
 // `made` has the moves of the user's part.
 pub fn of(db: State, user: User, this_week: Week, made: [Move]) -> WayBack {
+  claim if made.all_distinct(it => it.block_id) { is_true(db, user, this_week, made, result) }
+
   back = moves_back(db, user, this_week, made)
   alone = [FarmMoves { farm_id: user.id, farm: account.name_of(db, user.id), moves: back }]
   supposed = moves.supposing(db, alone)
   (before, after) =
     (plan.outlook_for(db, user, this_week), plan.outlook_for(supposed, user, this_week))
+  proof if db.growers_have_names() and made.all_distinct(it => it.block_id) {
+    forecast.totals_agree(db, before)
+    promises.preview_foretells(db, supposed, alone, after)
+  }
+
   WayBack {
     moves: back,
     held: held_blocks(db, user, this_week, made),
@@ -34,10 +43,19 @@ pub fn of(db: State, user: User, this_week: Week, made: [Move]) -> WayBack {
 
 // Each move has its block as it's saved now, so that making it keeps the grower's other changes.
 pub fn moves_back(db: State, user: User, this_week: Week, made: [Move]) -> List<Move> {
+  claim promises.are_moves_back(db, this_week, user.id, made, result.map(it => it.change()))
+  claim if made.all_distinct(it => it.block_id) { promises.fit(db, user.id, result) }
+
   made.filter_map(it => move_back(db, user, this_week, it))
 }
 
 fn move_back(db: State, user: User, this_week: Week, made: Move) -> Move? {
+  claim (result is not none) == promises.can_go_back(db, this_week, user.id, made)
+  claim if result is some(it) {
+    (it.block_id, it.block.week, it.to) == (made.block_id, made.to, made.block.week)
+      and forecast.has_block(db, it.block_id, user.id, it.block)
+  }
+
   block = try unmoved_block(db, user, made)
   if obstacle_to(block, made.block.week, this_week) is not none { return none }
   Move { block_id: made.block_id, block, to: made.block.week }
@@ -62,4 +80,17 @@ fn obstacle_to(block: Block, old_week: Week, this_week: Week) -> Obstacle? {
   if old_week < this_week { return :week_passed }
   if old_week < block.earliest or old_week > block.latest { return :not_allowed }
   none
+}
+
+// It has the moves back, and the crates that go unpicked without them and with them.
+pub spec fn is_true(db: State, user: User, this_week: Week, made: [Move], it: WayBack) -> Bool {
+  promises.are_moves_back(db, this_week, user.id, made, it.moves.map(move => move.change()))
+    and promises.fit(db, user.id, it.moves)
+    and if db.growers_have_names() {
+      it.now == forecast.unpicked(db, this_week) and every after: State {
+        if promises.has_moves(db, after, user.id, it.moves) {
+          it.afterward == forecast.unpicked(after, this_week)
+        }
+      }
+    }
 }

@@ -64,3 +64,52 @@ pub proof fn sent_parts_are_waiting(
     if has_waiting_moves(sent, after, this_week) { has_parts(before, after, parts) }
   }
 }
+
+// Moves that were made on the blocks as they were saved have changed only those blocks' weeks.
+pub proof fn moves_only_change_weeks(
+  before: State,
+  after: State,
+  farm_id: Str,
+  listed: [Move],
+  shown: [Change],
+) {
+  require fit(before, farm_id, listed) and has_moves(before, after, farm_id, listed)
+  require shown == listed.map(it => it.change())
+  claim has_changes(before, after, farm_id, shown)
+}
+
+// Changing only those blocks' weeks makes just those moves.
+pub proof fn changes_are_moves(
+  before: State,
+  after: State,
+  farm_id: Str,
+  listed: [Move],
+  shown: [Change],
+) {
+  require fit(before, farm_id, listed) and has_changes(before, after, farm_id, shown)
+  require shown == listed.map(it => it.change())
+  claim has_moves(before, after, farm_id, listed)
+}
+
+// Just after a part's moves are made, they can all be reversed, which restores every block.
+pub proof fn all_can_go_back(
+  before: State,
+  accepted: State,
+  this_week: Week,
+  farm_id: Str,
+  made: [Move],
+  shown: [Change],
+) {
+  require fit(before, farm_id, made) and has_moves(before, accepted, farm_id, made)
+  require made.all(it => it.block.week >= this_week)
+  require are_moves_back(accepted, this_week, farm_id, made, shown)
+  claim shown.size == made.size
+  claim every after: State {
+    if has_changes(accepted, after, farm_id, shown) {
+      every id: Text { identical(after.blocks.row(id), before.blocks.row(id)) }
+    }
+  }
+
+  prove every it in made { can_go_back(accepted, this_week, farm_id, it) }
+  prove shown == made.map(it => Change { block_id: it.block_id, from: it.to, to: it.block.week })
+}
