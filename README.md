@@ -4,6 +4,8 @@ One planting plan for the strawberry farms that share a picking fleet. The plann
 
 Under Proposal, a planner drafts the whole season's shifts at once, for the farms that they choose, and sends them. Each farm then finds its part at the top of its plan, and accepts or declines all of it. No mail is sent. A draft stops when no single block could do better, so another set of moves may sometimes save more.
 
+While the proposal is open, a grower who accepted can take their part back. That returns its blocks to their old weeks, and keeps any other changes to them. It leaves out a block that's been deleted, moved again or marked as planted, or whose old week has passed or is no longer allowed.
+
 A grower is never sent a neighbor's answer, but can sometimes work it out, and that's all right. Their figures change when a neighbor answers, and the warning on suggestions goes with the last answer. With only two parts, that gives it away.
 
 Under People, disabling an account locks its owner out and keeps them out of new drafts, and their crop still counts. If the farm has left, a planner then takes it out of the plan. Enabling the account puts it back.
@@ -27,11 +29,13 @@ Sign in at http://127.0.0.1:8080, enter a variety and the capacity, and invite a
 - **A draft.** It moves only the asked farms' blocks, within a suggestion's limits. Its figures and its chart are those of the plan before, and with every move made. Which weeks it chooses is only tested.
 - **A proposal.** Sending or closing one moves no block. Once it's sent, every part is waiting. If they're all accepted, in any order and with nothing else changing, none is refused, and just as many crates go unpicked as the draft said.
 - **Answering.** Accepting succeeds just when the part is the caller's own and is waiting. It then makes all of that part's moves and no other, and otherwise changes nothing. It never moves a planted block, or goes outside the weeks that its grower allows, or into a week that has passed. Declining moves nothing, and neither answer can be given twice.
+- **Taking a part back.** It succeeds just when the part is the caller's own and is accepted, and the moves that they were shown are still the moves back, with at least one. It then makes all of those, and changes no other block, no other part, and nothing in a block but its week. Otherwise it changes nothing. It never moves a planted block, or goes outside the weeks that its grower allows, or into a week that has passed. The part can't then be answered or taken back again.
+- **The question before taking back.** It has just the blocks that can go back, and both of its figures are right. If it has any and nothing changes meanwhile, a yes isn't refused. If nothing has changed since the part was accepted, and none of its old weeks has passed, taking it back leaves every block as it was before.
 - **A proposal's figures.** The part that a grower is sent is their own, and is waiting just when NOTES.md says so. Its three figures are right, and its preview is the plan with only their own moves made. The planners' three figures are right too.
 - **Saving.** If adding, changing, marking or deleting a block succeeds, or setting the capacity does, it has changed what was asked and nothing else. A block that's added or changed has no crates beyond the plan's last week, whatever becomes of its variety.
 - **Disabling and leaving.** Disabling an account changes nothing that the plan, a suggestion or a sent proposal's figures are made from. Taking a farm out, or enabling its account to put it back, changes no block and no other farm. Taking it out removes just as many crates as the planner agreed to.
 - **Names.** The function that saves a name accepts it just when the account already has it, or when no account has it and it doesn't end in "(you)". That invitations and changes of name go through it is only tested.
-- **Every change to the saved data,** including any that's added later. Growers change only their own blocks. A planted block keeps its week and its variety until it's reopened or deleted. Every block has a variety. Only a planner changes a variety, the capacity or someone else's name, takes a farm out of the plan, or sends or closes a proposal. A part is only marked as accepted by a change that makes all of its moves. No account is given a name that another has, except a new one that adds itself as "Admin", as an admin from the server's settings does.
+- **Every change to the saved data,** including any that's added later. Growers change only their own blocks. A planted block keeps its week and its variety until it's reopened or deleted. Every block has a variety. Only a planner changes a variety, the capacity or someone else's name, takes a farm out of the plan, or sends or closes a proposal. A part is only marked as accepted by a change that makes all of its moves. One that marks it as taken back does nothing to the blocks but return some of that part's to their old weeks. No account is given a name that another has, except a new one that adds itself as "Admin", as an admin from the server's settings does.
 - **A neighbor's privacy.** Only a block's crates in each week make any difference to another grower's plan, suggestions, list of blocks or form for a block, or to a refusal of one of those. Any other block with the same crates would give them the same replies, whatever its name, area, variety, weeks or mark as planted.
 
 ### Where the proofs stop
@@ -42,7 +46,7 @@ Sign in at http://127.0.0.1:8080, enter a variety and the capacity, and invite a
 ## What's checked on every call
 - A block's planting week is among its allowed weeks.
 - A farm is only out of the plan while its account is disabled.
-- A part that's been sent only changes when its own grower first answers it, and has no block twice.
+- A part that's been sent only changes when its own grower first answers it, or takes it back once it's accepted. It has no block twice.
 - Every block's grower has a name. The plan finds its farms by their names, so the proofs about totals and savings rest on this. It's proved that no change breaks it, but only because adding a block and withdrawing an invitation test it first. A release won't start on data that breaks it.
 
 The compiler checks that only src/access.stet and the store's rules look inside a saved block or part.
@@ -53,8 +57,9 @@ The compiler checks that only src/access.stet and the store's rules look inside 
 - That a disabled account is locked out, which planners may take which farms out, and how many of the crates that leave are planted.
 - That a draft leaves each movable block in its best week, saves as much as the best single shift, is the same each time, and leaves out disabled accounts.
 - That a draft is sent just when it has moves and drafting again gives the same ones and the same figures. Also the planners' list of parts, and the reason that's given for one that's out of date.
+- The list of blocks that can't go back with a part, and the reason that's given for each.
 - That a refused invitation sends no mail, and that changing a variety saves what was typed.
-- That data from the app's first version opens, with its disabled farms out of the plan and its names as they were. test/first_version/ has a sample.
+- That data from the app's first version opens, with its disabled farms out of the plan and its names as they were. test/first_version/ has a sample. Also that a part which an earlier version saved as accepted can be taken back, as in test/before_taking_back/.
 - Several people acting at once, and crashes. The gate tries about ten orders of each race, and `stet test src/names.tests --for 1m --only races` tries thousands for one in that file.
 - That a visitor sees nothing, and that a neighbor learns nothing more of a block, or of another farm's part, from any other route.
 - Accounts, the order of the farms, the lists of varieties and capacities, and all of the page.
@@ -64,10 +69,10 @@ src/plain_model.tests also compares the running server with a plain list of bloc
 ## Reading the code
 - share/ has the types and the counting that both sides use. Start with harvest.stet and outlook.stet.
 - src/ is the server. state.stet has the data and its rules, access.stet says who sees what, and shifts.stet is the search.
-- A proposal is drafted and sent in src/proposals.stet, with the search in flattening.stet, and is answered in answers.stet. moves.stet says whether a part is out of date.
+- A proposal is drafted and sent in src/proposals.stet, with the search in flattening.stet, and is answered or taken back in answers.stet. moves.stet says whether a part is out of date, and way_back.stet which of its blocks can go back.
 - src/forecast.stet and promises.stet say what the saved rows come to, for the claims to use. They never run, and nor do previews.stet, privacy.stet or the lemmas in src/proofs/.
 - site/src/ is the page, which starts in app.stet.
-- test/largest_plan.py runs the built server on 2,000 blocks. A draft for that many took 0.01 to 0.1 seconds in the plans that were tried, and sending one holds up other saves for as long.
+- test/largest_plan.py runs the built server on 2,000 blocks. A draft for that many took 0.01 to 0.1 seconds in the plans that were tried, and sending one holds up other saves for as long. Taking back 200 moves took under 0.01 seconds.
 
 The page uses Stet's look, data tables, dialogs, menus, tabs, toasts, tooltips, list keys, drafts, avatars and icons. Stet has no part for charts, so those are drawn here. These parts might have fitted, and were left:
 - range_slider, for a block's allowed weeks. A thumb is hard to put on one week of 53, and a select names each week's date.
