@@ -6,7 +6,7 @@ Under Proposal, a planner drafts the whole season's shifts at once, for the farm
 
 While the proposal is open, a grower who accepted can take their part back. That returns its blocks to their old weeks, and keeps any other changes to them. It leaves out a block that's been deleted, moved again or marked as planted, or whose old week has passed or is no longer allowed.
 
-A grower is never sent a neighbor's answer, but can sometimes work it out, and that's all right. Their figures change when a neighbor answers, and the warning on suggestions goes with the last answer. With only two parts, that gives it away.
+A grower is never sent a neighbor's answer, but can sometimes work it out, and that's all right. Their figures change when a neighbor answers, and the warning on suggestions goes with the last answer. With only two parts, that gives it away. Nor are they sent a neighbor's moves, but a grower who adds trial blocks and watches their part's figures can work those out too, even before the neighbor answers.
 
 Under People, disabling an account locks its owner out and keeps them out of new drafts, and their crop still counts. If the farm has left, a planner then takes it out of the plan. Enabling the account puts it back.
 
@@ -21,27 +21,29 @@ Sign in at http://127.0.0.1:8080, enter a variety and the capacity, and invite a
 `stet test` runs the tests, and `stet prove` the proofs. The tests need Node 22.15 or later.
 
 ## What's proved
+In this list, a block is *planted* only if its grower has marked it so, and a new week beginning counts as a change.
+
 - **The count.** A block's crates are its variety's, scaled by its area to the nearest crate, in the right weeks after planting. The unpicked total is each week's crop above that week's capacity, so spare capacity never makes up for another week.
-- **The plan that the server sends.** It has each of the next 156 weeks once, in order, with that week's capacity. Every saved block is counted once, under its own farm, unless that farm is out of the plan. The worst week is the earliest of those that lose the most, and the weeks that are picked out to show include every one with a crop.
-- **The suggestions that the server sends.** None moves a block that's planted or whose week has passed, or goes outside the weeks that its grower allows, from this one to a year ahead. Each saves at least one crate, and just as many as it says. No allowed week of that block saves more, and of those that save as much it's the nearest, and then the earlier. A grower gets one for each of their blocks that can save anything, and a planner gets the best of each other farm's. The largest saving is first.
-- **Taking a suggestion.** It's taken if the block is the caller's and is as they saw it, and this is still its best shift, with the same saving. Otherwise it's refused, and nothing changes. It changes that block's week and nothing else, so never the weeks that its grower allows. The plan then loses fewer crates by just the saving that was offered.
-- **Previews.** The preview of a new block, a changed one or a grower's own shift has the same crates for each farm and week, and the same capacity, as the plan has once that's saved, if nothing else changes meanwhile. The preview of any suggestion saves just what the suggestion says.
-- **A draft.** It moves only the asked farms' blocks, within a suggestion's limits. Its figures and its chart are those of the plan before, and with every move made. Which weeks it chooses is only tested.
-- **A proposal.** Sending or closing one moves no block. Once it's sent, every part is waiting. If they're all accepted, in any order and with nothing else changing, none is refused, and just as many crates go unpicked as the draft said.
-- **Answering.** Accepting succeeds just when the part is the caller's own and is waiting. It then makes all of that part's moves and no other, and otherwise changes nothing. It never moves a planted block, or goes outside the weeks that its grower allows, or into a week that has passed. Declining moves nothing, and neither answer can be given twice.
-- **Taking a part back.** It succeeds just when the part is the caller's own and is accepted, and the moves that they were shown are still the moves back, with at least one. It then makes all of those, and changes no other block, no other part, and nothing in a block but its week. Otherwise it changes nothing. It never moves a planted block, or goes outside the weeks that its grower allows, or into a week that has passed. The part can't then be answered or taken back again.
+- **The plan that the server sends.** It has each of the next 156 weeks once, in order, with that week's capacity. Every saved block is counted once, under its own farm, unless that farm is out of the plan. The worst week is the earliest of those that lose the most, and no week with a crop is left out of those that are shown.
+- **The suggestions that the server sends.** None moves a block that's planted or whose week has passed, or goes outside the weeks that its grower allows, from this one to a year ahead. Each saves at least one crate, and just as many as it says. No allowed week of that block saves more. A tie goes to the week nearest the planned one, and then to the earlier. A grower gets one for each of their blocks that can save anything, and a planner gets the best of each other farm's. The largest saving is first.
+- **Taking a suggestion.** It's taken if the block is the grower's own and is as they saw it, and this is still its best shift, with the same saving. Otherwise it's refused, and nothing changes. It changes that block's week and nothing else, so never the weeks that its grower allows. The plan then loses fewer crates by just the saving that was offered.
+- **Previews.** A grower's preview of a new block, a changed one or a shift shows each farm's weekly crates, and the capacity, as they'll be once it's saved, if nothing else changes meanwhile. The preview of any suggestion saves just what the suggestion says.
+- **A draft.** It moves only the asked farms' blocks, within a suggestion's limits. Its figures and its chart are right, both for the plan as it is and with every move made. That's proved of the function that makes a draft. Passing it the planner's choice of farms, and sending back its answer, are only tested. So is which weeks it chooses, and that it saves anything.
+- **A proposal.** Sending or closing one moves no block. Once it's sent, every part is waiting, and is for a farm that the planner chose. If they're all accepted, in any order and with nothing else changing, none is refused, and just as many crates go unpicked as the draft said. That the parts have the same moves as the planner saw is only tested.
+- **Answering.** A grower can accept a part just when it's their own and is waiting. That makes all of its moves and no other, and a refusal changes nothing. It never moves a planted block, or goes outside the weeks that its grower allows, or into a week that has passed. Declining moves nothing, and neither answer can be given twice.
+- **Taking a part back.** A grower can take a part back just when it's their own and is accepted, at least one block can go back, and the moves are still those in the question. That makes all of those moves, and changes no other block, no other part, and nothing in a block but its week. A refusal changes nothing. It never moves a planted block, or goes outside the weeks that its grower allows, or into a week that has passed. The part can't then be answered or taken back again.
 - **The question before taking back.** It has just the blocks that can go back, and both of its figures are right. If it has any and nothing changes meanwhile, a yes isn't refused. If nothing has changed since the part was accepted, and none of its old weeks has passed, taking it back leaves every block as it was before.
-- **A proposal's figures.** The part that a grower is sent is their own, and is waiting just when NOTES.md says so. Its three figures are right, and its preview is the plan with only their own moves made. The planners' three figures are right too.
+- **A proposal's figures.** A grower is sent only their own part. It's shown as waiting just when it's unanswered, its blocks are as they were sent, none of its old or new weeks has passed, and its farm is in the plan. Its three figures are right, and its preview is the plan with only their own moves made. The planners' three figures are right too. A disabled account's part can still be waiting, and then counts in those figures.
 - **Saving.** If adding, changing, marking or deleting a block succeeds, or setting the capacity does, it has changed what was asked and nothing else. A block that's added or changed has no crates beyond the plan's last week, whatever becomes of its variety.
 - **Disabling and leaving.** Disabling an account changes nothing that the plan, a suggestion or a sent proposal's figures are made from. Taking a farm out, or enabling its account to put it back, changes no block and no other farm. Taking it out removes just as many crates as the planner agreed to.
-- **Names.** The function that saves a name accepts it just when the account already has it, or when no account has it and it doesn't end in "(you)". That invitations and changes of name go through it is only tested.
+- **Names.** An account may keep the name that it has. Any other is refused just when another account has it, or it ends in "(you)". That's proved of the function that saves a name. That invitations and changes of name go through it is only tested.
 - **Every change to the saved data,** including any that's added later. Growers change only their own blocks. A planted block keeps its week and its variety until it's reopened or deleted. Every block has a variety. Only a planner changes a variety, the capacity or someone else's name, takes a farm out of the plan, or sends or closes a proposal. A part is only marked as accepted by a change that makes all of its moves. One that marks it as taken back does nothing to the blocks but return some of that part's to their old weeks. No account is given a name that another has, except a new one that adds itself as "Admin", as an admin from the server's settings does.
-- **A neighbor's privacy.** Only a block's crates in each week make any difference to another grower's plan, suggestions, list of blocks or form for a block, or to a refusal of one of those. Any other block with the same crates would give them the same replies, whatever its name, area, variety, weeks or mark as planted.
+- **A neighbor's privacy.** A grower's chart, suggestions, list of blocks and form for a block show nothing of a neighbor's block but its crates in each week. Any other block with the same crates would give the same replies and refusals, whatever its name, area, variety, weeks or mark as planted. This doesn't cover what a grower is shown of a proposal.
 
 ### Where the proofs stop
-- They begin with who is calling and which week it is, and suppose that a grower whose farm is out of the plan can't call. They end at the server's reply or at the function that makes a preview. They don't cover what the page passes to a preview, or what it draws.
+- They begin with who is calling and which week it is, and suppose that a grower whose farm is out of the plan can't call. They end at the server's reply, or at the function that makes a preview or a draft. They don't cover what the page passes to a preview, or what it draws.
 - They're about calls that return, and so say nothing of one that panics. They take the store's word for how its tables and indexes work, and `unicode.name_key`'s for which names are the same.
-- The privacy proof covers the four queries that are listed in src/privacy.stet. It leaves out a grower's part of a proposal, since its last figure, and the warning on suggestions, follow whether the neighbors' parts are waiting. It says nothing of mutations, timing or how many blocks a farm has. An id begins with the time that it was made, so the plan's reply shows when each farm was invited.
+- The privacy proof covers the four queries that are listed in src/privacy.stet. A proposal does reveal more. The figure "If every waiting farm does" depends on the neighbors' moves, and both it and the warning on suggestions depend on whether their parts are waiting. The proof also says nothing of requests that save something, of timing, or of how many blocks a farm has. An id begins with the time that it was made, so the plan's reply shows when each farm was invited.
 
 ## What's checked on every call
 - A block's planting week is among its allowed weeks.
@@ -56,12 +58,12 @@ The compiler checks that only src/access.stet and the store's rules look inside 
 - That a valid block, variety or capacity is accepted, and that one which breaks a limit in NOTES.md is refused.
 - That a disabled account is locked out, which planners may take which farms out, and how many of the crates that leave are planted.
 - That a draft leaves each movable block in its best week, saves as much as the best single shift, is the same each time, and leaves out disabled accounts.
-- That a draft is sent just when it has moves and drafting again gives the same ones and the same figures. Also the planners' list of parts, and the reason that's given for one that's out of date.
+- That a draft is sent just when it has moves and drafting again gives the same ones and the same figures. Also the planners' list of parts, which answer a part is shown with, and the reason that's given for one that's out of date.
 - The list of blocks that can't go back with a part, and the reason that's given for each.
 - That a refused invitation sends no mail, and that changing a variety saves what was typed.
 - That data from the app's first version opens, with its disabled farms out of the plan and its names as they were. test/first_version/ has a sample. Also that a part which an earlier version saved as accepted can be taken back, as in test/before_taking_back/.
 - Several people acting at once, and crashes. The gate tries about ten orders of each race, and `stet test src/names.tests --for 1m --only races` tries thousands for one in that file.
-- That a visitor sees nothing, and that a neighbor learns nothing more of a block, or of another farm's part, from any other route.
+- That a visitor sees nothing, and that no other request sends a grower a neighbor's blocks or part.
 - Accounts, the order of the farms, the lists of varieties and capacities, and all of the page.
 
 src/plain_model.tests also compares the running server with a plain list of blocks, over drawn steps.
