@@ -1,0 +1,33 @@
+// What becomes of an invitation when its sender is disabled or demoted.
+import server/scenarios { TestClient, anonymous, checkpoint }
+import ./account { mailed_code, signed_in }
+import ./main { play }
+import ./people { invited }
+import ./reset
+import ./roles { Role }
+
+// Returns the code in the invitation's link.
+fn send_invitation(sender: TestClient, name: Str, role: Role) -> Text {
+  since = checkpoint()
+  sender.send(Server.people.invite(name, "{name}@example.com", role))
+  mailed_code(name, since)
+}
+
+// Returns whether the link let them in.
+fn follow_link(code: Str) -> Bool {
+  anonymous().send(Server.reset.set_password(code, "a-password")) catch e {
+    expect e.code == "bad-link"
+    return false
+  }
+
+  true
+}
+
+test "an admin who is disabled can't come back by an invitation to herself" with scenarios {
+  play(() => {
+    (eva, eva_id) = invited("eva", :admin)
+    code = send_invitation(eva, "eva2", :admin)
+    signed_in("admin").send(Server.people.set_disabled(eva_id, true))
+    expect not follow_link(code)
+  })
+}
