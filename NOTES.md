@@ -1,13 +1,13 @@
 # Notes
 
 ## Open questions
-- When a part is taken back, what should become of a block that's since been marked as planted, or whose old week has passed or is no longer one that its grower allows? The ticket would move it, and the rules below forbid that. For now it stays where it is, the question says why, and the other blocks go back. The other way would be to refuse the whole part.
+- What should become of an invitation when an admin raises its role above what its sender could send, as by making a planner's invited grower an admin? For now that counts as restoring it, so its link keeps working, and it stops if either of them is removed. The other way would be to disable it until an admin sends it again.
 
 ## Rules that must always hold
 Who may see and do what:
 - Only people who have been invited can sign in, and a visitor sees nothing of the plan.
 - Everyone who is signed in sees the capacity, the varieties and each farm's crates in each week.
-- Neighbors see only a farm's name and its weekly crates. Of a proposal, a grower learns their own part, its figures and whether any part is waiting, and never another farm's moves or answer.
+- Neighbors see only a farm's name and its weekly crates. Of a proposal, a grower is sent their own part, its figures and whether any part is waiting. They're never sent a neighbor's moves or answer, but may sometimes work either out.
 - A grower adds blocks, and sees their own blocks and the suggestions for them.
 - A planner sees the blocks and the best suggestion of every farm in the plan, and invites and disables growers. An admin is a planner who also gives out roles.
 - Only a planner changes the capacity or a variety, or drafts, sends or closes a proposal.
@@ -15,6 +15,7 @@ Who may see and do what:
 
 Accounts:
 - Disabling an account never changes a crate, a total or a suggestion that anyone else sees. The one exception is that a new draft can't ask it.
+- An invitation whose sender is known lets nobody in once that sender could no longer send it, unless someone who may has since restored it.
 - A farm is out of the plan only while its account is disabled, and only because a planner took it out.
 - No invitation or change of name gives an account a name that another has, even when two arrive at once.
 
@@ -64,7 +65,7 @@ Saved data:
 - Each farm with moves has its part at the top of its plan, with the crates unpicked now, if only this farm accepts, and if every waiting farm does. Those follow the plan. Its preview has only that farm's moves.
 - A part that loses crates by itself says so, and can still be accepted. The grower accepts or declines all of it, after a question, and sees their answer until the proposal ends. The question before accepting says that it can be taken back.
 - While the proposal is open, a grower can take back a part that they accepted. Its blocks go back to the weeks that they had before, and keep any other changes. Neighbors aren't told, and their parts stay as they are.
-- Taking back leaves out a block that's been deleted, or isn't in the week that the part gave it. It also leaves out, by name and with the reason, one that's marked as planted, or whose old week has passed or is no longer allowed. One that isn't marked does go back from a week that has passed, as it could by hand. With none left there's nothing to take back, and the part stays accepted.
+- Taking back leaves out a block that's been deleted, or isn't in the week that the part gave it. It also leaves out, by name and with the reason, one that's marked as planted, or whose old week has passed or is no longer allowed. Such a block stays where it is, and the others go back. One that isn't marked does go back from a week that has passed, as it could by hand. With none left there's nothing to take back, and the part stays accepted.
 - Taking back asks first, with each move back and its date, and the crates unpicked now and afterward. If more would be lost it says so, and the grower can still go on. It's refused if the blocks to move, or their weeks, are no longer those in the question. Other figures, or a block's new name or area, don't stop it.
 - A part that's been taken back isn't waiting, and can't be accepted, declined or taken back again.
 - An unanswered part is out of date, and not waiting, while one of its blocks is gone or differs in any way from when it was sent, a move's old or new week has passed, or its farm is out of the plan. It then says why, and can only be declined. Nothing else puts it out of date.
@@ -83,6 +84,8 @@ Saved data:
 - An account may always keep the name that it has, or change its capitals, and its invitation can be sent again under it. That goes for a name that was saved before these rules too, even if it's shared or ends in "(you)".
 - An admin who comes from the server's settings is always added, as "Admin", even if that name is taken.
 - Disabling an account signs the person out and keeps them out. Their blocks still count, and planners still see them and their best shift. The question before disabling says that the crop stays.
+- When an account is disabled or demoted, each unaccepted invitation that it sent and could no longer send is disabled too, just as if by hand. Its sender is whoever last sent it. Restoring the sender doesn't restore it. It can be enabled, and has a link again once it's sent again. One from before senders were recorded stays as it is.
+- Someone who enables an invitation that its sender couldn't send, or raises its role that high, has restored it. Until it's sent again, it's also disabled if they lose the right to send it and its sender still has none. A planner never disables an invitation above a grower's, even by disabling its sender.
 - Whoever may disable an account may, once it's disabled, take its farm out of the plan. They're first told how many crates will leave, from this week on, and how many of those are in blocks marked as planted. It's refused if either figure has changed since.
 - A farm that's out of the plan is in no chart, total, suggestion or list of blocks, and People marks it. Its blocks stay saved, so their varieties still can't be deleted. Enabling its account puts it back.
 - An account that was disabled before those were two steps starts as out of the plan.

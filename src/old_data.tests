@@ -4,6 +4,7 @@ import test_tabs { css }
 import server/scenarios { anonymous, checkpoint, wait }
 import ./account { mailed_code, signed_in }
 import ./answers { yes_to_taking_back }
+import ./invitations { ask_for_link, disabled_invitations, follow_link, send_invitation }
 import ./leaving { badges, choose, crop_and_unpicked }
 import ./main { play_on }
 import ./names { reserved, taken, try_name }
@@ -84,5 +85,22 @@ test "a part that was already accepted is taken back just once, from two devices
     statuses = simulate(only: [], () => tasks.map(requests, it => it.send().status()))
     expect statuses.sorted() == [200, 400]
     expect standings(planner) == [:taken_back, :waiting] and unpicked(planner) == 1_300
+  })
+}
+
+// ## From before an invitation's sender was recorded
+
+// That version wrote these in a scene in which Eva, an admin, invited Gil as a grower.
+const invited_first: [u8] = embed "../test/before_senders/state.0"
+const invited_second: [u8] = embed "../test/before_senders/state.1"
+const invited_end: [u8] = embed "../test/before_senders/state.end"
+
+test "an invitation with no known sender stays as it is, until it's sent again" with scenarios {
+  play_on_logs(invited_first, invited_second, invited_end, () => {
+    (admin, is_sent_again) = (signed_in("admin"), each(false, true))
+    if is_sent_again { _ = send_invitation(signed_in("eva"), "gil", :grower) }
+    admin.send(Server.people.set_disabled(people.id_of(admin, "eva"), true))
+    expect disabled_invitations(admin) == if is_sent_again { ["gil"] } else { [] }
+    expect (ask_for_link("gil") is some(code) and follow_link(code)) == not is_sent_again
   })
 }

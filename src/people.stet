@@ -6,7 +6,7 @@
 // read what's private to them. People choose their own passwords, by a link that's mailed to them.
 import calls { Seen }
 import server/backend { After, Now, Staff, Tx, User }
-import server/members
+import server/members { Member, Members }
 import server/password_reset
 import ../share/harvest { Harvest }
 import ../share/weeks { Week }
@@ -16,6 +16,7 @@ import ./account { UserName }
 import ./account_mail
 import ./calendar
 import ./forecast
+import ./invitations
 import ./roles
 import ./roles { Role }
 import ./state { database, first_admin_name, State }
@@ -52,8 +53,7 @@ export query list(staff: Staff) -> List<Person> {
     is_invited: member.invited,
     is_disabled: member.disabled,
     is_out_of_plan: database.state().departed.has(member.id),
-    may_change: member.role < staff.role
-      or (member.role == staff.role and staff.role >= Role.admin.rank() and member.id != staff.id),
+    may_change: member.id != staff.id and roles.may_manage(staff.role, member.role),
   })
 }
 
@@ -73,6 +73,7 @@ Invitation is backend.Change {
     member = password_reset.invite(edit tx, @email, members.as_staff(staff), database)
     members.set_role(edit tx, member.id, @role.rank(), members.as_staff(staff), database)
     account.set_name(edit db, member.id, @name)
+    invitations.record_sending(edit db, staff, member.id)
   }
 }
 
@@ -84,12 +85,20 @@ export mutation withdraw(staff: Staff, edit db: State, edit tx: Tx, id: Text) {
 
   members.withdraw_invitation(edit tx, id, members.as_staff(staff), database)
   db.names.remove(id)
+  db.invitations.remove(id)
   db.departed.remove(id)
 }
 
-export mutation set_role(staff: Staff, edit _db: State, edit tx: Tx, id: Text, role: Role) {
+export mutation set_role(staff: Staff, edit db: State, edit tx: Tx, id: Text, role: Role) {
   roles.check_at_least(staff.role, :admin)
+  old_rank = account_with(tx.members, id).role
   members.set_role(edit tx, id, role.rank(), members.as_staff(staff), database)
+  if role.rank() < old_rank { invitations.stop_those_of(db, edit tx, staff, id) }
+  if role.rank() > old_rank { invitations.record_restoring(edit db, tx.members, staff, id) }
+}
+
+fn account_with(accounts: Members, id: Str) -> Member {
+  accounts.get(id) else fail calls.not_found("That account no longer exists.")
 }
 
 // Someone who is disabled is signed out and can't sign in, but their crop still needs picking.
@@ -104,13 +113,17 @@ export mutation set_disabled(
   // The plan and the suggestions are made from `db`, so disabling changes none of them.
   claim if is_disabled { identical(db, old db) }
   claim if succeeds and not is_disabled {
-    db.departed.row(id) is none and forecast.only_departure_differs(old db, db, id)
+    db.departed.row(id) is none
+      and forecast.only_departure_differs(State { ..old db, invitations: db.invitations }, db, id)
   }
 
   if is_disabled {
     members.disable(edit tx, id, members.as_staff(staff), database)
+    invitations.stop_those_of(db, edit tx, staff, id)
   } else {
+    was_disabled = account_with(tx.members, id).disabled
     members.enable(edit tx, id, members.as_staff(staff), database)
+    if was_disabled { invitations.record_restoring(edit db, tx.members, staff, id) }
     db.departed.remove(id)
   }
 }
@@ -139,8 +152,7 @@ export mutation take_out(staff: Staff, edit db: State, edit tx: Tx, seen: Seen<D
   }
 
   id = seen.value.farm_id
-  member = tx.members.get(id) else fail calls.not_found("That account no longer exists.")
-  if not member.disabled {
+  if not account_with(tx.members, id).disabled {
     fail calls.invalid("A farm can only be taken out of the plan while its account is disabled.")
   }
 

@@ -24,13 +24,15 @@ type Step =
 
 type Steps = List<Step> where it.size <= 12
 
-// `restorer` let an invitation in when its sender couldn't have. `code` is from its latest mail.
+// `restorer` enabled an invitation, or raised its role, when its sender couldn't have sent it.
+// `code` is from its latest mail. Once it's been disabled, it stays stopped until it's sent again.
 data Account {
   role: Role,
   is_disabled: Bool = false,
   sender: Name? = none,
   restorer: Name? = none,
   code: Text = "",
+  is_stopped: Bool = false,
 }
 
 data Model { accounts: Map<Name, Account> }
@@ -49,7 +51,7 @@ fn Model.stop_invitations(edit self, by: Name, lowered: Name) {
     is_theirs =
       it.sender == lowered or (it.restorer == lowered and not @could_send(it.sender, it.role))
     if is_theirs and not @could_send(lowered, it.role) and @may_change(by, name) {
-      @accounts[name] = Account { ..it, is_disabled: true }
+      @accounts[name] = Account { ..it, is_disabled: true, is_stopped: true }
     }
   }
 }
@@ -103,8 +105,8 @@ fn take_step(edit model: Model, edit clients: List<TestClient>, step: Step) {
       is_set = is_done(() => clients[Int(by)].send(call))
       expect is_set == model.may_change(by, name)
       if not is_set { return }
-      model.accounts[name] = Account { ..was, is_disabled }
       if is_disabled {
+        model.accounts[name] = Account { ..was, is_disabled, is_stopped: true }
         model.stop_invitations(by, name)
       } else if was.is_disabled {
         model.restore(by, name, Account { ..was, is_disabled })
@@ -138,7 +140,7 @@ fn try_every_link(model: Model) {
   for name, it in model.accounts {
     if it.sender is none { continue }
     gets_in = follow_link(it.code) or (ask_for_link(name.name) is some(code) and follow_link(code))
-    expect gets_in == not it.is_disabled
+    expect gets_in == not it.is_stopped
 
     // Whatever the steps were, nobody gets in on the word of someone who has lost the right.
     expect not gets_in

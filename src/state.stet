@@ -18,6 +18,10 @@ pub type UserName = Text
 // What an admin who comes from the server's settings is called, even if that's taken.
 pub const first_admin_name = "Admin"
 
+// Whose word an invitation is on. Its sender is whoever last sent it. Its restorer, if it has one,
+// enabled it or raised its role when the sender couldn't have sent it.
+pub data Backers { sender_id: Text, restorer_id: Text? }
+
 // In crates a week.
 pub type Capacity = Int where 0 <= it <= 10_000_000, "Enter a whole number from 0 to 10,000,000."
 
@@ -51,6 +55,9 @@ fn has_no_block_twice(moves: [Move]) -> Bool {
 pub type State {
   // By user id. Show these to others, and not email addresses.
   pub names: store.Table<Text, UserName> = store.Table(),
+
+  // Those that haven't been accepted, by the invited user's id. Earlier versions recorded none.
+  pub invitations: store.Table<Text, Backers> = store.Table(),
 
   // When each farm that has left was taken out of the plan, by user id. Its blocks don't count.
   pub departed: store.Table<Text, Moment> = store.Table(),
@@ -125,7 +132,7 @@ pub State is saved_state.Stored {
   // This runs after every change, whichever mutation, job or sign-up made it. If a rule is broken,
   // nothing is saved. `stet prove` shows that no mutation breaks one that has a `proved require`.
   fn rules(before: State, after: State, edit tx: saved_state.Tx) {
-    State { names, departed, varieties, capacity, blocks, proposal, parts } = after
+    State { names, invitations, departed, varieties, capacity, blocks, proposal, parts } = after
     is_planner = tx.role >= Role.planner.rank()
 
     only_own_name = names.all_changes(before.names, (member_id, _, _) => member_id == tx.user_id)
@@ -148,6 +155,19 @@ pub State is saved_state.Stored {
 
     kept_free = tx.keeps_rule("no account is given a name that another has", names_are_free)
     proved require kept_free
+
+    // This reads every row, since a change to an account could break it without changing one.
+    are_backed = invitations.all().to_list().all(((id, backers)) => {
+      invited = tx.members.get(id) else return false
+      invited.disabled
+        or roles.could_invite(tx.members.get(backers.sender_id), invited.role)
+        or roles.could_invite(tx.members.get(backers.restorer_id else return false), invited.role)
+    })
+
+    tx.guard_rule(
+      "an invitation is disabled unless its sender or restorer could send it",
+      are_backed,
+    )
 
     same_farms = departed.all_changes(before.departed, (_, _, _) => false)
     kept_farms =

@@ -67,8 +67,14 @@ test "only a new account's own change can add a second Admin" {
 }
 
 // Returns the id of a new account, which only this change has.
-fn add_account(edit tx: saved_state.Tx, is_disabled: Bool) -> Text {
-  id = copy members.add_account(edit tx, "cruz@example.com", members.no_password(), database).id
+fn add_account(
+  edit tx: saved_state.Tx,
+  is_disabled: Bool,
+  name: Str = "cruz",
+  role: Role = :grower,
+) -> Text {
+  id = copy members.add_account(edit tx, "{name}@example.com", members.no_password(), database).id
+  members.set_role(edit tx, id, role.rank(), members.allowed_by_app(), database)
   if is_disabled {
     members.disable(edit tx, id, members.allowed_by_app(), database)
   }
@@ -91,6 +97,25 @@ test "a farm is only out of the plan while its account is disabled" {
   saved_state.run_rules(if was_out { copy after } else { sample_state() }, after, edit tx)
   expect (tx.broken_rule is none) == is_disabled
   expect not is_allowed("pia", :admin, db => db.departed.put("nobody", Moment.epoch()))
+}
+
+test "an invitation is disabled unless its sender or restorer could send it" {
+  (role, invited_role) = (each(Role.grower, :planner, :admin), each(Role.grower, :planner, :admin))
+  (is_locked_out, is_stopped) = (each(false, true), each(false, true))
+  var after = sample_state(), tx = saved_state.fake_tx("pia", Moment.epoch(), Role.admin.rank())
+  backer_id = add_account(edit tx, is_locked_out, name: "eva", role: role)
+  id = add_account(edit tx, is_stopped, role: invited_role)
+  after.invitations.put(
+    id,
+    each(
+      Backers { sender_id: backer_id, restorer_id: none },
+      Backers { sender_id: "nobody", restorer_id: backer_id },
+    ),
+  )
+
+  saved_state.run_rules(copy after, after, edit tx)
+  has_rank = role is :admin or (role is :planner and invited_role is :grower)
+  expect (tx.broken_rule is none) == (is_stopped or (has_rank and not is_locked_out))
 }
 
 test "only a planner changes a variety" {

@@ -1,0 +1,2 @@
+
+497996900 9750 15 2 4882
