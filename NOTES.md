@@ -85,6 +85,7 @@ Saved data:
 - An admin who comes from the server's settings is always added, as "Admin", even if that name is taken.
 - Disabling an account signs the person out and keeps them out. Their blocks still count, and planners still see them and their best shift. The question before disabling says that the crop stays.
 - When an account is disabled or demoted, each unaccepted invitation that it sent and could no longer send is disabled too, just as if by hand. Its sender is whoever last sent it. Restoring the sender doesn't restore it. It can be enabled, and has a link again once it's sent again. One from before senders were recorded stays as it is.
+- The question before disabling names the invitations that will stop. One that's sent during the question stops too, and doesn't hold up the yes.
 - Someone who enables an invitation that its sender couldn't send, or raises its role that high, has restored it. Until it's sent again, it's also disabled if they lose the right to send it and its sender still has none. A planner never disables an invitation above a grower's, even by disabling its sender.
 - Whoever may disable an account may, once it's disabled, take its farm out of the plan. They're first told how many crates will leave, from this week on, and how many of those are in blocks marked as planted. It's refused if either figure has changed since.
 - A farm that's out of the plan is in no chart, total, suggestion or list of blocks, and People marks it. Its blocks stay saved, so their varieties still can't be deleted. Enabling its account puts it back.

@@ -126,6 +126,7 @@ fn try_writes(outsider: TestClient, variety_id: Str) {
 const only_for_admins = """
   /_calls/people/* except /_calls/people/list /_calls/people/invite /_calls/people/withdraw
   /_calls/people/set_disabled /_calls/people/departure /_calls/people/take_out
+  /_calls/people/invitations_at_stake
   """
 
 // Nothing is picked before week 14, so each user's block has a suggestion.

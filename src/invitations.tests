@@ -1,7 +1,9 @@
 // What becomes of an invitation when its sender is disabled or demoted.
 import tasks
-import server/scenarios { TestClient, anonymous, checkpoint, stored_rows, wait }
+import test_tabs { css }
+import server/scenarios { TestClient, anonymous, checkpoint, kill, start, stored_rows, wait }
 import ./account { mailed_code, signed_in }
+import ./leaving { badges, choose }
 import ./main { play }
 import ./people { id_of, invited, take_farm_out }
 import ./reset
@@ -133,5 +135,48 @@ test "a link that races its sender's removal is either accepted or stopped" with
     gil = copy admin.send(Server.people.list())[2]
     expect statuses[1] == 200
     expect (gil.is_invited, gil.is_disabled) == (statuses[0] != 200, statuses[0] != 200)
+  })
+}
+
+// ## Through the page
+
+const about_disabling = "They'll be signed out, and won't be able to sign in until you enable them. Their crop stays in the plan."
+
+test "the question names the invitations that will stop, and they can be enabled and sent again"
+    with scenarios, test_tabs {
+  play(() => {
+    (eva, _) = invited("eva", :admin)
+    codes = [send_invitation(eva, "eva2", :admin), send_invitation(eva, "gil", :grower)]
+    expect follow_link(send_invitation(eva, "hugo", :grower))
+    kill()
+    start([])
+
+    admin = signed_in("admin")
+    tab = admin.open_tab("/people")
+    choose(tab, "eva", "Disable…")
+    expect tab.texts(css("dialog p"))
+      == ["{about_disabling} 2 invitations of theirs will be disabled too: eva2, gil."]
+    tab.click("Disable")
+    expect badges(tab, "eva2") == ["invited", "disabled", "admin"]
+    expect badges(tab, "gil") == ["invited", "disabled", "grower"]
+    expect not codes.any(it => follow_link(it))
+    expect ask_for_link("eva2") is none and ask_for_link("gil") is none
+    expect signed_in("hugo").send(Server.account.my_name()) == "hugo"
+
+    choose(tab, "eva", "Enable")
+    expect disabled_invitations(admin) == ["eva2", "gil"]
+    choose(tab, "gil", "Enable")
+    expect follow_link(send_invitation(admin, "gil", :grower))
+  })
+}
+
+test "an invitation that's sent during the question stops too" with scenarios, test_tabs {
+  play(() => {
+    ((eva, _), tab) = (invited("eva", :admin), signed_in("admin").open_tab("/people"))
+    choose(tab, "eva", "Disable…")
+    expect tab.texts(css("dialog p")) == [about_disabling]
+    code = send_invitation(eva, "eva2", :admin)
+    tab.click("Disable")
+    expect badges(tab, "eva") == ["disabled", "admin"] and not follow_link(code)
   })
 }

@@ -101,6 +101,13 @@ fn account_with(accounts: Members, id: Str) -> Member {
   accounts.get(id) else fail calls.not_found("That account no longer exists.")
 }
 
+// The names on the invitations that disabling this account would stop.
+export query invitations_at_stake(staff: Staff, id: Text) -> List<Text> {
+  (db, accounts) = (database.state(), database.members())
+  disabled = Member { ..account_with(accounts, id), disabled: true }
+  invitations.stopped_by(db, accounts, staff, disabled).map(it => account.name_of(db, it))
+}
+
 // Someone who is disabled is signed out and can't sign in, but their crop still needs picking.
 // Enabling them also puts their farm back, if it was taken out of the plan.
 export mutation set_disabled(

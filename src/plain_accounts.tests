@@ -101,6 +101,7 @@ fn take_step(edit model: Model, edit clients: List<TestClient>, step: Step) {
     :disable(by, name) | :enable(by, name) => {
       was = copy (model.accounts.get(name) else return)
       is_disabled = step is :disable(_, _)
+      if is_disabled and model.may_change(by, name) { compare_question(model, clients, by, name) }
       call = Server.people.set_disabled(id_in(clients, name), is_disabled)
       is_set = is_done(() => clients[Int(by)].send(call))
       expect is_set == model.may_change(by, name)
@@ -134,6 +135,16 @@ fn compare(model: Model, admin: TestClient) {
     expect listed.map(it => (it.role, it.is_disabled))
       == model.accounts.get(name).map(it => (it.role, it.is_disabled))
   }
+}
+
+// The question names just the invitations that a yes would disable.
+fn compare_question(model: Model, clients: [TestClient], by: Name, name: Name) {
+  var after = copy model
+  if edit after.accounts.get(name) is some(it) { it.is_disabled = true }
+  after.stop_invitations(by, name)
+  stopped = Name.all.filter(it => it != name and after.accounts.get(it) != model.accounts.get(it))
+  named = clients[Int(by)].send(Server.people.invitations_at_stake(id_in(clients, name)))
+  expect named.sorted() == stopped.map(it => Text(it.name))
 }
 
 fn try_every_link(model: Model) {

@@ -78,7 +78,12 @@ view PersonMenu(person: Person, is_admin: Bool) {
   action disable() {
     skip if running
 
-    detail = "They'll be signed out, and won't be able to sign in until you enable them. Their crop stays in the plan."
+    stopping = await Server.people.invitations_at_stake(person.id)
+    var detail: Text = "They'll be signed out, and won't be able to sign in until you enable them. Their crop stays in the plan."
+    if not stopping.is_empty() {
+      detail += " {stopping.size.with_noun("invitation", "invitations")} of theirs will be disabled too: {stopping.join(", ")}."
+    }
+
     question = "Disable {person.name}?"
     if await dialog.confirm(question, detail: detail, accept: "Disable", is_destructive: true) {
       await Server.people.set_disabled(person.id, true)
