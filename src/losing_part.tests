@@ -1,0 +1,49 @@
+// What a grower is told about a part that loses crates by itself.
+import test_tabs { BrowserTab, becomes_true, css }
+import server/scenarios
+import ./answers { decline_part, proposed }
+import ./capacity { set_capacity }
+import ./main { play }
+import ./proposal_page { figures }
+import ./proposals { ThreeFarms, planting_weeks, propose, three_farms }
+
+// Returns the card's warning, or "" if it has none. The question before accepting has to agree.
+fn warning_on(tab: BrowserTab) -> Text {
+  warning = tab.texts(css(".part .alert")).join("")
+  tab.click("Accept…")
+  question = tab.texts(css("dialog p")).join("")
+  expect question.ends_with("while the proposal is open. {warning}".trim())
+  tab.click("Cancel")
+  warning
+}
+
+const nothing_saved = "Even if every waiting farm accepts, nothing is saved."
+
+test "a grower isn't told to count on a neighbor who has declined" with scenarios, test_tabs {
+  play(() => {
+    ThreeFarms { ana, bea, .. } = proposed()
+    tab = bea.open_tab("/")
+    expect figures(tab) == ["1,300", "1,400", "400"] and warning_on(ana.open_tab("/")) == ""
+    before = warning_on(tab)
+    decline_part(ana)
+    expect becomes_true(5s, () => figures(tab) == ["1,300", "1,400", "1,400"])
+    expect warning_on(tab) == "Your part alone loses 100 more crates. {nothing_saved}"
+    expect before
+      == "Your part alone loses 100 more crates. If every waiting farm accepts, that saves 900 crates."
+
+    tab.click("Accept…")
+    tab.click("Accept")
+    expect planting_weeks(bea) == [11]
+  })
+}
+
+test "nor on neighbors who weren't asked" with scenarios, test_tabs {
+  play(() => {
+    ThreeFarms { planner, ana, .. } = three_farms()
+    propose(planner, ["ana"])
+    set_capacity(planner, 16, 29, 0)
+    tab = ana.open_tab("/")
+    expect figures(tab) == ["1,900", "2,100", "2,100"]
+    expect warning_on(tab) == "Your part alone loses 200 more crates. {nothing_saved}"
+  })
+}
