@@ -1,11 +1,12 @@
 // What a grower is told about a part that loses crates by itself.
 import test_tabs { BrowserTab, becomes_true, css }
 import server/scenarios
-import ./answers { decline_part, proposed }
+import ../share/block { Block }
+import ./answers { accept_part, change_block, decline_part, proposed }
 import ./capacity { set_capacity }
 import ./main { play }
 import ./proposal_page { figures }
-import ./proposals { ThreeFarms, planting_weeks, propose, three_farms }
+import ./proposals { ThreeFarms, planting_weeks, propose, three_farms, unpicked }
 
 // Returns the card's warning, or "" if it has none. The question before accepting has to agree.
 fn warning_on(tab: BrowserTab) -> Text {
@@ -45,5 +46,46 @@ test "nor on neighbors who weren't asked" with scenarios, test_tabs {
     tab = ana.open_tab("/")
     expect figures(tab) == ["1,900", "2,100", "2,100"]
     expect warning_on(tab) == "Your part alone loses 200 more crates. {nothing_saved}"
+  })
+}
+
+type Neighbor = waits | accepts | declines | goes_out_of_date
+
+// With no capacity after week 16, Bea's and Ana's parts together break even if that week picks 100.
+test "whatever the neighbor does, the warning says what accepting then comes to"
+    with scenarios, test_tabs {
+  play(() => {
+    ThreeFarms { planner, ana, bea, a2, .. } = proposed()
+    if each(none, some(99), some(100), some(101)) is some(crates) {
+      set_capacity(planner, 16, 16, crates)
+      set_capacity(planner, 17, 29, 0)
+    }
+
+    neighbor = each(Neighbor.waits, :accepts, :declines, :goes_out_of_date)
+    match neighbor {
+      :waits => {}
+      :accepts => accept_part(ana)
+      :declines => decline_part(ana)
+      :goes_out_of_date => change_block(ana, a2, Block { ..a2.block, name: "Low" })
+    }
+
+    (warning, before) = (warning_on(bea.open_tab("/")), unpicked(bea))
+    accept_part(bea)
+    lost_alone = unpicked(bea) - before
+    if neighbor is :waits { accept_part(ana) }
+    saved = before - unpicked(bea)
+
+    outcome: Text = if saved > 0 {
+      "If every waiting farm accepts, that saves {saved.with_noun("crate", "crates")}."
+    } else {
+      nothing_saved
+    }
+
+    expect warning
+      == if lost_alone > 0 {
+        "Your part alone loses {lost_alone} more crates. {outcome}"
+      } else {
+        ""
+      }
   })
 }
