@@ -63,7 +63,8 @@ Saved data:
 - Sending is refused if the draft has no moves, or if drafting again would give other moves, or other unpicked crates before or after. It moves no block, and sends no mail.
 - A proposal is open until any planner closes it or sends another. Both ask first, end its parts, and undo nothing. So both are refused if a proposal has been sent since the planner was asked.
 - Each farm with moves has its part at the top of its plan, with the crates unpicked now, if only this farm accepts, and if every waiting farm does. Those follow the plan. Its preview has only that farm's moves.
-- A part that loses crates by itself says so, and can still be accepted. The grower accepts or declines all of it, after a question, and sees their answer until the proposal ends. The question before accepting says that it can be taken back.
+- A part that loses crates by itself says so, on its card and in the question before accepting, and gives no cause. It adds how many crates are saved if every waiting farm accepts, or that none are. It can still be accepted.
+- The grower accepts or declines all of their part, after a question, and sees their answer until the proposal ends. The question before accepting says that it can be taken back.
 - While the proposal is open, a grower can take back a part that they accepted. Its blocks go back to the weeks that they had before, and keep any other changes. Neighbors aren't told, and their parts stay as they are.
 - Taking back leaves out a block that's been deleted, or isn't in the week that the part gave it. It also leaves out, by name and with the reason, one that's marked as planted, or whose old week has passed or is no longer allowed. Such a block stays where it is, and the others go back. One that isn't marked does go back from a week that has passed, as it could by hand. With none left there's nothing to take back, and the part stays accepted.
 - Taking back asks first, with each move back and its date, and the crates unpicked now and afterward. If more would be lost it says so, and the grower can still go on. It's refused if the blocks to move, or their weeks, are no longer those in the question. Other figures, or a block's new name or area, don't stop it.

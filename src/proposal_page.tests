@@ -163,8 +163,9 @@ test "a grower reads their part, previews it, and accepts it as a neighbor's pag
     expect anas.texts(css(".part .facts > div"))
       == ["Now 1,300", "If only you accept 700", "If every waiting farm does 400"]
     expect anas.count(css(".part .alert")) == 0 and figures(beas) == ["1,300", "1,400", "400"]
-    expect beas.texts(css(".part .alert"))
-      == ["Your part alone loses 100 more crates, since it relies on your neighbors' moves."]
+    expect beas.texts(css(".part .alert")) == [
+      "Your part alone loses 100 more crates. If every waiting farm accepts, that saves 900 crates.",
+    ]
 
     // Ana's blocks are still where she planned them.
     beas.click("Preview your part")

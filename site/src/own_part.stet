@@ -90,7 +90,14 @@ view Figures(prospects: Prospects) {
 fn loss_alone(prospects: Prospects) -> Text? {
   more = prospects.if_own_accepted - prospects.now
   if more <= 0 { return none }
-  "Your part alone loses {words.more_crates(more)}, since it relies on your neighbors' moves."
+  saved = prospects.now - prospects.if_all_accept
+  outcome: Text = if saved > 0 {
+    "If every waiting farm accepts, that saves {words.crates(saved)}."
+  } else {
+    "Even if every waiting farm accepts, nothing is saved."
+  }
+
+  "Your part alone loses {words.more_crates(more)}. {outcome}"
 }
 
 // Names the first few moves, which is enough to tell one proposal from another.
