@@ -1,0 +1,60 @@
+// What the screens say when no single shift saves a crate.
+import test_tabs { css }
+import server/scenarios { TestClient }
+import ../share/block { Block }
+import ./account { joined, signed_in }
+import ./answers { change_block }
+import ./blocks { add_block, add_fortuna, planned, saved_blocks }
+import ./calendar { w }
+import ./capacity { set_capacity }
+import ./main { play }
+import ./proposals { unpicked }
+import ./suggestions
+
+data TightPlan { planner: TestClient, ana: TestClient, bea: TestClient, cruz: TestClient }
+
+// It's week 9, and the fleet picks 600 crates a week through week 29. Each block has 2 hectares.
+//
+//     Week                              12   13   14   15   16   17
+//     Cruz's, week 10                  200  600  400
+//     Bea's, week 11 (11 to 14)             200  600  400
+//     Ana's, week 13 (13 to 16)                       200  600  400
+//     Unpicked                              200  400
+fn tight_plan() -> TightPlan {
+  (planner, variety_id) = (signed_in("admin"), add_fortuna())
+  (ana, bea, cruz) = (joined("ana"), joined("bea"), joined("cruz"))
+  set_capacity(planner, 9, 29, 600)
+  _ = add_block(cruz, Block { ..planned("C1", variety_id, 10), hectares: 2 })
+  _ = add_block(bea, Block { ..planned("B1", variety_id, 11), hectares: 2, latest: w(14) })
+  _ = add_block(ana, Block { ..planned("A1", variety_id, 13), hectares: 2, latest: w(16) })
+  TightPlan { planner, ana, bea, cruz }
+}
+
+test "nobody is told to find capacity when two shifts together save every crate"
+    with scenarios, test_tabs {
+  play(() => {
+    TightPlan { planner, ana, bea, .. } = tight_plan()
+    expect unpicked(planner) == 600
+    expect planner.send(Server.suggestions.advice()).suggestions.is_empty()
+
+    tab = planner.open_tab("/")
+    expect tab.texts(css(".no-shift :is(b, p)")) == [
+      "No single shift would help",
+      "Several moves together still might. So might more capacity, or growers allowing more planting weeks.",
+    ]
+    expect ana.open_tab("/").texts(css(".no-shift :is(b, p)"))
+      == ["No single shift of yours would help", "Several moves together still might."]
+    tab.click("Proposal")
+    tab.click("Draft")
+    expect tab.texts(css(".draft .empty")) == [
+      "This draft has no moves, since no single shift by those farms would help. Several moves together still might.",
+    ]
+
+    for (grower, week) in [(bea, 12), (ana, 14)] {
+      saved = copy saved_blocks(grower)[0]
+      change_block(grower, saved, Block { ..saved.block, week: w(week) })
+    }
+
+    expect planner.open_tab("/").is_visible("Every crate gets picked")
+  })
+}
