@@ -1,5 +1,5 @@
 // What the screens say when no single shift saves a crate.
-import test_tabs { css }
+import test_tabs { BrowserTab, css }
 import server/scenarios { TestClient }
 import ../share/block { Block }
 import ./account { joined, signed_in }
@@ -8,7 +8,7 @@ import ./blocks { add_block, add_fortuna, planned, saved_blocks }
 import ./calendar { w }
 import ./capacity { set_capacity }
 import ./main { play }
-import ./proposals { unpicked }
+import ./proposals { everyone, unpicked }
 import ./suggestions
 
 data TightPlan { planner: TestClient, ana: TestClient, bea: TestClient, cruz: TestClient }
@@ -56,5 +56,36 @@ test "nobody is told to find capacity when two shifts together save every crate"
     }
 
     expect planner.open_tab("/").is_visible("Every crate gets picked")
+  })
+}
+
+// The app only ever tries one block at a time, so that's all that a screen can rule out.
+fn check_wording(tab: BrowserTab, is_crop_lost: Bool) {
+  screen = tab.texts(css("main")).join(" ").lower_ascii()
+  for overstated in ["no shift", "will take", "would take", "none of the other weeks"] {
+    expect not screen.contains(overstated)
+  }
+
+  rules_out_one = screen.contains("no single shift")
+  expect screen.contains("several moves together still might") == rules_out_one
+  expect rules_out_one == (is_crop_lost and not screen.contains("none of your blocks can move"))
+}
+
+test "no plan or draft rules out more than a single shift, or offers hope with nothing to save"
+    with scenarios, test_tabs {
+  play(() => {
+    TightPlan { planner, ana, bea, cruz } = tight_plan()
+    set_capacity(planner, 9, 29, each(0, 600, 1_000))
+    is_crop_lost = unpicked(planner) > 0
+    for reader in [copy planner, ana, bea, cruz] {
+      check_wording(reader.open_tab("/"), is_crop_lost)
+    }
+
+    tab = planner.open_tab("/proposal")
+    for left_out in everyone {
+      tab.click("Draft")
+      check_wording(tab, is_crop_lost)
+      tab.click(left_out)
+    }
   })
 }
