@@ -56,6 +56,7 @@ Saved data:
 - No suggestion moves a block whose week has passed, even if it isn't marked as planted.
 - A shift moves one block's planting week, and never changes its variety. Of weeks that save as much, the nearest to the planned one wins, and then the earlier.
 - A suggestion is out of date if its block, its week or its saving has changed since the grower saw it.
+- A screen that says that no shift helps says it of a single shift only, and adds that several moves together still might. More capacity or more allowed weeks are never said to be needed. If no crate is unpicked, it says that instead.
 - On a phone the best shift is above the chart, unless the reader's own part of a proposal is waiting. The worst week is given with its Monday's date.
 - A planner drafts a proposal for the farms that they choose. By default that's every farm in the plan that has a block, apart from those whose accounts are disabled, which are never asked. Every farm in the plan still counts, and drafting changes nothing.
 - A draft moves only the asked farms' blocks, within a suggestion's limits. With its other moves made, each of their movable blocks is in the week that leaves the fewest crates unpicked, with ties settled as for a shift.

@@ -239,7 +239,7 @@ test "a grower with no suggestion is told why" with scenarios, test_tabs {
     tab = bea.open_tab("/")
     expect tab.is_visible("None of your blocks can move")
     _ = add_block(bea, Block { ..planned("Quiet", north.block.variety_id, 14), latest: w(15) })
-    expect becomes_true(5s, () => tab.is_visible("No shift of yours would help"))
+    expect becomes_true(5s, () => tab.is_visible("No single shift of yours would help"))
   })
 }
 

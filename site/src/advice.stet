@@ -55,12 +55,14 @@ view NoShift(unpicked: Int, has_leeway: Bool, is_planner: Bool) {
       <p class="muted">"The crop fits the fleet in every week, so nothing needs to move."</p>
     } else if is_planner {
       <b>"No single shift would help"</b>
-      <p class="muted">"It will take more capacity, or growers allowing more planting weeks."</p>
+      <p class="muted">
+        "Several moves together still might. So might more capacity, or growers allowing more planting weeks."
+      </p>
       <a href="/capacity">"Change the capacity"</a>
     } else {
       if has_leeway {
-        <b>"No shift of yours would help"</b>
-        <p class="muted">"None of the other weeks that you allow would save a crate."</p>
+        <b>"No single shift of yours would help"</b>
+        <p class="muted">"Several moves together still might."</p>
       } else {
         <b>"None of your blocks can move"</b>
         <p class="muted">

@@ -160,7 +160,11 @@ view ShownDraft(draft: Draft, on.send) {
     </dl>
     if draft.parts.is_empty() {
       <p class="empty">
-        "This draft has no moves, since no shift by those farms would save a crate."
+        if draft.terms.unpicked_before == 0 {
+          "This draft has no moves, since every crate already gets picked."
+        } else {
+          "This draft has no moves, since no single shift by those farms would help. Several moves together still might."
+        }
       </p>
     } else {
       <div class="card stack">
