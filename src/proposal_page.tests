@@ -1,11 +1,11 @@
 // Proposals through the page. `three_farms` has the plan that these begin with.
 import test_tabs { BrowserTab, becomes_true, css }
-import server/scenarios { move_clock }
+import server/scenarios { kill, move_clock, start }
 import ../share/block { Block }
 import ./answers { accept_part, change_block, decline_part, proposed }
 import ./capacity { set_capacity }
 import ./main { play }
-import ./people { id_of, take_farm_out }
+import ./people { id_of, invited, take_farm_out }
 import ./proposals {
   ThreeFarms, close_proposal, planting_weeks, planners_figures, progress_of, propose, three_farms,
   unpicked,
@@ -126,6 +126,33 @@ test "a yes doesn't end a proposal that was sent during the question" with scena
     tab.click(agrees)
     expect tab.screen().contains("Another proposal has just been sent.")
     expect progress_of(planner).as_sent == 1_000
+  })
+}
+
+test "a yes doesn't send if a proposal was sent and closed during the question"
+    with scenarios, test_tabs {
+  play(() => {
+    (ThreeFarms { planner, ana, .. }, (clerk, _)) = (three_farms(), invited("clerk", :planner))
+    tab = planner.open_tab("/proposal")
+    tab.click("Draft")
+    tab.click("Send proposal…")
+    propose(clerk)
+    decline_part(ana)
+    close_proposal(clerk)
+    if each(false, true) {
+      kill()
+      start([])
+    }
+
+    tab.click("Send")
+    expect becomes_true(10s, () => tab.screen().contains("Another proposal has been sent"))
+    expect planner.send(Server.proposals.progress()) is none
+
+    tab.click("Draft again")
+    tab.click("Send proposal…")
+    tab.click("Send")
+    expect progress_of(planner).parts.map(it => (it.farm, it.standing))
+      == [("ana", :waiting), ("bea", :waiting)]
   })
 }
 
