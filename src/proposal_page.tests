@@ -1,6 +1,6 @@
 // Proposals through the page. `three_farms` has the plan that these begin with.
 import test_tabs { BrowserTab, becomes_true, css }
-import server/scenarios { kill, move_clock, start }
+import server/scenarios { TestClient, kill, move_clock, start }
 import ../share/block { Block }
 import ./answers { accept_part, change_block, decline_part, proposed }
 import ./capacity { set_capacity }
@@ -153,6 +153,38 @@ test "a yes doesn't send if a proposal was sent and closed during the question"
     tab.click("Send")
     expect progress_of(planner).parts.map(it => (it.farm, it.standing))
       == [("ana", :waiting), ("bea", :waiting)]
+  })
+}
+
+type Act = sends | closes | waits
+
+fn act(planner: TestClient, it: Act) {
+  if it is :sends { propose(planner, ["bea"]) }
+  if it is :closes and planner.send(Server.proposals.progress()) is not none {
+    close_proposal(planner)
+  }
+}
+
+test "a yes to sending is refused just when a proposal has been sent since the question"
+    with scenarios, test_tabs {
+  set_time_limit(2m)
+  play(() => {
+    planner = three_farms().planner
+    for it in [each(Act.sends, :waits), each(Act.closes, :waits)] { act(planner, it) }
+    tab = planner.open_tab("/proposal")
+    tab.click("Draft")
+    tab.click("Send proposal…")
+    during = [each(Act.sends, :closes, :waits), each(Act.sends, :closes, :waits)]
+    for it in during { act(planner, it) }
+
+    before = planner.send(Server.proposals.progress())
+    tab.click("Send")
+    expect tab.screen().contains("Another proposal") == during.has(:sends)
+    if during.has(:sends) {
+      expect planner.send(Server.proposals.progress()) == before
+    } else {
+      expect progress_of(planner).as_sent == 400
+    }
   })
 }
 
