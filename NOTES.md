@@ -39,6 +39,7 @@ Proposals:
 - A proposal never moves a planted block, or goes outside the weeks that its grower allows, or into a week that has passed. That goes for taking a part back too.
 - Taking a part back changes nothing in a block but its week.
 - If nothing has changed since a part was accepted, taking it back leaves every block as it was before. A block's old week passing counts as a change.
+- A yes to sending is refused if any proposal has been sent since the question, even one that's been closed again.
 - At most one proposal is open, and each part is answered at most once. One that's accepted is taken back at most once.
 
 Saved data:

@@ -1,4 +1,5 @@
 // Data that earlier versions saved.
+import calls { Seen }
 import tasks
 import test_tabs { css }
 import server/scenarios { anonymous, checkpoint, wait }
@@ -85,6 +86,17 @@ test "a part that was already accepted is taken back just once, from two devices
     statuses = simulate(only: [], () => tasks.map(requests, it => it.send().status()))
     expect statuses.sorted() == [200, 400]
     expect standings(planner) == [:taken_back, :waiting] and unpicked(planner) == 1_300
+  })
+}
+
+test "a proposal that was sent before they were counted is replaced just once" with scenarios {
+  play_on_logs(accepted_first, accepted_second, accepted_end, () => {
+    planner = signed_in("admin")
+    (history, draft) = (planner.send(Server.proposals.history()), proposals.drafted(planner))
+    yes = Server.proposals.send(draft.asked, Seen.of(draft.terms), history.sent)
+    expect history.is_open and planner.send(yes) succeeds
+    proposals.close_proposal(planner)
+    expect planner.send(yes) fails e and e.message.contains("Another proposal")
   })
 }
 

@@ -13,7 +13,7 @@ import ./capacity { set_capacity }
 import ./main { play }
 import ./people { Departure, id_of }
 import ./plan
-import ./proposals { close_proposal, drafted, send_draft }
+import ./proposals { close_proposal, drafted }
 import ./suggestions { Offer }
 import ./varieties { fortuna }
 import ../share/weeks { Week }
@@ -35,7 +35,8 @@ type Step =
   | set_variety(weeks: Few, hundreds: Few)
   | disable_or_enable(Grower)
   | take_out(Grower, disables_first: Bool)
-  | propose(leaves_out: Grower?)
+  | ask_to_send
+  | propose(leaves_out: Grower?, asks_first: Bool)
   | accept_part(Grower)
   | decline_part(Grower)
   | take_back(Grower, looks_first: Bool)
@@ -64,6 +65,7 @@ data Model {
   disabled: List<Grower> = [],
   taken_out: List<Grower> = [],
   as_sent: Int? = none,
+  is_sent_since_question: Bool = false,
   parts: List<ModelPart> = [],
 }
 
@@ -213,12 +215,13 @@ fn Model.check_draft(self, asked: [Grower], made: [Move]) {
 // ## The server
 
 // `seen` has the suggestion that each grower last looked at, and `seen_back` their moves back.
-// Either may since have lapsed.
+// `seen_sent` is from the planner's last question before sending. Any may since have lapsed.
 data Farms {
   planner: TestClient,
   growers: List<TestClient>,
   seen: List<Offer?> = [none, none],
   seen_back: List<List<Change>> = [[], []],
+  seen_sent: Int = 0,
 }
 
 fn is_done(call: fn() fails calls.CallError) -> Bool {
@@ -286,15 +289,23 @@ fn take_step(edit model: Model, edit farms: Farms, step: Step, name: Str) {
       expect is_taken_out == (model.disabled.has(grower) and not model.taken_out.has(grower))
       if is_taken_out { model.taken_out.push(grower) }
     }
-    :propose(leaves_out) => {
+    :ask_to_send => {
+      farms.seen_sent = farms.planner.send(Server.proposals.history()).sent
+      model.is_sent_since_question = false
+    }
+    :propose(leaves_out, asks_first) => {
+      if asks_first { take_step(edit model, edit farms, :ask_to_send, name) }
       chosen = Grower.all.filter(it => leaves_out != it)
       draft = drafted(farms.planner, chosen.map(it => it.name))
       made = draft.parts.flat_map(it => it.moves)
       model.check_draft(chosen.filter(it => not model.disabled.has(it)), made)
       expect draft.terms.unpicked_before == model.lost(model.blocks)
       expect draft.terms.unpicked_after == model.lost(with_moves(model.blocks, made))
-      expect is_done(() => send_draft(farms.planner, draft)) == not made.is_empty()
-      if made.is_empty() { return }
+      yes = Server.proposals.send(draft.asked, Seen.of(draft.terms), farms.seen_sent)
+      is_sent = is_done(() => farms.planner.send(yes))
+      expect is_sent == not (made.is_empty() or model.is_sent_since_question)
+      if not is_sent { return }
+      model.is_sent_since_question = true
       model.as_sent = draft.terms.unpicked_after
       model.parts = Grower.all
         .map(grower => ModelPart {
@@ -481,7 +492,7 @@ const opening: List<Step> = [
   :add(:bea, Drawn { earliest: 2, later: 0, latest: 3, size: 3, is_planted: false }),
   :look(:ana),
   :look(:bea),
-  :propose(none),
+  :propose(none, true),
 ]
 
 fn play_and_compare(steps: [Step]) {

@@ -108,7 +108,7 @@ pub fn a_proposal_is_as_drafted(
     succeeds and result
   }
 
-  proposals.send(staff, edit db, edit tx, farm_ids, Seen.of(terms), copy db.proposal?.id) catch _ {
+  proposals.send(staff, edit db, edit tx, farm_ids, Seen.of(terms), db.proposals_sent) catch _ {
     return proof_only(true)
   }
 

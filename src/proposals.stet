@@ -179,8 +179,17 @@ spec fn is_change(it: Move, change: Change) -> Bool {
 
 // ## Sending and closing
 
+// What the question before sending rests on, besides the draft.
+pub data History { sent: Int, is_open: Bool }
+
+export query history(_: Staff, db: State) -> History {
+  claim succeeds and result.sent == db.proposals_sent
+
+  History { sent: db.proposals_sent, is_open: db.proposal is not none }
+}
+
 // The draft is worked out again here, so what the page sends can't ask for any other move.
-// `replaced_id` is the open proposal, if any, that the planner agreed to end.
+// `sent_before` is how many proposals had been sent when the planner was asked.
 // allow(mass-assignment): what was seen is only compared.
 export mutation send(
   staff: Staff,
@@ -188,7 +197,7 @@ export mutation send(
   edit tx: Tx,
   farm_ids: List<Text>,
   seen: Seen<Terms>,
-  replaced_id: Text?,
+  sent_before: Int,
 ) {
   spec this_week = calendar.week_at((old tx).now)
 
@@ -196,7 +205,17 @@ export mutation send(
   claim if fails {
     identical(db, old db)
   } else {
-    identical(db, State { ..old db, proposal: db.proposal, parts: db.parts })
+    identical(db, State {
+      ..old db,
+      proposal: db.proposal,
+      proposals_sent: db.proposals_sent,
+      parts: db.parts,
+    })
+  }
+
+  // None has been sent since the question, and this one puts every earlier question out of date.
+  claim if succeeds {
+    (old db).proposals_sent == sent_before and db.proposals_sent > sent_before
   }
 
   // Every part is now waiting, for a farm that was chosen, and their moves leave what the planner
@@ -214,7 +233,11 @@ export mutation send(
       and promises.would_leave(db, this_week, seen.value.unpicked_after)
   }
 
-  check_no_other_is_open(db, replaced_id)
+  if db.proposals_sent != sent_before {
+    if db.proposal is not none { fail calls.invalid(another_is_open) }
+    fail calls.invalid("Another proposal has been sent and closed since you were asked.")
+  }
+
   asked = farm_ids.filter(id => may_ask(tx.members, id))
   made = draft_for(db, User.of_staff(staff), asked, calendar.week_at(tx.now))
   seen.check_unchanged(
@@ -225,6 +248,7 @@ export mutation send(
 
   spec before = db
   db.proposal = Proposal { id: tx.new_id(), unpicked: made.terms.unpicked_after }
+  db.proposals_sent += 1
   replace_parts(edit db, edit tx, made.parts)
   proof promises.sent_parts_are_waiting(before, db, this_week, made.parts)
 }
@@ -236,20 +260,13 @@ export mutation close(_: Staff, edit db: State, id: Text) {
     db.proposal is none and every farm_id: Text { db.parts.row(farm_id) is none }
   }
 
-  if db.proposal is none {
-    fail calls.not_found("That proposal has already been closed.")
-  }
-
-  check_no_other_is_open(db, id)
+  open = db.proposal else fail calls.not_found("That proposal has already been closed.")
+  if open.id != id { fail calls.invalid(another_is_open) }
   remove_parts(edit db)
   db.proposal = none
 }
 
-fn check_no_other_is_open(db: State, id: Text?) {
-  if db.proposal is some(open) and id != open.id {
-    fail calls.invalid("Another proposal has just been sent. Have a look at it first.")
-  }
-}
+const another_is_open = "Another proposal has just been sent. Have a look at it first."
 
 fn replace_parts(edit db: State, edit tx: Tx, parts: [FarmMoves]) {
   claim identical(db, State { ..old db, parts: db.parts })

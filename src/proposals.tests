@@ -50,8 +50,8 @@ pub fn progress_of(planner: TestClient) -> Progress {
 
 // Sends a draft in place of any proposal that's open, as a yes to the question does.
 pub fn send_draft(planner: TestClient, it: Draft) {
-  open_id = planner.send(Server.proposals.progress())?.id
-  planner.send(Server.proposals.send(it.asked, Seen.of(it.terms), open_id))
+  history = planner.send(Server.proposals.history())
+  planner.send(Server.proposals.send(it.asked, Seen.of(it.terms), history.sent))
 }
 
 pub fn propose(planner: TestClient, names: [Str] = everyone) {
@@ -216,8 +216,8 @@ test "any planner replaces or closes a proposal, but only the one that they were
     expect progress_of(planner).parts.map(it => it.farm) == ["ana"]
 
     expect planner.send(Server.proposals.close(first_id)) fails e and e.kind is :invalid
-    for replaced_id in [none, some(first_id)] {
-      sending = Server.proposals.send(seen.asked, Seen.of(seen.terms), replaced_id)
+    for sent_before in [0, 1] {
+      sending = Server.proposals.send(seen.asked, Seen.of(seen.terms), sent_before)
       expect planner.send(sending) fails e and e.message.contains("Another proposal")
     }
 
@@ -233,8 +233,8 @@ test "of two planners who send at once, only one's proposal is sent" with scenar
     (planner, (clerk, _)) = (three_farms().planner, invited("clerk", :planner))
     (all, only_ana) = (drafted(planner), drafted(clerk, ["ana"]))
     requests = [
-      planner.new_call(Server.proposals.send(all.asked, Seen.of(all.terms), none)),
-      clerk.new_call(Server.proposals.send(only_ana.asked, Seen.of(only_ana.terms), none)),
+      planner.new_call(Server.proposals.send(all.asked, Seen.of(all.terms), 0)),
+      clerk.new_call(Server.proposals.send(only_ana.asked, Seen.of(only_ana.terms), 0)),
     ]
 
     statuses = simulate(only: [], () => tasks.map(requests, it => it.send().status()))
@@ -249,10 +249,11 @@ test "a grower can't send, close or follow a proposal" with scenarios {
     ThreeFarms { planner, ana, .. } = three_farms()
     propose(planner)
     (open_id, seen) = (progress_of(planner).id, drafted(planner, ["ana"]))
-    sending = Server.proposals.send(seen.asked, Seen.of(seen.terms), open_id)
+    sending = Server.proposals.send(seen.asked, Seen.of(seen.terms), 1)
     expect ana.send(sending) fails e and e.kind is :forbidden
     expect ana.send(Server.proposals.close(open_id)) fails e and e.kind is :forbidden
     expect ana.send(Server.proposals.progress()) fails e and e.kind is :forbidden
+    expect ana.send(Server.proposals.history()) fails e and e.kind is :forbidden
     expect progress_of(planner).id == open_id
   })
 }

@@ -70,6 +70,9 @@ pub type State {
 
   pub proposal: Proposal? = none,  // the one that's open
 
+  // This outlasts them, so it tells whether any has been sent since a planner was asked.
+  pub proposals_sent: Int = 0,
+
   // The open proposal's, by the id of the grower, who is also the part's owner.
   pub parts: store.Table<Text, Private<Part>> = store.Table(),
 }
@@ -132,7 +135,18 @@ pub State is saved_state.Stored {
   // This runs after every change, whichever mutation, job or sign-up made it. If a rule is broken,
   // nothing is saved. `stet prove` shows that no mutation breaks one that has a `proved require`.
   fn rules(before: State, after: State, edit tx: saved_state.Tx) {
-    State { names, invitations, departed, varieties, capacity, blocks, proposal, parts } = after
+    State {
+      names,
+      invitations,
+      departed,
+      varieties,
+      capacity,
+      blocks,
+      proposal,
+      proposals_sent,
+      parts,
+    } = after
+
     is_planner = tx.role >= Role.planner.rank()
 
     only_own_name = names.all_changes(before.names, (member_id, _, _) => member_id == tx.user_id)
@@ -205,6 +219,16 @@ pub State is saved_state.Stored {
     kept_proposal =
       tx.keeps_rule("only a planner sends or closes a proposal", is_planner or same_proposal)
     proved require kept_proposal
+
+    is_sent = proposal is not none and proposal != before.proposal
+    is_counted = if is_sent {
+      proposals_sent > before.proposals_sent
+    } else {
+      proposals_sent >= before.proposals_sent
+    }
+
+    kept_count = tx.keeps_rule("every proposal that's sent is counted, for good", is_counted)
+    proved require kept_count
 
     only_answers = parts.all_changes(before.parts, (_, old_row, new_row) => {
       stored = new_row else return true

@@ -167,6 +167,16 @@ test "only a planner sends or closes a proposal" {
   expect is_allowed("bea", role, db => db.parts.put("bea", Private("bea", anas_part))) == is_planner
 }
 
+test "every proposal that's sent is counted, for good" {
+  count = each(-1, 0, 1)
+  proposal = each(none, sample_state().proposal, Proposal { id: "second", unpicked: 0 })
+  least = if proposal?.id == "second" { 1 } else { 0 }
+  expect (count >= least) == is_allowed("pia", :planner, db => {
+    db.proposal = proposal
+    db.proposals_sent = count
+  })
+}
+
 fn answer(edit db: State, given: Answer?) {
   db.parts.put("ana", Private("ana", Part { ..anas_part, answer: given }))
 }

@@ -107,7 +107,7 @@ def check_proposal(planner, growers, now, best_saving):
         ]
         assert min(tried)[2] == drafted
 
-    sending = {"farm_ids": farm_ids, "seen": terms, "replaced_id": None}
+    sending = {"farm_ids": farm_ids, "seen": terms, "sent_before": planner.call("proposals/history")["sent"]}
     timed(f"Sending {len(terms['moves'])} moves", lambda: planner.call("proposals/send", **sending))
     for grower in growers:
         if own := grower.call("answers/inbox").get("own"):

@@ -26,7 +26,7 @@ view ProposalScreen() at "/proposal" in Shell {
   if @farms.is_empty() {
     <p class="empty">"No farm has any blocks yet."</p>
   } else {
-    <Drafting farms={@farms} open_id={@progress?.id}/>
+    <Drafting farms={@farms}/>
   }
 }
 
@@ -73,7 +73,7 @@ view OpenProposal(open: Progress) {
 }
 
 // A draft doesn't follow the plan, since it's a long search and the planner has to read it.
-view Drafting(farms: List<ListedFarm>, open_id: Text?) {
+view Drafting(farms: List<ListedFarm>) {
   var left_out = Set<Text>()
   var shown: Draft? = none
   live asked = farms.filter(it => it.may_ask and not @left_out.has(it.id)).map(it => it.id)
@@ -90,25 +90,21 @@ view Drafting(farms: List<ListedFarm>, open_id: Text?) {
     @shown = await Server.proposals.draft(@asked)
   }
 
-  action send(draft: Draft, replaced_id: Text?) {
+  action send(draft: Draft) {
     skip if running
 
-    question: Text = if replaced_id is none {
-      "Send this proposal?"
-    } else {
-      "Replace the open proposal?"
-    }
-
-    ending: Text = if replaced_id is none {
-      ""
-    } else {
+    history = await Server.proposals.history()
+    question: Text = if history.is_open { "Replace the open proposal?" } else { "Send this proposal?" }
+    ending: Text = if history.is_open {
       "Its unanswered parts will end, and moves that were accepted stay. "
+    } else {
+      ""
     }
 
     detail = "{ending}{draft.parts.size.with_noun("farm", "farms")} will be asked, at the top of their plan. No mail is sent, and nothing moves until a farm accepts."
     if await dialog.confirm(question, detail: detail, accept: "Send") {
       // allow(unchecked-edit): no refresh changes a draft, so it's just what was shown.
-      await Server.proposals.send(draft.asked, Seen.of(draft.terms), replaced_id)
+      await Server.proposals.send(draft.asked, Seen.of(draft.terms), history.sent)
       @shown = none
       toasts.show("The proposal has been sent.", kind: :success)
     }
@@ -142,7 +138,7 @@ view Drafting(farms: List<ListedFarm>, open_id: Text?) {
     </div>
   </section>
   if @shown is some(draft) {
-    <ShownDraft draft={draft} on.send={send(draft, open_id)}/>
+    <ShownDraft draft={draft} on.send={send(draft)}/>
   }
 }
 
