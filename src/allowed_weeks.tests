@@ -1,5 +1,5 @@
 // What choosing a planting week does to the weeks that a block allows.
-import test_tabs { BrowserTab }
+import test_tabs { BrowserTab, css }
 import server/scenarios { TestClient }
 import ./blocks { saved_blocks }
 import ./calendar { w }
@@ -46,4 +46,107 @@ test "passing through a week leaves the weeks that a grower last allowed"
     tab.click("Save")
     expect saved(ana, "A1") == (13, 13, 13)
   })
+}
+
+type Few = Int where 0 <= it <= 6
+
+type Step =
+  | choose(weeks_ahead: Few)
+  | set_earliest(weeks_before: Few)
+  | set_latest(weeks_after: Few)
+  | try_as_planted
+  | save_with_no_area
+  | save_under_a_taken_name
+  | reload
+
+type Steps = List<Step> where it.size <= 8
+
+// `earliest` and `latest` are what the grower last allowed.
+data Model { earliest: Int, week: Int, latest: Int }
+
+fn Model.shown(self) -> (Int, Int, Int) {
+  if @earliest <= @week <= @latest { (@earliest, @week, @latest) } else { (@week, @week, @week) }
+}
+
+fn take_step(edit model: Model, tab: BrowserTab, step: Step, save: Str) {
+  (earliest, week, latest) = model.shown()
+  match step {
+    :choose(ahead) => {
+      model.week = 9 + ahead
+      choose(tab, "Planting week", model.week)
+    }
+    :set_earliest(before) => {
+      if max(9, week - before) == earliest { return }
+      model = Model { earliest: max(9, week - before), week, latest }
+      choose(tab, "Earliest", model.earliest)
+    }
+    :set_latest(after) => {
+      if week + after == latest { return }
+      model = Model { earliest, week, latest: week + after }
+      choose(tab, "Latest", model.latest)
+    }
+    :try_as_planted => {
+      tab.click("It's already planted")
+      choose(tab, "Planting week", 7)
+      tab.click("It's already planted")
+      choose(tab, "Planting week", week)
+    }
+    :save_with_no_area => save_in_vain(tab, save, "Hectares", "0")
+    :save_under_a_taken_name => save_in_vain(tab, save, "Name", "A2")
+    :reload => tab.reload()
+  }
+}
+
+fn save_in_vain(tab: BrowserTab, save: Str, field: Str, text: Str) {
+  was = tab.value(field)
+  tab.type(field, text)
+  tab.click(save)
+  expect tab.count(css(".field-error")) == 1
+  tab.type(field, was)
+}
+
+fn play_and_compare(is_new: Bool, steps: [Step]) {
+  play(() => {
+    ThreeFarms { ana, a1, .. } = three_farms()
+    tab = ana.open_tab("/blocks/{if is_new { "new" } else { a1.id[..] }}")
+    save: Str = if is_new { "Add block" } else { "Save" }
+    var model = if is_new {
+      Model { earliest: 9, week: 9, latest: 9 }
+    } else {
+      Model { earliest: 11, week: 11, latest: 14 }
+    }
+
+    tab.type("Name", "Top")
+    tab.type("Hectares", "1")
+    for step in steps {
+      take_step(edit model, tab, step, save)
+      (earliest, _, latest) = model.shown()
+      expect shown(tab) == model.shown()
+      expect tab.count(css(".choices button"))
+        == if earliest < latest { latest - earliest + 1 } else { 0 }
+    }
+
+    tab.click(save)
+    expect saved(ana, "Top") == model.shown()
+  })
+}
+
+test "the form shows and saves what was last allowed, whatever weeks were passed through" (
+  is_new: Bool,
+  steps: Steps,
+) with scenarios, test_tabs {
+  set_time_limit(2m)
+  play_and_compare(is_new, steps)
+}
+
+test "what was last allowed outlasts a refused save and a reload" with scenarios, test_tabs {
+  refused = each(Step.save_with_no_area, :save_under_a_taken_name)
+  play_and_compare(each(false, true), [
+    :choose(2),
+    :set_latest(1),
+    :choose(5),
+    refused,
+    :reload,
+    :choose(3),
+  ])
 }
