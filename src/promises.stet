@@ -38,7 +38,13 @@ pub spec fn is_made(db: State, farm_id: Str, it: Move) -> Bool {
 
 // All that the plan is made from is the same, apart from the blocks.
 pub spec fn only_blocks_differ(a: State, b: State) -> Bool {
-  identical(b, State { ..a, blocks: b.blocks, proposal: b.proposal, proposals_sent: b.proposals_sent, parts: b.parts })
+  identical(b, State {
+    ..a,
+    blocks: b.blocks,
+    proposal: b.proposal,
+    proposals_sent: b.proposals_sent,
+    parts: b.parts,
+  })
 }
 
 // `after` is the plan with all of these moves made, and no other.

@@ -94,7 +94,12 @@ view Drafting(farms: List<ListedFarm>) {
     skip if running
 
     history = await Server.proposals.history()
-    question: Text = if history.is_open { "Replace the open proposal?" } else { "Send this proposal?" }
+    question: Text = if history.is_open {
+      "Replace the open proposal?"
+    } else {
+      "Send this proposal?"
+    }
+
     ending: Text = if history.is_open {
       "Its unanswered parts will end, and moves that were accepted stay. "
     } else {

@@ -52,7 +52,13 @@ pub proof fn sent_parts_are_waiting(
   this_week: Week,
   parts: [FarmMoves],
 ) {
-  require identical(sent, State { ..before, proposal: sent.proposal, proposals_sent: sent.proposals_sent, parts: sent.parts })
+  require identical(sent, State {
+    ..before,
+    proposal: sent.proposal,
+    proposals_sent: sent.proposals_sent,
+    parts: sent.parts,
+  })
+
   require all_fit(before, parts) and has_just_sent(sent, parts)
   require every own in parts {
     before.departed.row(own.farm_id) is none
