@@ -44,6 +44,7 @@ Proposals:
 
 Saved data:
 - A block's planting week is always among the weeks that its grower allows.
+- Weeks that a grower only passes through in "Planting week" never change what's saved.
 - A block keeps its week and its variety for as long as it's marked as planted.
 - Every block has a variety, so a variety that's in use can't be deleted.
 - Every block's grower has a name.
@@ -77,7 +78,7 @@ Saved data:
 - A planting can be planned from this week to 52 weeks ahead. A block can be entered as already planted, up to 104 weeks back.
 - A block can be marked as planted once its week has come. Its grower can reopen it, to correct it or to plan its next crop.
 - A block holds one crop, so a new week replaces the crates that are in the ground. A grower who reopens one that has crates still to be picked is warned first, and told to add another block.
-- Choosing a week outside a block's allowed ones makes that the only allowed week, until the grower widens them again.
+- Whenever the week chosen in a block's form is among those that its grower last allowed, the form shows those. They're the saved ones, unless the grower has since set "Earliest" or "Latest". A week outside them is the only one allowed, for as long as it's chosen. That holds through a reload too.
 - What's entered in the form for a block or a variety stays on that device until it's saved or canceled, even through a sign-out. Only that account is shown it.
 - Capacity can be set from this week to three years ahead.
 - A variety's first crates come 1 to 52 weeks after planting, and its harvest lasts up to 52 weeks. Changing it changes the forecast for every block that has it, planted or not.

@@ -1,6 +1,8 @@
 // What choosing a planting week does to the weeks that a block allows.
 import test_tabs { BrowserTab, css }
-import server/scenarios { TestClient }
+import server/scenarios { TestClient, wait }
+import ../share/block { Block }
+import ./answers { change_block }
 import ./blocks { saved_blocks }
 import ./calendar { w }
 import ./main { play }
@@ -149,4 +151,73 @@ test "what was last allowed outlasts a refused save and a reload" with scenarios
     :reload,
     :choose(3),
   ])
+}
+
+type Absence = reloads | looks_elsewhere | closes_the_tab
+
+test "it lasts as long as the rest of what was entered" with scenarios, test_tabs {
+  play(() => {
+    ThreeFarms { ana, a1, .. } = three_farms()
+    var tab = ana.open_tab("/blocks/{a1.id}")
+    latest = each(11, 12)
+    choose(tab, "Latest", latest)
+    choose(tab, "Planting week", 13)
+    match each(Absence.all) {
+      :reloads => tab.reload()
+      :looks_elsewhere => {
+        tab.click("Blocks")
+        tab.click("Edit A1")
+      }
+      :closes_the_tab => {
+        tab.close()
+        tab = ana.open_tab("/blocks/{a1.id}")
+      }
+    }
+
+    expect shown(tab) == (13, 13, 13)
+    choose(tab, "Planting week", 11)
+    expect shown(tab) == (11, 11, latest)
+  })
+}
+
+test "and no longer, once that's been saved, canceled or discarded" with scenarios, test_tabs {
+  play(() => {
+    ThreeFarms { ana, a1, .. } = three_farms()
+    change_block(ana, a1, Block { ..a1.block, latest: w(11) })
+    tab = ana.open_tab("/blocks/{a1.id}")
+    choose(tab, "Latest", 14)
+    choose(tab, "Planting week", 16)
+    ending = each("Save", "Cancel", "Discard")
+    if ending == "Discard" { tab.reload() }
+    tab.click(ending)
+    if ending != "Discard" { tab.click("Edit A1") }
+    choose(tab, "Planting week", 12)
+    expect shown(tab) == (12, 12, 12)
+  })
+}
+
+test "the saved weeks are those that another device has saved meanwhile" with scenarios, test_tabs {
+  play(() => {
+    ThreeFarms { ana, a1, .. } = three_farms()
+    tab = ana.open_tab("/blocks/{a1.id}")
+    if each(false, true) { choose(tab, "Planting week", 16) }
+    change_block(ana, a1, Block { ..a1.block, latest: w(12) })
+    wait(5s)
+    for week in [15, 12] { choose(tab, "Planting week", week) }
+    expect shown(tab) == (11, 12, 12)
+  })
+}
+
+test "it outlasts passing through the one week that's saved" with scenarios, test_tabs {
+  play(() => {
+    ThreeFarms { ana, a1, .. } = three_farms()
+    change_block(ana, a1, Block { ..a1.block, latest: w(11) })
+    tab = ana.open_tab("/blocks/{a1.id}")
+    choose(tab, "Planting week", 12)
+    choose(tab, "Latest", 14)
+    choose(tab, "Planting week", 11)
+    wait(1m)
+    choose(tab, "Planting week", 12)
+    expect shown(tab) == (12, 12, 14)
+  })
 }

@@ -7,7 +7,7 @@ import ../../src/account
 import ../../src/blocks
 import ../../src/plan
 import ../../src/varieties
-import ./block_fields { BlockFields }
+import ./block_fields { BlockFields, Span }
 import ./layout { Shell }
 import ./what_if { WhatIf }
 
@@ -41,7 +41,12 @@ view NewBlock() at "/blocks/new" in Shell {
         }
       >
         <drafts.Autosave name="block"/>
-        <BlockFields draft={edit @draft} offered={@offered} this_week={@outlook.this_week}/>
+        <BlockFields
+          draft={edit @draft}
+          saved={Span { earliest: @outlook.this_week, latest: @outlook.this_week }}
+          offered={@offered}
+          this_week={@outlook.this_week}
+        />
         <footer>
           <button
             type="button"
@@ -92,6 +97,7 @@ view EditBlock(id: Text) at "/blocks/{id}" in Shell {
       <drafts.Autosave name="block"/>
       <BlockFields
         draft={edit @draft}
+        saved={Span { earliest: @saved.earliest, latest: @saved.latest }}
         offered={@offered}
         this_week={@outlook.this_week}
         is_locked={@saved.is_planted}
