@@ -16,6 +16,7 @@ import urllib.request
 FARMS, BLOCKS, CAPACITY, MAX_SECONDS = 10, 200, 30_000, 20
 CURVE = [10 + min(i, 51 - i) for i in range(52)]
 MAX_DRAFT_SECONDS = 5
+INVITATIONS = 1_000
 PASSWORD = "a-long-password"
 URL = os.environ["URL"]
 
@@ -48,9 +49,9 @@ def wait_for(attempt):
     raise TimeoutError(open("server.log").read()[-2000:])
 
 
-def invited(planner, number):
+def invited(planner, number, role="grower"):
     email = f"farm{number}@example.com"
-    planner.call("people/invite", name=f"Farm {number}", email=email, role="grower")
+    planner.call("people/invite", name=f"Farm {number}", email=email, role=role)
     codes = wait_for(lambda: re.findall(r"/reset#([\w.~-]+)", open("server.log").read())[number:])
     Person().call("reset/set_password", code=codes[0], password=PASSWORD)
     return signed_in(email)
@@ -122,6 +123,22 @@ def check_proposal(planner, growers, now, best_saving):
     planner.call("proposals/close", id=progress["id"])
 
 
+def check_invitations(admin):
+    """Disables a planner who has a great many invitations out."""
+    sender = invited(admin, FARMS, "planner")
+    names = [f"Guest {i}" for i in range(INVITATIONS)]
+    for i, name in enumerate(names):
+        sender.call("people/invite", name=name, email=f"guest{i}@example.com", role="grower")
+
+    sender_id = next(it["id"] for it in admin.call("people/list") if it["role"] == "planner")
+    variety = {"name": "Short", "weeks_to_harvest": 1, "crates": [1]}
+    timed("Another save", lambda: admin.call("varieties/add", variety=variety))
+    named, seconds = timed("The question", lambda: admin.call("people/invitations_at_stake", id=sender_id))
+    _, more = timed(f"Stopping {len(named)} invitations", lambda: admin.call("people/set_disabled", id=sender_id, is_disabled=True))
+    stopped = [it["name"] for it in admin.call("people/list") if it["is_invited"] and it["is_disabled"]]
+    assert sorted(named) == sorted(stopped) == sorted(names) and seconds + more < MAX_SECONDS
+
+
 def check():
     planner = wait_for(lambda: signed_in("admin@example.com"))
     now = planner.call("capacity/schedule")["this_week"]
@@ -166,6 +183,7 @@ def check():
     assert departure == {"farm_id": farm_id, "crates": farm_crop, "planted": 0}
     planner.call("people/take_out", seen=departure)
     assert crop() == (FARMS - 1) * farm_crop
+    check_invitations(planner)
 
 
 settings = {"ADMIN_EMAIL": "admin@example.com", "ADMIN_PASSWORD": PASSWORD, "SMTP": "log"}
