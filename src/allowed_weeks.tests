@@ -221,3 +221,16 @@ test "it outlasts passing through the one week that's saved" with scenarios, tes
     expect shown(tab) == (12, 12, 14)
   })
 }
+
+test "it outlasts opening that block, or another, in a second tab" with scenarios, test_tabs {
+  play(() => {
+    ThreeFarms { ana, a1, a2, .. } = three_farms()
+    tab = ana.open_tab("/blocks/{a1.id}")
+    choose(tab, "Latest", 12)
+    choose(tab, "Planting week", 13)
+    _ = ana.open_tab("/blocks/{each(a1.id, a2.id)}")
+    wait(5s)
+    choose(tab, "Planting week", 12)
+    expect shown(tab) == (11, 12, 12)
+  })
+}
