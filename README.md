@@ -10,6 +10,8 @@ A grower is never sent a neighbor's answer, but can sometimes work it out, and t
 
 Under People, disabling an account locks its owner out and keeps them out of new drafts, and their crop still counts. If the farm has left, a planner then takes it out of the plan. Enabling the account puts it back.
 
+Disabling or demoting someone also disables each unaccepted invitation that they sent and could no longer send. To restore one, enable it and invite that address again. An invitation from before the app recorded senders has none, and stays as it is until it's sent again. Nor is an account touched once it has accepted. So after removing an admin, look through People for either kind.
+
 A name is refused if another account has it, ignoring capitals and spaces at either end, or if it ends in "(you)". Names that only look alike aren't caught, such as "ana" and "aná", or one with a Cyrillic "а" or an invisible character in it. Accounts that already shared a name keep it, and an admin from the server's settings is always called "Admin". People tells those apart by their addresses.
 
 ## Starting it
@@ -30,6 +32,7 @@ In this list, a block is *planted* only if its grower has marked it so, and a ne
 - **Previews.** A grower's preview of a new block, a changed one or a shift shows each farm's weekly crates, and the capacity, as they'll be once it's saved, if nothing else changes meanwhile. The preview of any suggestion saves just what the suggestion says.
 - **A draft.** It moves only the asked farms' blocks, within a suggestion's limits. Its figures and its chart are right, both for the plan as it is and with every move made. That's proved of the function that makes a draft. Passing it the planner's choice of farms, and sending back its answer, are only tested. So is which weeks it chooses, and that it saves anything.
 - **A proposal.** Sending or closing one moves no block. Once it's sent, every part is waiting, and is for a farm that the planner chose. If they're all accepted, in any order and with nothing else changing, none is refused, and just as many crates go unpicked as the draft said. That the parts have the same moves as the planner saw is only tested.
+- **A stale yes to sending.** It's refused if any proposal has been sent since the planner was asked, even one that's been closed. That goes by a count which every proposal raises and nothing lowers. That the page sends back the count from its question, and that a fresh yes goes through, are only tested.
 - **Answering.** A grower can accept a part just when it's their own and is waiting. That makes all of its moves and no other, and a refusal changes nothing. It never moves a planted block, or goes outside the weeks that its grower allows, or into a week that has passed. Declining moves nothing, and neither answer can be given twice.
 - **Taking a part back.** A grower can take a part back just when it's their own and is accepted, at least one block can go back, and the moves are still those in the question. That makes all of those moves, and changes no other block, no other part, and nothing in a block but its week. A refusal changes nothing. It never moves a planted block, or goes outside the weeks that its grower allows, or into a week that has passed. The part can't then be answered or taken back again.
 - **The question before taking back.** It has just the blocks that can go back, and both of its figures are right. If it has any and nothing changes meanwhile, a yes isn't refused. If nothing has changed since the part was accepted, and none of its old weeks has passed, taking it back leaves every block as it was before.
@@ -48,6 +51,7 @@ In this list, a block is *planted* only if its grower has marked it so, and a ne
 ## What's checked on every call
 - A block's planting week is among its allowed weeks.
 - A farm is only out of the plan while its account is disabled.
+- An invitation whose sender is known is disabled, unless that sender could still send it, or someone who restored it could. Recording who they are is only tested.
 - A part that's been sent only changes when its own grower first answers it, or takes it back once it's accepted. It has no block twice.
 - Every block's grower has a name. The plan finds its farms by their names, so the proofs about totals and savings rest on this. It's proved that no change breaks it, but only because adding a block and withdrawing an invitation test it first. A release won't start on data that breaks it.
 
@@ -57,24 +61,25 @@ The compiler checks that only src/access.stet and the store's rules look inside 
 - Which week it is in Spain, and each week's number and dates. That includes seasons that cross New Year, with and without a week 53.
 - That a valid block, variety or capacity is accepted, and that one which breaks a limit in NOTES.md is refused.
 - That a disabled account is locked out, which planners may take which farms out, and how many of the crates that leave are planted.
+- Which invitations stop with their sender, that the question names just those, and that they then let nobody in.
 - That a draft leaves each movable block in its best week, saves as much as the best single shift, is the same each time, and leaves out disabled accounts.
 - That a draft is sent just when it has moves and drafting again gives the same ones and the same figures. Also the planners' list of parts, which answer a part is shown with, and the reason that's given for one that's out of date.
 - The list of blocks that can't go back with a part, and the reason that's given for each.
 - That a refused invitation sends no mail, and that changing a variety saves what was typed.
-- That data from the app's first version opens, with its disabled farms out of the plan and its names as they were. test/first_version/ has a sample. Also that a part which an earlier version saved as accepted can be taken back, as in test/before_taking_back/.
+- That data from the app's first version opens, with its disabled farms out of the plan and its names as they were. test/first_version/ has a sample. Also that a part which an earlier version saved as accepted can be taken back, as in test/before_taking_back/, and that an invitation with no known sender stays, as in test/before_senders/.
 - Several people acting at once, and crashes. The gate tries about ten orders of each race, and `stet test src/names.tests --for 1m --only races` tries thousands for one in that file.
 - That a visitor sees nothing, and that no other request sends a grower a neighbor's blocks or part.
 - Accounts, the order of the farms, the lists of varieties and capacities, and all of the page.
 
-src/plain_model.tests also compares the running server with a plain list of blocks, over drawn steps.
+src/plain_model.tests also compares the running server with a plain list of blocks, over drawn steps. src/plain_accounts.tests does the same for accounts and invitations, and src/allowed_weeks.tests for the weeks in a block's form.
 
 ## Reading the code
 - share/ has the types and the counting that both sides use. Start with harvest.stet and outlook.stet.
-- src/ is the server. state.stet has the data and its rules, access.stet says who sees what, and shifts.stet is the search.
+- src/ is the server. state.stet has the data and its rules, access.stet says who sees what, and shifts.stet is the search. invitations.stet says which invitations stop with their sender.
 - A proposal is drafted and sent in src/proposals.stet, with the search in flattening.stet, and is answered or taken back in answers.stet. moves.stet says whether a part is out of date, and way_back.stet which of its blocks can go back.
 - src/forecast.stet and promises.stet say what the saved rows come to, for the claims to use. They never run, and nor do previews.stet, privacy.stet or the lemmas in src/proofs/.
 - site/src/ is the page, which starts in app.stet.
-- test/largest_plan.py runs the built server on 2,000 blocks. A draft for that many took 0.01 to 0.1 seconds in the plans that were tried, and sending one holds up other saves for as long. Taking back 200 moves took under 0.01 seconds.
+- test/largest_plan.py runs the built server on 2,000 blocks. A draft for that many took 0.01 to 0.1 seconds in the plans that were tried, and sending one holds up other saves for as long. Taking back 200 moves took under 0.01 seconds, and stopping 1,000 invitations about 0.01.
 
 The page uses Stet's look, data tables, dialogs, menus, tabs, toasts, tooltips, list keys, drafts, avatars and icons. Stet has no part for charts, so those are drawn here. These parts might have fitted, and were left:
 - range_slider, for a block's allowed weeks. A thumb is hard to put on one week of 53, and a select names each week's date.
