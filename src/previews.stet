@@ -123,6 +123,10 @@ pub fn a_proposal_is_as_drafted(
     }
   }
 
+  prove if farm_ids.all(id => growers.any(it => it.id == id)) {
+    promises.has_waiting_moves(sent, db, this_week)
+  }
+
   proof_only(forecast.unpicked(db, this_week) == terms.unpicked_after)
 }
 
