@@ -12,7 +12,7 @@ import ./calendar { w }
 import ./capacity { set_capacity }
 import ./main { play }
 import ./people { Departure, disable_and_take_out, id_of, invited }
-import ./proposals { ThreeFarms, close_proposal, drafted, propose, three_farms }
+import ./proposals { Terms, ThreeFarms, close_proposal, drafted, propose, three_farms }
 import ./varieties { ListedVariety, fortuna }
 import ./suggestions
 
@@ -120,6 +120,8 @@ fn try_writes(outsider: TestClient, variety_id: Str) {
   expect set_capacity(outsider, 9, 9, 1) fails _
   departure = Departure { farm_id: id_of(signed_in("admin"), "admin"), crates: 0, planted: 0 }
   expect outsider.send(Server.people.take_out(Seen.of(departure))) fails _
+  terms = Terms { moves: [], unpicked_before: 0, unpicked_after: 0 }
+  expect outsider.send(Server.proposals.send([], Seen.of(terms), 0)) fails _
 }
 
 // List what a lower role may use after `except`, so that a route that's added later is refused too.
