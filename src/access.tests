@@ -5,16 +5,16 @@ import server/scenarios { TestClient, anonymous, served_routes }
 import server/two_worlds
 import ../share/block { Block }
 import ../share/variety { Variety }
-import ./account { joined, signed_in }
 import ./answers { accept_part, decline_part, part_of, take_part_back }
 import ./blocks { SavedBlock, add_block, add_fortuna, planned }
 import ./calendar { w }
 import ./capacity { set_capacity }
+import ./helpers/accounts { disable_and_take_out, id_of, invited, joined, signed_in }
 import ./main { play }
-import ./people { Departure, disable_and_take_out, id_of, invited }
+import ./people { Departure }
 import ./proposals { Terms, ThreeFarms, close_proposal, drafted, propose, three_farms }
-import ./varieties { ListedVariety, fortuna }
 import ./suggestions
+import ./varieties { ListedVariety, fortuna }
 
 // This fails if a user can see or change what's another's, or use what's only for staff. It finds
 // each export by itself. What the app is meant to share is listed here.

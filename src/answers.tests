@@ -3,13 +3,13 @@ import tasks
 import server/scenarios { TestClient, anonymous, kill, move_clock, start }
 import ../share/block { Block }
 import ../share/variety { Variety }
-import ./account { signed_in }
 import ./blocks { SavedBlock, add_block, planned }
 import ./calendar { w }
 import ./capacity { set_capacity }
+import ./helpers/accounts { id_of, signed_in, take_farm_out }
 import ./main { play }
 import ./moves { Lapse }
-import ./people { id_of, take_farm_out }
+import ./people
 import ./proposals {
   ThreeFarms, close_proposal, drafted, in_words, planners_figures, planting_weeks, propose,
   standings, three_farms, unpicked,

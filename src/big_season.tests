@@ -3,10 +3,11 @@ import calls { Edit }
 import server/scenarios { TestClient }
 import ../share/block { Block, Hectares }
 import ../share/variety { Variety }
-import ./account { joined, signed_in }
+import ./account
 import ./blocks { add_block, planned }
 import ./calendar { w }
 import ./capacity { set_capacity }
+import ./helpers/accounts { joined, signed_in }
 import ./varieties
 
 const sample_varieties: List<Variety> = [

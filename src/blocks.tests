@@ -1,9 +1,9 @@
 import test_tabs { BrowserTab, css }
 import server/scenarios { TestClient, anonymous, kill, start, wait }
-import ./account { joined, signed_in }
 import ./calendar { until_sunday_night, w }
+import ./helpers/accounts { id_of, joined, signed_in }
 import ./main { play }
-import ./people { id_of }
+import ./people
 import ./plan { bar, crowded_season }
 import ./varieties { fortuna }
 

@@ -1,9 +1,8 @@
 import test_tabs { css }
 import server/scenarios { TestClient, wait }
-import ./account { joined, signed_in }
 import ./calendar { w }
+import ./helpers/accounts { invited, joined, signed_in }
 import ./main { play }
-import ./people { invited }
 import ./plan { crowded_season }
 
 // Sets the capacity from one week of 2027 through another.

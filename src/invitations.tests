@@ -1,43 +1,15 @@
 // What becomes of an invitation when its sender is disabled or demoted.
 import tasks
 import test_tabs { css }
-import server/scenarios { TestClient, anonymous, checkpoint, kill, start, stored_rows, wait }
-import ./account { mailed_code, signed_in }
-import ./leaving { badges, choose }
+import server/scenarios { anonymous, kill, start, stored_rows }
+import ./helpers/accounts {
+  account_badges, ask_for_link, change_account, disabled_invitations, follow_link, id_of, invited,
+  my_name, send_invitation, signed_in, take_farm_out,
+}
 import ./main { play }
-import ./people { id_of, invited, take_farm_out }
+import ./people
 import ./reset
 import ./roles { Role }
-
-// Returns the code in the invitation's link.
-pub fn send_invitation(sender: TestClient, name: Str, role: Role) -> Text {
-  since = checkpoint()
-  sender.send(Server.people.invite(name, "{name}@example.com", role))
-  mailed_code(name, since)
-}
-
-// Returns whether the link let them in.
-pub fn follow_link(code: Str) -> Bool {
-  anonymous().send(Server.reset.set_password(code, "a-password")) catch e {
-    expect e.code == "bad-link"
-    return false
-  }
-
-  true
-}
-
-// Returns the code that "Forgot your password?" mails them, if it does.
-pub fn ask_for_link(name: Str) -> Text? {
-  wait(11m)  // Nobody is mailed twice in ten minutes.
-  since = checkpoint()
-  anonymous().send(Server.reset.send_link("{name}@example.com"))
-  wait(30s)
-  if since.outgoing_calls("MAIL").is_empty() { none } else { mailed_code(name, since) }
-}
-
-pub fn disabled_invitations(staff: TestClient) -> List<Text> {
-  staff.send(Server.people.list()).filter(it => it.is_invited and it.is_disabled).map(it => it.name)
-}
 
 test "an admin who is disabled can't come back by an invitation to herself" with scenarios {
   play(() => {
@@ -153,19 +125,19 @@ test "the question names the invitations that will stop, and they can be enabled
 
     admin = signed_in("admin")
     tab = admin.open_tab("/people")
-    choose(tab, "eva", "Disable…")
+    change_account(tab, "eva", "Disable…")
     expect tab.texts(css("dialog p"))
       == ["{about_disabling} 2 invitations of theirs will be disabled too: eva2, gil."]
     tab.click("Disable")
-    expect badges(tab, "eva2") == ["invited", "disabled", "admin"]
-    expect badges(tab, "gil") == ["invited", "disabled", "grower"]
+    expect account_badges(tab, "eva2") == ["invited", "disabled", "admin"]
+    expect account_badges(tab, "gil") == ["invited", "disabled", "grower"]
     expect not codes.any(it => follow_link(it))
     expect ask_for_link("eva2") is none and ask_for_link("gil") is none
-    expect signed_in("hugo").send(Server.account.my_name()) == "hugo"
+    expect my_name(signed_in("hugo")) == "hugo"
 
-    choose(tab, "eva", "Enable")
+    change_account(tab, "eva", "Enable")
     expect disabled_invitations(admin) == ["eva2", "gil"]
-    choose(tab, "gil", "Enable")
+    change_account(tab, "gil", "Enable")
     expect follow_link(send_invitation(admin, "gil", :grower))
   })
 }
@@ -173,10 +145,10 @@ test "the question names the invitations that will stop, and they can be enabled
 test "an invitation that's sent during the question stops too" with scenarios, test_tabs {
   play(() => {
     ((eva, _), tab) = (invited("eva", :admin), signed_in("admin").open_tab("/people"))
-    choose(tab, "eva", "Disable…")
+    change_account(tab, "eva", "Disable…")
     expect tab.texts(css("dialog p")) == [about_disabling]
     code = send_invitation(eva, "eva2", :admin)
     tab.click("Disable")
-    expect badges(tab, "eva") == ["disabled", "admin"] and not follow_link(code)
+    expect account_badges(tab, "eva") == ["disabled", "admin"] and not follow_link(code)
   })
 }

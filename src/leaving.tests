@@ -1,16 +1,20 @@
 // Disabling an account, and then taking its farm out of the plan.
 import calls { Edit, Seen }
 import tasks
-import test_tabs { BrowserTab, css }
+import test_tabs { css }
 import server/scenarios { TestClient, anonymous, kill, move_clock, start }
 import ../share/block { Block }
 import ../share/variety { Variety }
-import ./account { joined, signed_in }
+import ./account
 import ./blocks { add_block, add_fortuna, planned, saved_blocks }
 import ./calendar { w }
 import ./capacity { set_capacity }
+import ./helpers/accounts {
+  account_badges, change_account, disable_and_take_out, id_of, invited, joined, signed_in,
+  take_farm_out,
+}
 import ./main { play }
-import ./people { Departure, disable_and_take_out, id_of, invited, take_farm_out }
+import ./people { Departure }
 import ./plan
 import ./suggestions { offers, take_offer }
 import ./varieties { fortuna }
@@ -45,16 +49,6 @@ pub fn crop_and_unpicked(client: TestClient) -> (Int, Int) {
   (outlook.crop(), outlook.unpicked())
 }
 
-// What People says of the account with this address.
-pub fn badges(tab: BrowserTab, name: Str) -> List<Text> {
-  tab.texts(css(".list li:has([aria-label='Change {name}@example.com']) .badge"))
-}
-
-pub fn choose(tab: BrowserTab, name: Str, item: Str) {
-  tab.click("Change {name}@example.com")
-  tab.click(item)
-}
-
 fn block_names(client: TestClient) -> List<Text> {
   saved_blocks(client).map(it => Text(it.block.name))
 }
@@ -70,10 +64,10 @@ test "disabling an account locks its owner out, and leaves their crop in the pla
     expect offer.to == w(11) and offer.saving == 200
 
     tab = planner.open_tab("/people")
-    choose(tab, "ana", "Disable…")
+    change_account(tab, "ana", "Disable…")
     expect tab.has_text(css("dialog"), "Their crop stays in the plan.")
     tab.click("Disable")
-    expect badges(tab, "ana") == ["disabled", "grower"]
+    expect account_badges(tab, "ana") == ["disabled", "grower"]
     expect ana.send(Server.plan.outlook()) fails e and e.kind is :signed_out
     expect anonymous().send(Server.account.sign_in("ana@example.com", "a-password")) fails e
       and e.message == "That account has been disabled."
@@ -103,14 +97,14 @@ test "a farm is taken out after a question, and stays out until its account is e
     offer = copy offers(bea)[0]
     planner.send(Server.people.set_disabled(ana_id, true))
     tab = planner.open_tab("/people")
-    choose(tab, "ana", "Take out of the plan…")
+    change_account(tab, "ana", "Take out of the plan…")
     expect tab.has_text(
       css("dialog"),
       "1,800 crates will leave the plan, with 600 of them planted.",
     )
     tab.click("Cancel")
     expect crop_and_unpicked(planner) == (2_400, 400)
-    choose(tab, "ana", "Take out of the plan…")
+    change_account(tab, "ana", "Take out of the plan…")
     tab.click("Take out")
 
     if each(false, true) {
@@ -119,8 +113,8 @@ test "a farm is taken out after a question, and stays out until its account is e
       tab.reload()
     }
 
-    expect badges(tab, "ana") == ["disabled", "out of the plan", "grower"]
-    expect badges(tab, "bea") == ["grower"]
+    expect account_badges(tab, "ana") == ["disabled", "out of the plan", "grower"]
+    expect account_badges(tab, "bea") == ["grower"]
     expect crop_and_unpicked(planner) == (600, 0) and block_names(planner) == ["B1"]
     expect offers(bea).is_empty()
     expect take_offer(bea, offer) fails e and e.kind is :invalid
@@ -133,12 +127,13 @@ test "a farm is taken out after a question, and stays out until its account is e
     tab.click("Change ana@example.com")
     expect not tab.is_visible("Take out of the plan…")
     tab.click("Enable")
-    expect badges(tab, "ana") == ["grower"] and crop_and_unpicked(bea) == (2_400, 400)
+    expect account_badges(tab, "ana") == ["grower"] and crop_and_unpicked(bea) == (2_400, 400)
     tab.click("Change ana@example.com")
     expect not tab.is_visible("Take out of the plan…")
     tab.click("Disable…")
     tab.click("Disable")
-    expect badges(tab, "ana") == ["disabled", "grower"] and crop_and_unpicked(bea) == (2_400, 400)
+    expect account_badges(tab, "ana") == ["disabled", "grower"]
+      and crop_and_unpicked(bea) == (2_400, 400)
   })
 }
 
@@ -191,13 +186,13 @@ test "a farm isn't taken out if its crates have changed since the question"
     TwoFarms { planner, ana_id, variety_id, .. } = two_farms()
     planner.send(Server.people.set_disabled(ana_id, true))
     tab = planner.open_tab("/people")
-    choose(tab, "ana", "Take out of the plan…")
+    change_account(tab, "ana", "Take out of the plan…")
     richer = Variety { ..fortuna, crates: [1_000] }
     _ = planner.send(Server.varieties.update(variety_id, Edit.of(fortuna, richer)))
     tab.click("Take out")
     expect tab.screen().contains("That farm's crates have changed since you were asked.")
-    expect badges(tab, "ana") == ["disabled", "grower"]
-    choose(tab, "ana", "Take out of the plan…")
+    expect account_badges(tab, "ana") == ["disabled", "grower"]
+    change_account(tab, "ana", "Take out of the plan…")
     expect tab.has_text(css("dialog"), "3,000 crates will leave the plan, with 1,000 of them")
   })
 }

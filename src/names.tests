@@ -2,29 +2,15 @@
 import calls { Edit }
 import tasks
 import test_tabs { BrowserTab, css }
-import server/scenarios { TestClient, anonymous, checkpoint, consistently, start, stored_rows }
-import ./account { UserName, joined, mailed_code, signed_in }
+import server/scenarios { checkpoint, consistently, start, stored_rows }
+import ./account
+import ./helpers/accounts {
+  disable_and_take_out, follow_link, id_of, joined, mailed_code, my_name, reserved, signed_in,
+  taken, try_name,
+}
 import ./leaving { TwoFarms, two_farms }
 import ./main { play }
-import ./people { disable_and_take_out, id_of }
-import ./reset
-
-pub const taken = "Another account already has that name."
-pub const reserved = "A name can't end in “(you)”."
-
-fn my_name(client: TestClient) -> UserName { client.send(Server.account.my_name()) }
-
-// Returns the refusal, or none if they now have that name.
-pub fn try_name(client: TestClient, name: UserName) -> Text? {
-  before = my_name(client)
-  _ = client.send(Server.account.rename(Edit.of(before, name))) catch e {
-    expect e.kind is :invalid and my_name(client) == before
-    return copy e.message
-  }
-
-  expect my_name(client) == name
-  none
-}
+import ./people
 
 // The messages that are beside the name's field, and not at the form's end.
 fn field_errors(tab: BrowserTab, label: Str) -> List<Text> {
@@ -111,7 +97,7 @@ test "inviting someone again under a refused name leaves their first link workin
     code = mailed_code("sol", since)
     expect planner.send(Server.people.invite("Ana", "sol@example.com", :planner)) fails e
       and e.message == taken
-    anonymous().send(Server.reset.set_password(code, "a-password"))
+    expect follow_link(code)
     sol = signed_in("sol")
     expect my_name(sol) == "Sol" and not sol.send(Server.account.is_planner())
   })

@@ -1,13 +1,13 @@
 // A real season is planted in October and picked until May, so its week numbers start over midway.
 // `w` counts from 2027, so w(0) is week 53 of 2026, and w(-11) is its week 42.
-import test_tabs { BrowserTab, becomes_true, css }
+import test_tabs { BrowserTab, css }
 import server/scenarios { TestClient, move_clock, wait }
 import ../share/block { Block }
 import ../share/variety { Variety }
-import ./account { joined, signed_in }
 import ./blocks { add_block, add_fortuna, planned, saved_blocks }
 import ./calendar { until_sunday_night, w }
 import ./capacity { set_capacity }
+import ./helpers/accounts { joined, signed_in }
 import ./main { play }
 import ./plan { bar, downloaded_plan, totals }
 import ./varieties

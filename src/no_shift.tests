@@ -2,11 +2,11 @@
 import test_tabs { BrowserTab, css }
 import server/scenarios { TestClient }
 import ../share/block { Block }
-import ./account { joined, signed_in }
 import ./answers { change_block }
 import ./blocks { add_block, add_fortuna, planned, saved_blocks }
 import ./calendar { w }
 import ./capacity { set_capacity }
+import ./helpers/accounts { joined, signed_in }
 import ./main { play }
 import ./proposals { everyone, unpicked }
 import ./suggestions

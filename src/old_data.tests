@@ -2,16 +2,16 @@
 import calls { Seen }
 import tasks
 import test_tabs { css }
-import server/scenarios { anonymous, checkpoint, wait }
-import ./account { mailed_code, signed_in }
+import server/scenarios { checkpoint, wait }
 import ./answers { yes_to_taking_back }
-import ./invitations { ask_for_link, disabled_invitations, follow_link, send_invitation }
-import ./leaving { badges, choose, crop_and_unpicked }
+import ./helpers/accounts {
+  account_badges, ask_for_link, change_account, disabled_invitations, follow_link, id_of,
+  mailed_code, my_name, reserved, send_invitation, signed_in, taken, try_name,
+}
+import ./leaving { crop_and_unpicked }
 import ./main { play_on }
-import ./names { reserved, taken, try_name }
 import ./people
 import ./proposals { standings, unpicked }
-import ./reset
 import ./suggestions { offers, take_offer }
 
 fn play_on_logs(first: [u8], second: [u8], end: [u8], scene: fn()) {
@@ -42,9 +42,9 @@ test "an account that was already disabled starts as out of the plan" with scena
     (planner, second_ana) = (signed_in("admin"), signed_in("bea"))
     expect crop_and_unpicked(planner) == (600, 0)
     tab = planner.open_tab("/people")
-    expect badges(tab, "ana") == ["disabled", "out of the plan", "grower"]
-    choose(tab, "ana", "Enable")
-    expect badges(tab, "ana") == ["grower"] and crop_and_unpicked(planner) == (2_400, 400)
+    expect account_badges(tab, "ana") == ["disabled", "out of the plan", "grower"]
+    change_account(tab, "ana", "Enable")
+    expect account_badges(tab, "ana") == ["grower"] and crop_and_unpicked(planner) == (2_400, 400)
     expect second_ana.open_tab("/").texts(css(".legend li"))[..2] == ["ana (you)", "ana"]
 
     take_offer(second_ana, offers(second_ana)[0])
@@ -65,8 +65,8 @@ test "an account keeps a name that would now be refused" with scenarios {
 
     since = checkpoint()
     planner.send(Server.people.invite("admin", "dora@example.com", :grower))
-    anonymous().send(Server.reset.set_password(mailed_code("dora", since), "a-password"))
-    expect signed_in("dora").send(Server.account.my_name()) == "admin"
+    expect follow_link(mailed_code("dora", since))
+    expect my_name(signed_in("dora")) == "admin"
   })
 }
 
@@ -111,7 +111,7 @@ test "an invitation with no known sender stays as it is, until it's sent again" 
   play_on_logs(invited_first, invited_second, invited_end, () => {
     (admin, is_sent_again) = (signed_in("admin"), each(false, true))
     if is_sent_again { _ = send_invitation(signed_in("eva"), "gil", :grower) }
-    admin.send(Server.people.set_disabled(people.id_of(admin, "eva"), true))
+    admin.send(Server.people.set_disabled(id_of(admin, "eva"), true))
     expect disabled_invitations(admin) == if is_sent_again { ["gil"] } else { [] }
     expect (ask_for_link("gil") is some(code) and follow_link(code)) == not is_sent_again
   })

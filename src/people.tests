@@ -1,40 +1,17 @@
 import calls { Seen }
-import test_tabs { css, open_tab }
-import server/scenarios { TestClient, anonymous, checkpoint, stored_rows }
-import ./account { joined, mailed_code, signed_in }
+import test_tabs { css }
+import server/scenarios { checkpoint, stored_rows }
+import ./blocks
 import ./capacity { set_capacity }
+import ./helpers/accounts {
+  change_account, disable_and_take_out, follow_link, id_of, invited, joined, mailed_code, my_name,
+  send_invitation, signed_in, take_farm_out,
+}
 import ./main { play }
 import ./people
 import ./plan { Season, crowded_season }
-import ./reset
-import ./roles { Role }
-import ./blocks
 import ./suggestions
 import ./varieties
-
-// Returns someone whom the admin has invited, and their account's id.
-pub fn invited(name: Str, role: Role = :grower) -> (TestClient, Text) {
-  (admin, since) = (signed_in("admin"), checkpoint())
-  admin.send(Server.people.invite(name, "{name}@example.com", role))
-  anonymous().send(Server.reset.set_password(mailed_code(name, since), "a-password"))
-  (signed_in(name), id_of(admin, name))
-}
-
-pub fn id_of(staff: TestClient, name: Str) -> Text {
-  everyone = staff.send(Server.people.list())
-  copy (everyone.first_where(it => it.email == "{name}@example.com") else panic("not listed")).id
-}
-
-// Takes a disabled account's farm out of the plan, as a yes to the question does.
-pub fn take_farm_out(staff: TestClient, id: Str) {
-  staff.send(Server.people.take_out(Seen.of(staff.send(Server.people.departure(id)))))
-}
-
-pub fn disable_and_take_out(staff: TestClient, name: Str) {
-  id = id_of(staff, name)
-  staff.send(Server.people.set_disabled(id, true))
-  take_farm_out(staff, id)
-}
 
 test "an admin invites someone as a planner, demotes them, and disables them"
     with scenarios, test_tabs {
@@ -45,15 +22,13 @@ test "an admin invites someone as a planner, demotes them, and disables them"
     office.type("Their email", "ann@example.com")
     office.type("Their role", "planner")
     office.click("Invite")
-    anonymous().send(Server.reset.set_password(mailed_code("ann", since), "a-password"))
+    expect follow_link(mailed_code("ann", since))
 
     ann = signed_in("ann")
     expect ann.send(Server.people.list()).size == 2
-    office.click("Change ann@example.com")
-    office.click("Make grower")
+    change_account(office, "ann", "Make grower")
     expect ann.send(Server.people.list()) fails e and e.kind is :forbidden
-    office.click("Change ann@example.com")
-    office.click("Disable…")
+    change_account(office, "ann", "Disable…")
     office.click("Disable")
     expect ann.send(Server.people.list()) fails e and e.kind is :signed_out
   })
@@ -107,20 +82,18 @@ test "the blocks of a farm that has left can't be reached, but still hold their 
 
 test "withdrawing an invitation ends its link, and frees its address" with scenarios, test_tabs {
   play(() => {
-    (planner, since) = (signed_in("admin"), checkpoint())
-    planner.send(Server.people.invite("Cruz", "cruz@example.com", :grower))
-    code = mailed_code("cruz", since)
+    planner = signed_in("admin")
+    code = send_invitation(planner, "cruz", :grower)
     (id, steps) = (id_of(planner, "cruz"), each(0, 1, 2))
     if steps >= 1 { planner.send(Server.people.set_disabled(id, true)) }
     if steps >= 2 { take_farm_out(planner, id) }
 
     tab = planner.open_tab("/people")
-    tab.click("Change cruz@example.com")
-    tab.click("Withdraw invitation")
+    change_account(tab, "cruz", "Withdraw invitation")
     expect tab.texts(css(".list small")) == ["admin@example.com"]
     expect stored_rows("names").size == 1 and stored_rows("departed").is_empty()
-    expect anonymous().send(Server.reset.set_password(code, "a-password")) fails _
-    expect joined("cruz").send(Server.account.my_name()) == "cruz"
+    expect not follow_link(code)
+    expect my_name(joined("cruz")) == "cruz"
   })
 }
 
@@ -133,6 +106,6 @@ test "someone who has joined can't be withdrawn, so their farm stays in the plan
     expect planner.send(Server.people.withdraw(id_of(planner, "cruz"))) fails e
       and e.code == "in_use"
     expect bea.send(Server.plan.outlook()) == before
-    expect cruz.send(Server.account.my_name()) == "cruz"
+    expect my_name(cruz) == "cruz"
   })
 }

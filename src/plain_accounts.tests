@@ -2,10 +2,9 @@
 // every way in that an invitation gives.
 import calls
 import server/scenarios { TestClient, kill, start }
-import ./account { signed_in }
-import ./invitations { ask_for_link, follow_link, send_invitation }
+import ./helpers/accounts { ask_for_link, follow_link, id_of, invited, send_invitation, signed_in }
 import ./main { play }
-import ./people { invited }
+import ./people
 import ./roles { Role }
 
 // Eva and Fran have joined, and Gil and Hugo are only ever invited.
@@ -63,9 +62,7 @@ fn Model.restore(edit self, by: Name, name: Name, changed: Account) {
 
 // ## The server
 
-fn id_in(clients: [TestClient], name: Name) -> Text {
-  people.id_of(clients[Int(Name.admin)], name.name)
-}
+fn id_in(clients: [TestClient], name: Name) -> Text { id_of(clients[Int(Name.admin)], name.name) }
 
 fn is_done(call: fn() fails calls.CallError) -> Bool {
   call() catch e {

@@ -5,18 +5,18 @@ import server/scenarios { TestClient, kill, move_clock, start }
 import ../share/block { Block, Hectares }
 import ../share/move { Change, Move }
 import ../share/variety { Variety }
-import ./account { joined, signed_in }
+import ../share/weeks { Week }
 import ./answers { accept_part, decline_part, part_of }
 import ./blocks { SavedBlock, add_block }
 import ./calendar { w }
 import ./capacity { set_capacity }
+import ./helpers/accounts { id_of, joined, signed_in }
 import ./main { play }
-import ./people { Departure, id_of }
+import ./people { Departure }
 import ./plan
 import ./proposals { close_proposal, drafted }
 import ./suggestions { Offer }
 import ./varieties { fortuna }
-import ../share/weeks { Week }
 
 type Grower = ana | bea
 type Few = Int where 0 <= it <= 3

@@ -2,14 +2,13 @@ import test_tabs { BrowserTab, becomes_true, css }
 import server/scenarios { TestClient, anonymous, wait }
 import ../share/block { Block }
 import ../share/variety { Variety }
-import ./account { joined, signed_in }
 import ./big_season { big_season }
 import ./blocks { SavedBlock, add_block, add_fortuna, planned }
 import ./calendar { w }
 import ./capacity { set_capacity }
+import ./helpers/accounts { disable_and_take_out, joined, signed_in }
 import ./leaving { TwoFarms, two_farms }
 import ./main { play }
-import ./people { disable_and_take_out }
 import ./varieties
 
 pub data Season { planner: TestClient, ana: TestClient, bea: TestClient, north: SavedBlock }

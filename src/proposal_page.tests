@@ -4,13 +4,14 @@ import server/scenarios { TestClient, kill, move_clock, start }
 import ../share/block { Block }
 import ./answers { accept_part, change_block, decline_part, proposed }
 import ./capacity { set_capacity }
+import ./helpers/accounts { id_of, invited, take_farm_out }
 import ./main { play }
-import ./people { id_of, invited, take_farm_out }
+import ./people
+import ./plan
 import ./proposals {
   ThreeFarms, close_proposal, planting_weeks, planners_figures, progress_of, propose, three_farms,
   unpicked,
 }
-import ./plan
 
 const a1_to_14 = "A1: plant 3 weeks later W14 · Apr 5, 2027, instead of W11 · Mar 15, 2027"
 const a2_to_17 = "A2: plant 2 weeks later W17 · Apr 26, 2027, instead of W15 · Apr 12, 2027"

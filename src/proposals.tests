@@ -2,12 +2,12 @@ import calls { Edit }
 import tasks
 import server/scenarios { TestClient, anonymous, checkpoint, kill, start, wait }
 import ../share/block { Block }
-import ./account { joined, signed_in }
 import ./blocks { SavedBlock, add_block, add_fortuna, planned, saved_blocks }
 import ./calendar { w }
 import ./capacity { set_capacity }
+import ./helpers/accounts { disable_and_take_out, id_of, invited, joined, signed_in }
 import ./main { play }
-import ./people { disable_and_take_out, id_of, invited }
+import ./people
 
 pub data ThreeFarms {
   planner: TestClient,

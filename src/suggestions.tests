@@ -2,13 +2,13 @@ import calls { Edit }
 import tasks
 import test_tabs { becomes_true, css }
 import server/scenarios { TestClient, wait }
-import ./account { joined, signed_in }
 import ./big_season { big_season }
 import ./blocks { add_block, add_fortuna, planned, saved_blocks }
 import ./calendar { w }
 import ./capacity { set_capacity }
+import ./helpers/accounts { id_of, joined, signed_in }
 import ./main { play }
-import ./people { id_of }
+import ./people
 import ./plan { Season, bar, crowded_season, totals }
 
 pub fn offers(client: TestClient) -> List<Offer> {

@@ -1,6 +1,6 @@
 import test_tabs { css }
 import server/scenarios { anonymous }
-import ./account { joined, signed_in }
+import ./helpers/accounts { joined, signed_in }
 import ./main { play }
 
 // A hectare gives 100, 300 and 200 crates, from the second week after planting.

@@ -4,16 +4,16 @@ import calls { Edit, Seen }
 import tasks
 import server/scenarios { TestClient, anonymous, kill, move_clock, start }
 import ../share/move { Change }
-import ./account { signed_in }
 import ./answers {
-  accept_part, change_block, decline_part, figures, is_any_waiting, part_of, proposed,
-  take_part_back, yes_to_taking_back,
+  accept_part, change_block, decline_part, is_any_waiting, part_of, proposed, take_part_back,
+  yes_to_taking_back,
 }
-import ./blocks { SavedBlock, saved_blocks }
+import ./blocks { saved_blocks }
 import ./calendar { w }
 import ./capacity { set_capacity }
+import ./helpers/accounts { id_of, signed_in }
 import ./main { play }
-import ./people { id_of }
+import ./people
 import ./proposals {
   ThreeFarms, close_proposal, in_words, planners_figures, planting_weeks, progress_of, propose,
   standings, three_farms, unpicked,
