@@ -6,15 +6,14 @@ import server/two_worlds
 import ../share/block { Block }
 import ../share/variety { Variety }
 import ./answers { accept_part, decline_part, part_of, take_part_back }
-import ./blocks { SavedBlock, add_block, add_fortuna, planned }
-import ./calendar { w }
-import ./capacity { set_capacity }
+import ./blocks { SavedBlock }
 import ./helpers/accounts { disable_and_take_out, id_of, invited, joined, signed_in }
+import ./helpers/planting { add_block, add_fortuna, fortuna, planned, set_capacity, w }
 import ./main { play }
 import ./people { Departure }
 import ./proposals { Terms, ThreeFarms, close_proposal, drafted, propose, three_farms }
 import ./suggestions
-import ./varieties { ListedVariety, fortuna }
+import ./varieties { ListedVariety }
 
 // This fails if a user can see or change what's another's, or use what's only for staff. It finds
 // each export by itself. What the app is meant to share is listed here.

@@ -1,15 +1,12 @@
 // What choosing a planting week does to the weeks that a block allows.
 import test_tabs { BrowserTab, css }
 import server/scenarios { TestClient, wait }
-import ../share/block { Block }
-import ./answers { change_block }
-import ./blocks { saved_blocks }
-import ./calendar { w }
+import ./helpers/planting { change_block, saved_block, w }
+import ./helpers/results { offers }
 import ./main { play }
 import ./proposals { ThreeFarms, three_farms }
-import ./suggestions { offers }
 
-fn choose(tab: BrowserTab, field: Str, week: Int) { tab.type(field, "{w(week)}") }
+fn choose_week(tab: BrowserTab, field: Str, week: Int) { tab.type(field, "{w(week)}") }
 
 // The form's earliest, planting and latest weeks.
 fn shown(tab: BrowserTab) -> (Int, Int, Int) {
@@ -22,8 +19,8 @@ fn week_in(tab: BrowserTab, field: Str) -> Int {
 
 // The same for the grower's saved block of that name.
 fn saved(grower: TestClient, name: Str) -> (Int, Int, Int) {
-  found = saved_blocks(grower).first_where(it => it.block.name == name) else panic("it isn't saved")
-  (found.block.earliest - w(0), found.block.week - w(0), found.block.latest - w(0))
+  block = saved_block(grower, name).block
+  (block.earliest - w(0), block.week - w(0), block.latest - w(0))
 }
 
 test "passing through a week leaves the weeks that a grower last allowed"
@@ -32,19 +29,19 @@ test "passing through a week leaves the weeks that a grower last allowed"
     ana = three_farms().ana
     tab = ana.open_tab("/blocks")
     tab.click("Edit A1")
-    choose(tab, "Planting week", 10)
+    choose_week(tab, "Planting week", 10)
     expect shown(tab) == (10, 10, 10)
-    choose(tab, "Planting week", 11)
+    choose_week(tab, "Planting week", 11)
     expect shown(tab) == (11, 11, 14)
-    for week in [15, 16, 11] { choose(tab, "Planting week", week) }
+    for week in [15, 16, 11] { choose_week(tab, "Planting week", week) }
     tab.click("Save")
     expect saved(ana, "A1") == (11, 11, 14) and offers(ana)[0].saving == 500
 
     tab.click("Edit A1")
-    choose(tab, "Latest", 12)
-    for week in [13, 12] { choose(tab, "Planting week", week) }
+    choose_week(tab, "Latest", 12)
+    for week in [13, 12] { choose_week(tab, "Planting week", week) }
     expect shown(tab) == (11, 12, 12)
-    choose(tab, "Planting week", 13)
+    choose_week(tab, "Planting week", 13)
     tab.click("Save")
     expect saved(ana, "A1") == (13, 13, 13)
   })
@@ -75,23 +72,23 @@ fn take_step(edit model: Model, tab: BrowserTab, step: Step, save: Str) {
   match step {
     :choose(ahead) => {
       model.week = 9 + ahead
-      choose(tab, "Planting week", model.week)
+      choose_week(tab, "Planting week", model.week)
     }
     :set_earliest(before) => {
       if max(9, week - before) == earliest { return }
       model = Model { earliest: max(9, week - before), week, latest }
-      choose(tab, "Earliest", model.earliest)
+      choose_week(tab, "Earliest", model.earliest)
     }
     :set_latest(after) => {
       if week + after == latest { return }
       model = Model { earliest, week, latest: week + after }
-      choose(tab, "Latest", model.latest)
+      choose_week(tab, "Latest", model.latest)
     }
     :try_as_planted => {
       tab.click("It's already planted")
-      choose(tab, "Planting week", 7)
+      choose_week(tab, "Planting week", 7)
       tab.click("It's already planted")
-      choose(tab, "Planting week", week)
+      choose_week(tab, "Planting week", week)
     }
     :save_with_no_area => save_in_vain(tab, save, "Hectares", "0")
     :save_under_a_taken_name => save_in_vain(tab, save, "Name", "A2")
@@ -160,8 +157,8 @@ test "it lasts as long as the rest of what was entered" with scenarios, test_tab
     ThreeFarms { ana, a1, .. } = three_farms()
     var tab = ana.open_tab("/blocks/{a1.id}")
     latest = each(11, 12)
-    choose(tab, "Latest", latest)
-    choose(tab, "Planting week", 13)
+    choose_week(tab, "Latest", latest)
+    choose_week(tab, "Planting week", 13)
     match each(Absence.all) {
       :reloads => tab.reload()
       :looks_elsewhere => {
@@ -175,7 +172,7 @@ test "it lasts as long as the rest of what was entered" with scenarios, test_tab
     }
 
     expect shown(tab) == (13, 13, 13)
-    choose(tab, "Planting week", 11)
+    choose_week(tab, "Planting week", 11)
     expect shown(tab) == (11, 11, latest)
   })
 }
@@ -183,15 +180,15 @@ test "it lasts as long as the rest of what was entered" with scenarios, test_tab
 test "and no longer, once that's been saved, canceled or discarded" with scenarios, test_tabs {
   play(() => {
     ThreeFarms { ana, a1, .. } = three_farms()
-    change_block(ana, a1, Block { ..a1.block, latest: w(11) })
+    change_block(ana, "A1", it => it.latest = w(11))
     tab = ana.open_tab("/blocks/{a1.id}")
-    choose(tab, "Latest", 14)
-    choose(tab, "Planting week", 16)
+    choose_week(tab, "Latest", 14)
+    choose_week(tab, "Planting week", 16)
     ending = each("Save", "Cancel", "Discard")
     if ending == "Discard" { tab.reload() }
     tab.click(ending)
     if ending != "Discard" { tab.click("Edit A1") }
-    choose(tab, "Planting week", 12)
+    choose_week(tab, "Planting week", 12)
     expect shown(tab) == (12, 12, 12)
   })
 }
@@ -200,10 +197,10 @@ test "the saved weeks are those that another device has saved meanwhile" with sc
   play(() => {
     ThreeFarms { ana, a1, .. } = three_farms()
     tab = ana.open_tab("/blocks/{a1.id}")
-    if each(false, true) { choose(tab, "Planting week", 16) }
-    change_block(ana, a1, Block { ..a1.block, latest: w(12) })
+    if each(false, true) { choose_week(tab, "Planting week", 16) }
+    change_block(ana, "A1", it => it.latest = w(12))
     wait(5s)
-    for week in [15, 12] { choose(tab, "Planting week", week) }
+    for week in [15, 12] { choose_week(tab, "Planting week", week) }
     expect shown(tab) == (11, 12, 12)
   })
 }
@@ -211,13 +208,13 @@ test "the saved weeks are those that another device has saved meanwhile" with sc
 test "it outlasts passing through the one week that's saved" with scenarios, test_tabs {
   play(() => {
     ThreeFarms { ana, a1, .. } = three_farms()
-    change_block(ana, a1, Block { ..a1.block, latest: w(11) })
+    change_block(ana, "A1", it => it.latest = w(11))
     tab = ana.open_tab("/blocks/{a1.id}")
-    choose(tab, "Planting week", 12)
-    choose(tab, "Latest", 14)
-    choose(tab, "Planting week", 11)
+    choose_week(tab, "Planting week", 12)
+    choose_week(tab, "Latest", 14)
+    choose_week(tab, "Planting week", 11)
     wait(1m)
-    choose(tab, "Planting week", 12)
+    choose_week(tab, "Planting week", 12)
     expect shown(tab) == (12, 12, 14)
   })
 }
@@ -226,11 +223,11 @@ test "it outlasts opening that block, or another, in a second tab" with scenario
   play(() => {
     ThreeFarms { ana, a1, a2, .. } = three_farms()
     tab = ana.open_tab("/blocks/{a1.id}")
-    choose(tab, "Latest", 12)
-    choose(tab, "Planting week", 13)
+    choose_week(tab, "Latest", 12)
+    choose_week(tab, "Planting week", 13)
     _ = ana.open_tab("/blocks/{each(a1.id, a2.id)}")
     wait(5s)
-    choose(tab, "Planting week", 12)
+    choose_week(tab, "Planting week", 12)
     expect shown(tab) == (11, 12, 12)
   })
 }

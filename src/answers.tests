@@ -3,19 +3,19 @@ import tasks
 import server/scenarios { TestClient, anonymous, kill, move_clock, start }
 import ../share/block { Block }
 import ../share/variety { Variety }
-import ./blocks { SavedBlock, add_block, planned }
-import ./calendar { w }
-import ./capacity { set_capacity }
+import ./blocks { SavedBlock }
 import ./helpers/accounts { id_of, signed_in, take_farm_out }
+import ./helpers/planting {
+  add_block, change_block, fortuna, planned, planting_weeks, saved_blocks, set_capacity, w,
+}
+import ./helpers/results { offers, take_offer, unpicked }
 import ./main { play }
 import ./moves { Lapse }
 import ./people
 import ./proposals {
-  ThreeFarms, close_proposal, drafted, in_words, planners_figures, planting_weeks, propose,
-  standings, three_farms, unpicked,
+  ThreeFarms, close_proposal, drafted, in_words, planners_figures, propose, standings, three_farms,
 }
-import ./suggestions { offers, take_offer }
-import ./varieties { fortuna }
+import ./varieties
 
 // The three farms, once the draft for all of them has been sent.
 pub fn proposed() -> ThreeFarms {
@@ -47,10 +47,6 @@ pub fn figures(grower: TestClient) -> (Int, Int, Int)? {
 
 pub fn is_any_waiting(client: TestClient) -> Bool {
   client.send(Server.answers.inbox()).is_any_waiting
-}
-
-pub fn change_block(grower: TestClient, saved: SavedBlock, block: Block) {
-  _ = grower.send(Server.blocks.update(saved.id, Edit.of(saved.block, block)))
 }
 
 test "each farm with moves gets its part, and the plan is as drafted once both accept"
@@ -145,7 +141,7 @@ test "taking a suggestion puts a part out of date, until it's undone" with scena
     expect refused(ana) is :block_changed(it) and it.block_id == a1.id
     expect planting_weeks(ana) == [13, 15] and figures(bea) == (800, 700, 700)
 
-    change_block(ana, SavedBlock { ..a1, block: Block { ..a1.block, week: w(13) } }, a1.block)
+    change_block(ana, "A1", it => it.week = w(11))
     expect part_of(ana).standing is :waiting and figures(ana) == (1_300, 700, 400)
   })
 }
@@ -154,16 +150,14 @@ test "any change to one of its blocks puts a part out of date, and it can still 
     with scenarios {
   play(() => {
     ThreeFarms { planner, ana, a2, .. } = proposed()
-    change_block(
-      ana,
-      a2,
-      each(
-        Block { ..a2.block, name: "Other" },
-        Block { ..a2.block, hectares: 1.01 },
-        Block { ..a2.block, latest: w(16) },
-        Block { ..a2.block, earliest: w(14) },
-      ),
+    changed = each(
+      Block { ..a2.block, name: "Other" },
+      Block { ..a2.block, hectares: 1.01 },
+      Block { ..a2.block, latest: w(16) },
+      Block { ..a2.block, earliest: w(14) },
     )
+
+    change_block(ana, "A2", it => it = changed)
     expect refused(ana) is :block_changed(it) and it.block_id == a2.id
     decline_part(ana)
     expect standings(planner) == [:declined, :waiting]
@@ -174,7 +168,7 @@ test "a part outlasts its blocks and their variety" with scenarios {
   play(() => {
     ThreeFarms { planner, ana, bea, cruz, a1, .. } = proposed()
     for grower in [copy ana, bea, cruz] {
-      for saved in blocks.saved_blocks(grower) { grower.send(Server.blocks.delete(Seen.of(saved))) }
+      for saved in saved_blocks(grower) { grower.send(Server.blocks.delete(Seen.of(saved))) }
     }
 
     planner.send(Server.varieties.delete(Seen.of(planner.send(Server.varieties.list())[0])))

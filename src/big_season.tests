@@ -4,10 +4,8 @@ import server/scenarios { TestClient }
 import ../share/block { Block, Hectares }
 import ../share/variety { Variety }
 import ./account
-import ./blocks { add_block, planned }
-import ./calendar { w }
-import ./capacity { set_capacity }
 import ./helpers/accounts { joined, signed_in }
+import ./helpers/planting { add_block, planned, set_capacity, w }
 import ./varieties
 
 const sample_varieties: List<Variety> = [

@@ -1,34 +1,14 @@
 import test_tabs { BrowserTab, css }
-import server/scenarios { TestClient, anonymous, kill, start, wait }
-import ./calendar { until_sunday_night, w }
+import server/scenarios { anonymous, kill, start, wait }
 import ./helpers/accounts { id_of, joined, signed_in }
+import ./helpers/planting {
+  add_block, add_fortuna, fortuna, planned, saved_blocks, until_sunday_night, w,
+}
+import ./helpers/results { bar }
 import ./main { play }
 import ./people
-import ./plan { bar, crowded_season }
-import ./varieties { fortuna }
-
-// A hectare that's to be planted in this week of 2027, and in no other.
-pub fn planned(name: Str, variety_id: Str, week: Int) -> Block {
-  Block {
-    name,
-    hectares: 1,
-    variety_id,
-    week: w(week),
-    earliest: w(week),
-    latest: w(week),
-    is_planted: false,
-  }
-}
-
-pub fn add_fortuna() -> Text { signed_in("admin").send(Server.varieties.add(fortuna)) }
-
-pub fn saved_blocks(client: TestClient) -> List<SavedBlock> {
-  client.send(Server.blocks.list()).blocks.map(it => it.saved)
-}
-
-pub fn add_block(grower: TestClient, block: Block) -> SavedBlock {
-  SavedBlock { id: grower.send(Server.blocks.add(block)), block }
-}
+import ./plan { crowded_season }
+import ./varieties
 
 test "a grower sees only their own blocks, and a planner sees everyone's" with scenarios {
   play(() => {

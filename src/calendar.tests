@@ -1,10 +1,5 @@
 import time
-
-// Scenes start on Monday, March 1, 2027, which is in week 9. This returns a week of that year.
-pub fn w(iso_number: Int) -> Week { 2973 + iso_number }
-
-// From the start of a scene until two minutes before week 10 begins in Spain.
-pub const until_sunday_night = 6 * 24h + 13h + 58m
+import ./helpers/planting { w }
 
 test "a week begins at midnight in Spain, in winter and in summer" {
   (moment, week) = each(

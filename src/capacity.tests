@@ -1,15 +1,9 @@
 import test_tabs { css }
-import server/scenarios { TestClient, wait }
-import ./calendar { w }
+import server/scenarios { wait }
 import ./helpers/accounts { invited, joined, signed_in }
+import ./helpers/planting { set_capacity, w }
 import ./main { play }
 import ./plan { crowded_season }
-
-// Sets the capacity from one week of 2027 through another.
-pub fn set_capacity(planner: TestClient, first: Int, last: Int, crates: Capacity) {
-  seen = Seen.of(planner.send(Server.capacity.schedule()).stretches)
-  planner.send(Server.capacity.set(seen, Stretch { first: w(first), last: w(last), crates }))
-}
 
 test "a planner enters a season's capacity, and then lowers one week's" with scenarios, test_tabs {
   play(() => {

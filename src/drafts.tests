@@ -2,8 +2,8 @@
 import calls { Seen }
 import test_tabs { BrowserTab, css }
 import server/scenarios { wait }
-import ./blocks { saved_blocks }
-import ./calendar { w }
+import ./blocks
+import ./helpers/planting { saved_blocks, w }
 import ./main { play }
 import ./plan { Season, crowded_season }
 

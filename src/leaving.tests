@@ -6,18 +6,19 @@ import server/scenarios { TestClient, anonymous, kill, move_clock, start }
 import ../share/block { Block }
 import ../share/variety { Variety }
 import ./account
-import ./blocks { add_block, add_fortuna, planned, saved_blocks }
-import ./calendar { w }
-import ./capacity { set_capacity }
 import ./helpers/accounts {
   account_badges, change_account, disable_and_take_out, id_of, invited, joined, signed_in,
   take_farm_out,
 }
+import ./helpers/planting {
+  add_block, add_fortuna, fortuna, planned, saved_blocks, set_capacity, w,
+}
+import ./helpers/results { crop_and_unpicked, offers, take_offer }
 import ./main { play }
 import ./people { Departure }
 import ./plan
-import ./suggestions { offers, take_offer }
-import ./varieties { fortuna }
+import ./suggestions
+import ./varieties
 
 pub data TwoFarms {
   planner: TestClient,
@@ -42,11 +43,6 @@ pub fn two_farms() -> TwoFarms {
   _ = add_block(ana, Block { ..planned("A2", variety_id, 15), hectares: 2, latest: w(17) })
   _ = add_block(bea, Block { ..planned("B1", variety_id, 9), latest: w(11) })
   TwoFarms { planner, ana, bea, ana_id, variety_id }
-}
-
-pub fn crop_and_unpicked(client: TestClient) -> (Int, Int) {
-  outlook = client.send(Server.plan.outlook())
-  (outlook.crop(), outlook.unpicked())
 }
 
 fn block_names(client: TestClient) -> List<Text> {

@@ -1,12 +1,12 @@
 // What a grower is told about a part that loses crates by itself.
 import test_tabs { BrowserTab, becomes_true, css }
 import server/scenarios
-import ../share/block { Block }
-import ./answers { accept_part, change_block, decline_part, proposed }
-import ./capacity { set_capacity }
+import ./answers { accept_part, decline_part, proposed }
+import ./helpers/planting { change_block, planting_weeks, set_capacity }
+import ./helpers/results { unpicked }
 import ./main { play }
 import ./proposal_page { figures }
-import ./proposals { ThreeFarms, planting_weeks, propose, three_farms, unpicked }
+import ./proposals { ThreeFarms, propose, three_farms }
 
 // Returns the card's warning, or "" if it has none. The question before accepting has to agree.
 fn warning_on(tab: BrowserTab) -> Text {
@@ -55,7 +55,7 @@ type Neighbor = waits | accepts | declines | goes_out_of_date
 test "whatever the neighbor does, the warning says what accepting then comes to"
     with scenarios, test_tabs {
   play(() => {
-    ThreeFarms { planner, ana, bea, a2, .. } = proposed()
+    ThreeFarms { planner, ana, bea, .. } = proposed()
     if each(none, some(99), some(100), some(101)) is some(crates) {
       set_capacity(planner, 16, 16, crates)
       set_capacity(planner, 17, 29, 0)
@@ -66,7 +66,7 @@ test "whatever the neighbor does, the warning says what accepting then comes to"
       :waits => {}
       :accepts => accept_part(ana)
       :declines => decline_part(ana)
-      :goes_out_of_date => change_block(ana, a2, Block { ..a2.block, name: "Low" })
+      :goes_out_of_date => change_block(ana, "A2", it => it.name = "Low")
     }
 
     (warning, before) = (warning_on(bea.open_tab("/")), unpicked(bea))

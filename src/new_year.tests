@@ -4,12 +4,13 @@ import test_tabs { BrowserTab, css }
 import server/scenarios { TestClient, move_clock, wait }
 import ../share/block { Block }
 import ../share/variety { Variety }
-import ./blocks { add_block, add_fortuna, planned, saved_blocks }
-import ./calendar { until_sunday_night, w }
-import ./capacity { set_capacity }
 import ./helpers/accounts { joined, signed_in }
+import ./helpers/planting {
+  add_block, add_fortuna, planned, saved_blocks, set_capacity, until_sunday_night, w,
+}
+import ./helpers/results { bar, downloaded_plan, totals }
 import ./main { play }
-import ./plan { bar, downloaded_plan, totals }
+import ./plan
 import ./varieties
 
 // Makes it Monday morning in that week. Call it before anyone signs in.

@@ -2,13 +2,11 @@
 import test_tabs { BrowserTab, css }
 import server/scenarios { TestClient }
 import ../share/block { Block }
-import ./answers { change_block }
-import ./blocks { add_block, add_fortuna, planned, saved_blocks }
-import ./calendar { w }
-import ./capacity { set_capacity }
 import ./helpers/accounts { joined, signed_in }
+import ./helpers/planting { add_block, add_fortuna, change_block, planned, set_capacity, w }
+import ./helpers/results { unpicked }
 import ./main { play }
-import ./proposals { everyone, unpicked }
+import ./proposals { everyone }
 import ./suggestions
 
 data TightPlan { planner: TestClient, ana: TestClient, bea: TestClient, cruz: TestClient }
@@ -50,11 +48,8 @@ test "nobody is told to find capacity when two shifts together save every crate"
       "This draft has no moves, since no single shift by those farms would help. Several moves together still might.",
     ]
 
-    for (grower, week) in [(bea, 12), (ana, 14)] {
-      saved = copy saved_blocks(grower)[0]
-      change_block(grower, saved, Block { ..saved.block, week: w(week) })
-    }
-
+    change_block(bea, "B1", it => it.week = w(12))
+    change_block(ana, "A1", it => it.week = w(14))
     expect planner.open_tab("/").is_visible("Every crate gets picked")
   })
 }

@@ -8,11 +8,10 @@ import ./helpers/accounts {
   account_badges, ask_for_link, change_account, disabled_invitations, follow_link, id_of,
   mailed_code, my_name, reserved, send_invitation, signed_in, taken, try_name,
 }
-import ./leaving { crop_and_unpicked }
+import ./helpers/results { crop_and_unpicked, offers, take_offer, unpicked }
 import ./main { play_on }
 import ./people
-import ./proposals { standings, unpicked }
-import ./suggestions { offers, take_offer }
+import ./proposals { standings }
 
 fn play_on_logs(first: [u8], second: [u8], end: [u8], scene: fn()) {
   files: [(Str, [u8])] = [

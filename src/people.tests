@@ -2,11 +2,11 @@ import calls { Seen }
 import test_tabs { css }
 import server/scenarios { checkpoint, stored_rows }
 import ./blocks
-import ./capacity { set_capacity }
 import ./helpers/accounts {
   change_account, disable_and_take_out, follow_link, id_of, invited, joined, mailed_code, my_name,
   send_invitation, signed_in, take_farm_out,
 }
+import ./helpers/planting { set_capacity }
 import ./main { play }
 import ./people
 import ./plan { Season, crowded_season }

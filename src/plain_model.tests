@@ -7,16 +7,15 @@ import ../share/move { Change, Move }
 import ../share/variety { Variety }
 import ../share/weeks { Week }
 import ./answers { accept_part, decline_part, part_of }
-import ./blocks { SavedBlock, add_block }
-import ./calendar { w }
-import ./capacity { set_capacity }
+import ./blocks { SavedBlock }
 import ./helpers/accounts { id_of, joined, signed_in }
+import ./helpers/planting { add_block, add_fortuna, fortuna, saved_blocks, set_capacity, w }
 import ./main { play }
 import ./people { Departure }
 import ./plan
 import ./proposals { close_proposal, drafted }
 import ./suggestions { Offer }
-import ./varieties { fortuna }
+import ./varieties
 
 type Grower = ana | bea
 type Few = Int where 0 <= it <= 3
@@ -443,7 +442,7 @@ fn compare(model: Model, farms: Farms) {
     if model.disabled.has(grower) { continue }
     client = farms.growers[Int(grower)]
     expect client.send(Server.suggestions.advice()).suggestions.map(it => it.offer) == offers
-    expect blocks.saved_blocks(client).map(it => it.block)
+    expect saved_blocks(client).map(it => it.block)
       == model.blocks.filter(it => it.grower == grower).map(it => it.block)
   }
 }
@@ -497,7 +496,7 @@ const opening: List<Step> = [
 
 fn play_and_compare(steps: [Step]) {
   play(() => {
-    var model = Model { variety_id: blocks.add_fortuna() }
+    var model = Model { variety_id: add_fortuna() }
     var farms = Farms { planner: signed_in("admin"), growers: [joined("ana"), joined("bea")] }
     for i, step in opening { take_step(edit model, edit farms, step, "Opening {i}") }
     expect farms.seen.all(offer => offer is not none) and model.parts.size == 2

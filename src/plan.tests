@@ -1,12 +1,12 @@
-import test_tabs { BrowserTab, becomes_true, css }
+import test_tabs { becomes_true, css }
 import server/scenarios { TestClient, anonymous, wait }
 import ../share/block { Block }
 import ../share/variety { Variety }
 import ./big_season { big_season }
-import ./blocks { SavedBlock, add_block, add_fortuna, planned }
-import ./calendar { w }
-import ./capacity { set_capacity }
+import ./blocks { SavedBlock }
 import ./helpers/accounts { disable_and_take_out, joined, signed_in }
+import ./helpers/planting { add_block, add_fortuna, planned, set_capacity, w }
+import ./helpers/results { bar, downloaded_plan, totals }
 import ./leaving { TwoFarms, two_farms }
 import ./main { play }
 import ./varieties
@@ -61,20 +61,6 @@ test "the outlook reaches the last crates of the latest and longest harvest" wit
 }
 
 // ## Through the page
-
-pub fn totals(tab: BrowserTab) -> List<Text> { tab.texts(css(".stats > div")) }
-
-// The style of one part of a week's bar.
-pub fn bar(tab: BrowserTab, week: Str, part: Str) -> Text {
-  tab.attribute(css("[data-week={week}] {part}"), "style") else ""
-}
-
-// The spreadsheet's lines, with no quotes.
-pub fn downloaded_plan(tab: BrowserTab) -> List<Text> {
-  tab.click("Download the plan")
-  text = tab.downloads()[0].text().replace("\"", "").replace("\u{feff}", "")
-  text.lines().map(it => Text(it))
-}
 
 test "the plan's totals count each week by itself" with scenarios, test_tabs {
   play(() => {

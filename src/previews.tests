@@ -2,8 +2,7 @@
 import test_tabs { BrowserTab, css }
 import server/scenarios
 import ../share/variety { Variety }
-import ./blocks { add_block, planned }
-import ./calendar { w }
+import ./helpers/planting { add_block, planned, w }
 import ./main { play }
 import ./plan { Season, crowded_season }
 import ./varieties

@@ -1,16 +1,14 @@
 // Proposals through the page. `three_farms` has the plan that these begin with.
 import test_tabs { BrowserTab, becomes_true, css }
 import server/scenarios { TestClient, kill, move_clock, start }
-import ../share/block { Block }
-import ./answers { accept_part, change_block, decline_part, proposed }
-import ./capacity { set_capacity }
+import ./answers { accept_part, decline_part, proposed }
 import ./helpers/accounts { id_of, invited, take_farm_out }
+import ./helpers/planting { change_block, planting_weeks, set_capacity }
+import ./helpers/results { totals, unpicked }
 import ./main { play }
 import ./people
-import ./plan
 import ./proposals {
-  ThreeFarms, close_proposal, planting_weeks, planners_figures, progress_of, propose, three_farms,
-  unpicked,
+  ThreeFarms, close_proposal, planners_figures, progress_of, propose, three_farms,
 }
 
 const a1_to_14 = "A1: plant 3 weeks later W14 · Apr 5, 2027, instead of W11 · Mar 15, 2027"
@@ -246,7 +244,7 @@ test "a grower reads their part, previews it, and accepts it as a neighbor's pag
     expect becomes_true(5s, () => figures(anas) == ["1,400", "400", "400"])
     anas.click("Accept…")
     anas.click("Accept")
-    expect plan.totals(anas)[1] == "Crates unpicked 400 11.1% of the crop"
+    expect totals(anas)[1] == "Crates unpicked 400 11.1% of the crop"
   })
 }
 
@@ -319,7 +317,7 @@ test "nothing that a neighbor's page is sent has a farm's blocks or moves in it"
   play(() => {
     ThreeFarms { ana, bea, cruz, a1, a2, .. } = proposed()
     tabs = [bea.open_tab("/"), cruz.open_tab("/")]
-    change_block(ana, a2, Block { ..a2.block, name: "Secret" })
+    change_block(ana, "A2", it => it.name = "Secret")
     expect becomes_true(5s, () => figures(tabs[0]) == ["1,300", "1,400", "1,400"])
     expect tabs[0].received_text().contains("\"B1\"") and tabs[1].count(css(".part")) == 0
     secrets: List<Text> = ["\"A1\"", "\"A2\"", "Secret", a1.id, a2.id, "out_of_date"]

@@ -2,10 +2,12 @@ import calls { Edit }
 import tasks
 import server/scenarios { TestClient, anonymous, checkpoint, kill, start, wait }
 import ../share/block { Block }
-import ./blocks { SavedBlock, add_block, add_fortuna, planned, saved_blocks }
-import ./calendar { w }
-import ./capacity { set_capacity }
+import ./blocks { SavedBlock }
 import ./helpers/accounts { disable_and_take_out, id_of, invited, joined, signed_in }
+import ./helpers/planting {
+  add_block, add_fortuna, change_block, planned, planting_weeks, set_capacity, w,
+}
+import ./helpers/results { unpicked }
 import ./main { play }
 import ./people
 
@@ -70,13 +72,6 @@ pub fn planners_figures(planner: TestClient) -> (Int, Int, Int) {
 
 pub fn standings(planner: TestClient) -> List<Standing> {
   progress_of(planner).parts.map(it => it.standing)
-}
-
-pub fn unpicked(client: TestClient) -> Int { client.send(Server.plan.outlook()).unpicked() }
-
-// The ISO week of each block that this person sees, with the oldest first.
-pub fn planting_weeks(client: TestClient) -> List<Int> {
-  saved_blocks(client).map(it => it.block.week - w(0))
 }
 
 // Such as "A1 to 14".
@@ -193,12 +188,12 @@ test "a draft isn't sent if drafting again would give other moves or figures" wi
 
 test "a draft is still sent after changes that leave its moves and figures alone" with scenarios {
   play(() => {
-    ThreeFarms { planner, ana, a1, .. } = three_farms()
+    ThreeFarms { planner, ana, .. } = three_farms()
     seen = drafted(planner)
     set_capacity(planner, 29, 29, 0)
     planner.send(Server.people.set_disabled(id_of(planner, "cruz"), true))
     _ = ana.send(Server.account.rename(Edit.of("ana", "zoe")))
-    _ = ana.send(Server.blocks.update(a1.id, Edit.of(a1.block, Block { ..a1.block, name: "Top" })))
+    change_block(ana, "A1", it => it.name = "Top")
     send_draft(planner, seen)
     expect progress_of(planner).parts.flat_map(it => in_words(it.moves))
       == ["B1 to 11", "Top to 14", "A2 to 17"]

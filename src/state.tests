@@ -1,8 +1,7 @@
+import ./helpers/planting { fortuna, planned, w }
+
 // These tests break each rule on purpose. The mutations never do, so nothing else would notice if a
 // rule were weakened or removed.
-import ./blocks { planned }
-import ./calendar { w }
-import ./varieties { fortuna }
 
 const north = Block { ..planned("North", "fortuna", 5), is_planted: true }
 

@@ -3,27 +3,19 @@ import tasks
 import test_tabs { becomes_true, css }
 import server/scenarios { TestClient, wait }
 import ./big_season { big_season }
-import ./blocks { add_block, add_fortuna, planned, saved_blocks }
-import ./calendar { w }
-import ./capacity { set_capacity }
+import ./blocks
 import ./helpers/accounts { id_of, joined, signed_in }
+import ./helpers/planting {
+  add_block, add_fortuna, change_block, planned, saved_blocks, set_capacity, w,
+}
+import ./helpers/results { bar, offers, take_offer, totals, unpicked }
 import ./main { play }
 import ./people
-import ./plan { Season, bar, crowded_season, totals }
-
-pub fn offers(client: TestClient) -> List<Offer> {
-  client.send(Server.suggestions.advice()).suggestions.map(it => it.offer)
-}
+import ./plan { Season, crowded_season }
 
 fn savings(client: TestClient) -> List<(Text, Int)> {
   offers(client).map(it => (Text(it.block.name), it.saving))
 }
-
-pub fn take_offer(grower: TestClient, offer: Offer) {
-  grower.send(Server.suggestions.accept(Seen.of(offer)))
-}
-
-fn unpicked(client: TestClient) -> Int { client.send(Server.plan.outlook()).unpicked() }
 
 // A week later, North would still lose 100 crates in each of weeks 13 and 14.
 test "a grower is offered the nearest week that saves the most, and takes it" with scenarios {
@@ -96,10 +88,9 @@ test "a suggestion from before a block was planted, or its week passed, is refus
 
 test "a suggestion is refused once its grower no longer allows that week" with scenarios {
   play(() => {
-    Season { ana, north, .. } = crowded_season()
+    ana = crowded_season().ana
     offer = copy offers(ana)[0]
-    narrowed = Block { ..north.block, latest: w(11) }
-    _ = ana.send(Server.blocks.update(north.id, Edit.of(north.block, narrowed)))
+    change_block(ana, "North", it => it.latest = w(11))
     expect take_offer(ana, offer) fails e and e.message.contains("The plan has changed")
     expect offers(ana).map(it => (it.to, it.saving)) == [(w(11), 100)]
   })

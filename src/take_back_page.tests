@@ -3,12 +3,13 @@ import calls { Seen }
 import test_tabs { BrowserTab, becomes_true, css }
 import server/scenarios { move_clock }
 import ./answers { accept_part, decline_part, proposed }
-import ./blocks { saved_blocks }
-import ./calendar { w }
+import ./blocks
+import ./helpers/planting { change_block, planting_weeks, saved_blocks, w }
+import ./helpers/results { unpicked }
 import ./main { play }
 import ./proposal_page { figures }
-import ./proposals { ThreeFarms, close_proposal, planting_weeks, propose, unpicked }
-import ./way_back { edit_block, moved_earlier }
+import ./proposals { ThreeFarms, close_proposal, propose }
+import ./way_back { moved_earlier }
 
 const a1_to_11 = "A1: plant 3 weeks earlier W11 · Mar 15, 2027, instead of W14 · Apr 5, 2027"
 const a2_to_15 = "A2: plant 2 weeks earlier W15 · Apr 12, 2027, instead of W17 · Apr 26, 2027"
@@ -83,7 +84,7 @@ test "a yes is refused if a block moved during the question, and the next one le
     accept_part(ana)
     tab = ana.open_tab("/")
     tab.click("Take back…")
-    edit_block(ana, 1, it => it.week = w(18))
+    change_block(ana, "A2", it => it.week = w(18))
     scenarios.wait(5s)
     tab.click("Take back")
     expect tab.screen().contains("The moves back have changed since you were asked")
@@ -138,7 +139,12 @@ test "the question says why a block can't go back to its week" with scenarios, t
     ana = proposed().ana
     accept_part(ana)
     has_passed = each(true, false)
-    if has_passed { move_clock(21 * 24h) } else { edit_block(ana, 0, it => it.earliest = w(12)) }
+    if has_passed {
+      move_clock(21 * 24h)
+    } else {
+      change_block(ana, "A1", it => it.earliest = w(12))
+    }
+
     expect ask(ana.open_tab("/"))[..2] == [
       a2_to_15,
       if has_passed {

@@ -1,10 +1,8 @@
 import test_tabs { css }
 import server/scenarios { anonymous }
 import ./helpers/accounts { joined, signed_in }
+import ./helpers/planting { fortuna }
 import ./main { play }
-
-// A hectare gives 100, 300 and 200 crates, from the second week after planting.
-pub const fortuna = Variety { name: "Fortuna", weeks_to_harvest: 2, crates: [100, 300, 200] }
 
 test "a grower sees each variety's harvest, in order of their names" with scenarios, test_tabs {
   play(() => {

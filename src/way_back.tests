@@ -5,18 +5,17 @@ import tasks
 import server/scenarios { TestClient, anonymous, kill, move_clock, start }
 import ../share/move { Change }
 import ./answers {
-  accept_part, change_block, decline_part, is_any_waiting, part_of, proposed, take_part_back,
-  yes_to_taking_back,
+  accept_part, decline_part, is_any_waiting, part_of, proposed, take_part_back, yes_to_taking_back,
 }
-import ./blocks { saved_blocks }
-import ./calendar { w }
-import ./capacity { set_capacity }
+import ./blocks
 import ./helpers/accounts { id_of, signed_in }
+import ./helpers/planting { change_block, planting_weeks, saved_blocks, set_capacity, w }
+import ./helpers/results { unpicked }
 import ./main { play }
 import ./people
 import ./proposals {
-  ThreeFarms, close_proposal, in_words, planners_figures, planting_weeks, progress_of, propose,
-  standings, three_farms, unpicked,
+  ThreeFarms, close_proposal, in_words, planners_figures, progress_of, propose, standings,
+  three_farms,
 }
 
 fn way_back_of(grower: TestClient) -> WayBack {
@@ -31,14 +30,6 @@ fn question(grower: TestClient) -> (List<Text>, Int, Int) {
 
 fn held(grower: TestClient) -> List<(Text, Obstacle)> {
   way_back_of(grower).held.map(it => (it.name, it.obstacle))
-}
-
-// Edits the grower's oldest block if `at` is 0, and so on.
-pub fn edit_block(grower: TestClient, at: Int, change: fn(edit Block)) {
-  saved = copy saved_blocks(grower)[at]
-  var block = copy saved.block
-  change(edit block)
-  change_block(grower, saved, block)
 }
 
 test "a grower whose neighbor declines takes their part back" with scenarios {
@@ -82,8 +73,8 @@ test "taking back keeps a block's other changes, even those made during the ques
     ThreeFarms { ana, a1, a2, .. } = proposed()
     accept_part(ana)
     earlier_yes = yes_to_taking_back(ana)
-    edit_block(ana, 0, it => it.name = "Low")
-    edit_block(ana, 1, it => it.hectares = 2)
+    change_block(ana, "A1", it => it.name = "Low")
+    change_block(ana, "A2", it => it.hectares = 2)
     expect question(ana) == (["Low to 11", "A2 to 15"], 900, 1_500)
     ana.send(each(yes_to_taking_back(ana), earlier_yes))
     expect saved_blocks(ana).map(it => it.block)
@@ -96,10 +87,10 @@ test "a block that has left the part's week is left out, unless it has come back
   play(() => {
     ana = proposed().ana
     accept_part(ana)
-    edit_block(ana, 1, it => it.week = w(18))
+    change_block(ana, "A2", it => it.week = w(18))
     expect question(ana) == (["A1 to 11"], 700, 1_300) and held(ana).is_empty()
     comes_back = each(false, true)
-    if comes_back { edit_block(ana, 1, it => it.week = w(17)) }
+    if comes_back { change_block(ana, "A2", it => it.week = w(17)) }
     take_part_back(ana)
     expect planting_weeks(ana) == if comes_back { [11, 15] } else { [11, 18] }
   })
@@ -109,7 +100,7 @@ test "with no block left there's nothing to take back, and the part stays accept
   play(() => {
     ana = proposed().ana
     accept_part(ana)
-    edit_block(ana, 1, it => it.week = w(18))
+    change_block(ana, "A2", it => it.week = w(18))
     earlier_yes = yes_to_taking_back(ana)
     ana.send(Server.blocks.delete(Seen.of(saved_blocks(ana)[0])))
     expect way_back_of(ana).moves.is_empty() and held(ana).is_empty()
@@ -127,7 +118,7 @@ test "a yes is refused if the question had more moves, or fewer" with scenarios 
     accept_part(ana)
     for week in [18, 17] {
       yes = yes_to_taking_back(ana)
-      edit_block(ana, 1, it => it.week = w(week))
+      change_block(ana, "A2", it => it.week = w(week))
       expect ana.send(yes) fails e and e.message.starts_with("The moves back have changed")
       expect planting_weeks(ana) == [14, week] and part_of(ana).standing is :accepted
     }
@@ -209,7 +200,7 @@ test "a block doesn't go back to a week that its grower no longer allows" with s
   play(() => {
     ana = proposed().ana
     accept_part(ana)
-    edit_block(ana, 0, it => it.earliest = w(12))
+    change_block(ana, "A1", it => it.earliest = w(12))
     expect question(ana) == (["A2 to 15"], 700, 1_100) and held(ana) == [("A1", :not_allowed)]
     a1 = copy saved_blocks(ana)[0]
     take_part_back(ana)
@@ -220,7 +211,7 @@ test "a block doesn't go back to a week that its grower no longer allows" with s
 // Bea has accepted a move of B1 from week 12 to week 9, which is this one.
 pub fn moved_earlier() -> TestClient {
   ThreeFarms { planner, bea, .. } = three_farms()
-  edit_block(bea, 0, it => it.week = w(12))
+  change_block(bea, "B1", it => it.week = w(12))
   set_capacity(planner, 11, 12, 2_000)
   propose(planner, ["bea"])
   accept_part(bea)
@@ -231,7 +222,7 @@ pub fn moved_earlier() -> TestClient {
 test "nor does one go back to a week that's now later than its grower allows" with scenarios {
   play(() => {
     bea = moved_earlier()
-    edit_block(bea, 0, it => it.latest = w(11))
+    change_block(bea, "B1", it => it.latest = w(11))
     expect held(bea) == [("B1", :not_allowed)]
     expect take_part_back(bea) fails e and e.kind is :invalid
   })
