@@ -5,13 +5,17 @@ import server/scenarios { TestClient, anonymous, served_routes }
 import server/two_worlds
 import ../share/block { Block }
 import ../share/variety { Variety }
-import ./answers { accept_part, decline_part, part_of, take_part_back }
+import ./answers
 import ./blocks { SavedBlock }
 import ./helpers/accounts { disable_and_take_out, id_of, invited, joined, signed_in }
 import ./helpers/planting { add_block, add_fortuna, fortuna, planned, set_capacity, w }
+import ./helpers/proposing {
+  accept_part, close_proposal, decline_part, drafted, part_of, propose, take_part_back,
+}
+import ./helpers/samples { ThreeFarms, three_farms }
 import ./main { play }
 import ./people { Departure }
-import ./proposals { Terms, ThreeFarms, close_proposal, drafted, propose, three_farms }
+import ./proposals { Terms }
 import ./suggestions
 import ./varieties { ListedVariety }
 

@@ -3,8 +3,8 @@ import test_tabs { BrowserTab, css }
 import server/scenarios { TestClient, wait }
 import ./helpers/planting { change_block, saved_block, w }
 import ./helpers/results { offers }
+import ./helpers/samples { ThreeFarms, three_farms }
 import ./main { play }
-import ./proposals { ThreeFarms, three_farms }
 
 fn choose_week(tab: BrowserTab, field: Str, week: Int) { tab.type(field, "{w(week)}") }
 

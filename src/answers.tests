@@ -1,4 +1,4 @@
-import calls { Edit, ExportCall, Seen }
+import calls { Edit, Seen }
 import tasks
 import server/scenarios { TestClient, anonymous, kill, move_clock, start }
 import ../share/block { Block }
@@ -8,60 +8,31 @@ import ./helpers/accounts { id_of, signed_in, take_farm_out }
 import ./helpers/planting {
   add_block, change_block, fortuna, planned, planting_weeks, saved_blocks, set_capacity, w,
 }
+import ./helpers/proposing {
+  accept_part, close_proposal, decline_part, drafted, growers_figures, in_words, is_any_waiting,
+  part_of, planners_figures, progress_of, propose, standings,
+}
 import ./helpers/results { offers, take_offer, unpicked }
+import ./helpers/samples { ThreeFarms, proposed, three_farms }
 import ./main { play }
 import ./moves { Lapse }
 import ./people
-import ./proposals {
-  ThreeFarms, close_proposal, drafted, in_words, planners_figures, propose, standings, three_farms,
-}
+import ./proposals
 import ./varieties
-
-// The three farms, once the draft for all of them has been sent.
-pub fn proposed() -> ThreeFarms {
-  farms = three_farms()
-  propose(farms.planner)
-  farms
-}
-
-pub fn part_of(grower: TestClient) -> OwnPart {
-  grower.send(Server.answers.inbox()).own else panic("they have no part")
-}
-
-pub fn accept_part(grower: TestClient) { grower.send(Server.answers.accept(part_of(grower).id)) }
-pub fn decline_part(grower: TestClient) { grower.send(Server.answers.decline(part_of(grower).id)) }
-
-// Returns the call that a yes would make, to the question that they'd be asked now.
-pub fn yes_to_taking_back(grower: TestClient) -> ExportCall<()> {
-  own = part_of(grower)
-  shown = own.way_back?.moves else []
-  Server.answers.take_back(own.id, Seen.of(shown.map(it => it.change())))
-}
-
-pub fn take_part_back(grower: TestClient) { grower.send(yes_to_taking_back(grower)) }
-
-// Now, if only this farm accepts, and if every waiting farm does.
-pub fn figures(grower: TestClient) -> (Int, Int, Int)? {
-  part_of(grower).prospects.map(it => (it.now, it.if_own_accepted, it.if_all_accept))
-}
-
-pub fn is_any_waiting(client: TestClient) -> Bool {
-  client.send(Server.answers.inbox()).is_any_waiting
-}
 
 test "each farm with moves gets its part, and the plan is as drafted once both accept"
     with scenarios {
   play(() => {
     ThreeFarms { planner, ana, bea, cruz, .. } = proposed()
     expect in_words(part_of(ana).moves) == ["A1 to 14", "A2 to 17"]
-    expect figures(ana) == (1_300, 700, 400) and figures(bea) == (1_300, 1_400, 400)
+    expect growers_figures(ana) == (1_300, 700, 400) and growers_figures(bea) == (1_300, 1_400, 400)
     expect cruz.send(Server.answers.inbox()).own is none
 
     (first, second, between) = each((copy bea, copy ana, 1_400), (copy ana, copy bea, 700))
     preview = part_of(first).prospects?.preview
     accept_part(first)
     expect first.send(Server.plan.outlook()) == preview
-    expect figures(second) == (between, 400, 400) and figures(first) is none
+    expect growers_figures(second) == (between, 400, 400) and growers_figures(first) is none
     kill()
     start([])
     accept_part(second)
@@ -79,7 +50,8 @@ test "a declined part stays declined, and a new proposal ends the old one's part
     decline_part(bea)
     expect accept_part(bea) fails e and e.message == "You've already declined your part."
     expect planting_weeks(bea) == [10] and standings(planner) == [:waiting, :declined]
-    expect figures(ana) == (1_300, 700, 700) and planners_figures(planner) == (400, 1_300, 700)
+    expect growers_figures(ana) == (1_300, 700, 700)
+      and planners_figures(planner) == (400, 1_300, 700)
 
     earlier = part_of(ana)
     propose(planner, ["ana", "cruz"])
@@ -127,7 +99,7 @@ test "a grower who is made a planner is still asked, and still answers" with sce
 fn refused(grower: TestClient) -> Lapse {
   before = planting_weeks(grower)
   expect accept_part(grower) fails e and e.message.contains("out of date")
-  expect planting_weeks(grower) == before and figures(grower) is none
+  expect planting_weeks(grower) == before and growers_figures(grower) is none
   :out_of_date(lapse) = part_of(grower).standing else panic("it isn't out of date")
   lapse
 }
@@ -139,10 +111,10 @@ test "taking a suggestion puts a part out of date, until it's undone" with scena
     expect offer.block_id == a1.id and offer.to == w(13) and offer.saving == 500
     take_offer(ana, offer)
     expect refused(ana) is :block_changed(it) and it.block_id == a1.id
-    expect planting_weeks(ana) == [13, 15] and figures(bea) == (800, 700, 700)
+    expect planting_weeks(ana) == [13, 15] and growers_figures(bea) == (800, 700, 700)
 
     change_block(ana, "A1", it => it.week = w(11))
-    expect part_of(ana).standing is :waiting and figures(ana) == (1_300, 700, 400)
+    expect part_of(ana).standing is :waiting and growers_figures(ana) == (1_300, 700, 400)
   })
 }
 
@@ -182,16 +154,17 @@ test "the figures follow the capacity, the variety and other blocks, and the par
   play(() => {
     ThreeFarms { planner, ana, a1, .. } = proposed()
     set_capacity(planner, 17, 17, 600)
-    expect figures(ana) == (1_300, 500, 200)
+    expect growers_figures(ana) == (1_300, 500, 200)
 
     // Nothing is picked after week 29.
     _ = add_block(ana, planned("Late", a1.block.variety_id, 40))
-    expect figures(ana) == (1_900, 1_100, 800)
+    expect growers_figures(ana) == (1_900, 1_100, 800)
 
     // A hectare now gives 500 crates in one week, so A2 would lose 100 by leaving the larger one.
     once = Variety { ..fortuna, crates: [500] }
     _ = planner.send(Server.varieties.update(a1.block.variety_id, Edit.of(fortuna, once)))
-    expect figures(ana) == (1_800, 1_900, 1_900) and standings(planner) == [:waiting, :waiting]
+    expect growers_figures(ana) == (1_800, 1_900, 1_900)
+      and standings(planner) == [:waiting, :waiting]
   })
 }
 
@@ -202,7 +175,7 @@ test "a part is out of date once a move's old week has passed, or while its bloc
     move_clock(7 * 24h)
     expect part_of(bea).standing is :waiting
     move_clock(7 * 24h)
-    expect refused(bea) is :old_week_passed(_) and figures(ana) == (1_300, 700, 700)
+    expect refused(bea) is :old_week_passed(_) and growers_figures(ana) == (1_300, 700, 700)
 
     ana.send(Server.blocks.set_planted(Seen.of(a1), true))
     expect refused(ana) is :block_changed(_) and planting_weeks(ana) == [11, 15]
@@ -229,12 +202,12 @@ test "a disabled farm's part is waiting, except while the farm is out of the pla
     ThreeFarms { planner, ana, .. } = proposed()
     bea_id = id_of(planner, "bea")
     planner.send(Server.people.set_disabled(bea_id, true))
-    expect figures(ana) == (1_300, 700, 400) and drafted(planner).after.unpicked() == 700
+    expect growers_figures(ana) == (1_300, 700, 400) and drafted(planner).after.unpicked() == 700
     take_farm_out(planner, bea_id)
     expect standings(planner) == [:waiting, :out_of_date(:farm_left)]
-    expect figures(ana) == (200, 200, 200)
+    expect growers_figures(ana) == (200, 200, 200)
     planner.send(Server.people.set_disabled(bea_id, false))
-    expect standings(planner) == [:waiting, :waiting] and figures(ana) == (1_300, 700, 400)
+    expect standings(planner) == [:waiting, :waiting] and growers_figures(ana) == (1_300, 700, 400)
   })
 }
 
@@ -261,7 +234,7 @@ test "accepting races declining, closing or a change to a block, and makes both 
       ana.new_call(Server.answers.accept(id)),
       match rival {
         :declining => ana.new_call(Server.answers.decline(id))
-        :closing => planner.new_call(Server.proposals.close(proposals.progress_of(planner).id))
+        :closing => planner.new_call(Server.proposals.close(progress_of(planner).id))
         :narrowing => ana.new_call(Server.blocks.update(a2.id, narrowed))
       },
     ]

@@ -5,9 +5,10 @@ import ./helpers/planting {
   add_block, add_fortuna, fortuna, planned, saved_blocks, until_sunday_night, w,
 }
 import ./helpers/results { bar }
+import ./helpers/samples { crowded_season }
 import ./main { play }
 import ./people
-import ./plan { crowded_season }
+import ./plan
 import ./varieties
 
 test "a grower sees only their own blocks, and a planner sees everyone's" with scenarios {

@@ -2,8 +2,9 @@ import test_tabs { css }
 import server/scenarios { wait }
 import ./helpers/accounts { invited, joined, signed_in }
 import ./helpers/planting { set_capacity, w }
+import ./helpers/samples { crowded_season }
 import ./main { play }
-import ./plan { crowded_season }
+import ./plan
 
 test "a planner enters a season's capacity, and then lowers one week's" with scenarios, test_tabs {
   play(() => {

@@ -4,8 +4,8 @@ import test_tabs { BrowserTab, css }
 import server/scenarios { wait }
 import ./blocks
 import ./helpers/planting { saved_blocks, w }
+import ./helpers/samples { Season, crowded_season }
 import ./main { play }
-import ./plan { Season, crowded_season }
 
 table Form    | save: Str     | list: Str {
   new_block   | "Add block"   | "Blocks"

@@ -1,8 +1,8 @@
 // Whatever the pointer can find out, the keyboard can too.
 import test_tabs { BrowserTab, css, role }
 import server/scenarios { wait }
+import ./helpers/samples { Season, crowded_season }
 import ./main { play }
-import ./plan { Season, crowded_season }
 
 // Presses Tab until the focus is inside `group`, and then each key. Returns the tooltips that show.
 fn tips_by_keyboard(tab: BrowserTab, group: Str, keys: [Str]) -> List<Text> {

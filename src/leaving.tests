@@ -3,47 +3,19 @@ import calls { Edit, Seen }
 import tasks
 import test_tabs { css }
 import server/scenarios { TestClient, anonymous, kill, move_clock, start }
-import ../share/block { Block }
 import ../share/variety { Variety }
 import ./account
 import ./helpers/accounts {
-  account_badges, change_account, disable_and_take_out, id_of, invited, joined, signed_in,
-  take_farm_out,
+  account_badges, change_account, disable_and_take_out, id_of, invited, signed_in, take_farm_out,
 }
-import ./helpers/planting {
-  add_block, add_fortuna, fortuna, planned, saved_blocks, set_capacity, w,
-}
+import ./helpers/planting { fortuna, saved_blocks, w }
 import ./helpers/results { crop_and_unpicked, offers, take_offer }
+import ./helpers/samples { TwoFarms, crowded_season, two_farms }
 import ./main { play }
 import ./people { Departure }
 import ./plan
 import ./suggestions
 import ./varieties
-
-pub data TwoFarms {
-  planner: TestClient,
-  ana: TestClient,
-  bea: TestClient,
-  ana_id: Text,
-  variety_id: Text,
-}
-
-// It's week 9, and the fleet picks 400 crates a week. Bea is offered B1 in week 11, to save 200.
-//
-//     Week                       11   12   13  ...  17   18   19
-//     Ana's A1, 1 ha, planted   100  300  200
-//     Ana's A2, 2 ha, week 15                      200  600  400
-//     Bea's B1, 1 ha, week 9    100  300  200
-//     Unpicked                       200                200
-pub fn two_farms() -> TwoFarms {
-  (planner, variety_id, (ana, ana_id), bea) =
-    (signed_in("admin"), add_fortuna(), invited("ana"), joined("bea"))
-  set_capacity(planner, 9, 29, 400)
-  _ = add_block(ana, Block { ..planned("A1", variety_id, 9), is_planted: true })
-  _ = add_block(ana, Block { ..planned("A2", variety_id, 15), hectares: 2, latest: w(17) })
-  _ = add_block(bea, Block { ..planned("B1", variety_id, 9), latest: w(11) })
-  TwoFarms { planner, ana, bea, ana_id, variety_id }
-}
 
 fn block_names(client: TestClient) -> List<Text> {
   saved_blocks(client).map(it => Text(it.block.name))
@@ -79,7 +51,7 @@ test "disabling an account locks its owner out, and leaves their crop in the pla
 
 test "a planner still sees a disabled farm's best shift" with scenarios {
   play(() => {
-    planner = plan.crowded_season().planner
+    planner = crowded_season().planner
     before = offers(planner)
     planner.send(Server.people.set_disabled(id_of(planner, "ana"), true))
     expect offers(planner) == before and before.map(it => Text(it.block.name)) == ["North"]

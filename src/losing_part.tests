@@ -1,12 +1,11 @@
 // What a grower is told about a part that loses crates by itself.
 import test_tabs { BrowserTab, becomes_true, css }
 import server/scenarios
-import ./answers { accept_part, decline_part, proposed }
 import ./helpers/planting { change_block, planting_weeks, set_capacity }
+import ./helpers/proposing { accept_part, decline_part, part_figures, propose }
 import ./helpers/results { unpicked }
+import ./helpers/samples { ThreeFarms, proposed, three_farms }
 import ./main { play }
-import ./proposal_page { figures }
-import ./proposals { ThreeFarms, propose, three_farms }
 
 // Returns the card's warning, or "" if it has none. The question before accepting has to agree.
 fn warning_on(tab: BrowserTab) -> Text {
@@ -24,10 +23,10 @@ test "a grower isn't told to count on a neighbor who has declined" with scenario
   play(() => {
     ThreeFarms { ana, bea, .. } = proposed()
     tab = bea.open_tab("/")
-    expect figures(tab) == ["1,300", "1,400", "400"] and warning_on(ana.open_tab("/")) == ""
+    expect part_figures(tab) == ["1,300", "1,400", "400"] and warning_on(ana.open_tab("/")) == ""
     before = warning_on(tab)
     decline_part(ana)
-    expect becomes_true(5s, () => figures(tab) == ["1,300", "1,400", "1,400"])
+    expect becomes_true(5s, () => part_figures(tab) == ["1,300", "1,400", "1,400"])
     expect warning_on(tab) == "Your part alone loses 100 more crates. {nothing_saved}"
     expect before
       == "Your part alone loses 100 more crates. If every waiting farm accepts, that saves 900 crates."
@@ -44,7 +43,7 @@ test "nor on neighbors who weren't asked" with scenarios, test_tabs {
     propose(planner, ["ana"])
     set_capacity(planner, 16, 29, 0)
     tab = ana.open_tab("/")
-    expect figures(tab) == ["1,900", "2,100", "2,100"]
+    expect part_figures(tab) == ["1,900", "2,100", "2,100"]
     expect warning_on(tab) == "Your part alone loses 200 more crates. {nothing_saved}"
   })
 }

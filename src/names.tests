@@ -8,7 +8,7 @@ import ./helpers/accounts {
   disable_and_take_out, follow_link, id_of, joined, mailed_code, my_name, reserved, signed_in,
   taken, try_name,
 }
-import ./leaving { TwoFarms, two_farms }
+import ./helpers/samples { TwoFarms, two_farms }
 import ./main { play }
 import ./people
 

@@ -4,9 +4,9 @@ import server/scenarios { TestClient }
 import ../share/block { Block }
 import ./helpers/accounts { joined, signed_in }
 import ./helpers/planting { add_block, add_fortuna, change_block, planned, set_capacity, w }
+import ./helpers/proposing { everyone }
 import ./helpers/results { unpicked }
 import ./main { play }
-import ./proposals { everyone }
 import ./suggestions
 
 data TightPlan { planner: TestClient, ana: TestClient, bea: TestClient, cruz: TestClient }

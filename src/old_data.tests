@@ -3,15 +3,15 @@ import calls { Seen }
 import tasks
 import test_tabs { css }
 import server/scenarios { checkpoint, wait }
-import ./answers { yes_to_taking_back }
 import ./helpers/accounts {
   account_badges, ask_for_link, change_account, disabled_invitations, follow_link, id_of,
   mailed_code, my_name, reserved, send_invitation, signed_in, taken, try_name,
 }
+import ./helpers/proposing { close_proposal, drafted, standings, yes_to_taking_back }
 import ./helpers/results { crop_and_unpicked, offers, take_offer, unpicked }
 import ./main { play_on }
 import ./people
-import ./proposals { standings }
+import ./proposals
 
 fn play_on_logs(first: [u8], second: [u8], end: [u8], scene: fn()) {
   files: [(Str, [u8])] = [
@@ -91,10 +91,10 @@ test "a part that was already accepted is taken back just once, from two devices
 test "a proposal that was sent before they were counted is replaced just once" with scenarios {
   play_on_logs(accepted_first, accepted_second, accepted_end, () => {
     planner = signed_in("admin")
-    (history, draft) = (planner.send(Server.proposals.history()), proposals.drafted(planner))
+    (history, draft) = (planner.send(Server.proposals.history()), drafted(planner))
     yes = Server.proposals.send(draft.asked, Seen.of(draft.terms), history.sent)
     expect history.is_open and planner.send(yes) succeeds
-    proposals.close_proposal(planner)
+    close_proposal(planner)
     expect planner.send(yes) fails e and e.message.contains("Another proposal")
   })
 }

@@ -7,9 +7,10 @@ import ./helpers/accounts {
   send_invitation, signed_in, take_farm_out,
 }
 import ./helpers/planting { set_capacity }
+import ./helpers/samples { Season, crowded_season }
 import ./main { play }
 import ./people
-import ./plan { Season, crowded_season }
+import ./plan
 import ./suggestions
 import ./varieties
 

@@ -6,14 +6,15 @@ import ../share/block { Block, Hectares }
 import ../share/move { Change, Move }
 import ../share/variety { Variety }
 import ../share/weeks { Week }
-import ./answers { accept_part, decline_part, part_of }
+import ./answers
 import ./blocks { SavedBlock }
 import ./helpers/accounts { id_of, joined, signed_in }
 import ./helpers/planting { add_block, add_fortuna, fortuna, saved_blocks, set_capacity, w }
+import ./helpers/proposing { accept_part, close_proposal, decline_part, drafted, part_of, propose }
 import ./main { play }
 import ./people { Departure }
 import ./plan
-import ./proposals { close_proposal, drafted }
+import ./proposals
 import ./suggestions { Offer }
 import ./varieties
 

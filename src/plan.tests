@@ -1,34 +1,13 @@
 import test_tabs { becomes_true, css }
-import server/scenarios { TestClient, anonymous, wait }
-import ../share/block { Block }
+import server/scenarios { anonymous, wait }
 import ../share/variety { Variety }
-import ./big_season { big_season }
-import ./blocks { SavedBlock }
 import ./helpers/accounts { disable_and_take_out, joined, signed_in }
-import ./helpers/planting { add_block, add_fortuna, planned, set_capacity, w }
+import ./helpers/big_season { big_season }
+import ./helpers/planting { add_block, planned, set_capacity, w }
 import ./helpers/results { bar, downloaded_plan, totals }
-import ./leaving { TwoFarms, two_farms }
+import ./helpers/samples { TwoFarms, crowded_season, two_farms }
 import ./main { play }
 import ./varieties
-
-pub data Season { planner: TestClient, ana: TestClient, bea: TestClient, north: SavedBlock }
-
-// It's week 9, and the fleet picks 600 crates a week through week 20. Only North may move.
-//
-//     Week                        9   10   11   12   13   14
-//     Ana's North, 1 ha, week 10               100  300  200
-//     Ana's Old, 0.5 ha, planted 150  100
-//     Bea's Hill, 2 ha, week 10                200  600  400
-//     Unpicked                                      300
-pub fn crowded_season() -> Season {
-  (planner, variety_id, ana, bea) =
-    (signed_in("admin"), add_fortuna(), joined("ana"), joined("bea"))
-  set_capacity(planner, 9, 20, 600)
-  north = add_block(ana, Block { ..planned("North", variety_id, 10), latest: w(13) })
-  _ = add_block(ana, Block { ..planned("Old", variety_id, 6), hectares: 0.5, is_planted: true })
-  _ = add_block(bea, Block { ..planned("Hill", variety_id, 10), hectares: 2 })
-  Season { planner, ana, bea, north }
-}
 
 test "the outlook has each farm's crates from this week on, with your own first" with scenarios {
   play(() => {

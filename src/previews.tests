@@ -3,8 +3,8 @@ import test_tabs { BrowserTab, css }
 import server/scenarios
 import ../share/variety { Variety }
 import ./helpers/planting { add_block, planned, w }
+import ./helpers/samples { Season, crowded_season }
 import ./main { play }
-import ./plan { Season, crowded_season }
 import ./varieties
 
 // The figures under the chart, for each week that has a crop. A preview's bars can't be compared,

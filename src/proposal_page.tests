@@ -1,15 +1,17 @@
 // Proposals through the page. `three_farms` has the plan that these begin with.
 import test_tabs { BrowserTab, becomes_true, css }
 import server/scenarios { TestClient, kill, move_clock, start }
-import ./answers { accept_part, decline_part, proposed }
 import ./helpers/accounts { id_of, invited, take_farm_out }
 import ./helpers/planting { change_block, planting_weeks, set_capacity }
+import ./helpers/proposing {
+  accept_part, close_proposal, decline_part, part_badges, part_figures, planners_figures,
+  progress_of, propose,
+}
 import ./helpers/results { totals, unpicked }
+import ./helpers/samples { ThreeFarms, proposed, three_farms }
 import ./main { play }
 import ./people
-import ./proposals {
-  ThreeFarms, close_proposal, planners_figures, progress_of, propose, three_farms,
-}
+import ./proposals
 
 const a1_to_14 = "A1: plant 3 weeks later W14 · Apr 5, 2027, instead of W11 · Mar 15, 2027"
 const a2_to_17 = "A2: plant 2 weeks later W17 · Apr 26, 2027, instead of W15 · Apr 12, 2027"
@@ -208,8 +210,6 @@ test "a grower has no way to the planners' screen" with scenarios, test_tabs {
 
 // ## The growers
 
-pub fn figures(tab: BrowserTab) -> List<Text> { tab.texts(css(".part .facts dd")) }
-
 const warning = "A proposal is waiting for answers, and these suggestions don't allow for it."
 
 test "a grower reads their part, previews it, and accepts it as a neighbor's page follows"
@@ -220,7 +220,7 @@ test "a grower reads their part, previews it, and accepts it as a neighbor's pag
     expect anas.texts(css(".part li")) == [a1_to_14, a2_to_17]
     expect anas.texts(css(".part .facts > div"))
       == ["Now 1,300", "If only you accept 700", "If every waiting farm does 400"]
-    expect anas.count(css(".part .alert")) == 0 and figures(beas) == ["1,300", "1,400", "400"]
+    expect anas.count(css(".part .alert")) == 0 and part_figures(beas) == ["1,300", "1,400", "400"]
     expect beas.texts(css(".part .alert")) == [
       "Your part alone loses 100 more crates. If every waiting farm accepts, that saves 900 crates.",
     ]
@@ -238,10 +238,10 @@ test "a grower reads their part, previews it, and accepts it as a neighbor's pag
     expect planting_weeks(bea) == [10]
     beas.click("Accept…")
     beas.click("Accept")
-    expect beas.texts(css(".part .badge")) == ["Accepted"] and not beas.is_visible("Decline…")
+    expect part_badges(beas) == ["Accepted"] and not beas.is_visible("Decline…")
     expect beas.is_visible("Crates in each week")
 
-    expect becomes_true(5s, () => figures(anas) == ["1,400", "400", "400"])
+    expect becomes_true(5s, () => part_figures(anas) == ["1,400", "400", "400"])
     anas.click("Accept…")
     anas.click("Accept")
     expect totals(anas)[1] == "Crates unpicked 400 11.1% of the crop"
@@ -254,10 +254,10 @@ test "a grower declines after a question, and can't accept afterward" with scena
     tab = bea.open_tab("/")
     tab.click("Decline…")
     tab.click("Cancel")
-    expect tab.texts(css(".part .badge")) == ["Waiting"]
+    expect part_badges(tab) == ["Waiting"]
     tab.click("Decline…")
     tab.click("Decline")
-    expect tab.texts(css(".part .badge")) == ["Declined"] and not tab.is_visible("Accept…")
+    expect part_badges(tab) == ["Declined"] and not tab.is_visible("Accept…")
     expect planting_weeks(bea) == [10]
   })
 }
@@ -285,9 +285,9 @@ test "a grower takes a suggestion despite the warning, and their part is out of 
     expect tab.is_visible(warning) and tab.texts(css(".saving")) == ["Saves 500 crates"]
     tab.click("Move to W13: A1")
     expect tab.has_text(css(".part .alert"), "A1 has been changed or marked as planted")
-    expect tab.texts(css(".part button")) == ["Decline…"] and figures(tab).is_empty()
+    expect tab.texts(css(".part button")) == ["Decline…"] and part_figures(tab).is_empty()
     tab.click("Undo")
-    expect figures(tab) == ["1,300", "700", "400"]
+    expect part_figures(tab) == ["1,300", "700", "400"]
   })
 }
 
@@ -318,7 +318,7 @@ test "nothing that a neighbor's page is sent has a farm's blocks or moves in it"
     ThreeFarms { ana, bea, cruz, a1, a2, .. } = proposed()
     tabs = [bea.open_tab("/"), cruz.open_tab("/")]
     change_block(ana, "A2", it => it.name = "Secret")
-    expect becomes_true(5s, () => figures(tabs[0]) == ["1,300", "1,400", "1,400"])
+    expect becomes_true(5s, () => part_figures(tabs[0]) == ["1,300", "1,400", "1,400"])
     expect tabs[0].received_text().contains("\"B1\"") and tabs[1].count(css(".part")) == 0
     secrets: List<Text> = ["\"A1\"", "\"A2\"", "Secret", a1.id, a2.id, "out_of_date"]
     for tab in tabs {

@@ -1,83 +1,15 @@
 import calls { Edit }
 import tasks
-import server/scenarios { TestClient, anonymous, checkpoint, kill, start, wait }
-import ../share/block { Block }
-import ./blocks { SavedBlock }
-import ./helpers/accounts { disable_and_take_out, id_of, invited, joined, signed_in }
-import ./helpers/planting {
-  add_block, add_fortuna, change_block, planned, planting_weeks, set_capacity, w,
+import server/scenarios { anonymous, checkpoint, kill, start, wait }
+import ./helpers/accounts { disable_and_take_out, id_of, invited, joined }
+import ./helpers/planting { change_block, planting_weeks, set_capacity, w }
+import ./helpers/proposing {
+  close_proposal, drafted, in_words, planners_figures, progress_of, propose, send_draft, standings,
 }
 import ./helpers/results { unpicked }
+import ./helpers/samples { ThreeFarms, three_farms }
 import ./main { play }
 import ./people
-
-pub data ThreeFarms {
-  planner: TestClient,
-  ana: TestClient,
-  bea: TestClient,
-  cruz: TestClient,
-  a1: SavedBlock,
-  a2: SavedBlock,
-}
-
-// It's week 9, and the fleet picks 400 crates a week through week 29. The plan has 3,600 crates.
-//
-//     Week                                11   12   13   14   15  ...  17   18   19
-//     Ana's A1, 2 ha, week 11 (11 to 14)           200  600  400
-//     Ana's A2, 1 ha, week 15 (15 to 18)                              100  300  200
-//     Bea's B1, 2 ha, week 10 (9 to 12)       200  600  400
-//     Cruz's C1, 1 ha, planted           100  300  200
-//     Unpicked                                100  600  600
-pub fn three_farms() -> ThreeFarms {
-  (planner, variety_id) = (signed_in("admin"), add_fortuna())
-  (ana, bea, cruz) = (joined("ana"), joined("bea"), joined("cruz"))
-  set_capacity(planner, 9, 29, 400)
-  a1 = add_block(ana, Block { ..planned("A1", variety_id, 11), hectares: 2, latest: w(14) })
-  a2 = add_block(ana, Block { ..planned("A2", variety_id, 15), latest: w(18) })
-  b1 = Block { ..planned("B1", variety_id, 10), hectares: 2, earliest: w(9), latest: w(12) }
-  _ = add_block(bea, b1)
-  _ = add_block(cruz, Block { ..planned("C1", variety_id, 9), latest: w(12), is_planted: true })
-  ThreeFarms { planner, ana, bea, cruz, a1, a2 }
-}
-
-pub const everyone: [Str] = ["ana", "bea", "cruz"]
-
-pub fn drafted(planner: TestClient, names: [Str] = everyone) -> Draft {
-  planner.send(Server.proposals.draft(names.map(name => id_of(planner, name))))
-}
-
-pub fn progress_of(planner: TestClient) -> Progress {
-  planner.send(Server.proposals.progress()) else panic("no proposal is open")
-}
-
-// Sends a draft in place of any proposal that's open, as a yes to the question does.
-pub fn send_draft(planner: TestClient, it: Draft) {
-  history = planner.send(Server.proposals.history())
-  planner.send(Server.proposals.send(it.asked, Seen.of(it.terms), history.sent))
-}
-
-pub fn propose(planner: TestClient, names: [Str] = everyone) {
-  send_draft(planner, drafted(planner, names))
-}
-
-pub fn close_proposal(planner: TestClient) {
-  planner.send(Server.proposals.close(progress_of(planner).id))
-}
-
-// If all goes as drafted, now, and if every waiting farm accepts.
-pub fn planners_figures(planner: TestClient) -> (Int, Int, Int) {
-  open = progress_of(planner)
-  (open.as_sent, open.now, open.if_all_accept)
-}
-
-pub fn standings(planner: TestClient) -> List<Standing> {
-  progress_of(planner).parts.map(it => it.standing)
-}
-
-// Such as "A1 to 14".
-pub fn in_words(listed: [Move]) -> List<Text> {
-  listed.map(it => "{it.block.name} to {it.to - w(0)}")
-}
 
 fn moves_in(it: Draft) -> List<Text> { it.parts.flat_map(own => in_words(own.moves)) }
 

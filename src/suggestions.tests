@@ -2,16 +2,16 @@ import calls { Edit }
 import tasks
 import test_tabs { becomes_true, css }
 import server/scenarios { TestClient, wait }
-import ./big_season { big_season }
 import ./blocks
 import ./helpers/accounts { id_of, joined, signed_in }
+import ./helpers/big_season { big_season }
 import ./helpers/planting {
   add_block, add_fortuna, change_block, planned, saved_blocks, set_capacity, w,
 }
 import ./helpers/results { bar, offers, take_offer, totals, unpicked }
+import ./helpers/samples { Season, crowded_season }
 import ./main { play }
 import ./people
-import ./plan { Season, crowded_season }
 
 fn savings(client: TestClient) -> List<(Text, Int)> {
   offers(client).map(it => (Text(it.block.name), it.saving))

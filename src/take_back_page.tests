@@ -2,14 +2,14 @@
 import calls { Seen }
 import test_tabs { BrowserTab, becomes_true, css }
 import server/scenarios { move_clock }
-import ./answers { accept_part, decline_part, proposed }
 import ./blocks
 import ./helpers/planting { change_block, planting_weeks, saved_blocks, w }
+import ./helpers/proposing {
+  accept_part, close_proposal, decline_part, part_badges, part_figures, propose, take_part_back,
+}
 import ./helpers/results { unpicked }
+import ./helpers/samples { ThreeFarms, moved_earlier, proposed }
 import ./main { play }
-import ./proposal_page { figures }
-import ./proposals { ThreeFarms, close_proposal, propose }
-import ./way_back { moved_earlier }
 
 const a1_to_11 = "A1: plant 3 weeks earlier W11 · Mar 15, 2027, instead of W14 · Apr 5, 2027"
 const a2_to_15 = "A2: plant 2 weeks earlier W15 · Apr 12, 2027, instead of W17 · Apr 26, 2027"
@@ -21,8 +21,6 @@ fn ask(tab: BrowserTab) -> List<Text> {
   tab.click("Take back…")
   tab.texts(css("dialog li, dialog .facts > div, dialog .alert"))
 }
-
-fn badges(tab: BrowserTab) -> List<Text> { tab.texts(css(".part .badge")) }
 
 test "a grower takes their part back after a question, and the planner sees it"
     with scenarios, test_tabs {
@@ -36,11 +34,11 @@ test "a grower takes their part back after a question, and the planner sees it"
     expect becomes_true(5s, () => tab.is_visible("Take back…"))
     expect ask(tab) == [b1_to_10, "Now 1,400", "Afterward 1,300"]
     if each(true, false) { tab.click("Cancel") } else { tab.press("escape") }
-    expect planting_weeks(bea) == [11] and badges(tab) == ["Accepted"]
+    expect planting_weeks(bea) == [11] and part_badges(tab) == ["Accepted"]
 
     tab.click("Take back…")
     tab.click("Take back")
-    expect planting_weeks(bea) == [10] and badges(tab) == ["Taken back"]
+    expect planting_weeks(bea) == [10] and part_badges(tab) == ["Taken back"]
     expect tab.count(css(".part button, dialog")) == 0 and tab.is_focused(css(".part"))
     expect becomes_true(5s, () => planners.texts(css(".open .badge")) == ["Declined", "Taken back"])
     expect planners.texts(css(".open .stats dd")) == ["400", "1,300", "1,300"]
@@ -56,7 +54,7 @@ test "a grower is told if more would be lost, and can go on" with scenarios, tes
       == [a1_to_11, a2_to_15, "Now 400", "Afterward 1,400", "1,000 more crates would be lost."]
     expect tab.has_text(css("dialog"), "2 blocks will go back") and tab.is_focused("Cancel")
     tab.click("Take back")
-    expect planting_weeks(ana) == [11, 15] and badges(bea.open_tab("/")) == ["Accepted"]
+    expect planting_weeks(ana) == [11, 15] and part_badges(bea.open_tab("/")) == ["Accepted"]
   })
 }
 
@@ -66,10 +64,10 @@ test "a neighbor's figures follow, and their page is sent nothing of the part"
     ThreeFarms { ana, bea, cruz, a1, a2, .. } = proposed()
     accept_part(ana)
     tabs = [bea.open_tab("/"), cruz.open_tab("/")]
-    expect figures(tabs[0]) == ["700", "400", "400"]
-    answers.take_part_back(ana)
-    expect becomes_true(5s, () => figures(tabs[0]) == ["1,300", "1,400", "1,400"])
-    expect badges(tabs[0]) == ["Waiting"] and tabs[0].received_text().contains("\"B1\"")
+    expect part_figures(tabs[0]) == ["700", "400", "400"]
+    take_part_back(ana)
+    expect becomes_true(5s, () => part_figures(tabs[0]) == ["1,300", "1,400", "1,400"])
+    expect part_badges(tabs[0]) == ["Waiting"] and tabs[0].received_text().contains("\"B1\"")
     secrets: List<Text> = ["\"A1\"", "\"A2\"", a1.id, a2.id, "\"accepted\"", "taken_back"]
     for tab in tabs {
       expect not secrets.any(it => tab.received_text().contains(it))
@@ -88,7 +86,7 @@ test "a yes is refused if a block moved during the question, and the next one le
     scenarios.wait(5s)
     tab.click("Take back")
     expect tab.screen().contains("The moves back have changed since you were asked")
-    expect planting_weeks(ana) == [14, 18] and badges(tab) == ["Accepted"]
+    expect planting_weeks(ana) == [14, 18] and part_badges(tab) == ["Accepted"]
 
     expect ask(tab) == [a1_to_11, "Now 700", "Afterward 1,300", "600 more crates would be lost."]
     tab.click("Take back")
@@ -105,7 +103,7 @@ test "a yes stands if a neighbor accepts during the question" with scenarios, te
     accept_part(bea)
     scenarios.wait(5s)
     tab.click("Take back")
-    expect badges(tab) == ["Taken back"] and unpicked(ana) == 1_400
+    expect part_badges(tab) == ["Taken back"] and unpicked(ana) == 1_400
   })
 }
 
@@ -116,7 +114,7 @@ test "a grower is told if the proposal ended during the question" with scenarios
     tab = ana.open_tab("/")
     tab.click("Take back…")
     if each(true, false) { close_proposal(planner) } else { propose(planner) }
-    expect becomes_true(5s, () => badges(tab).is_empty())
+    expect becomes_true(5s, () => part_badges(tab).is_empty())
     tab.click("Take back")
     expect tab.screen().contains("That proposal has been closed or replaced")
     expect planting_weeks(ana) == [14, 17]
@@ -130,7 +128,7 @@ test "the button goes when there's nothing to take back" with scenarios, test_ta
     tab = bea.open_tab("/")
     bea.send(Server.blocks.delete(Seen.of(saved_blocks(bea)[0])))
     expect becomes_true(5s, () => tab.is_visible(nothing_left))
-    expect badges(tab) == ["Accepted"] and not tab.is_visible("Take back…")
+    expect part_badges(tab) == ["Accepted"] and not tab.is_visible("Take back…")
   })
 }
 

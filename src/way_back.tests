@@ -4,19 +4,19 @@ import calls { Edit, Seen }
 import tasks
 import server/scenarios { TestClient, anonymous, kill, move_clock, start }
 import ../share/move { Change }
-import ./answers {
-  accept_part, decline_part, is_any_waiting, part_of, proposed, take_part_back, yes_to_taking_back,
-}
+import ./answers
 import ./blocks
 import ./helpers/accounts { id_of, signed_in }
-import ./helpers/planting { change_block, planting_weeks, saved_blocks, set_capacity, w }
+import ./helpers/planting { change_block, planting_weeks, saved_blocks, w }
+import ./helpers/proposing {
+  accept_part, close_proposal, decline_part, in_words, is_any_waiting, part_of, planners_figures,
+  progress_of, propose, standings, take_part_back, yes_to_taking_back,
+}
 import ./helpers/results { unpicked }
+import ./helpers/samples { ThreeFarms, moved_earlier, proposed }
 import ./main { play }
 import ./people
-import ./proposals {
-  ThreeFarms, close_proposal, in_words, planners_figures, progress_of, propose, standings,
-  three_farms,
-}
+import ./proposals
 
 fn way_back_of(grower: TestClient) -> WayBack {
   part_of(grower).way_back else panic("their part isn't accepted")
@@ -206,17 +206,6 @@ test "a block doesn't go back to a week that its grower no longer allows" with s
     take_part_back(ana)
     expect planting_weeks(ana) == [14, 15] and saved_blocks(ana)[0] == a1
   })
-}
-
-// Bea has accepted a move of B1 from week 12 to week 9, which is this one.
-pub fn moved_earlier() -> TestClient {
-  ThreeFarms { planner, bea, .. } = three_farms()
-  change_block(bea, "B1", it => it.week = w(12))
-  set_capacity(planner, 11, 12, 2_000)
-  propose(planner, ["bea"])
-  accept_part(bea)
-  expect planting_weeks(bea) == [9]
-  bea
 }
 
 test "nor does one go back to a week that's now later than its grower allows" with scenarios {

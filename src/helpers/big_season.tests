@@ -1,12 +1,12 @@
 // A season of a realistic size, for tests of the whole plan and for screenshots.
 import calls { Edit }
 import server/scenarios { TestClient }
-import ../share/block { Block, Hectares }
-import ../share/variety { Variety }
-import ./account
-import ./helpers/accounts { joined, signed_in }
-import ./helpers/planting { add_block, planned, set_capacity, w }
-import ./varieties
+import ../../share/block { Block, Hectares }
+import ../../share/variety { Variety }
+import ../account
+import ../varieties
+import ./accounts { joined, signed_in }
+import ./planting { add_block, planned, set_capacity, w }
 
 const sample_varieties: List<Variety> = [
   Variety {
