@@ -66,7 +66,7 @@ The compiler checks that only src/access.stet and the store's rules look inside 
 - That a draft is sent just when it has moves and drafting again gives the same ones and the same figures. Also the planners' list of parts, which answer a part is shown with, and the reason that's given for one that's out of date.
 - The list of blocks that can't go back with a part, and the reason that's given for each.
 - That a refused invitation sends no mail, and that changing a variety saves what was typed.
-- That data from the app's first version opens, with its disabled farms out of the plan and its names as they were. test/first_version/ has a sample. Also that a part which an earlier version saved as accepted can be taken back, as in test/before_taking_back/, and that an invitation with no known sender stays, as in test/before_senders/.
+- That data from the app's first version opens, with its disabled farms out of the plan and its names as they were. test/before_leaving/ has a sample. Also that a part which an earlier version saved as accepted can be taken back, as in test/before_taking_back/, and that an invitation with no known sender stays, as in test/before_senders/.
 - Several people acting at once, and crashes. The gate tries about ten orders of each race, and `stet test src/names.tests --for 1m --only races` tries thousands for one in that file.
 - That a visitor sees nothing, and that no other request sends a grower a neighbor's blocks or part.
 - Accounts, the order of the farms, the lists of varieties and capacities, and all of the page.

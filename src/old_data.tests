@@ -13,12 +13,10 @@ import ./main { play_on }
 import ./people
 import ./proposals
 
-fn play_on_logs(first: [u8], second: [u8], end: [u8], scene: fn()) {
-  files: [(Str, [u8])] = [
-    ("data/state.0", first),
-    ("data/state.1", second),
-    ("data/state.end", end),
-  ]
+// A sample is the folder that a version saved in, and is named for what came after that version.
+fn play_on_sample(sample: [(Str, [u8])], scene: fn()) {
+  paths = sample.map(it => "data/{it.0}")
+  files = List.filled_by(sample.size, i => (paths[i][..], sample[i].1))
   play_on(files, () => {
     // Every scene draws the same idempotency keys, so the saved ones have to expire first.
     wait(3 * 24h)
@@ -28,16 +26,12 @@ fn play_on_logs(first: [u8], second: [u8], end: [u8], scene: fn()) {
 
 // ## From before disabling and leaving were two steps, and before a name could be refused
 
-// That version wrote these in a scene, which began as `two_farms` does. Then Ana was disabled, Bea
+// That version wrote this in a scene, which began as `two_farms` does. Then Ana was disabled, Bea
 // renamed herself "ana", Cruz joined as "Cruz (you)", and Dora was invited as "admin".
-const first_log: [u8] = embed "../test/first_version/state.0"
-const second_log: [u8] = embed "../test/first_version/state.1"
-const log_end: [u8] = embed "../test/first_version/state.end"
-
-fn play_on_old_data(scene: fn()) { play_on_logs(first_log, second_log, log_end, scene) }
+const before_leaving = embed "../test/before_leaving/"
 
 test "an account that was already disabled starts as out of the plan" with scenarios, test_tabs {
-  play_on_old_data(() => {
+  play_on_sample(before_leaving, () => {
     (planner, second_ana) = (signed_in("admin"), signed_in("bea"))
     expect crop_and_unpicked(planner) == (600, 0)
     tab = planner.open_tab("/people")
@@ -54,7 +48,7 @@ test "an account that was already disabled starts as out of the plan" with scena
 }
 
 test "an account keeps a name that would now be refused" with scenarios {
-  play_on_old_data(() => {
+  play_on_sample(before_leaving, () => {
     (planner, second_ana, cruz) = (signed_in("admin"), signed_in("bea"), signed_in("cruz"))
     expect planner.send(Server.people.list()).map(it => it.name)
       == ["Admin", "ana", "ana", "Cruz (you)", "admin"]
@@ -71,14 +65,12 @@ test "an account keeps a name that would now be refused" with scenarios {
 
 // ## From before a part could be taken back
 
-// That version wrote these in a scene in which Ana accepted her part of `proposed`.
-const accepted_first: [u8] = embed "../test/before_taking_back/state.0"
-const accepted_second: [u8] = embed "../test/before_taking_back/state.1"
-const accepted_end: [u8] = embed "../test/before_taking_back/state.end"
+// That version wrote this in a scene in which Ana accepted her part of `proposed`.
+const before_taking_back = embed "../test/before_taking_back/"
 
 test "a part that was already accepted is taken back just once, from two devices at once"
     with scenarios {
-  play_on_logs(accepted_first, accepted_second, accepted_end, () => {
+  play_on_sample(before_taking_back, () => {
     (planner, devices) = (signed_in("admin"), [signed_in("ana"), signed_in("ana")])
     expect standings(planner) == [:accepted, :waiting] and unpicked(planner) == 700
     requests = devices.map(it => it.new_call(yes_to_taking_back(it)))
@@ -89,7 +81,7 @@ test "a part that was already accepted is taken back just once, from two devices
 }
 
 test "a proposal that was sent before they were counted is replaced just once" with scenarios {
-  play_on_logs(accepted_first, accepted_second, accepted_end, () => {
+  play_on_sample(before_taking_back, () => {
     planner = signed_in("admin")
     (history, draft) = (planner.send(Server.proposals.history()), drafted(planner))
     yes = Server.proposals.send(draft.asked, Seen.of(draft.terms), history.sent)
@@ -101,13 +93,11 @@ test "a proposal that was sent before they were counted is replaced just once" w
 
 // ## From before an invitation's sender was recorded
 
-// That version wrote these in a scene in which Eva, an admin, invited Gil as a grower.
-const invited_first: [u8] = embed "../test/before_senders/state.0"
-const invited_second: [u8] = embed "../test/before_senders/state.1"
-const invited_end: [u8] = embed "../test/before_senders/state.end"
+// That version wrote this in a scene in which Eva, an admin, invited Gil as a grower.
+const before_senders = embed "../test/before_senders/"
 
 test "an invitation with no known sender stays as it is, until it's sent again" with scenarios {
-  play_on_logs(invited_first, invited_second, invited_end, () => {
+  play_on_sample(before_senders, () => {
     (admin, is_sent_again) = (signed_in("admin"), each(false, true))
     if is_sent_again { _ = send_invitation(signed_in("eva"), "gil", :grower) }
     admin.send(Server.people.set_disabled(id_of(admin, "eva"), true))
