@@ -1,6 +1,6 @@
 // What choosing a planting week does to the weeks that a block allows.
 import test_tabs { BrowserTab, css }
-import server/scenarios { TestClient, wait }
+import server/scenarios { TestClient, move_clock, wait }
 import ./helpers/planting { change_block, saved_block, w }
 import ./helpers/results { offers }
 import ./helpers/samples { ThreeFarms, three_farms }
@@ -44,6 +44,43 @@ test "passing through a week leaves the weeks that a grower last allowed"
     choose_week(tab, "Planting week", 13)
     tab.click("Save")
     expect saved(ana, "A1") == (13, 13, 13)
+  })
+}
+
+test "each block's form has its own allowed weeks" with scenarios, test_tabs {
+  play(() => {
+    tab = three_farms().ana.open_tab("/blocks")
+    tab.click("Edit A1")
+    choose_week(tab, "Latest", 12)
+    choose_week(tab, "Planting week", 13)
+    tab.click("Blocks")
+    tab.click("Edit A2")
+    choose_week(tab, "Planting week", 14)
+    expect shown(tab) == (14, 14, 14)
+    choose_week(tab, "Planting week", 16)
+    expect shown(tab) == (15, 16, 18)
+    tab.click("Cancel")
+
+    tab.click("Edit A1")
+    expect shown(tab) == (13, 13, 13)
+    choose_week(tab, "Planting week", 11)
+    expect shown(tab) == (11, 11, 12)
+  })
+}
+
+test "the allowed weeks come back whole, even if the earliest has passed"
+    with scenarios, test_tabs {
+  play(() => {
+    ana = three_farms().ana
+    move_clock(21 * 24h)
+    tab = ana.open_tab("/blocks")
+    tab.click("Edit A1")
+    choose_week(tab, "Planting week", 15)
+    expect shown(tab) == (15, 15, 15)
+    choose_week(tab, "Planting week", 14)
+    expect shown(tab) == (11, 14, 14)
+    tab.click("Save")
+    expect saved(ana, "A1") == (11, 14, 14)
   })
 }
 

@@ -65,6 +65,21 @@ test "an invitation that's been raised above its sender stops with either of tho
   })
 }
 
+test "raising it restores it, so it stops when the admin who did that is demoted" with scenarios {
+  play(() => {
+    ((eva, eva_id), (fran, fran_id)) = (invited("eva", :admin), invited("fran", :planner))
+    (admin, code) = (signed_in("admin"), send_invitation(fran, "gil", :grower))
+    eva.send(Server.people.set_role(id_of(admin, "gil"), :admin))
+    expect disabled_invitations(admin).is_empty()
+    for id in [copy eva_id, fran_id] {
+      expect admin.send(Server.people.invitations_at_stake(id)) == ["gil"]
+    }
+
+    admin.send(Server.people.set_role(eva_id, :planner))
+    expect disabled_invitations(admin) == ["gil"] and not follow_link(code)
+  })
+}
+
 test "a planner who disables a grower can't stop an admin's invitation by that" with scenarios {
   play(() => {
     ((eva, eva_id), (fran, _)) = (invited("eva", :admin), invited("fran", :planner))

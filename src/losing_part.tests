@@ -1,8 +1,9 @@
 // What a grower is told about a part that loses crates by itself.
 import test_tabs { BrowserTab, becomes_true, css }
 import server/scenarios
+import ./helpers/accounts { disable_and_take_out }
 import ./helpers/planting { change_block, planting_weeks, set_capacity }
-import ./helpers/proposing { accept_part, decline_part, part_figures, propose }
+import ./helpers/proposing { accept_part, decline_part, part_figures, propose, standings }
 import ./helpers/results { unpicked }
 import ./helpers/samples { ThreeFarms, proposed, three_farms }
 import ./main { play }
@@ -45,6 +46,20 @@ test "nor on neighbors who weren't asked" with scenarios, test_tabs {
     tab = ana.open_tab("/")
     expect part_figures(tab) == ["1,900", "2,100", "2,100"]
     expect warning_on(tab) == "Your part alone loses 200 more crates. {nothing_saved}"
+  })
+}
+
+test "the figures and the warning follow when a farm with no part leaves"
+    with scenarios, test_tabs {
+  play(() => {
+    ThreeFarms { planner, ana, bea, .. } = proposed()
+    disable_and_take_out(planner, "cruz")
+    expect standings(planner) == [:waiting, :waiting]
+    expect part_figures(ana.open_tab("/")) == ["1,000", "400", "400"]
+    tab = bea.open_tab("/")
+    expect part_figures(tab) == ["1,000", "1,200", "400"]
+    expect warning_on(tab)
+      == "Your part alone loses 200 more crates. If every waiting farm accepts, that saves 600 crates."
   })
 }
 

@@ -1,12 +1,15 @@
 import calls { Edit }
 import tasks
-import server/scenarios { anonymous, checkpoint, kill, start, wait }
-import ./helpers/accounts { disable_and_take_out, id_of, invited, joined }
-import ./helpers/planting { change_block, planting_weeks, set_capacity, w }
+import server/scenarios { anonymous, checkpoint, kill, move_clock, start, wait }
+import ../share/block { Block }
+import ./helpers/accounts { disable_and_take_out, id_of, invited, joined, signed_in }
+import ./helpers/planting {
+  add_block, add_fortuna, change_block, planned, planting_weeks, set_capacity, w,
+}
 import ./helpers/proposing {
   close_proposal, drafted, in_words, planners_figures, progress_of, propose, send_draft, standings,
 }
-import ./helpers/results { unpicked }
+import ./helpers/results { offers, unpicked }
 import ./helpers/samples { ThreeFarms, three_farms }
 import ./main { play }
 import ./people
@@ -38,6 +41,22 @@ test "a draft moves only the farms that are asked, and counts them all" with sce
     expect moves_in(no_ana) == ["B1 to 12"] and no_ana.after.unpicked() == 1_000
     for it in [drafted(planner, ["cruz"]), drafted(planner, [])] {
       expect it.parts.is_empty() and it.after == it.before and it.after.unpicked() == 1_300
+    }
+  })
+}
+
+// Weeks 10 and 14 are the nearest that keep all of the harvest out of week 15.
+test "a draft and a suggestion settle a tie alike, among the weeks still to come" with scenarios {
+  play(() => {
+    (planner, variety_id, ana) = (signed_in("admin"), add_fortuna(), joined("ana"))
+    set_capacity(planner, 9, 29, 400)
+    set_capacity(planner, 15, 15, 0)
+    _ = add_block(ana, Block { ..planned("A1", variety_id, 12), earliest: w(9), latest: w(15) })
+    for to in [10, 14] {
+      expect unpicked(ana) == 300 and offers(ana).map(it => (it.to, it.saving)) == [(w(to), 300)]
+      made = drafted(planner, ["ana"])
+      expect moves_in(made) == ["A1 to {to}"] and made.after.unpicked() == 0
+      move_clock(14 * 24h)
     }
   })
 }

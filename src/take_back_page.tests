@@ -1,15 +1,17 @@
 // Taking a part back through the page. `three_farms` has the plan that these begin with.
-import calls { Seen }
+import calls { Edit, Seen }
 import test_tabs { BrowserTab, becomes_true, css }
 import server/scenarios { move_clock }
+import ../share/variety { Variety }
 import ./blocks
-import ./helpers/planting { change_block, planting_weeks, saved_blocks, w }
+import ./helpers/planting { change_block, fortuna, planting_weeks, saved_blocks, w }
 import ./helpers/proposing {
   accept_part, close_proposal, decline_part, part_badges, part_figures, propose, take_part_back,
 }
 import ./helpers/results { unpicked }
 import ./helpers/samples { ThreeFarms, moved_earlier, proposed }
 import ./main { play }
+import ./varieties
 
 const a1_to_11 = "A1: plant 3 weeks earlier W11 · Mar 15, 2027, instead of W14 · Apr 5, 2027"
 const a2_to_15 = "A2: plant 2 weeks earlier W15 · Apr 12, 2027, instead of W17 · Apr 26, 2027"
@@ -55,6 +57,19 @@ test "a grower is told if more would be lost, and can go on" with scenarios, tes
     expect tab.has_text(css("dialog"), "2 blocks will go back") and tab.is_focused("Cancel")
     tab.click("Take back")
     expect planting_weeks(ana) == [11, 15] and part_badges(bea.open_tab("/")) == ["Accepted"]
+  })
+}
+
+test "the question and a neighbor's figures both follow a change to the variety"
+    with scenarios, test_tabs {
+  play(() => {
+    ThreeFarms { planner, ana, bea, a1, .. } = proposed()
+    accept_part(ana)
+    richer = Variety { ..fortuna, crates: [100, 400, 200] }
+    _ = planner.send(Server.varieties.update(a1.block.variety_id, Edit.of(fortuna, richer)))
+    expect part_figures(bea.open_tab("/")) == ["1,200", "800", "800"]
+    expect ask(ana.open_tab("/"))
+      == [a1_to_11, a2_to_15, "Now 1,200", "Afterward 1,800", "600 more crates would be lost."]
   })
 }
 
