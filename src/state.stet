@@ -11,6 +11,10 @@ import ../share/variety { Variety }
 import ../share/weeks { Week }
 import ./roles { Role }
 
+part rules/accounts
+part rules/blocks
+part rules/proposals
+
 // A form shows the message that follows each `where`.
 pub type UserName = Text
   where not it.is_blank() and it.char_count() <= 100, "Enter a name of up to 100 characters."
@@ -134,145 +138,37 @@ pub State is saved_state.Stored {
 
   // This runs after every change, whichever mutation, job or sign-up made it. If a rule is broken,
   // nothing is saved. `stet prove` shows that no mutation breaks one that has a `proved require`.
+  // That only works in the functions that this calls while it has such a line of its own.
   fn rules(before: State, after: State, edit tx: saved_state.Tx) {
+    // A new field won't compile until it's listed here, as a reminder to give it its rules.
     State {
-      names,
-      invitations,
-      departed,
-      varieties,
-      capacity,
-      blocks,
-      proposal,
-      proposals_sent,
-      parts,
+      names: _,
+      invitations: _,
+      departed: _,
+      varieties: _,
+      capacity: _,
+      blocks: _,
+      proposal: _,
+      proposals_sent: _,
+      parts: _,
     } = after
 
-    is_planner = tx.role >= Role.planner.rank()
+    keep_account_rules(before, after, edit tx)
 
-    only_own_name = names.all_changes(before.names, (member_id, _, _) => member_id == tx.user_id)
-    kept_names =
-      tx.keeps_rule("only a planner can set someone else's name", only_own_name or is_planner)
-    proved require kept_names
-
-    // An admin who comes from the server's settings is added in a change of their own.
-    names_are_free = names.all_changes(before.names, (id, old_name, new_name) => {
-      name_key = unicode.name_key(new_name else return true)
-      is_excused = match old_name {
-        some(was) => unicode.name_key(was) == name_key
-        none => id == tx.user_id and new_name == first_admin_name
-      }
-
-      is_excused or names.all()
-        .to_list()
-        .all(((other_id, other)) => { other_id == id or unicode.name_key(other) != name_key })
-    })
-
-    kept_free = tx.keeps_rule("no account is given a name that another has", names_are_free)
-    proved require kept_free
-
-    // This reads every row, since a change to an account could break it without changing one.
-    are_backed = invitations.all().to_list().all(((id, backers)) => {
-      invited = tx.members.get(id) else return false
-      invited.disabled
-        or roles.could_invite(tx.members.get(backers.sender_id), invited.role)
-        or roles.could_invite(tx.members.get(backers.restorer_id else return false), invited.role)
-    })
-
-    tx.guard_rule(
-      "an invitation is disabled unless its sender or restorer could send it",
-      are_backed,
+    kept_varieties = tx.keeps_rule(
+      "only a planner changes a variety",
+      is_by_planner(tx) or after.varieties.all_changes(before.varieties, (_, _, _) => false),
     )
-
-    same_farms = departed.all_changes(before.departed, (_, _, _) => false)
-    kept_farms =
-      tx.keeps_rule("only a planner takes a farm out of the plan", is_planner or same_farms)
-    proved require kept_farms
-
-    // This reads every row, since enabling an account could break it without changing one.
-    all_disabled = departed.all().keys().all(id => tx.members.get(id)?.disabled == true)
-    tx.guard_rule("a farm is only out of the plan while its account is disabled", all_disabled)
-
-    same_varieties = varieties.all_changes(before.varieties, (_, _, _) => false)
-    kept_varieties = tx.keeps_rule("only a planner changes a variety", is_planner or same_varieties)
     proved require kept_varieties
 
-    same_capacity = capacity.all_changes(before.capacity, (_, _, _) => false)
-    kept_capacity =
-      tx.keeps_rule("only a planner changes the capacity", is_planner or same_capacity)
+    kept_capacity = tx.keeps_rule(
+      "only a planner changes the capacity",
+      is_by_planner(tx) or after.capacity.all_changes(before.capacity, (_, _, _) => false),
+    )
     proved require kept_capacity
 
-    only_own_blocks = blocks.all_old_rows(before.blocks, stored => stored.owner == tx.user_id)
-      and blocks.all_new_values(before.blocks, stored => stored.owner, id => id == tx.user_id)
-    kept_own_blocks = tx.keeps_rule("growers change only their own blocks", only_own_blocks)
-    proved require kept_own_blocks
-
-    planted_stay = blocks.all_changes(before.blocks, (_, old_row, new_row) => {
-      (was, now) = (look_inside(old_row else return true), look_inside(new_row else return true))
-      not was.is_planted or (now.week == was.week and now.variety_id == was.variety_id)
-    })
-
-    kept_planted = tx.keeps_rule("a planted block keeps its week and its variety", planted_stay)
-    proved require kept_planted
-
-    same_proposal = proposal == before.proposal
-      and parts.all_changes(before.parts, (_, old_row, new_row) => is_same_part(old_row, new_row))
-    kept_proposal =
-      tx.keeps_rule("only a planner sends or closes a proposal", is_planner or same_proposal)
-    proved require kept_proposal
-
-    is_sent = proposal is not none and proposal != before.proposal
-    is_counted = if is_sent {
-      proposals_sent > before.proposals_sent
-    } else {
-      proposals_sent >= before.proposals_sent
-    }
-
-    kept_count = tx.keeps_rule("every proposal that's sent is counted, for good", is_counted)
-    proved require kept_count
-
-    only_answers = parts.all_changes(before.parts, (_, old_row, new_row) => {
-      stored = new_row else return true
-      now = look_inside(stored)
-      if not is_same_part(old_row, new_row) { return now.answer is none }
-      was = look_inside(old_row else return true)
-      answer_before: Answer? = if now.answer == :taken_back { :accepted } else { none }
-      stored.owner == tx.user_id and was.answer == answer_before and now.moves == was.moves
-    })
-
-    tx.guard_rule(
-      "a part only changes when its own grower first answers it, or takes it back once accepted",
-      only_answers,
-    )
-
-    moves_are_made = parts.all_changes(before.parts, (_, _, new_row) => {
-      stored = new_row else return true
-      asked = look_inside(stored)
-      asked.answer != :accepted or asked.moves.all(it => {
-        before.blocks.get(it.block_id) == Private(stored.owner, it.block)
-          and blocks.get(it.block_id) == Private(stored.owner, it.moved_block())
-      })
-    })
-
-    kept_moves =
-      tx.keeps_rule("accepting a part makes all of its moves, as they were shown", moves_are_made)
-    proved require kept_moves
-
-    only_weeks_go_back = parts.all_changes(before.parts, (_, _, new_row) => {
-      asked = look_inside(new_row else return true)
-      asked.answer != :taken_back
-        or blocks.all_changes(before.blocks, (id, old_block, new_block) => {
-          was = look_inside(old_block else return false)
-          now = look_inside(new_block else return false)
-          now == Block { ..was, week: now.week }
-            and asked.moves.any(
-              it => it.block_id == id and it.to == was.week and it.block.week == now.week
-            )
-        })
-    })
-
-    kept_weeks =
-      tx.keeps_rule("taking a part back only returns its blocks to their weeks", only_weeks_go_back)
-    proved require kept_weeks
+    keep_block_rules(before, after, edit tx)
+    keep_proposal_rules(before, after, edit tx)
   }
 
   // These are tested on all the saved rows too, when a release starts.
@@ -318,10 +214,7 @@ pub State is saved_state.Stored {
   }
 }
 
-fn is_same_part(old_row: Private<Part>?, new_row: Private<Part>?) -> Bool {
-  (was, now) = (old_row else return false, new_row else return false)
-  look_inside(was).id == look_inside(now).id
-}
+fn is_by_planner(tx: saved_state.Tx) -> Bool { tx.role >= Role.planner.rank() }
 
 // The rules look at every grower's rows. main.stet keeps any query from calling this.
 fn look_inside<T: Copy + Owned>(stored: Private<T>) -> T {
