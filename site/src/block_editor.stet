@@ -1,4 +1,7 @@
 // Where a grower adds a block, or changes one.
+//
+// The two screens share what's in their forms, but each has its own `form`. One for both would have
+// to edit a `Draft<Block?>`, which can't open a new block's draft that's already on a device.
 import drafts
 import editing { Draft }
 import router
@@ -7,7 +10,8 @@ import ../../src/account
 import ../../src/blocks
 import ../../src/plan
 import ../../src/varieties
-import ./block_fields { BlockFields, Span }
+import ./allowed_weeks { draft_name }
+import ./block_fields { BlockFields }
 import ./layout { Shell }
 import ./what_if { WhatIf }
 
@@ -40,25 +44,14 @@ view NewBlock() at "/blocks/new" in Shell {
           router.push("/blocks")
         }
       >
-        <drafts.Autosave name="block"/>
+        <drafts.Autosave name={draft_name}/>
         <BlockFields
           draft={edit @draft}
-          saved={Span { earliest: @outlook.this_week, latest: @outlook.this_week }}
+          saved={none}
           offered={@offered}
           this_week={@outlook.this_week}
         />
-        <footer>
-          <button
-            type="button"
-            on.click={
-              form.reset()
-              router.push("/blocks")
-            }
-          >
-            "Cancel"
-          </button>
-          <button class="primary">"Add block"</button>
-        </footer>
+        <Buttons save="Add block" on.click={form.reset()}/>
       </form>
       <WhatIf draft={edit @draft} saved={none} offered={@offered} outlook={@outlook}/>
     </div>
@@ -94,27 +87,23 @@ view EditBlock(id: Text) at "/blocks/{id}" in Shell {
         router.push("/blocks")
       }
     >
-      <drafts.Autosave name="block"/>
+      <drafts.Autosave name={draft_name}/>
       <BlockFields
         draft={edit @draft}
-        saved={Span { earliest: @saved.earliest, latest: @saved.latest }}
+        saved={@saved}
         offered={@offered}
         this_week={@outlook.this_week}
-        is_locked={@saved.is_planted}
       />
-      <footer>
-        <button
-          type="button"
-          on.click={
-            form.reset()
-            router.push("/blocks")
-          }
-        >
-          "Cancel"
-        </button>
-        <button class="primary">"Save"</button>
-      </footer>
+      <Buttons save="Save" on.click={form.reset()}/>
     </form>
     <WhatIf draft={edit @draft} saved={@saved} offered={@offered} outlook={@outlook}/>
   </div>
+}
+
+// `on.click` is Cancel's. Only a form's own view can reset it.
+view Buttons(save: Str, ...button) {
+  <footer>
+    <button type="button" ... on.click={router.push("/blocks")}>"Cancel"</button>
+    <button class="primary">{save}</button>
+  </footer>
 }
