@@ -10,8 +10,9 @@ import ../share/weeks { Week }
 import ./access
 import ./account
 import ./calendar
+import ./effect
 import ./forecast
-import ./moves { FarmMoves, Standing }
+import ./moves { Standing }
 import ./plan
 import ./promises
 import ./state { Answer, Part, State }
@@ -76,20 +77,12 @@ fn prospects_of(db: State, user: User, asked: Part, this_week: Week) -> Prospect
     are_true(db, user, this_week, asked.moves, result)
   }
 
-  alone = [FarmMoves { farm_id: user.id, farm: account.name_of(db, user.id), moves: asked.moves }]
-  supposed = moves.supposing(db, alone)
-  (outlook, preview) =
-    (plan.outlook_for(db, user, this_week), plan.outlook_for(supposed, user, this_week))
-  proof if db.growers_have_names() and promises.fit(db, user.id, asked.moves) {
-    forecast.totals_agree(db, outlook)
-    promises.preview_foretells(db, supposed, alone, preview)
-  }
-
+  alone = effect.of(db, user, this_week, asked.moves)
   Prospects {
-    now: outlook.unpicked(),
-    if_own_accepted: preview.unpicked(),
+    now: alone.now,
+    if_own_accepted: alone.afterward,
     if_all_accept: access.unpicked_if_all_accept(db, user, this_week),
-    preview,
+    preview: alone.preview,
   }
 }
 

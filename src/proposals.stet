@@ -78,7 +78,7 @@ fn draft_for(db: State, planner: User, asked: [Text], this_week: Week) -> Draft 
   after = plan.outlook_for(supposed, planner, this_week)
   proof if db.growers_have_names() {
     forecast.totals_agree(db, before)
-    promises.preview_foretells(db, supposed, parts, after)
+    promises.preview_foretells(supposed, after)
   }
 
   terms = Terms {

@@ -5,8 +5,8 @@ import ../share/move { Move }
 import ../share/weeks { Week }
 import ./access
 import ./account
+import ./effect { Effect }
 import ./forecast
-import ./moves { FarmMoves }
 import ./plan
 import ./promises
 import ./state { State }
@@ -24,21 +24,8 @@ pub fn of(db: State, user: User, this_week: Week, made: [Move]) -> WayBack {
   claim if made.all_distinct(it => it.block_id) { is_true(db, user, this_week, made, result) }
 
   back = moves_back(db, user, this_week, made)
-  alone = [FarmMoves { farm_id: user.id, farm: account.name_of(db, user.id), moves: back }]
-  supposed = moves.supposing(db, alone)
-  (before, after) =
-    (plan.outlook_for(db, user, this_week), plan.outlook_for(supposed, user, this_week))
-  proof if db.growers_have_names() and made.all_distinct(it => it.block_id) {
-    forecast.totals_agree(db, before)
-    promises.preview_foretells(db, supposed, alone, after)
-  }
-
-  WayBack {
-    moves: back,
-    held: held_blocks(db, user, this_week, made),
-    now: before.unpicked(),
-    afterward: after.unpicked(),
-  }
+  Effect { now, afterward, .. } = effect.of(db, user, this_week, back)
+  WayBack { moves: back, held: held_blocks(db, user, this_week, made), now, afterward }
 }
 
 // Each move has its block as it's saved now, so that making it keeps the grower's other changes.

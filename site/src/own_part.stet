@@ -1,11 +1,11 @@
 // What the open proposal asks of the reader's own farm, at the top of their plan.
 import icons { Icon }
-import locale
 import widgets/dialog
 import ../../share/move { Move }
 import ../../src/answers { OwnPart, Prospects }
 import ./move_list { MoveList, StandingBadge }
 import ./take_back { TakeBackButton }
+import ./unpicked_figures { UnpickedFigures }
 import ./words
 
 // The actions are given the part as it was when the button was pressed, so that a yes can't answer
@@ -49,7 +49,16 @@ pub view OwnPartCard(own: OwnPart, is_previewed: Bool, on.preview: Bool, on.take
       }
     } else {
       <MoveList listed={own.moves}/>
-      if own.prospects is some(prospects) { <Figures prospects={prospects}/> }
+      if own.prospects is some(prospects) {
+        <UnpickedFigures
+          figures={[
+            ("Now", prospects.now),
+            ("If only you accept", prospects.if_own_accepted),
+            ("If every waiting farm does", prospects.if_all_accept),
+          ]}
+        />
+        if loss_alone(prospects) is some(loss) { <p class="alert warning">{loss}</p> }
+      }
       if own.standing is :out_of_date(lapse) {
         <p class="alert warning">"{move_list.reason(lapse)} So this part can only be declined."</p>
       }
@@ -71,20 +80,6 @@ pub view OwnPartCard(own: OwnPart, is_previewed: Bool, on.preview: Bool, on.take
       </div>
     }
   </article>
-}
-
-view Figures(prospects: Prospects) {
-  <div>
-    <small class="muted">"Crates unpicked on all farms"</small>
-    <dl class="facts">
-      <div><dt>"Now"</dt><dd>{locale.number(prospects.now)}</dd></div>
-      <div><dt>"If only you accept"</dt><dd>{locale.number(prospects.if_own_accepted)}</dd></div>
-      <div>
-        <dt>"If every waiting farm does"</dt><dd>{locale.number(prospects.if_all_accept)}</dd>
-      </div>
-    </dl>
-  </div>
-  if loss_alone(prospects) is some(loss) { <p class="alert warning">{loss}</p> }
 }
 
 fn loss_alone(prospects: Prospects) -> Text? {

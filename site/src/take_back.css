@@ -1,6 +1,5 @@
 .question { --gap: .6rem }
 h2, p { margin: 0 }
-.facts dd { font-size: 1.15rem }
 .held { margin: 0; padding-inline-start: 1.2rem; overflow-wrap: anywhere }
 
 /* So that the figures and the buttons still show on a phone, however many blocks there are. */

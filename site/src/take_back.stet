@@ -1,11 +1,11 @@
 // What a grower is shown about taking back a part that they accepted.
 import calls { Seen }
-import locale
 import widgets/dialog
 import ../../share/move { Change }
 import ../../src/answers { OwnPart }
 import ../../src/way_back { HeldBlock, WayBack }
 import ./move_list { MoveList }
+import ./unpicked_figures { UnpickedFigures }
 import ./words
 
 pub view TakeBackButton(way_back: WayBack, on.ask) {
@@ -42,7 +42,12 @@ pub view TakeBackQuestion(edit asked: OwnPart?) {
         </p>
         <MoveList listed={back.moves}/>
         <HeldBlocks held={back.held}/>
-        <Figures now={back.now} afterward={back.afterward}/>
+        <UnpickedFigures figures={[("Now", back.now), ("Afterward", back.afterward)]}/>
+        if back.afterward > back.now {
+          <p class="alert warning">
+            "{words.more_crates(back.afterward - back.now)} would be lost."
+          </p>
+        }
       </div>
       <footer>
         <button autofocus on.click={@asked = none}>"Cancel"</button>
@@ -51,21 +56,6 @@ pub view TakeBackQuestion(edit asked: OwnPart?) {
         </button>
       </footer>
     </dialog.AlertDialog>
-  }
-}
-
-view Figures(now: Int, afterward: Int) {
-  more = afterward - now
-
-  <div>
-    <small class="muted">"Crates unpicked on all farms"</small>
-    <dl class="facts">
-      <div><dt>"Now"</dt><dd>{locale.number(now)}</dd></div>
-      <div><dt>"Afterward"</dt><dd>{locale.number(afterward)}</dd></div>
-    </dl>
-  </div>
-  if more > 0 {
-    <p class="alert warning">"{words.more_crates(more)} would be lost."</p>
   }
 }
 

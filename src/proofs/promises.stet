@@ -1,10 +1,13 @@
 // Lemmas about proposals.
 part of promises
 
+pub spec fn has_same_rows(a: State, b: State) -> Bool {
+  only_blocks_differ(a, b) and every id: Text { identical(a.blocks.row(id), b.blocks.row(id)) }
+}
+
 // Two plans that have the same rows show and lose the same crates.
 pub proof fn same_rows_lose_the_same(a: State, b: State, this_week: Week) {
-  require only_blocks_differ(a, b)
-  require every id: Text { identical(a.blocks.row(id), b.blocks.row(id)) }
+  require has_same_rows(a, b)
   claim identical(a.blocks.entries(), b.blocks.entries())
   claim forecast.unpicked(a, this_week) == forecast.unpicked(b, this_week)
 
@@ -29,19 +32,20 @@ pub proof fn supposing_foretells(db: State, supposed: State, this_week: Week, pa
   }
 }
 
-// The plan of a copy with these moves made is the plan once their farms accept.
-pub proof fn preview_foretells(db: State, supposed: State, parts: [FarmMoves], preview: Outlook) {
-  require db.growers_have_names() and all_fit(db, parts)
-  require has_parts(db, supposed, parts) and forecast.is_shown_by(supposed, preview)
+// The plan of a copy is also that of any other state that comes to have the same blocks.
+pub proof fn preview_foretells(supposed: State, preview: Outlook) {
+  require supposed.growers_have_names() and forecast.is_shown_by(supposed, preview)
   claim every after: State {
-    if has_parts(db, after, parts) {
+    if has_same_rows(supposed, after) {
       forecast.is_shown_by(after, preview)
         and preview.weeks.sum(load => max(0, load.by_farm.sum() - (load.capacity else 0)))
           == forecast.unpicked(after, preview.this_week)
     }
   } by {
     forecast.totals_agree(supposed, preview)
-    if has_parts(db, after, parts) { same_rows_lose_the_same(supposed, after, preview.this_week) }
+    if has_same_rows(supposed, after) {
+      same_rows_lose_the_same(supposed, after, preview.this_week)
+    }
   }
 }
 

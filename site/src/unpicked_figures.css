@@ -1,0 +1,1 @@
+.facts dd { font-size: 1.15rem }
