@@ -1,5 +1,5 @@
 // The crates that one block gives, and when.
-import ./block { Hectares }
+import ./block { Block, Hectares }
 import ./limits { weeks_in_plan }
 import ./variety { Variety, WeeksToHarvest, max_harvest_weeks }
 import ./weeks { Week }
@@ -19,6 +19,11 @@ pub fn Harvest.new(variety: Variety, hectares: Hectares, planted: Week) -> Harve
 
   crates = variety.crates.map(per_hectare => Size((per_hectare * hectares.units + 50) / 100))
   Harvest { planted, weeks_to_harvest: variety.weeks_to_harvest, crates }
+}
+
+// A block's harvest, in the week that it's planned for. `variety` has to be the block's.
+pub fn Harvest.of(block: Block, variety: Variety) -> Harvest {
+  Harvest(variety, block.hectares, block.week)
 }
 
 pub fn Harvest.first_week(self) -> Int { @planted + @weeks_to_harvest }

@@ -145,7 +145,7 @@ fn saved_harvest(db: State, id: Str) -> Harvest {
 
   stored = db.blocks.get(id) else panic("the index only has saved blocks")
   block = stored.read(private_rows.read_as(stored.owner)) else panic("an owner can read their row")
-  Harvest(db.variety_of(block), block.hectares, block.week)
+  Harvest.of(block, db.variety_of(block))
 }
 
 pub fn may_add_blocks(user: User) -> Bool { not is_planner(user) }

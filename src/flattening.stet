@@ -63,7 +63,7 @@ fn Movable.new(index: Int, planting: Planting, this_week: Week) -> Movable {
   block = planting.block
   Movable {
     index,
-    harvest: Harvest(planting.variety, block.hectares, block.week),
+    harvest: Harvest.of(block, planting.variety),
     first: max(block.earliest, this_week),
     last: min(block.latest, this_week + planting_weeks_ahead),
   }

@@ -183,6 +183,6 @@ fn departure_of(db: State, planner: User, id: Str, this_week: Week) -> Departure
   if db.departed.has(id) { fail calls.invalid("That farm is already out of the plan.") }
   planted = access.visible_blocks_of(db, planner, id)
     .filter(it => it.block.is_planted)
-    .sum(it => Harvest(it.variety, it.block.hectares, it.block.week).crates_from(this_week))
+    .sum(it => Harvest.of(it.block, it.variety).crates_from(this_week))
   Departure { farm_id: id, crates: access.weekly_crates(db, id, this_week).sum(), planted }
 }

@@ -66,7 +66,7 @@ pub fn a_shift_is_as_previewed(user: User, edit db: State, now: Now, at: Int) ->
   advice = suggestions.advice(user, db, now)
   it = advice.suggestions.get(at) else return proof_only(true)
   if not it.may_take { return proof_only(true) }
-  harvest = Harvest(it.variety, it.offer.block.hectares, it.offer.block.week)
+  harvest = Harvest.of(it.offer.block, it.variety)
   preview = shown.shifting(it.farm_id, harvest, it.offer.to)
   suggestions.accept(user, edit db, now, Seen.of(it.offer))
   proof if before.growers_have_names() and preview is some(shifted) {
@@ -184,7 +184,7 @@ fn previewed_saving(shown: Outlook, farm_id: Str, planting: Planting, to: Week) 
   }
 
   Planting { block, variety, .. } = planting
-  harvest = Harvest(variety, block.hectares, block.week)
+  harvest = Harvest.of(block, variety)
   prove every week: Int {
     harvest.crates_in(week) == forecast.block_crates(block, variety, week)
   }
@@ -202,5 +202,5 @@ fn harvest_of(db: State, block: Block) -> Harvest {
     result.crates_in(week) == forecast.block_crates(block, variety, week)
   }
 
-  Harvest(db.variety_of(block), block.hectares, block.week)
+  Harvest.of(block, db.variety_of(block))
 }

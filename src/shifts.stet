@@ -83,16 +83,13 @@ pub fn best_shift(outlook: Outlook, planting: Planting) -> Shift? {
 
   // The page's preview of a shift is proved to save this much.
   claim if result is some(shift) {
-    shift.saving == outlook.saving(
-      Harvest(planting.variety, planting.block.hectares, planting.block.week),
-      shift.to,
-    )
+    shift.saving == outlook.saving(Harvest.of(planting.block, planting.variety), shift.to)
   }
 
   (block, this_week) = (planting.block, outlook.this_week)
   if not may_move(block, this_week) { return none }
 
-  harvest = Harvest(planting.variety, block.hectares, block.week)
+  harvest = Harvest.of(block, planting.variety)
   prove every week: Int {
     harvest.crates_in(week) == forecast.block_crates(block, planting.variety, week)
   }

@@ -32,9 +32,7 @@ data Row {
 
 Row is fields.Fields
 
-fn harvest_of(listed: ListedBlock) -> Harvest {
-  Harvest(listed.variety, listed.saved.block.hectares, listed.saved.block.week)
-}
+fn harvest_of(listed: ListedBlock) -> Harvest { Harvest.of(listed.saved.block, listed.variety) }
 
 fn status_of(listed: ListedBlock, this_week: Int) -> Status {
   block = listed.saved.block

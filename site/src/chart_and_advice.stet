@@ -79,6 +79,5 @@ pub view ChartAndAdvice(
 
 fn with_shift(outlook: Outlook, suggestion: Suggestion) -> Outlook? {
   Offer { block, to, .. } = suggestion.offer
-  harvest = Harvest(suggestion.variety, block.hectares, block.week)
-  outlook.shifting(suggestion.farm_id, harvest, to)
+  outlook.shifting(suggestion.farm_id, Harvest.of(block, suggestion.variety), to)
 }

@@ -59,7 +59,7 @@ fn typed_harvest(draft: Draft<Block>, offered: [ListedVariety]) -> Harvest? {
 fn saved_harvest(saved: Block?, offered: [ListedVariety]) -> Harvest? {
   block = try saved
   listed = try offered.first_where(it => it.id == block.variety_id)
-  Harvest(listed.variety, block.hectares, block.week)
+  Harvest.of(block, listed.variety)
 }
 
 // The allowed weeks that are still to come.
