@@ -1,8 +1,8 @@
 // Finds a week for each of many blocks at once, so that none of them could do better by moving.
 import ../share/harvest { Harvest }
-import ../share/limits { planting_weeks_ahead }
 import ../share/outlook { Outlook }
 import ../share/weeks { Week }
+import ./leeway { Choice, Leeway }
 import ./shifts { Planting }
 
 // Returns the week for each planting, all of which have to be in the outlook.
@@ -18,14 +18,14 @@ pub fn flatten(outlook: Outlook, plantings: [Planting]) -> List<Week> {
   for index, it in plantings {
     invariant every made in movable { keeps_to_its_block(made, plantings, outlook.this_week) }
 
-    if shifts.may_move(it.block, outlook.this_week) {
-      movable.push(Movable(index, it, outlook.this_week))
+    if Leeway.of(it.block, outlook.this_week) is some(allowed) {
+      movable.push(Movable { index, harvest: Harvest.of(it.block, it.variety), leeway: allowed })
     }
   }
 
   savings = movable.map(it => fleet.best_saving(it))
   best = savings.find(savings.max() else 0) else return weeks
-  weeks[movable[best].index] = fleet.replant(movable[best], movable[best].harvest.planted)
+  weeks[movable[best].index] = fleet.replant(movable[best], movable[best].leeway.planned)
 
   loop {
     invariant are_allowed(plantings, outlook.this_week, weeks)
@@ -52,23 +52,19 @@ spec fn are_allowed(plantings: [Planting], this_week: Week, weeks: [Week]) -> Bo
 
 spec fn keeps_to_its_block(it: Movable, plantings: [Planting], this_week: Week) -> Bool {
   block = plantings.get(it.index)?.block else return false
-  it.harvest.planted == block.week
-    and every to in it.first..=it.last { shifts.is_allowed(block, this_week, to) }
+  it.leeway.planned == block.week
+    and every to in it.leeway.first..=it.leeway.last { shifts.is_allowed(block, this_week, to) }
 }
 
-// `harvest` is as it's planned. It may be planted from the week `first` through `last`.
-data Movable { index: Int, harvest: Harvest, first: Week, last: Week }
+// `index` is its place among the plantings, and `harvest` is as it's planned.
+data Movable { index: Int, harvest: Harvest, leeway: Leeway }
 
-fn Movable.new(index: Int, planting: Planting, this_week: Week) -> Movable {
-  block = planting.block
-  Movable {
-    index,
-    harvest: Harvest.of(block, planting.variety),
-    first: max(block.earliest, this_week),
-    last: min(block.latest, this_week + planting_weeks_ahead),
-  }
-}
-
+// A draft counts in its own way. A suggestion uses `Outlook.saving`, which is proved and agrees
+// with the page's preview, but goes through all of the plan's weeks for each week that it tries. A
+// draft tries every block's weeks in each of many rounds, and each move changes the plan. So it
+// keeps the room that's left, and only reads or changes the weeks of one harvest. The figures that
+// a planner is shown come from an Outlook, and not from this.
+//
 // `room` is each week's capacity less its crop, so it's negative where crates go unpicked.
 type Fleet { this_week: Week, room: List<Int> }
 
@@ -79,32 +75,30 @@ fn Fleet.new(outlook: Outlook) -> Fleet {
 
 // Moves a block from the week that it's in to its best one, which it returns.
 fn Fleet.replant(edit self, it: Movable, from: Week) -> Week {
-  claim result == it.harvest.planted or it.first <= result <= it.last
+  claim result == it.leeway.planned or it.leeway.first <= result <= it.leeway.last
 
   @lift(it.harvest, from)
-  to = @best_week(it)
+  to = @best_for(it).week
   @plant(it.harvest, to)
   to
 }
 
 // What a block that's in its planned week would save by moving. The fleet ends as it began.
 fn Fleet.best_saving(edit self, it: Movable) -> Int {
-  planned = it.harvest.planted
+  planned = it.leeway.planned
   @lift(it.harvest, planned)
-  saving = @picked(it.harvest, @best_week(it)) - @picked(it.harvest, planned)
+  saving = @best_for(it).saving
   @plant(it.harvest, planned)
   saving
 }
 
-// For a block that has been lifted. Ties go to the nearest to the planned week, and then the
-// earlier.
-fn Fleet.best_week(self, it: Movable) -> Week {
-  planned = it.harvest.planted
-  var best = planned, most = @picked(it.harvest, planned)
-  for to in it.first..=it.last {
-    picked = @picked(it.harvest, to)
-    is_nearer = (to - planned).abs() < (best - planned).abs()
-    if picked > most or (picked == most and is_nearer) { (best, most) = (to, picked) }
+// For a block that has been lifted.
+fn Fleet.best_for(self, it: Movable) -> Choice {
+  as_planned = @picked(it.harvest, it.leeway.planned)
+  var best = Choice { week: it.leeway.planned, saving: 0 }
+  for to in it.leeway.first..=it.leeway.last {
+    choice = Choice { week: to, saving: @picked(it.harvest, to) - as_planned }
+    if it.leeway.prefers(choice, best) { best = choice }
   }
 
   best

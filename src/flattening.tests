@@ -21,7 +21,7 @@ test "of weeks that lose as few, the nearest to the planned one wins, and then t
 
 // ## Against a plain model
 
-// The weeks that the ticket lets a block move to.
+// The weeks that a block may move to: those that its grower allows, and that haven't passed.
 fn allowed_weeks(it: Planting) -> List<Week> {
   if it.block.is_planted or it.block.week < 100 { return [] }
   first = max(100, it.block.earliest)

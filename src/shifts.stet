@@ -6,16 +6,12 @@ import ../share/outlook { Outlook }
 import ../share/variety { Variety }
 import ../share/weeks { Week }
 import ./forecast
+import ./leeway { Choice, Leeway }
 
 pub data Planting { id: Text, block: Block, variety: Variety }
 
 // Planting the block in the week `to` would save this many crates.
 pub data Shift { planting: Planting, to: Week, saving: Int }
-
-// A block whose week has passed may be in the ground, even if its grower hasn't said so yet.
-pub fn may_move(block: Block, this_week: Week) -> Bool {
-  not block.is_planted and block.week >= this_week
-}
 
 // ## The rules, as the claims below use them
 
@@ -74,8 +70,7 @@ pub spec fn wins_its_ties(outlook: Outlook, shift: Shift) -> Bool {
 
 // ## The search
 
-// Returns none if no allowed week saves anything. Of weeks that save as much, it takes the nearest
-// to the planned one, and then the earlier.
+// Returns none if no allowed week saves anything.
 pub fn best_shift(outlook: Outlook, planting: Planting) -> Shift? {
   claim if result is some(shift) { shift.planting == planting and is_sound(outlook, shift) }
   claim saves_at_most(outlook, planting, result?.saving else 0)
@@ -86,35 +81,30 @@ pub fn best_shift(outlook: Outlook, planting: Planting) -> Shift? {
     shift.saving == outlook.saving(Harvest.of(planting.block, planting.variety), shift.to)
   }
 
-  (block, this_week) = (planting.block, outlook.this_week)
-  if not may_move(block, this_week) { return none }
-
+  block = planting.block
+  weeks = try Leeway.of(block, outlook.this_week)
   harvest = Harvest.of(block, planting.variety)
   prove every week: Int {
     harvest.crates_in(week) == forecast.block_crates(block, planting.variety, week)
   }
 
-  var best_week = block.week, most = 0
-  for to in max(block.earliest, this_week)..=min(block.latest, this_week + planting_weeks_ahead) {
+  var best = Choice { week: block.week, saving: 0 }
+  for to in weeks.first..=weeks.last {
     // The best week so far is as near as any that saves as much.
-    invariant best_week < to or most == 0
-    invariant every tried in max(block.earliest, this_week)..to {
-      if most > 0 and saving_of(outlook, planting, tried) == most {
-        is_as_near(block, best_week, tried)
+    invariant every tried in weeks.first..to {
+      if best.saving > 0 and saving_of(outlook, planting, tried) == best.saving {
+        is_as_near(block, best.week, tried)
       }
     }
 
-    invariant every tried in max(block.earliest, this_week)..to {
-      saving_of(outlook, planting, tried) <= most
-    }
+    invariant every tried in weeks.first..to { saving_of(outlook, planting, tried) <= best.saving }
 
-    saving = outlook.saving(harvest, to)
-    prove saving == saving_of(outlook, planting, to)
-    is_nearer = (to - block.week).abs() < (best_week - block.week).abs()
-    if saving > most or (saving == most and is_nearer) { (best_week, most) = (to, saving) }
+    choice = Choice { week: to, saving: outlook.saving(harvest, to) }
+    prove choice.saving == saving_of(outlook, planting, to)
+    if weeks.prefers(choice, best) { best = choice }
   }
 
-  if most > 0 { Shift { planting, to: best_week, saving: most } } else { none }
+  if best.saving > 0 { Shift { planting, to: best.week, saving: best.saving } } else { none }
 }
 
 // The best shift of each block that has one, with the largest saving first. Each saving supposes

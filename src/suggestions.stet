@@ -9,6 +9,7 @@ import ../share/weeks { Week }
 import ./access { VisibleBlock }
 import ./calendar
 import ./forecast
+import ./leeway { Leeway }
 import ./plan
 import ./shifts { Planting, Shift }
 import ./state { State }
@@ -130,7 +131,9 @@ fn advice_from(outlook: Outlook, visible: [VisibleBlock]) -> Advice {
 
   Advice {
     suggestions: best_of_each_farm(for_each_block(outlook, visible)),
-    has_leeway: visible.any(it => has_leeway(it.block, outlook.this_week)),
+    has_leeway: visible.any(
+      it => Leeway.of(it.block, outlook.this_week)?.has_another_week() == true
+    ),
   }
 }
 
@@ -253,8 +256,4 @@ fn suggestion_of(shift: Shift, source: VisibleBlock) -> Suggestion {
     farm: source.farm,
     may_take: source.may_change,
   }
-}
-
-fn has_leeway(block: Block, this_week: Week) -> Bool {
-  shifts.may_move(block, this_week) and max(block.earliest, this_week) < block.latest
 }
