@@ -24,7 +24,6 @@ import ./varieties { ListedVariety }
 test "each route keeps users apart" with scenarios {
   set_time_limit(5m)
   access_test.run(play_with_late_fleet, set_up_users, [
-    :shared("/_calls/account/join"),
     :shared("/_calls/reset/*"),
     :shared_reply("/_calls/answers/inbox"),  // A part's figures and preview count every farm.
     :shared_reply("/_calls/capacity/schedule"),
@@ -39,7 +38,6 @@ test "a visitor can only sign in, or choose a password" with scenarios {
     paths = served_routes().map(it => it.1).filter(path => path.starts_with("/_calls/"))
     expect paths.has("/_calls/suggestions/advice")
     expect paths.filter(path => anonymous().post(path, "\{}").status() != 401).sorted() == [
-      "/_calls/account/join",
       "/_calls/account/sign_in",
       "/_calls/live",  // This follows only the queries that a visitor may call, and there are none.
       "/_calls/reset/send_link",

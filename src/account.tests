@@ -1,11 +1,8 @@
-import test_tabs { open_tab }
-import server/scenarios { Reply, anonymous, checkpoint }
-import ./helpers/accounts { joined, mailed_code, sign_in_by_form }
+import test_tabs { css, open_tab }
+import server/scenarios { anonymous, checkpoint, consistently }
+import ./helpers/accounts { joined, sign_in_by_form, signed_in }
 import ./main { play }
-
-fn post_join(name: Str, code: Text?) -> Reply {
-  anonymous().post_call(Server.account.join(name, "{name}@example.com", "a-password", code))
-}
+import ./people
 
 test "signing in takes the right password, which its owner can change" with scenarios, test_tabs {
   play(() => {
@@ -21,13 +18,17 @@ test "signing in takes the right password, which its owner can change" with scen
   })
 }
 
-test "nobody joins without the code that was mailed to their address" with scenarios {
+test "nobody joins without an invitation" with scenarios, test_tabs {
   play(() => {
+    expect open_tab("/").texts(css("button, a")) == ["Sign in", "Forgot your password?"]
+
+    // Earlier versions had a call at this address, which refused everyone.
     since = checkpoint()
-    _ = post_join("ann", none)
-    code = if anyone_may_join { mailed_code("ann", since) } else { "" }
-    refusal = if anyone_may_join { "That code is wrong" } else { "You need an invitation" }
-    expect post_join("bo", code).contains(refusal)
-    expect anonymous().send(Server.account.sign_in("bo@example.com", "a-password")) fails _
+    details = `{"name": "dora", "email": "dora@example.com", "password": "a-password"}`
+    refusal = anonymous().post("/_calls/account/join", details)
+    expect refusal.status() == 400 and refusal.text_at("kind") == "out_of_date"
+    expect consistently(30s, () => since.outgoing_calls("MAIL").is_empty())
+    expect signed_in("admin").send(Server.people.list()).map(it => it.name) == ["Admin"]
+    expect anonymous().send(Server.account.sign_in("dora@example.com", "a-password")) fails _
   })
 }

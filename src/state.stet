@@ -136,7 +136,7 @@ pub State is saved_state.Stored {
   keeps_jobs = true
   staff_role = Role.planner.rank()  // The lowest rank for an export that takes `Staff`.
 
-  // This runs after every change, whichever mutation, job or sign-up made it. If a rule is broken,
+  // This runs after every change, whichever mutation or job made it. If a rule is broken,
   // nothing is saved. `stet prove` shows that no mutation breaks one that has a `proved require`.
   // That only works in the functions that this calls while it has such a line of its own.
   fn rules(before: State, after: State, edit tx: saved_state.Tx) {
