@@ -1,8 +1,9 @@
 // Who may see and do what. Queries and mutations don't test the user themselves, except that one
-// which is only for planners takes `Staff`. Blocks and a proposal's parts are private, so they all
-// come from here.
+// which is only for planners takes `Staff`, and that server/members checks the ranks in each change
+// to an account. Blocks and a proposal's parts are private, so they all come from here.
 import calls
-import server/backend { User }
+import server/backend { Staff, User }
+import server/members { Member }
 import server/private_rows { Private }
 import ../share/block { Block }
 import ../share/harvest { Harvest }
@@ -18,6 +19,7 @@ import ./roles { Role }
 import ./state { Part, State }
 
 pub fn is_planner(user: User) -> Bool { user.role >= Role.planner.rank() }
+pub fn is_admin(user: User) -> Bool { user.role >= Role.admin.rank() }
 
 // Returns none if the user may not see this row.
 pub fn open<T>(user: User, stored: Private<T>) -> read T? {
@@ -28,6 +30,24 @@ pub fn open<T>(user: User, stored: Private<T>) -> read T? {
   if stored.owner != user.id and not is_planner(user) { return none }
   stored.read(private_rows.read_as(stored.owner))
 }
+
+// ## Accounts
+
+pub fn may_manage(staff: Staff, rank: Int) -> Bool { roles.may_manage(staff.role, rank) }
+
+pub fn may_change_account(staff: Staff, member: Member) -> Bool {
+  member.id != staff.id and may_manage(staff, member.role)
+}
+
+pub fn check_may_give_roles(staff: Staff) {
+  if not is_admin(User.of_staff(staff)) { fail calls.forbidden("You aren't allowed to do that.") }
+}
+
+pub fn check_may_invite(staff: Staff, role: Role) {
+  if role is not :grower { check_may_give_roles(staff) }
+}
+
+// ## Blocks
 
 pub data VisibleBlock {
   id: Text,

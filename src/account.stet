@@ -3,7 +3,6 @@ import calls { Edit }
 import unicode
 import server/backend { Password, Session, User }
 import ./access
-import ./roles { Role }
 import ./state { database, State }
 
 pub type UserName = state.UserName
@@ -58,7 +57,7 @@ export mutation rename(user: User, edit db: State, change: Edit<UserName>) -> Us
 }
 
 export query is_planner(user: User) -> Bool { access.is_planner(user) }
-export query is_admin(user: User) -> Bool { user.role >= Role.admin.rank() }
+export query is_admin(user: User) -> Bool { access.is_admin(user) }
 
 export mutation sign_in(edit session: Session, email: Text, password: Password) by anyone {
   safe to repeat

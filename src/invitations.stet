@@ -1,6 +1,7 @@
 // An invitation lets someone in on its sender's word, so it stops once they couldn't send it.
 import server/backend { Staff, Tx }
 import server/members { Member, Members }
+import ./access
 import ./roles
 import ./state { database, Backers, State }
 
@@ -29,7 +30,7 @@ pub fn stopped_by(db: State, accounts: Members, staff: Staff, lowered: Member) -
     stops = is_theirs
       and not invited.disabled
       and not roles.could_invite(lowered, invited.role)
-      and roles.may_manage(staff.role, invited.role)
+      and access.may_manage(staff, invited.role)
     if stops { copy id } else { none }
   })
 }

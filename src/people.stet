@@ -53,7 +53,7 @@ export query list(staff: Staff) -> List<Person> {
     is_invited: member.invited,
     is_disabled: member.disabled,
     is_out_of_plan: database.state().departed.has(member.id),
-    may_change: member.id != staff.id and roles.may_manage(staff.role, member.role),
+    may_change: access.may_change_account(staff, member),
   })
 }
 
@@ -69,7 +69,7 @@ data Invitation { name: UserName, email: Text, role: Role }
 
 Invitation is backend.Change {
   fn save(self, staff: Staff, edit db: State, edit tx: Tx) {
-    if @role is not :grower { roles.check_at_least(staff.role, :admin) }
+    access.check_may_invite(staff, @role)
     member = password_reset.invite(edit tx, @email, members.as_staff(staff), database)
     members.set_role(edit tx, member.id, @role.rank(), members.as_staff(staff), database)
     account.set_name(edit db, member.id, @name)
@@ -90,7 +90,7 @@ export mutation withdraw(staff: Staff, edit db: State, edit tx: Tx, id: Text) {
 }
 
 export mutation set_role(staff: Staff, edit db: State, edit tx: Tx, id: Text, role: Role) {
-  roles.check_at_least(staff.role, :admin)
+  access.check_may_give_roles(staff)
   old_rank = account_with(tx.members, id).role
   members.set_role(edit tx, id, role.rank(), members.as_staff(staff), database)
   if role.rank() < old_rank { invitations.stop_those_of(db, edit tx, staff, id) }

@@ -1,6 +1,5 @@
 // Each account has one role, which is saved as its rank (`user.role`). An export that takes `Staff`
 // in place of `User` refuses anyone who ranks below a planner.
-import calls
 import server/members { Member }
 
 pub type Role = grower | planner | admin
@@ -23,8 +22,4 @@ pub fn may_manage(rank: Int, other_rank: Int) -> Bool {
 
 pub fn could_invite(sender: Member?, invited_rank: Int) -> Bool {
   sender is some(it) and not it.disabled and may_manage(it.role, invited_rank)
-}
-
-pub fn check_at_least(rank: Int, least: Role) {
-  if rank < least.rank() { fail calls.forbidden("You aren't allowed to do that.") }
 }
