@@ -1,4 +1,4 @@
-// What the saved rows come to, as the brief words it. The claims use these, and nothing here runs.
+// What the saved rows come to, as SPEC.md words it. The claims use these, and nothing here runs.
 // Keep them apart from the code that they judge, so that one slip can't change both.
 import server/private_rows { Private }
 import ../share/block { Block }

@@ -1,4 +1,4 @@
-// What a proposal comes to, as its ticket words it. The claims use these, and nothing here runs.
+// What a proposal comes to, as NOTES.md words it. The claims use these, and nothing here runs.
 // Keep them apart from the code that they judge, so that one slip can't change both.
 import server/backend { User }
 import server/private_rows { Private }
