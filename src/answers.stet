@@ -8,12 +8,10 @@ import ../share/move { Change, Move }
 import ../share/outlook { Outlook }
 import ../share/weeks { Week }
 import ./access
-import ./account
 import ./calendar
 import ./effect
 import ./forecast
 import ./moves { Standing }
-import ./plan
 import ./promises
 import ./state { Answer, Part, State }
 import ./way_back { WayBack }

@@ -19,6 +19,7 @@ import ./moves { Lapse }
 import ./people
 import ./proposals
 import ./varieties
+import ./plan
 
 test "each farm with moves gets its part, and the plan is as drafted once both accept"
     with scenarios {

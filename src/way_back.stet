@@ -4,10 +4,8 @@ import ../share/block { Block }
 import ../share/move { Move }
 import ../share/weeks { Week }
 import ./access
-import ./account
 import ./effect { Effect }
 import ./forecast
-import ./plan
 import ./promises
 import ./state { State }
 

@@ -1,5 +1,4 @@
 // Signing in, which loads the page afresh, at the same address.
-import calls
 import ../../src/account
 import ./layout { Field }
 
